@@ -1,0 +1,92 @@
+// Random numbers, a vector at a time. These are 16 xoshiro128++ generators side by side
+// (prng.di.unimi.it), and each one's result is split between two lanes.
+import random
+
+pub const lanes = 32
+const generators = lanes / 2
+
+pub type Row = [u16; lanes]
+type Words = [u32; generators]
+
+pub type Dice { a: Words, b: Words, c: Words, d: Words }
+
+// Returns one of a seed's many independent sets of dice.
+pub fn Dice.new(seed: Int, stream: Int) -> Dice {
+  var source = random.stream(seed, stream)
+  Dice {
+    a: seed_words(edit source),
+    b: seed_words(edit source),
+    c: seed_words(edit source),
+    d: seed_words(edit source),
+  }
+}
+
+// No word is 0, because a generator whose words were all 0 would be stuck there.
+fn seed_words(edit source: random.Rng) -> Words {
+  var words: Words = [0; generators]
+  for edit word in words { word = u32(source.between(1, u32.max_value())) }
+  words
+}
+
+// Returns 16 random bits in each lane.
+inline fn Dice.roll(edit self) -> Row {
+  var words: Words = [0; generators]
+  for i in 0..generators {
+    (a, b, c, d) = (@a[i], @b[i], @c[i], @d[i])
+    words[i] = (a +% d).rotate_left(7) +% a
+    @a[i] = a ^ b ^ d
+    @b[i] = a ^ b ^ c
+    @c[i] = a ^ c ^ (b <<% 9)
+    @d[i] = (b ^ d).rotate_left(11)
+  }
+
+  var row: Row = [0; lanes]
+  for i in 0..generators {
+    row[2 * i] = u16.wrap(words[i])
+    row[2 * i + 1] = u16.wrap(words[i] >> 16)
+  }
+
+  row
+}
+
+// A choice among equally likely outcomes. The 65,536 rolls seldom divide evenly among them, and the
+// spare ones have to be rolled again (Lemire, "Fast Random Integer Generation in an Interval").
+pub type Choice { outcomes: u16, spare_rolls: u16 }
+
+pub fn Choice.new(outcomes: u16) -> Choice {
+  require outcomes >= 1
+
+  Choice { outcomes, spare_rolls: u16(65_536 % Int(outcomes)) }
+}
+
+pub inline fn Choice.is_fair(self, roll: u16) -> Bool { roll *% @outcomes >= @spare_rolls }
+
+// Returns a roll in each lane that's fair for this choice. `pick` turns those into outcomes.
+pub inline fn Dice.fair_rolls(edit self, choice: Choice) -> Row {
+  var rolls = @roll()
+  loop {
+    var unfair: u32 = 0
+    for lane in 0..lanes {
+      unfair |= if choice.is_fair(rolls[lane]) { 0 } else { u32(1) << lane }
+    }
+
+    if unfair == 0 { return rolls }
+
+    fresh = @roll()
+    for lane in 0..lanes {
+      rolls[lane] = if choice.is_fair(rolls[lane]) { rolls[lane] } else { fresh[lane] }
+    }
+  }
+}
+
+// Picks a number below `bound` in each lane, and leaves the rest of the roll for later picks. The
+// picks are fair and independent if their bounds multiply to the choice's outcomes.
+pub inline fn pick(edit rolls: Row, bound: u16) -> Row {
+  var picks: Row = [0; lanes]
+  for lane in 0..lanes {
+    picks[lane] = u16((u32(rolls[lane]) * u32(bound)) >> 16)
+    rolls[lane] = rolls[lane] *% bound
+  }
+
+  picks
+}

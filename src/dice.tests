@@ -1,0 +1,44 @@
+test "a generator gives xoshiro128++'s published results" {
+  var dice = Dice { a: [1; 16], b: [2; 16], c: [3; 16], d: [4; 16] }
+  for expected in [641, 1_573_767, 3_222_811_527, 3_517_856_514, 836_907_274, 4_247_214_768] {
+    row = dice.roll()
+    for i in 0..generators {
+      expect Int(row[2 * i]) + 65_536 * Int(row[2 * i + 1]) == expected
+    }
+  }
+}
+
+test "seeds, streams and lanes all differ, and a seed repeats" {
+  var sequences = Set<List<u16>>()
+  for (seed, stream) in [(1, 0), (1, 1), (2, 0), (-1, 0), (1, 0)] {
+    var dice = Dice(seed, stream), rows = List<Row>()
+    for _ in 0..4 { rows.push(dice.roll()) }
+    for lane in 0..lanes { sequences.add(rows.map(row => row[lane])) }
+  }
+
+  expect sequences.size == 4 * lanes
+}
+
+test "over all fair rolls, every pair of picks comes up equally often" {
+  (first, second) = each((1, 1), (2, 3), (7, 720), (99, 331))
+  choice = Choice(u16(first * second))
+  var counts = List.filled(first * second, 0)
+  for start in 0..65_536 by lanes {
+    var rolls: Row = [0; lanes]
+    for lane in 0..lanes { rolls[lane] = u16(start + lane) }
+    first_picks = pick(edit rolls, u16(first))
+    second_picks = pick(edit rolls, u16(second))
+    for lane in 0..lanes {
+      outcome = Int(first_picks[lane]) * second + second_picks[lane]
+      if choice.is_fair(u16(start + lane)) { counts[outcome] += 1 }
+    }
+  }
+
+  expect counts.all(count => count == 65_536 / counts.size)
+}
+
+test "no unfair roll is returned" (seed: Int) {
+  choice = Choice(each(6, 5040, 21_846, 32_769))  // The last has the most spare rolls of any.
+  var dice = Dice(seed, 0)
+  expect dice.fair_rolls(choice).all(roll => choice.is_fair(roll))
+}
