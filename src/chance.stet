@@ -1,0 +1,99 @@
+// Judges whether a gap between two dishes' rank totals could be luck.
+//
+// If nobody preferred any dish, each card's ranks would be as likely in one order as in another. So
+// a gap's chance is the share of reshuffles whose spread, from their best dish to their worst, is
+// at least as wide. Using the spread allows for all the pairs of dishes that could be compared.
+import parallel
+import ./dice { Dice, lanes }
+import ./shuffle { Deck }
+
+pub type Threshold = Decimal(9) where 0 < it < 1, "has to be between 0 and 1, such as 0.05"
+pub type ShuffleCount = Int where it >= 1, "has to be at least 1"
+
+const units_in_one = 1_000_000_000
+const parallel_parts = 64
+
+// How many reshuffles had this spread, in doubled ranks.
+pub data Tally { spread: Size, count: Size }
+
+pub type Spreads { pub readonly shuffles: Size, tallies: List<Tally> }
+  claim @shuffles == @tallies.sum(tally => tally.count)
+
+pub fn Spreads.new(take tallies: List<Tally>) -> Spreads {
+  Spreads { shuffles: tallies.sum(tally => tally.count), tallies }
+}
+
+// Reshuffles on all cores. Each batch has its own dice, so the number of cores doesn't matter.
+pub fn Spreads.measure(deck: Deck, shuffles: ShuffleCount, seed: Int) -> Spreads {
+  counts = parallel.fold(
+    shuffles.ceil_div(lanes),
+    parallel_parts,
+    Map<Int, Int>(),
+    (edit part, batch) => {
+      totals = deck.reshuffle(Dice(seed, batch))
+      for lane in 0..min(lanes, shuffles - batch * lanes) {
+        part.increment(spread_in(totals, lane))
+      }
+    },
+    (edit whole, take part) => {
+      for spread, count in part { whole.get_or_insert(spread, 0) += count }
+    },
+  )
+
+  Spreads(counts.map((spread, count) => Tally { spread, count }))
+}
+
+fn spread_in(totals: [shuffle.Totals], lane: Int) -> Int {
+  var lowest = totals[0][lane], highest = lowest
+  for total in totals {
+    lowest = min(lowest, total[lane])
+    highest = max(highest, total[lane])
+  }
+
+  highest - lowest
+}
+
+// The rule. The real tasting counts as one more arrangement, so that no chance is ever 0.
+pub spec fn passes(spreads: Spreads, gap: Int, threshold: Threshold) -> Bool {
+  as_wide = spreads.tallies.sum(tally => if tally.spread >= gap { tally.count } else { 0 })
+  (as_wide + 1) * 1_000_000_000 <= threshold.units * (spreads.shuffles + 1)
+}
+
+// Returns true if the chance of this gap is at most the threshold.
+pub fn Spreads.is_clear(self, gap: Int, threshold: Threshold) -> Bool {
+  claim result == passes(self, gap, threshold)
+
+  i128(@count_as_wide(gap) + 1) * units_in_one <= i128(threshold.units) * (@shuffles + 1)
+}
+
+// Writes a gap's chance with at least as many places as the threshold. It's rounded up, so it looks
+// as if it passes only when it does.
+pub fn Spreads.chance_text(self, gap: Int, threshold: Threshold) -> Text {
+  places = max(4, threshold.text().without_trailing_zeros().size - "0.".size)
+  scale = Int(10).pow(places)
+  scaled =
+    scale.mul_div(@count_as_wide(gap) + 1, @shuffles + 1, :up) else panic("a chance is at most 1")
+  "{scaled / scale}.{(scaled % scale).zero_pad(places)}"
+}
+
+fn Spreads.count_as_wide(self, gap: Int) -> Int {
+  @tallies.sum(tally => if tally.spread >= gap { tally.count } else { 0 })
+}
+
+// With fewer reshuffles than this, no gap could pass the threshold, however wide it was.
+pub fn fewest_shuffles(threshold: Threshold) -> Int {
+  claim result * threshold.units < 1_000_000_000 <= (result + 1) * threshold.units
+
+  units_in_one.ceil_div(threshold.units) - 1
+}
+
+pub proof fn a_tie_never_passes(spreads: Spreads, threshold: Threshold) {
+  claim not passes(spreads, 0, threshold)
+}
+
+pub proof fn a_wider_gap_passes_too(spreads: Spreads, gap: Int, threshold: Threshold) {
+  require passes(spreads, gap, threshold)
+  claim every wider: Int {
+    if wider >= gap { passes(spreads, wider, threshold) }
+  }
+}
