@@ -1,0 +1,98 @@
+// Decides which dishes are favorites, and which are too close to call.
+import ./chance { Spreads, Threshold, passes }
+import ./ranks { DoubledRank }
+
+// A dish and the total of its doubled ranks. A lower total is better.
+pub data Standing { dish: Text, total: Size }
+
+// The dishes in `standings[first..=last]`.
+pub data Group { first: Size, last: Size }
+
+// The favorites are the first `favorite_count` standings.
+pub type Verdict {
+  pub readonly standings: List<Standing>,
+  pub readonly favorite_count: Size,
+  pub readonly spreads: Spreads,
+  pub readonly threshold: Threshold,
+}
+  claim is_best_first(@standings) and 2 * @favorite_count <= @standings.size
+
+  // A favorite's lead over each dish that isn't one passes the threshold.
+  claim every favorite in 0..@favorite_count {
+    every other in @favorite_count..@standings.size {
+      passes(@spreads, @standings[other].total - @standings[favorite].total, @threshold)
+    }
+  }
+
+  // A favorite never did worse than a dish that was passed over, or only as well.
+  claim every favorite in 0..@favorite_count {
+    every other in @favorite_count..@standings.size {
+      @standings[favorite].total < @standings[other].total
+    }
+  }
+
+spec fn is_best_first(standings: [Standing]) -> Bool {
+  every later in 0..standings.size {
+    every earlier in 0..later { standings[earlier].total <= standings[later].total }
+  }
+}
+
+// Adds up each dish's ranks, which come one card after another.
+pub fn add_up(dishes: [Text], doubled_ranks: [DoubledRank]) -> List<Standing> {
+  require dishes.size >= 1, doubled_ranks.size % dishes.size == 0
+
+  var standings = dishes.map(dish => Standing { dish, total: 0 })
+  for card in doubled_ranks.chunks(dishes.size) {
+    for at, rank in card { standings[at].total += rank }
+  }
+
+  standings
+}
+
+pub fn Verdict.new(dishes: [Standing], take spreads: Spreads, threshold: Threshold) -> Verdict {
+  claim is_permutation(result.standings, dishes)
+  claim result.spreads == old spreads and result.threshold == threshold
+
+  // A clear lead in the top half is never missed, and the favorites end at the first one.
+  claim every next in 1..dishes.size / 2 + 1 {
+    gap = result.standings[next].total - result.standings[next - 1].total
+    if passes(result.spreads, gap, threshold) { 1 <= result.favorite_count <= next }
+  }
+
+  // Tied dishes go by name, so that the order of the columns doesn't show.
+  standings = dishes.sorted_by(standing => (standing.total, standing.dish[..]))
+  favorite_count = count_favorites(standings, spreads, threshold)
+  Verdict { standings, favorite_count, spreads, threshold }
+}
+
+fn count_favorites(standings: [Standing], spreads: Spreads, threshold: Threshold) -> Size {
+  for next in 1..standings.size / 2 + 1 {
+    if spreads.is_clear(standings[next].total - standings[next - 1].total, threshold) {
+      return next
+    }
+  }
+
+  0
+}
+
+// Returns how far one standing is ahead of a later one, in doubled ranks.
+pub fn Verdict.gap(self, ahead: Size, behind: Size) -> Int {
+  @standings[behind].total - @standings[ahead].total
+}
+
+// Returns each longest run of dishes in which no gap is clear. Runs can overlap, since a dish may
+// be close to both of its neighbors while they're clearly apart.
+pub fn Verdict.too_close_to_call(self) -> List<Group> {
+  var groups = List<Group>(), last = 0
+  for first in 0..@standings.size {
+    reached = max(last, first)
+    last = reached
+    while last + 1 < @standings.size and not @spreads.is_clear(@gap(first, last + 1), @threshold) {
+      last += 1
+    }
+
+    if last > reached { groups.push(Group { first, last }) }
+  }
+
+  groups
+}

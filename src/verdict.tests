@@ -1,0 +1,60 @@
+import ./chance { Tally }
+
+// The dishes are named A, B, C and so on. Every reshuffle spread by 9, so a gap of 10 is clear.
+fn verdict_on(totals: [Int]) -> Verdict {
+  dishes = List.filled_by(totals.size, at => Standing { dish: letter(at), total: totals[at] })
+  Verdict(dishes, Spreads([Tally { spread: 9, count: 99 }]), 0.05)
+}
+
+fn letter(at: Int) -> Text { "{Char(u8(65 + at))}" }
+
+fn names(standings: [Standing]) -> Text { standings.map(standing => standing.dish).join("") }
+
+fn favorites(totals: [Int]) -> Text {
+  verdict = verdict_on(totals)
+  names(verdict.standings[..verdict.favorite_count])
+}
+
+fn close_groups(totals: [Int]) -> List<Text> {
+  verdict = verdict_on(totals)
+  verdict.too_close_to_call().map(group => names(verdict.standings[group.first..group.last + 1]))
+}
+
+test "each dish gets its own ranks" {
+  expect add_up(["A", "B", "C"], [2, 4, 6, 3, 6, 3]).map(standing => standing.total) == [5, 10, 9]
+}
+
+test "a favorite has to be clear of the next dish" {
+  expect favorites([30, 20, 50]) == "B"
+  expect favorites([29, 20, 50]) == ""
+  expect favorites([20, 20]) == ""
+}
+
+test "close dishes can be favorites together, if they're at most half of the menu" {
+  expect favorites([40, 21, 20, 40]) == "CB"
+  expect favorites([20, 20, 40, 40]) == "AB"
+  expect favorites([20, 20, 20, 40]) == ""
+  expect favorites([10, 20, 30, 40]) == "A"
+}
+
+test "groups that are too close to call may overlap" {
+  expect close_groups([0, 6, 12, 30, 30, 39, 60]) == ["AB", "BC", "DEF"]
+  expect close_groups([0, 10, 20]).is_empty()
+}
+
+test "two dishes share a group exactly when their gap isn't clear" (drawn: List<u8>) {
+  verdict = verdict_on(drawn.first_items(12).map(total => Int(total % 50)))
+  groups = verdict.too_close_to_call()
+  for behind, standing in verdict.standings {
+    for ahead in 0..behind {
+      is_close = standing.total - verdict.standings[ahead].total < 10
+      expect groups.any(group => group.first <= ahead and behind <= group.last) == is_close
+    }
+  }
+
+  // No group is a single dish, or a part of another group.
+  for group in groups {
+    expect group.first < group.last
+    expect groups.count(other => other.first <= group.first and group.last <= other.last) == 1
+  }
+}
