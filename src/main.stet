@@ -1,17 +1,25 @@
-// tasting [FILE]
+// tasting [OPTIONS] [FILE]
 //
-// Reads customers' scores for the dishes in a sample box, and turns them into ranks.
+// Reads customers' scores for the dishes in a sample box, turns them into ranks, and reports which
+// dishes are clear favorites and which are too close to call.
 import cli
 import csv
 import io
 import system
 import ./cards { Cards, InvalidLine }
-import ./ranks
+import ./chance { ShuffleCount, Spreads, Threshold }
+import ./ranks { DoubledRank }
 import ./report
+import ./shuffle { Deck }
+import ./verdict { Verdict }
 
-// Ranks each customer's dish scores.
+// Ranks each customer's dish scores, and reports the clear favorites.
 data Options {
   file: cli.FileOrDash?,  // CSV with a column of customers, and a column of scores for each dish
+  threshold: Threshold = 0.05,  // the highest chance of luck at which a lead is clear
+  shuffles: ShuffleCount = 9999,  // how many times to reshuffle the ranks
+  seed: Int = 1,  // the same seed gives the same reshuffles
+  ranks: Bool,  // print each customer's ranks as CSV, in place of the report
 }
 
 Options is cli.Cli { file as "FILE" }
@@ -34,11 +42,25 @@ fn print(output: Str) {
   io.with_stdout(add => add(output)) catch e { fail Failure.write_failed("output was lost: {e}") }
 }
 
+fn judge(tasting: Cards, doubled_ranks: [DoubledRank], options: Options) -> Verdict {
+  deck = Deck(doubled_ranks, tasting.dish_count())
+  spreads = Spreads.measure(deck, options.shuffles, options.seed)
+  Verdict(verdict.add_up(tasting.dishes, doubled_ranks), spreads, options.threshold)
+}
+
 fn run(options: Options) {
   tasting = read_cards(options.file)
+  if tasting.customers.is_empty() {
+    fail Failure.bad_cards("there are no complete cards: {report.card_counts(tasting)}")
+  }
+
   doubled_ranks = ranks.rank_cards(tasting.scores, tasting.dish_count())
-  print(report.ranks_csv(tasting, doubled_ranks))
-  io.print_error("Cards: {report.card_counts(tasting)}")
+  if options.ranks {
+    print(report.ranks_csv(tasting, doubled_ranks))
+    io.print_error("Cards: {report.card_counts(tasting)}")
+  } else {
+    print(report.summary(tasting, judge(tasting, doubled_ranks, options), options.seed))
+  }
 }
 
 fn report_error(exit_code: u8, message: Str) -> u8 {
@@ -47,6 +69,11 @@ fn report_error(exit_code: u8, message: Str) -> u8 {
 
 fn main() -> u8 {
   options = cli.read<Options>("tasting") catch e { return cli.report(e) }
+  needed = chance.fewest_shuffles(options.threshold)
+  if options.shuffles < needed {
+    return cli.report(cli.invalid("tasting", "this threshold needs --shuffles {needed} or more"))
+  }
+
   run(options) catch failure {
     return match failure {
       :bad_cards(message) => report_error(1, message)

@@ -2,6 +2,7 @@
 import server/scenarios { CommandResult, run_command, write_file }
 
 const few_cards = "who,Soup,Pie,Salad\nAnn,9,10,8\nBo,2,2,1\nCy,5,,7\n"
+const sample: [u8] = embed "../sample.csv"
 
 fn with_tool(scene: fn()) {
   scenarios.run(main, autostart: false, files: [("few.csv", few_cards)], scene)
@@ -18,15 +19,15 @@ test "ranks are printed in menu order, from a file or standard input" with scena
       stderr: "Cards: 2 used, 1 excluded as incomplete\n",
     }
 
-    expect run_command("few.csv") == expected
-    expect run_command("", input: few_cards) == expected
-    expect run_command("-", input: few_cards) == expected
+    expect run_command("--ranks few.csv") == expected
+    expect run_command("--ranks", input: few_cards) == expected
+    expect run_command("--ranks -", input: few_cards) == expected
   })
 }
 
 test "a name can't run as a formula or control the terminal" with scenarios {
   with_tool(() => {
-    expect run_command("", input: "who,=A,B\n=1+1,1,2\n\u{1b}[2J,2,1").stdout
+    expect run_command("--ranks", input: "who,=A,B\n=1+1,1,2\n\u{1b}[2J,2,1").stdout
       == "customer,\"'=A\",\"B\"\n\"'=1+1\",\"2\",\"1\"\n\u{fffd}[2J,1,2\n"
   })
 }
@@ -39,5 +40,71 @@ test "input that can't be used is refused" with scenarios {
       == refusal(1, "a quote isn't closed, on line 2")
     write_file("latin.csv", [u8(0xe9)])
     expect run_command("latin.csv") == refusal(1, "the cards aren't UTF-8 text")
+  })
+}
+
+test "the sample's report" with scenarios {
+  expected = """
+    Cards: 22 used, 2 excluded as incomplete
+    Chance threshold: 0.05, judged by 9,999 reshuffles with seed 1
+
+    Dish          Mean rank  Rank total  Lead over next  Chance
+    Miso salmon        1.07        23.5            44.5  0.0001
+    Pad thai           3.09          68               3  0.9987
+    Mushroom pie       3.23          71             4.5  0.9935
+    Lentil dal         3.43        75.5            16.5  0.4730
+    Kale salad         4.18          92
+
+    Clear favorite: Miso salmon
+    Too close to call: Pad thai, Mushroom pie, Lentil dal, Kale salad
+
+    """
+  with_tool(() => {
+    expect run_command("", input: sample.utf8_lossy()) == CommandResult { stdout: expected }
+  })
+}
+
+// Five people agree by luck once in 16 tastings, which is a chance of 0.0625.
+test "the chosen threshold decides whether a favorite is named" with scenarios {
+  input = "who,A,B\n" + ",1,2\n".repeat(5)
+  with_tool(() => {
+    expect run_command("", input: input).stdout
+      .ends_with("\n\nNo clear favorite\nToo close to call: B, A\n")
+    expect run_command("--threshold 0.1", input: input).stdout.ends_with("\n\nClear favorite: B\n")
+  })
+}
+
+test "two dishes can be favorites together" with scenarios {
+  input = "who,\"Mac, cheese\",Pie\u{1b},Soup,Salad\n" + ",9,9,2,2\n".repeat(20)
+  with_tool(() => {
+    output = run_command("--shuffles 99 --seed 5", input: input).stdout
+    expect output.contains("judged by 99 reshuffles with seed 5") and not output.has('\u{1b}')
+    expect output.lines().last_items(3) == [
+      "Clear favorites: \"Mac, cheese\", Pie\u{fffd}",
+      "Too close to call: \"Mac, cheese\", Pie\u{fffd}",
+      "Too close to call: Salad, Soup",
+    ]
+  })
+}
+
+test "there's no report without a complete card" with scenarios {
+  with_tool(() => {
+    expect run_command("", input: "who,A,B\nAnn,1,")
+      == refusal(1, "there are no complete cards: 0 used, 1 excluded as incomplete")
+  })
+}
+
+test "options that can't give an answer are refused" with scenarios {
+  with_tool(() => {
+    for threshold in ["0", "1"] {
+      expect run_command("few.csv --threshold {threshold}")
+        == refusal(2, "--threshold: has to be between 0 and 1, such as 0.05 (see --help)")
+    }
+
+    expect run_command("few.csv --shuffles 0")
+      == refusal(2, "--shuffles: has to be at least 1 (see --help)")
+    expect run_command("few.csv --shuffles 18")
+      == refusal(2, "this threshold needs --shuffles 19 or more (see --help)")
+    expect run_command("few.csv --shuffles 19").exit_code == 0
   })
 }

@@ -1,8 +1,12 @@
 // Writes what the command prints.
 import csv
 import printf
+import unicode
 import ./cards { Cards }
 import ./ranks { DoubledRank, halved_text }
+import ./verdict { Standing, Verdict }
+
+type MeanRank = Decimal(2)
 
 pub fn card_counts(cards: Cards) -> Text {
   used = cards.customers.size
@@ -24,4 +28,51 @@ pub fn ranks_csv(cards: Cards, doubled_ranks: [DoubledRank]) -> Text {
   }
 
   writer.take_text()
+}
+
+pub fn summary(cards: Cards, decided: Verdict, seed: Int) -> Text {
+  threshold = decided.threshold.text().without_trailing_zeros()
+  shuffles = decided.spreads.shuffles.with_noun("reshuffle")
+  var text = "Cards: {card_counts(cards)}\n"
+  text.add("Chance threshold: {threshold}, judged by {shuffles} with seed {seed}\n\n")
+  text.add(standings_table(decided, cards.customers.size))
+  text.add("\n{favorites_line(decided)}\n")
+  for group in decided.too_close_to_call() {
+    text.add("Too close to call: {dish_names(decided.standings[group.first..group.last + 1])}\n")
+  }
+
+  text
+}
+
+fn standings_table(decided: Verdict, card_count: Size) -> Text {
+  var rows: List<List<Text>> = [["Dish", "Mean rank", "Rank total", "Lead over next", "Chance"]]
+  for at, standing in decided.standings {
+    mean = MeanRank.from_ratio(standing.total, 2 * card_count, :half_up)
+      else panic("a verdict needs a card")
+    var row: List<Text> = [standing.dish, mean.text(), halved_text(standing.total)]
+    if at + 1 < decided.standings.size {
+      lead = decided.gap(at, at + 1)
+      row.push(halved_text(lead))
+      row.push(decided.spreads.chance_text(lead, decided.threshold))
+    }
+
+    rows.push(row)
+  }
+
+  unicode.format_table(rows, [:left, :right, :right, :right, :right])
+}
+
+fn favorites_line(decided: Verdict) -> Text {
+  names = dish_names(decided.standings[..decided.favorite_count])
+  match decided.favorite_count {
+    0 => "No clear favorite"
+    1 => "Clear favorite: {names}"
+    else => "Clear favorites: {names}"
+  }
+}
+
+// A name that has a comma is quoted, so that it doesn't read as two dishes.
+fn dish_names(standings: [Standing]) -> Text {
+  names = standings.map(standing => printf.replace_control_chars(standing.dish))
+  names.map(name => if name.has(',') { "\"{name}\"" } else { name }).join(", ")
 }
