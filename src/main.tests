@@ -1,4 +1,5 @@
 // These tests run the real main on a simulated machine.
+import random
 import server/scenarios { CommandResult, run_command, write_file }
 
 const few_cards = "who,Soup,Pie,Salad\nAnn,9,10,8\nBo,2,2,1\nCy,5,,7\n"
@@ -107,4 +108,45 @@ test "options that can't give an answer are refused" with scenarios {
       == refusal(2, "this threshold needs --shuffles 19 or more (see --help)")
     expect run_command("few.csv --shuffles 19").exit_code == 0
   })
+}
+
+fn csv_of(dishes: [Str], rows: [List<Int>]) -> Text {
+  lines = rows.map(row => "," + row.map(score => "{score}").join(","))
+  "who,{dishes.join(",")}\n{lines.join("\n")}\n"
+}
+
+// Returns the report below its count of cards.
+fn findings(input: Str) -> Text {
+  ran = run_command("--shuffles 64 --threshold 0.3", input: input)
+  expect ran.exit_code == 0
+  ran.stdout.lines()[1..].join("\n")
+}
+
+test "generosity, incomplete cards and sorting don't change the findings" (
+  drawn: List<([u8; 3], i32)>,
+) with scenarios {
+  people = drawn.first_items(12) + [([1, 2, 2], 5)]
+  rows = people.map(((card, _)) => card.map(score => Int(score % 4)))
+  raised = people.map(((card, raise)) => card.map(score => Int(score % 4) + raise))
+  with_tool(() => {
+    expected = findings(csv_of(["A", "B", "C"], rows))
+    expect findings(csv_of(["A", "B", "C"], raised)) == expected
+    expect findings(csv_of(["A", "B", "C"], rows) + "Ann,9,,1\nBo,9,1\n") == expected
+    expect findings(csv_of(["C", "B", "A"], rows.reversed().map(row => row.reversed()))) == expected
+  })
+}
+
+// With a threshold of 0.1, about 20 of these 200 tastings should show a gap, give or take 4.
+test "when scores are pure luck, a gap is called clear about as often as the threshold says" {
+  var luck = random.new(1), false_alarms = 0
+  for seed in 0..200 {
+    var rows = List<List<Int>>()
+    for _ in 0..30 { rows.push([luck.below(5), luck.below(5), luck.below(5)]) }
+    tasting = Cards.parse(csv_of(["A", "B", "C"], rows))
+    options = Options { file: none, threshold: 0.1, shuffles: 99, seed, ranks: false }
+    decided = judge(tasting, ranks.rank_cards(tasting.scores, 3), options)
+    if decided.too_close_to_call() != [verdict.Group { first: 0, last: 2 }] { false_alarms += 1 }
+  }
+
+  expect 8 <= false_alarms <= 32
 }

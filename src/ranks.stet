@@ -84,3 +84,21 @@ inline fn keep_tied_places(edit places: Row, place: Int, scores: Row, previous: 
 pub fn halved_text(doubled: Size) -> Text {
   if doubled % 2 == 0 { "{doubled / 2}" } else { "{doubled / 2}.5" }
 }
+
+pub proof fn raising_every_score_changes_no_rank(card: [Int], raised: [Int], raise: Int) {
+  require raised.size == card.size,
+    every dish in 0..card.size { raised[dish] == card[dish] + raise }
+  claim every dish in 0..card.size {
+    doubled_rank(raised, raised[dish]) == doubled_rank(card, card[dish])
+  }
+}
+
+pub proof fn a_higher_score_ranks_better(card: [Int], higher: Int, lower: Int) {
+  require card.has(higher), card.has(lower), higher > lower
+  claim 2 <= doubled_rank(card, higher) < doubled_rank(card, lower) <= 2 * card.size
+}
+
+// However many ties a card has, its doubled ranks add up to twice 1 + 2 + … + n.
+pub proof fn every_card_weighs_the_same(card: [Int]) {
+  claim card.sum(score => doubled_rank(card, score)) == card.size * (card.size + 1)
+}
