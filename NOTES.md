@@ -12,3 +12,16 @@
 5. A reshuffle is fair: it keeps each card's ranks on that card, and every order is as likely as any other.
 6. A dish is named a favorite only when its lead over every dish that isn't one passes the chance threshold that I chose.
 7. The same cards and options give the same verdict, however the rows and columns are sorted.
+
+## Other rules
+- The input is UTF-8, separated by commas, and its first row is always the header. Spaces around a cell are ignored, and names are otherwise compared exactly.
+- A menu has from 2 to 32,767 dishes, with different names that aren't blank. The upper limit is what a doubled rank's 16 bits can hold.
+- A score is an exact decimal, which may be negative. It has at most 9 decimal places, and is within about 9.2 billion of 0. Anything else, such as "n/a", refuses the whole file with its line number, and so does a row that's longer than the header.
+- A row with nothing in any cell isn't a card, and isn't counted.
+- A customer's incomplete card is excluded and counted even if they also sent a complete one.
+- A card that ties every dish is complete, and is used.
+- With no complete card there's no output, and the error gives the number excluded.
+- A chance is (1 + the reshuffles with a gap as wide) / (1 + all reshuffles). It passes if it's at most the threshold, and is printed rounded up.
+- The threshold is above 0 and below 1. A run with too few reshuffles for any lead to pass it is refused.
+- Dishes with the same total are listed by name.
+- `--ranks` prints the count of cards on standard error, and puts a ' before a name that a spreadsheet would run as a formula. Control characters in names are printed as U+FFFD.

@@ -1,0 +1,70 @@
+#!/bin/sh
+# Runs the built program, $PROGRAM, whose vector code the other tests only run a lane at a time.
+set -eu
+
+expect_line() {
+  grep -qxF -- "$1" out || { echo "expected the line '$1', but got:"; head -n 20 out; exit 1; }
+}
+
+# Writes cards from harsh and generous raters, who all tend to like the second dish best. Every
+# hundredth card lacks its last score.
+make_cards() {
+  awk -v cards="$1" -v dishes="$2" 'BEGIN {
+    printf "customer"
+    for (dish = 1; dish <= dishes; dish++) printf ",d%d", dish
+    print ""
+    state = 1
+    for (card = 1; card <= cards; card++) {
+      printf "c%d", card
+      for (dish = 1; dish <= dishes; dish++) {
+        state = state * 16807 % 2147483647
+        if (card % 100 == 0 && dish == dishes) printf ","
+        else printf ",%d", card % 5 + state % 5 + (dish == 2)
+      }
+      print ""
+    }
+  }' > cards.csv
+}
+
+# Ranks the cards by counting, with no sorting network.
+plain_ranks() {
+  awk -F, 'NR == 1 { print; next }
+    $NF != "" {
+      printf "%s", $1
+      for (dish = 2; dish <= NF; dish++) {
+        rank = 0.5
+        for (other = 2; other <= NF; other++) rank += ($other > $dish) + ($other == $dish) / 2
+        printf ",%s", rank
+      }
+      print ""
+    }' cards.csv
+}
+
+for dishes in 2 7 40; do
+  make_cards 1003 "$dishes"
+  plain_ranks > expected
+  "$PROGRAM" --ranks cards.csv > out 2> err
+  cmp expected out
+done
+
+# Real vectors give the very same chances as src/main.tests gets.
+"$PROGRAM" "$(dirname "$0")/../sample.csv" > out
+expect_line 'Mushroom pie       3.23          71             4.5  0.9935'
+expect_line 'Lentil dal         3.43        75.5            16.5  0.4730'
+
+# Five people agree by luck once in 16 tastings. The margin is four standard errors.
+printf 'who,A,B\n,1,2\n,1,2\n,1,2\n,1,2\n,1,2\n' | "$PROGRAM" --shuffles 1000000 > out
+awk '$1 == "B" { chance = $5 } END { exit !(0.0615 <= chance && chance <= 0.0636) }' out ||
+  { cat out; exit 1; }
+
+# A large tasting.
+make_cards 100000 8
+"$PROGRAM" cards.csv > out
+expect_line 'Cards: 99,000 used, 1,000 excluded as incomplete'
+expect_line 'Clear favorite: d2'
+
+# The longest menu.
+make_cards 3 32767
+"$PROGRAM" --shuffles 99 cards.csv > out
+expect_line 'Cards: 3 used, 0 excluded as incomplete'
+expect_line 'No clear favorite'
