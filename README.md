@@ -44,7 +44,7 @@ A sorting network sorts eight cards at once, one in each vector lane. Two sweeps
 With 9,999 reshuffles on four cores with AVX-512, 5,000 cards of six dishes take about 25 ms, and a million cards of eight take 4 s and 200 MB. With AVX2 it takes up to twice as long.
 
 ## What's proved
-- Given the dishes' rank totals and the reshuffles' spreads, a favorite's lead over every dish that isn't one passes the threshold. A clear lead in the top half of the menu always gives a favorite, and a dish is never chosen over one that did as well or better. Working out those totals and spreads, and printing the verdict, are only tested.
+- Given the dishes' rank totals and the reshuffles' spreads, a favorite's lead over every dish that isn't one passes the threshold. If a dish in the top half has a clear lead over the next one, there's always a favorite, and a dish is never chosen over one that did as well or better. Working out those totals and spreads, and printing the verdict, are only tested.
 - Once a card's scores are read, it's kept whole if it has one for every dish, and otherwise it's counted as excluded and adds no scores. Reading them is only tested.
 - By the definition of a rank, raising all of a card's scores equally changes nothing, a higher score ranks better, and every card's ranks have the same total, whatever its ties. That the vector code follows this definition is only tested.
 
@@ -53,4 +53,4 @@ With 9,999 reshuffles on four cores with AVX-512, 5,000 cards of six dishes take
 - Reshuffles match a plain version, and their orders are evenly spread. Chances are near the exact ones on small tastings, and random scores raise false alarms at about the threshold's rate.
 - The dishes that are too close to call, and that sorting the rows or columns doesn't change the report.
 
-Indexes and totals that aren't proved safe are checked as the program runs.
+Indexes and totals that aren't proved safe are checked as the program runs, apart from the reshuffles' 16-bit running sums, which are tested at their largest.

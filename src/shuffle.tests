@@ -67,6 +67,12 @@ test "a long menu, whose sums outgrow 16 bits, gets the plain version's totals" 
   expect totals == plain_reshuffle(deck, Dice(1, 0))
 }
 
+// No real card is like these, but they stand for the luck of coming last on every card.
+test "the largest possible sums are carried in time" {
+  totals = Deck(List.filled(1024 * 64, DoubledRank(128)), 64).reshuffle(Dice(1, 0))
+  expect totals.all(total => total == [1024 * 128; lanes])
+}
+
 test "the draws place every rank once, by a choice of the right size" {
   dish_count = each(2, 7, 8, 100, ranks.max_dishes)
   var next = 1
