@@ -1,5 +1,6 @@
 // Random numbers, a vector at a time. These are 16 xoshiro128++ generators side by side
 // (prng.di.unimi.it), and each one's result is split between two lanes.
+import hint
 import random
 
 pub const lanes = 32
@@ -8,17 +9,22 @@ const generators = lanes / 2
 pub type Row = [u16; lanes]
 type Words = [u32; generators]
 
-pub type Dice { a: Words, b: Words, c: Words, d: Words }
+// xoshiro's third word only serves to make the next b. Keeping that b instead saves an operation.
+pub type Dice { a: Words, b: Words, next_b: Words, d: Words }
 
 // Returns one of a seed's many independent sets of dice.
 pub fn Dice.new(seed: Int, stream: Int) -> Dice {
   var source = random.stream(seed, stream)
-  Dice {
-    a: seed_words(edit source),
-    b: seed_words(edit source),
-    c: seed_words(edit source),
-    d: seed_words(edit source),
-  }
+  a = seed_words(edit source)
+  b = seed_words(edit source)
+  c = seed_words(edit source)
+  Dice.of_words(a, b, c, seed_words(edit source))
+}
+
+fn Dice.of_words(a: Words, b: Words, c: Words, d: Words) -> Dice {
+  var next_b: Words = [0; generators]
+  for i in 0..generators { next_b[i] = a[i] ^ b[i] ^ c[i] }
+  Dice { a, b, next_b, d }
 }
 
 // No word is 0, because a generator whose words were all 0 would be stuck there.
@@ -32,12 +38,13 @@ fn seed_words(edit source: random.Rng) -> Words {
 inline fn Dice.roll(edit self) -> Row {
   var words: Words = [0; generators]
   for i in 0..generators {
-    (a, b, c, d) = (@a[i], @b[i], @c[i], @d[i])
+    (a, b, d) = (@a[i], @b[i], @d[i])
     words[i] = (a +% d).rotate_left(7) +% a
-    @a[i] = a ^ b ^ d
-    @b[i] = a ^ b ^ c
-    @c[i] = a ^ c ^ (b <<% 9)
-    @d[i] = (b ^ d).rotate_left(11)
+    mixed = b ^ d
+    @a[i] = a ^ mixed
+    @b[i] = @next_b[i]
+    @next_b[i] = @a[i] ^ b ^ (b <<% 9)
+    @d[i] = mixed.rotate_left(11)
   }
 
   var row: Row = [0; lanes]
@@ -72,6 +79,7 @@ pub inline fn Dice.fair_rolls(edit self, choice: Choice) -> Row {
 
     if unfair == 0 { return rolls }
 
+    hint.cold_path()
     fresh = @roll()
     for lane in 0..lanes {
       rolls[lane] = if choice.is_fair(rolls[lane]) { rolls[lane] } else { fresh[lane] }

@@ -1,9 +1,33 @@
 test "a generator gives xoshiro128++'s published results" {
-  var dice = Dice { a: [1; 16], b: [2; 16], c: [3; 16], d: [4; 16] }
+  var dice = Dice.of_words([1; 16], [2; 16], [3; 16], [4; 16])
   for expected in [641, 1_573_767, 3_222_811_527, 3_517_856_514, 836_907_274, 4_247_214_768] {
     row = dice.roll()
     for i in 0..generators {
       expect Int(row[2 * i]) + 65_536 * Int(row[2 * i + 1]) == expected
+    }
+  }
+}
+
+// The plain version is xoshiro128++ as it's published.
+fn plain_next(edit state: [u32; 4]) -> u32 {
+  output = (state[0] +% state[3]).rotate_left(7) +% state[0]
+  shifted = state[1] <<% 9
+  state[2] ^= state[0]
+  state[3] ^= state[1]
+  state[1] ^= state[2]
+  state[0] ^= state[3]
+  state[2] ^= shifted
+  state[3] = state[3].rotate_left(11)
+  output
+}
+
+test "from any state, the rolls are the plain version's" (a: Words, b: Words, c: Words, d: Words) {
+  var dice = Dice.of_words(a, b, c, d)
+  var states = List.filled_by(generators, i => [a[i], b[i], c[i], d[i]])
+  for _ in 0..8 {
+    row = dice.roll()
+    for i, edit state in states {
+      expect Int(row[2 * i]) + 65_536 * Int(row[2 * i + 1]) == plain_next(edit state)
     }
   }
 }

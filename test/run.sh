@@ -52,6 +52,14 @@ done
 expect_line 'Mushroom pie       3.23          71             4.5  0.9935'
 expect_line 'Lentil dal         3.43        75.5            16.5  0.4730'
 
+# A seed keeps giving the report that it always has. These are the checksums of the first version's.
+for recorded in '2 392652534' '3 3732680793' '4 1154587432' '5 2829590723' '6 761862776' \
+  '7 3777180569' '8 1502715951' '9 3675967555' '40 2165170824'; do
+  make_cards 1003 "${recorded% *}"
+  "$PROGRAM" --shuffles 2000 --seed 7 cards.csv > out
+  [ "$(cksum < out | cut -d ' ' -f 1)" = "${recorded#* }" ] || { cat out; exit 1; }
+done
+
 # Five people agree by luck once in 16 tastings. The margin is four standard errors.
 printf 'who,A,B\n,1,2\n,1,2\n,1,2\n,1,2\n,1,2\n' | "$PROGRAM" --shuffles 1000000 > out
 awk '$1 == "B" { chance = $5 } END { exit !(0.0615 <= chance && chance <= 0.0636) }' out ||
