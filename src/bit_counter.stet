@@ -2,23 +2,25 @@
 // binary digit to a vector, so that adding 512 bits takes about two operations (Harley and Seal).
 
 pub const width = 64
-pub const block_size = 32
+pub const block_size = 64
 
 // Vectors are added this many at a time, so a block's unused ones only cost time up to here.
 const group_size = 8
 
-const digit_count = 5
+const digit_count = 6
 
 pub type Vector = [u8; width]
 pub type Block = [Vector; block_size]
 pub type BlockSize = Int where 0 <= it <= block_size
+type Digits = [Vector; digit_count]
 pub type Bit = Int where 0 <= it < 8
 
-// A bit's count is 32 times its overflows, plus the number that its five digits spell.
+// A bit's count is 64 times its overflows, plus the number that its six digits spell.
 pub type BitCounter {
-  digits: [Vector; digit_count] = [[0; width]; digit_count],
+  digits: Digits = [[0; width]; digit_count],
   overflows: [Vector; 8] = [[0; width]; 8],
   blocks: u8 = 0,
+  padding: [u8; width - 1] = [0; width - 1],  // This keeps an array of counters on cache lines.
 }
 
 pub fn BitCounter.new() -> BitCounter { BitCounter {} }
@@ -32,27 +34,39 @@ pub fn BitCounter.is_full(self) -> Bool { @blocks == 255 }
 pub inline fn BitCounter.add(edit self, edit block: Block, size: BlockSize) {
   require not @is_full()
 
-  for at in size..size.round_up(group_size) { block[at] = [0; width] }
-
-  var digits = copy @digits, eights: [Vector; 4] = [[0; width]; 4]
-  for group in 0..4 {
-    if group * group_size < size {
-      first_fours = add_four(edit digits, block, group * group_size)
-      second_fours = add_four(edit digits, block, group * group_size + 4)
-      eights[group] = add_two(edit digits[2], first_fours, second_fours)
-    }
+  // Clearing a fixed number is quicker than a loop whose end can't be predicted.
+  if size < block_size {
+    for at in 0..group_size - 1 { block[min(size + at, block_size - 1)] = [0; width] }
   }
 
-  first_sixteens = add_two(edit digits[3], eights[0], eights[1])
-  second_sixteens = add_two(edit digits[3], eights[2], eights[3])
-  overflowed = add_two(edit digits[4], first_sixteens, second_sixteens)
+  var digits = copy @digits, thirty_twos: [Vector; 2] = [[0; width]; 2]
+  for half in 0..2 {
+    if 32 * half >= size { continue }
+    first_sixteens = add_sixteen(edit digits, block, 32 * half, size)
+    second_sixteens = add_sixteen(edit digits, block, 32 * half + 16, size)
+    thirty_twos[half] = add_two(edit digits[4], first_sixteens, second_sixteens)
+  }
+
+  overflowed = add_two(edit digits[5], thirty_twos[0], thirty_twos[1])
   for bit in 0..8 { add_where_set(edit @overflows[bit], 1, overflowed, bit) }
   @digits = digits
   @blocks += 1
 }
 
-// Adds the four vectors from `at` on to the two lowest digits, and returns the carries.
-inline fn add_four(edit digits: [Vector; digit_count], block: Block, at: Int) -> Vector {
+// Each of these adds the vectors from `at` on to the lowest digits, and returns the carries.
+inline fn add_sixteen(edit digits: Digits, block: Block, at: Int, size: BlockSize) -> Vector {
+  first_eights = if at < size { add_eight(edit digits, block, at) } else { [0; width] }
+  second_eights = if at + 8 < size { add_eight(edit digits, block, at + 8) } else { [0; width] }
+  add_two(edit digits[3], first_eights, second_eights)
+}
+
+inline fn add_eight(edit digits: Digits, block: Block, at: Int) -> Vector {
+  first_fours = add_four(edit digits, block, at)
+  second_fours = add_four(edit digits, block, at + 4)
+  add_two(edit digits[2], first_fours, second_fours)
+}
+
+inline fn add_four(edit digits: Digits, block: Block, at: Int) -> Vector {
   first_twos = add_two(edit digits[0], block[at], block[at + 1])
   second_twos = add_two(edit digits[0], block[at + 2], block[at + 3])
   add_two(edit digits[1], first_twos, second_twos)

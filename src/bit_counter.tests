@@ -1,6 +1,6 @@
 import random
 
-test "it counts each bit of each byte, in blocks of any size" (sizes: [BlockSize; 4], seed: Int) {
+test "it counts each bit of each byte, in blocks of any size" (sizes: [BlockSize; 3], seed: Int) {
   var luck = random.new(seed), counter = BitCounter(), added = List<Vector>()
   var block: Block = [[255; width]; block_size]
   for size in sizes {
@@ -21,8 +21,8 @@ test "it counts each bit of each byte, in blocks of any size" (sizes: [BlockSize
 
 test "the largest counts fit" {
   var counter = BitCounter(), block: Block = [[255; width]; block_size]
-  counter.add(edit block, 31)
-  block[31] = [255; width]
+  counter.add(edit block, block_size - 1)
+  block[block_size - 1] = [255; width]
   while not counter.is_full() { counter.add(edit block, block_size) }
   for bit in 0..8 { expect counter.counts(bit) == [255 * block_size - 1; width] }
 }

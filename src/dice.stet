@@ -1,6 +1,7 @@
 // Random numbers, a vector at a time. These are 16 xoshiro128++ generators side by side
 // (prng.di.unimi.it), and each one's result is split between two lanes.
 import hint
+import masks
 import random
 
 pub const lanes = 32
@@ -35,7 +36,7 @@ fn seed_words(edit source: random.Rng) -> Words {
 }
 
 // Returns 16 random bits in each lane.
-inline fn Dice.roll(edit self) -> Row {
+pub inline fn Dice.roll(edit self) -> Row {
   var words: Words = [0; generators]
   for i in 0..generators {
     (a, b, d) = (@a[i], @b[i], @d[i])
@@ -70,21 +71,30 @@ pub inline fn Choice.is_fair(self, roll: u16) -> Bool { roll *% @outcomes >= @sp
 
 // Returns a roll in each lane that's fair for this choice. `pick` turns those into outcomes.
 pub inline fn Dice.fair_rolls(edit self, choice: Choice) -> Row {
+  @rolls_where(roll => choice.is_fair(roll))
+}
+
+// The same, for the 5,040 orders of seven ranks.
+pub inline fn Dice.fair_rolls_for_seven(edit self) -> Row { @rolls_where(is_fair_for_seven) }
+
+// 5,040 is 16 times an odd number and has 16 spare rolls, so those are the multiples of 4,096.
+inline fn is_fair_for_seven(roll: u16) -> Bool { roll & 4095 != 0 }
+
+// Rolls, and rolls again in the lanes that aren't fair until they all are.
+inline fn Dice.rolls_where(edit self, is_fair: fn(u16) -> Bool) -> Row {
   var rolls = @roll()
-  loop {
-    var unfair: u32 = 0
-    for lane in 0..lanes {
-      unfair |= if choice.is_fair(rolls[lane]) { 0 } else { u32(1) << lane }
-    }
-
-    if unfair == 0 { return rolls }
-
+  var unfair = masks.bitmask_x32(lane => not is_fair(rolls[lane]))
+  while unfair != 0 {
     hint.cold_path()
     fresh = @roll()
     for lane in 0..lanes {
-      rolls[lane] = if choice.is_fair(rolls[lane]) { rolls[lane] } else { fresh[lane] }
+      rolls[lane] = if unfair & (u32(1) << lane) == 0 { rolls[lane] } else { fresh[lane] }
     }
+
+    unfair = masks.bitmask_x32(lane => not is_fair(rolls[lane]))
   }
+
+  rolls
 }
 
 // Picks a number below `bound` in each lane, and leaves the rest of the roll for later picks. The

@@ -66,3 +66,21 @@ test "no unfair roll is returned" (seed: Int) {
   var dice = Dice(seed, 0)
   expect dice.fair_rolls(choice).all(roll => choice.is_fair(roll))
 }
+
+test "the quick test for seven ranks turns down the same rolls" {
+  choice = Choice(5040)
+  for roll in u16(0)..=65_535 { expect choice.is_fair(roll) == is_fair_for_seven(roll) }
+}
+
+test "the lanes with unfair rolls take the next rolls, until they're fair" (seed: Int) {
+  choice = Choice(32_769)
+  var dice = Dice(seed, 0), plain = Dice(seed, 0)
+  var expected = plain.roll()
+  while expected.any(roll => not choice.is_fair(roll)) {
+    for lane, roll in plain.roll() {
+      if not choice.is_fair(expected[lane]) { expected[lane] = roll }
+    }
+  }
+
+  expect dice.fair_rolls(choice) == expected and dice == plain
+}

@@ -2,6 +2,7 @@
 // a separate reshuffle of the whole tasting.
 import ./dice { Choice, Dice, Row, lanes, pick }
 import ./ranks { DishCount, DoubledRank }
+import ./short_shuffle { Tables }
 
 // One roll places as many ranks as it can while they have at most this many arrangements, so it's
 // enough for a card of seven dishes. With more, too many rolls would be spare.
@@ -10,16 +11,20 @@ const max_outcomes = 5040
 // Past this position, it's quicker to swap in each lane by itself than to visit every position.
 const max_swept_position = 32
 
+// With fewer cards, it's quicker to deal them than to set up and empty a short menu's counters.
+const min_cards_for_tables = 200
+
 // A dish's total in each lane.
 pub type Totals = [Int; lanes]
 
 // Cards that have the same ranks, on whichever dishes.
-data Pile { ranks: List<DoubledRank>, count: Size }
+pub data Pile { ranks: List<DoubledRank>, count: Size }
 
 // The positions in `start..end`, whose ranks are placed by one roll.
 data Draw { start: u16, end: u16, choice: Choice }
 
-pub type Deck { dish_count: DishCount, piles: List<Pile>, draws: List<Draw> }
+// A short menu has tables, which are a quicker way to the same totals.
+pub type Deck { dish_count: DishCount, piles: List<Pile>, draws: List<Draw>, tables: Tables? }
 
 // A deck forgets the order of the cards and of the dishes, so neither can affect a reshuffle.
 pub fn Deck.new(doubled_ranks: [DoubledRank], dish_count: DishCount) -> Deck {
@@ -28,7 +33,11 @@ pub fn Deck.new(doubled_ranks: [DoubledRank], dish_count: DishCount) -> Deck {
   var counts = Map<List<DoubledRank>, Int>()
   for card in doubled_ranks.chunks(dish_count) { counts.increment(card.sorted()) }
   piles = counts.map((card, count) => Pile { ranks: card, count }).sorted_by(pile => pile.ranks[..])
-  Deck { dish_count, piles, draws: plan_draws(dish_count) }
+  draws = plan_draws(dish_count)
+  suits_tables =
+    dish_count <= short_shuffle.max_dishes and piles.sum(pile => pile.count) >= min_cards_for_tables
+  tables: Tables? = if suits_tables { Tables(dish_count, draws[0].choice) } else { none }
+  Deck { dish_count, piles, draws, tables }
 }
 
 // The rank at position i has i + 1 places to go.
@@ -49,7 +58,11 @@ fn plan_draws(dish_count: DishCount) -> List<Draw> {
 }
 
 // Returns each dish's total of doubled ranks, after a different reshuffle in each lane.
-pub simd fn Deck.reshuffle(self, start: Dice) -> List<Totals> {
+pub fn Deck.reshuffle(self, start: Dice) -> List<Totals> {
+  if @tables is some(tables) { tables.reshuffle(@piles, start) } else { @deal_every_card(start) }
+}
+
+simd fn Deck.deal_every_card(self, start: Dice) -> List<Totals> {
   var source = copy start
   var hand: List<Row> = List.filled(@dish_count, [0; lanes])
   var totals: List<Totals> = List.filled(@dish_count, [0; lanes])

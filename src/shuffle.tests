@@ -52,12 +52,51 @@ fn chi_squared(counts: [Int]) -> F64 {
   counts.map(count => (F64(count) - expected).powi(2) / expected).sum()
 }
 
+// A deck only does this for itself if it has many cards.
+fn Deck.reshuffle_by_tables(self, start: Dice) -> List<Totals> {
+  Tables(@dish_count, @draws[0].choice).reshuffle(@piles, start)
+}
+
 type SmallMenu = Int where 2 <= it <= 12
 
 test "it gives the plain version's totals" (scores: List<u8>, dish_count: SmallMenu, seed: Int) {
   whole_cards = scores[..scores.size.round_down(dish_count)].map(score => Int(score % 5))
   deck = Deck(ranks.rank_cards(whole_cards, dish_count), dish_count)
-  expect deck.reshuffle(Dice(seed, 0)) == plain_reshuffle(deck, Dice(seed, 0))
+  expected = plain_reshuffle(deck, Dice(seed, 0))
+  expect deck.reshuffle(Dice(seed, 0)) == expected
+  if dish_count <= short_shuffle.max_dishes {
+    expect deck.reshuffle_by_tables(Dice(seed, 0)) == expected
+  }
+}
+
+// Each number below 2^(n - 1) says which neighbors are tied on a sorted card of n dishes.
+fn card_with_ties(dish_count: DishCount, ties: Int) -> List<DoubledRank> {
+  scores = List.filled_by(dish_count, dish => (~ties & ((1 << dish) - 1)).count_ones())
+  ranks.rank_cards(scores, dish_count)
+}
+
+test "a short menu gets the plain version's totals, with every pattern of ties" {
+  dish_count = each(2..=short_shuffle.max_dishes)
+  var cards = List<DoubledRank>()
+  for ties in 0..1 << (dish_count - 1) {
+    cards.append(card_with_ties(dish_count, ties).repeat(1 + ties % 3))
+  }
+
+  deck = Deck(cards, dish_count)
+  expect deck.piles.size == 1 << (dish_count - 1)
+  expect deck.reshuffle_by_tables(Dice(3, 0)) == plain_reshuffle(deck, Dice(3, 0))
+}
+
+test "a short menu's pile gets the plain version's totals, wherever its last block ends" {
+  (dish_count, cards) = (each(7, 8), each(16, 17, 127, 128, 129))
+  deck = Deck(untied_card(dish_count).repeat(cards), dish_count)
+  expect deck.reshuffle_by_tables(Dice(5, 0)) == plain_reshuffle(deck, Dice(5, 0))
+}
+
+// These cards' seven cuts have the same rise, so they fill its counter in 37 blocks.
+test "a pile that fills a counter gets the totals of dealing every card" {
+  deck = Deck(untied_card(8).repeat(5000), 8)
+  expect deck.reshuffle_by_tables(Dice(1, 0)) == deck.deal_every_card(Dice(1, 0))
 }
 
 test "a long menu, whose sums outgrow 16 bits, gets the plain version's totals" {
