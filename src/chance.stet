@@ -3,15 +3,18 @@
 // If nobody preferred any dish, each card's ranks would be as likely in one order as in another. So
 // a gap's chance is the share of reshuffles whose spread, from their best dish to their worst, is
 // at least as wide. Using the spread allows for all the pairs of dishes that could be compared.
-import parallel
+import cores
 import ./dice { Dice, lanes }
-import ./shuffle { Deck }
+import ./shuffle { Deck, Totals }
 
 pub type Threshold = Decimal(9) where 0 < it < 1, "has to be between 0 and 1, such as 0.05"
 pub type ShuffleCount = Int where it >= 1, "has to be at least 1"
 
 const units_in_one = 1_000_000_000
-const parallel_parts = 64
+
+// Many jobs let the cores finish together, but each has to be worth handing out.
+const max_jobs = 1024
+const min_ranks_per_job = 20_000
 
 // How many reshuffles had this spread, in doubled ranks.
 pub data Tally { spread: Size, count: Size }
@@ -25,32 +28,43 @@ pub fn Spreads.new(take tallies: List<Tally>) -> Spreads {
 
 // Reshuffles on all cores. Each batch has its own dice, so the number of cores doesn't matter.
 pub fn Spreads.measure(deck: Deck, shuffles: ShuffleCount, seed: Int) -> Spreads {
-  counts = parallel.fold(
-    shuffles.ceil_div(lanes),
-    parallel_parts,
+  batches = shuffles.ceil_div(lanes)
+  per_job = max(batches.ceil_div(max_jobs), min_ranks_per_job / (deck.rank_count() + 1) + 1)
+  counts = cores.fold(
+    List.filled_by(batches.ceil_div(per_job), job => job * per_job),
+    :any_order,
     Map<Int, Int>(),
-    (edit part, batch) => {
-      totals = deck.reshuffle(Dice(seed, batch))
-      for lane in 0..min(lanes, shuffles - batch * lanes) {
-        part.increment(spread_in(totals, lane))
-      }
-    },
+    first => count_spreads(deck, first, min(first + per_job, batches), shuffles, seed),
     (edit whole, take part) => {
       for spread, count in part { whole.get_or_insert(spread, 0) += count }
     },
   )
 
-  Spreads(counts.map((spread, count) => Tally { spread, count }))
+  Spreads(counts.map((spread, count) => Tally { spread, count }).sorted_by(tally => tally.spread))
 }
 
-fn spread_in(totals: [shuffle.Totals], lane: Int) -> Int {
-  var lowest = totals[0][lane], highest = lowest
-  for total in totals {
-    lowest = min(lowest, total[lane])
-    highest = max(highest, total[lane])
+// Counts how often each spread comes up in the batches `first..end`.
+fn count_spreads(deck: Deck, first: Int, end: Int, shuffles: Int, seed: Int) -> Map<Int, Int> {
+  var counts = Map<Int, Int>()
+  for batch in first..end {
+    spreads = spread_in_each_lane(deck.reshuffle(Dice(seed, batch)))
+    for spread in spreads[..min(lanes, shuffles - batch * lanes)] { counts.increment(spread) }
   }
 
-  highest - lowest
+  counts
+}
+
+simd fn spread_in_each_lane(totals: [Totals]) -> Totals {
+  var lowest = totals[0], highest = totals[0]
+  for total in totals {
+    for lane in 0..lanes {
+      lowest[lane] = min(lowest[lane], total[lane])
+      highest[lane] = max(highest[lane], total[lane])
+    }
+  }
+
+  for lane in 0..lanes { highest[lane] -= lowest[lane] }
+  highest
 }
 
 // The rule. The real tasting counts as one more arrangement, so that no chance is ever 0.

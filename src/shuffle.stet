@@ -40,6 +40,8 @@ pub fn Deck.new(doubled_ranks: [DoubledRank], dish_count: DishCount) -> Deck {
   Deck { dish_count, piles, draws, tables }
 }
 
+pub fn Deck.rank_count(self) -> Int { @dish_count * @piles.sum(pile => pile.count) }
+
 // The rank at position i has i + 1 places to go.
 fn plan_draws(dish_count: DishCount) -> List<Draw> {
   var draws = List<Draw>(), start = 1
