@@ -56,3 +56,23 @@ pub simd fn Network.sort(self, edit keys: [Row], edit tags: [Row]) {
 inline fn order(swaps: Bool, edit low: Int, edit high: Int) {
   (low, high) = (if swaps { high } else { low }, if swaps { low } else { high })
 }
+
+pub const small_lanes = 32
+
+// A row of items that are small enough to hold a key and its tag in 16 bits.
+pub type SmallRow = [u16; small_lanes]
+
+// Sorts each lane, smallest first.
+pub simd fn Network.sort_small(self, edit rows: [SmallRow]) {
+  require rows.size == @size
+
+  for step in @steps {
+    var low = rows[step.low], high = rows[step.high]
+    for lane in 0..small_lanes {
+      (low[lane], high[lane]) = (min(low[lane], high[lane]), max(low[lane], high[lane]))
+    }
+
+    rows[step.low] = low
+    rows[step.high] = high
+  }
+}

@@ -51,3 +51,11 @@ test "each lane is sorted by itself, and tags stay with their keys" (rows: List<
     expect Set.of(tags.map(row => row[lane])).size == rows.size
   }
 }
+
+test "each lane of small items is sorted by itself" (rows: List<SmallRow>) {
+  var sorted = copy rows
+  Network(rows.size).sort_small(edit sorted)
+  for lane in 0..small_lanes {
+    expect sorted.map(row => row[lane]) == rows.map(row => row[lane]).sorted()
+  }
+}
