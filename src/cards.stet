@@ -51,13 +51,11 @@ pub fn Cards.parse(text: Str) -> Cards {
   var cards = Cards { dishes: parse_menu(reader.row, reader.line) }
   var card = List<Int>(), first_lines = Map<Text, Int>()
   while reader.next() {
-    // Spreadsheets save an unused row as a line of commas, which is nobody's card.
-    if reader.row.all(cell => unicode.trim(cell).is_empty()) { continue }
-
     line = reader.line
-    parse_scores(reader.row[1..], cards.dishes, line, edit card)
+    if not cards.add_row(reader.row, line, edit card) { continue }
+
     name = unicode.trim(reader.row[0])
-    if cards.add(name, card) and not name.is_empty() {
+    if not name.is_empty() {
       first_line = first_lines.get_or_insert(name, line)
       if first_line != line {
         fail InvalidLine { line, problem: :repeated_customer(name, first_line) }
@@ -66,6 +64,21 @@ pub fn Cards.parse(text: Str) -> Cards {
   }
 
   cards
+}
+
+// Adds rows from the middle of a file. It's left to the caller to look for repeated customers.
+pub fn Cards.add_rows(edit self, text: Str) {
+  var reader = csv.reader(text, ','), card = List<Int>()
+  while reader.next() { _ = @add_row(reader.row, reader.line, edit card) }
+}
+
+// Returns true if the row is a complete card. `card` is scratch space.
+fn Cards.add_row(edit self, row: [Text], line: Int, edit card: List<Int>) -> Bool {
+  // Spreadsheets save an unused row as a line of commas, which is nobody's card.
+  if row.all(cell => unicode.trim(cell).is_empty()) { return false }
+
+  parse_scores(row[1..], @dishes, line, edit card)
+  @add(unicode.trim(row[0]), card)
 }
 
 // Keeps a card that has a score for every dish, and returns true. Any other is only counted.

@@ -1,0 +1,145 @@
+// Reads the commonest kind of card, 64 bytes at a time. Its scores are blank or have one or two
+// digits, and its name needs no trimming and has no quote inside it. Any other row is left to
+// cards.stet, which has the rules, so nothing here refuses a row.
+import hint
+import masks
+import unicode
+import ./network { Network, SmallRow, small_lanes }
+import ./ranks { DishCount }
+import ./small_ranks
+
+const window_size = 64
+
+// Text has to be followed by this many zeros, so that a load near its end needs no special case.
+pub const padding = window_size + 2
+
+// A complete card's scores and line ending have to fit in a window.
+const max_dishes = (window_size - 1) / 2
+
+// Where a customer's name is in the text.
+pub data Span { start: Size, size: Size }
+
+// `digits` has a row for each dish of the first 32 cards, then of the next 32, and so on. A lane
+// holds the two bytes that end a score, of which the first may be a comma.
+pub type QuickCards {
+  dish_count: DishCount,
+  pub readonly names: List<Span> = [],
+  digits: List<SmallRow> = [],
+  pub readonly excluded: Size = 0,
+}
+
+pub fn QuickCards.new(dish_count: DishCount) -> QuickCards { QuickCards { dish_count } }
+
+// A bit for each byte of a window that's of each kind. A stop is a quote, a CR or an LF.
+data Window { commas: u64, digits: u64, stops: u64 }
+
+inline fn Window.new(text: [u8], at: Size) -> Window {
+  bytes = text[at..at + window_size]
+  Window {
+    commas: masks.bitmask_x64(i => bytes[i] == ','),
+    digits: masks.bitmask_x64(i => bytes[i] -% '0' < 10),
+    stops: masks.bitmask_x64(i => (bytes[i] == '\n') | (bytes[i] == '\r') | (bytes[i] == '"')),
+  }
+}
+
+// Reads rows from `start`, which follows an LF, and returns the offset of the first that it leaves.
+// The text has to be UTF-8.
+pub simd fn QuickCards.read_rows(edit self, text: [u8], start: Size) -> Size {
+  require start >= 1
+
+  dish_count = @dish_count
+  if dish_count > max_dishes { return start }
+
+  var at = start
+  loop {
+    // The window is moved past a name that's quoted, or too long to leave room for the scores.
+    var base = at, window = Window(text, at)
+    var name = Span { start: at, size: window.commas.trailing_zeros() }
+    if window.stops == 0 or text[at] == '"' {
+      (name, base) = find_name(text, at) else return at
+      window = Window(text, base)
+    }
+
+    if window.stops == 0 { return at }
+    row_end = base + window.stops.trailing_zeros()
+    next = row_end + 1 + Int(text[row_end] == '\r')
+    if text[next - 1] != '\n' { return at }
+
+    in_row = (window.stops -% 1) & ~window.stops
+    commas = window.commas & in_row
+    in_cells = in_row & (commas | (0 -% commas))  // That's from the first comma on.
+    digits = window.digits & in_cells
+    is_simple = (digits != 0)
+      & (commas | digits == in_cells)
+      & (digits & (digits >> 1) & (digits >> 2) == 0)
+      & (commas.count_ones() <= dish_count)
+    if not is_simple or not is_trimmed(text, name) { return at }
+
+    last_digits = digits & ~(digits >> 1)
+    if last_digits.count_ones() == dish_count {
+      @add(name, text[base - 1..base + window_size + 1], last_digits)
+    } else {
+      @excluded += 1
+    }
+
+    at = next
+  }
+}
+
+// Returns the name that starts a row and the offset of the comma after it, if it's a simple one.
+fn find_name(text: [u8], at: Size) -> (Span, Size)? {
+  is_quoted = text[at] == '"'
+  start = at + Int(is_quoted)
+  size = try if is_quoted { text[start..].find('"') } else { text[start..].find_in(name_ends) }
+  comma = start + size + Int(is_quoted)
+  if text[comma] == ',' { (Span { start, size }, comma) } else { none }
+}
+
+const name_ends = ascii_set(",\"\r\n")
+
+inline fn is_trimmed(text: [u8], name: Span) -> Bool {
+  if name.size == 0 { return true }
+  if text[name.start] is '!'..='~' and text[name.start + name.size - 1] is '!'..='~' { return true }
+
+  hint.cold_path()
+  written = text[name.start..name.start + name.size].utf8() else panic("the text is UTF-8")
+  unicode.trim(written).size == name.size
+}
+
+// `bytes` starts one before the window, so the two bytes that end at a bit are at that bit's index.
+inline fn QuickCards.add(edit self, name: Span, bytes: [u8], last_digits: u64) {
+  require bytes.size == window_size + 2
+
+  lane = @names.size % small_lanes
+  if lane == 0 { @digits.grow_by(@dish_count, [0x3030; small_lanes]) }
+  @names.push(name)
+
+  var rest = last_digits
+  for edit row in @digits[@digits.size - @dish_count..] {
+    row[lane] = bytes.load_be16(rest.trailing_zeros())
+    rest &= rest -% 1
+  }
+}
+
+// Returns the doubled ranks, with a row for each dish of the first 32 cards, then of the next 32.
+// The last rows may have lanes that aren't cards.
+pub simd fn QuickCards.ranks(self) -> List<SmallRow> {
+  var rows = copy @digits
+  if rows.is_empty() { return rows }
+
+  for edit row in rows {
+    var scores = copy row
+    for lane in 0..small_lanes {
+      scores[lane] = 10 * (max(scores[lane] >> 8, '0') & 15) + (scores[lane] & 15)
+    }
+
+    row = scores
+  }
+
+  network = Network(@dish_count)
+  for batch in 0..rows.size / @dish_count {
+    small_ranks.rank_lanes(network, edit rows.chunk(batch, @dish_count))
+  }
+
+  rows
+}
