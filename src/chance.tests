@@ -1,5 +1,7 @@
+import ./ledger { Ledger }
+
 fn deck_of(cards: Int, card: [u16]) -> Deck {
-  Deck(List.filled(cards, copy card).flat_map(ranks => ranks), card.size)
+  Deck(Ledger.of(List.filled(cards, copy card).flat_map(ranks => ranks), card.size))
 }
 
 // Of 99 reshuffles, 4 spread as wide as 10, and 1 of those as wide as 12.
@@ -52,7 +54,7 @@ test "chances are near the exact ones, from every arrangement of three cards" {
   })
 
   // The margin is four standard errors.
-  spreads = Spreads.measure(Deck(cards.flat_map(card => card), 3), 10_000, 1)
+  spreads = Spreads.measure(Deck(Ledger.of(cards.flat_map(card => card), 3)), 10_000, 1)
   for gap in 0..=12 {
     expected = F64(exact.count(spread => spread >= gap)) / 216.0
     margin = 4.0 * (expected * (1.0 - expected) / 10_000.0).sqrt()

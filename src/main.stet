@@ -8,10 +8,11 @@ import io
 import system
 import ./cards { Cards, InvalidLine }
 import ./chance { ShuffleCount, Spreads, Threshold }
-import ./ranks { DoubledRank }
+import ./ledger { Ledger }
+import ./ranks
 import ./report
 import ./shuffle { Deck }
-import ./verdict { Verdict }
+import ./verdict { Standing, Verdict }
 
 // Ranks each customer's dish scores, and reports the clear favorites.
 data Options {
@@ -42,10 +43,11 @@ fn print(output: Str) {
   io.with_stdout(add => add(output)) catch e { fail Failure.write_failed("output was lost: {e}") }
 }
 
-fn judge(tasting: Cards, doubled_ranks: [DoubledRank], options: Options) -> Verdict {
-  deck = Deck(doubled_ranks, tasting.dish_count())
-  spreads = Spreads.measure(deck, options.shuffles, options.seed)
-  Verdict(verdict.add_up(tasting.dishes, doubled_ranks), spreads, options.threshold)
+fn judge(dishes: [Text], ledger: Ledger, options: Options) -> Verdict {
+  standings =
+    List.filled_by(dishes.size, at => Standing { dish: dishes[at], total: ledger.totals[at] })
+  spreads = Spreads.measure(Deck(ledger), options.shuffles, options.seed)
+  Verdict(standings, spreads, options.threshold)
 }
 
 fn run(options: Options) {
@@ -59,7 +61,8 @@ fn run(options: Options) {
     print(report.ranks_csv(tasting, doubled_ranks))
     io.print_error("Cards: {report.card_counts(tasting)}")
   } else {
-    print(report.summary(tasting, judge(tasting, doubled_ranks, options), options.seed))
+    ledger = Ledger.of(doubled_ranks, tasting.dish_count())
+    print(report.summary(tasting, judge(tasting.dishes, ledger, options), options.seed))
   }
 }
 

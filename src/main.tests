@@ -144,7 +144,7 @@ test "when scores are pure luck, a gap is called clear about as often as the thr
     for _ in 0..30 { rows.push([luck.below(5), luck.below(5), luck.below(5)]) }
     tasting = Cards.parse(csv_of(["A", "B", "C"], rows))
     options = Options { file: none, threshold: 0.1, shuffles: 99, seed, ranks: false }
-    decided = judge(tasting, ranks.rank_cards(tasting.scores, 3), options)
+    decided = judge(tasting.dishes, Ledger.of(ranks.rank_cards(tasting.scores, 3), 3), options)
     if decided.too_close_to_call() != [verdict.Group { first: 0, last: 2 }] { false_alarms += 1 }
   }
 

@@ -1,6 +1,7 @@
 // Reshuffles the ranks on every card, and adds up what each dish gets. Each lane of a vector holds
 // a separate reshuffle of the whole tasting.
 import ./dice { Choice, Dice, Row, lanes, pick }
+import ./ledger { Ledger }
 import ./ranks { DishCount, DoubledRank }
 import ./short_shuffle { Tables }
 
@@ -27,12 +28,10 @@ data Draw { start: u16, end: u16, choice: Choice }
 pub type Deck { dish_count: DishCount, piles: List<Pile>, draws: List<Draw>, tables: Tables? }
 
 // A deck forgets the order of the cards and of the dishes, so neither can affect a reshuffle.
-pub fn Deck.new(doubled_ranks: [DoubledRank], dish_count: DishCount) -> Deck {
-  require doubled_ranks.size % dish_count == 0
-
-  var counts = Map<List<DoubledRank>, Int>()
-  for card in doubled_ranks.chunks(dish_count) { counts.increment(card.sorted()) }
-  piles = counts.map((card, count) => Pile { ranks: card, count }).sorted_by(pile => pile.ranks[..])
+pub fn Deck.new(ledger: Ledger) -> Deck {
+  dish_count = DishCount(ledger.totals.size)
+  var piles = ledger.piles.map((card, count) => Pile { ranks: card, count })
+  piles.sort_by(pile => pile.ranks[..])
   draws = plan_draws(dish_count)
   suits_tables =
     dish_count <= short_shuffle.max_dishes and piles.sum(pile => pile.count) >= min_cards_for_tables

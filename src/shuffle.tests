@@ -37,7 +37,7 @@ fn untied_card(dish_count: DishCount) -> List<DoubledRank> {
 
 // Counts how often each value of `key` comes up, in 32 reshuffles of one card for each stream.
 fn tally(dish_count: DishCount, streams: Int, key: fn([Int]) -> Int) -> List<Int> {
-  deck = Deck(untied_card(dish_count), dish_count)
+  deck = Deck(Ledger.of(untied_card(dish_count), dish_count))
   var counts = Map<Int, Int>()
   for stream in 0..streams {
     totals = deck.reshuffle(Dice(7, stream))
@@ -61,7 +61,7 @@ type SmallMenu = Int where 2 <= it <= 12
 
 test "it gives the plain version's totals" (scores: List<u8>, dish_count: SmallMenu, seed: Int) {
   whole_cards = scores[..scores.size.round_down(dish_count)].map(score => Int(score % 5))
-  deck = Deck(ranks.rank_cards(whole_cards, dish_count), dish_count)
+  deck = Deck(Ledger.of(ranks.rank_cards(whole_cards, dish_count), dish_count))
   expected = plain_reshuffle(deck, Dice(seed, 0))
   expect deck.reshuffle(Dice(seed, 0)) == expected
   if dish_count <= short_shuffle.max_dishes {
@@ -82,25 +82,25 @@ test "a short menu gets the plain version's totals, with every pattern of ties" 
     cards.append(card_with_ties(dish_count, ties).repeat(1 + ties % 3))
   }
 
-  deck = Deck(cards, dish_count)
+  deck = Deck(Ledger.of(cards, dish_count))
   expect deck.piles.size == 1 << (dish_count - 1)
   expect deck.reshuffle_by_tables(Dice(3, 0)) == plain_reshuffle(deck, Dice(3, 0))
 }
 
 test "a short menu's pile gets the plain version's totals, wherever its last block ends" {
   (dish_count, cards) = (each(7, 8), each(16, 17, 127, 128, 129))
-  deck = Deck(untied_card(dish_count).repeat(cards), dish_count)
+  deck = Deck(Ledger.of(untied_card(dish_count).repeat(cards), dish_count))
   expect deck.reshuffle_by_tables(Dice(5, 0)) == plain_reshuffle(deck, Dice(5, 0))
 }
 
 // These cards' seven cuts have the same rise, so they fill its counter in 37 blocks.
 test "a pile that fills a counter gets the totals of dealing every card" {
-  deck = Deck(untied_card(8).repeat(5000), 8)
+  deck = Deck(Ledger.of(untied_card(8).repeat(5000), 8))
   expect deck.reshuffle_by_tables(Dice(1, 0)) == deck.deal_every_card(Dice(1, 0))
 }
 
 test "a long menu, whose sums outgrow 16 bits, gets the plain version's totals" {
-  deck = Deck(List.filled(200, untied_card(400)).flat_map(card => card), 400)
+  deck = Deck(Ledger.of(List.filled(200, untied_card(400)).flat_map(card => card), 400))
   totals = deck.reshuffle(Dice(1, 0))
   expect totals.all(total => total.all(sum => sum > 65_535))
   expect totals == plain_reshuffle(deck, Dice(1, 0))
@@ -108,7 +108,7 @@ test "a long menu, whose sums outgrow 16 bits, gets the plain version's totals" 
 
 // No real card is like these, but they stand for the luck of coming last on every card.
 test "the largest possible sums are carried in time" {
-  totals = Deck(List.filled(1024 * 64, DoubledRank(128)), 64).reshuffle(Dice(1, 0))
+  totals = Deck(Ledger.of(List.filled(1024 * 64, DoubledRank(128)), 64)).reshuffle(Dice(1, 0))
   expect totals.all(total => total == [1024 * 128; lanes])
 }
 
@@ -126,7 +126,7 @@ test "the draws place every rank once, by a choice of the right size" {
 
 test "a card keeps its own ranks" (scores: [u8; 9], seed: Int) {
   card = ranks.rank_cards(scores.map(score => Int(score % 6)), 9)
-  totals = Deck(card, 9).reshuffle(Dice(seed, 0))
+  totals = Deck(Ledger.of(card, 9)).reshuffle(Dice(seed, 0))
   for lane in 0..lanes {
     expect totals.map(total => DoubledRank(total[lane])).sorted() == card.sorted()
   }
@@ -134,8 +134,8 @@ test "a card keeps its own ranks" (scores: [u8; 9], seed: Int) {
 
 test "a deck has every card, in an order of its own" {
   expected = [Pile { ranks: [2, 4, 6], count: 2 }, Pile { ranks: [3, 3, 6], count: 1 }]
-  expect Deck([6, 3, 3, 2, 4, 6, 6, 2, 4], 3).piles == expected
-  expect Deck([4, 6, 2, 3, 3, 6, 2, 6, 4], 3).piles == expected
+  expect Deck(Ledger.of([6, 3, 3, 2, 4, 6, 6, 2, 4], 3)).piles == expected
+  expect Deck(Ledger.of([4, 6, 2, 3, 3, 6, 2, 6, 4], 3)).piles == expected
 }
 
 // A fair shuffle passes each limit here 999 times in 1,000, and the seed is fixed.

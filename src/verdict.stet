@@ -1,6 +1,5 @@
 // Decides which dishes are favorites, and which are too close to call.
 import ./chance { Spreads, Threshold, passes }
-import ./ranks { DoubledRank }
 
 // A dish and the total of its doubled ranks. A lower total is better.
 pub data Standing { dish: Text, total: Size }
@@ -35,18 +34,6 @@ spec fn is_best_first(standings: [Standing]) -> Bool {
   every later in 0..standings.size {
     every earlier in 0..later { standings[earlier].total <= standings[later].total }
   }
-}
-
-// Adds up each dish's ranks, which come one card after another.
-pub fn add_up(dishes: [Text], doubled_ranks: [DoubledRank]) -> List<Standing> {
-  require dishes.size >= 1, doubled_ranks.size % dishes.size == 0
-
-  var standings = dishes.map(dish => Standing { dish, total: 0 })
-  for card in doubled_ranks.chunks(dishes.size) {
-    for at, rank in card { standings[at].total += rank }
-  }
-
-  standings
 }
 
 pub fn Verdict.new(dishes: [Standing], take spreads: Spreads, threshold: Threshold) -> Verdict {

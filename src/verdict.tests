@@ -20,10 +20,6 @@ fn close_groups(totals: [Int]) -> List<Text> {
   verdict.too_close_to_call().map(group => names(verdict.standings[group.first..group.last + 1]))
 }
 
-test "each dish gets its own ranks" {
-  expect add_up(["A", "B", "C"], [2, 4, 6, 3, 6, 3]).map(standing => standing.total) == [5, 10, 9]
-}
-
 test "a favorite has to be clear of the next dish" {
   expect favorites([30, 20, 50]) == "B"
   expect favorites([29, 20, 50]) == ""

@@ -1,0 +1,29 @@
+import random
+import ./ranks
+
+type LaneMenu = Int where 2 <= it <= 31
+
+test "each dish gets its own ranks" { expect Ledger.of([2, 4, 6, 3, 6, 3], 3).totals == [5, 10, 9] }
+
+test "cards in lanes, and ledgers that are merged, add up as the cards do one by one" (
+  dish_count: LaneMenu,
+  size: u8,
+  seed: Int,
+) {
+  var luck = random.new(seed)
+  card_count = Int(size % 70)
+  scores = List.filled_by(card_count * dish_count, _ => luck.below(dish_count))
+  doubled_ranks = ranks.rank_cards(scores, dish_count)
+
+  var rows: List<SmallRow> = List.filled(card_count.ceil_div(32) * dish_count, [9; small_lanes])
+  for at, card in doubled_ranks.chunks(dish_count) {
+    for dish, rank in card { rows[at / 32 * dish_count + dish][at % 32] = rank }
+  }
+
+  var ledger = Ledger(dish_count)
+  ledger.add_lanes(rows, card_count)
+  expect ledger == Ledger.of(doubled_ranks, dish_count)
+
+  ledger.merge(Ledger.of(doubled_ranks, dish_count))
+  expect ledger == Ledger.of(doubled_ranks + doubled_ranks, dish_count)
+}
