@@ -8,10 +8,12 @@ import io
 import system
 import ./cards { Cards, InvalidLine }
 import ./chance { ShuffleCount, Spreads, Threshold }
+import ./input { Input }
 import ./ledger { Ledger }
 import ./ranks
 import ./report
 import ./shuffle { Deck }
+import ./tasting { Counts, NotUtf8, Tasting }
 import ./verdict { Standing, Verdict }
 
 // Ranks each customer's dish scores, and reports the clear favorites.
@@ -27,6 +29,17 @@ Options is cli.Cli { file as "FILE" }
 
 // The ways that a run can fail. Each one holds the message for the user.
 type Failure = bad_cards(Text) | read_failed(Text) | write_failed(Text)
+
+fn read_tasting(file: cli.FileOrDash?) -> Tasting {
+  Tasting.read(Input.open(file?.path())) catch e {
+    fail match e {
+      io.Error(error) => Failure.read_failed("{error}")
+      NotUtf8(_) => Failure.bad_cards("the cards aren't UTF-8 text")
+      InvalidLine(invalid) => Failure.bad_cards(invalid.message())
+      csv.ParseError(invalid) => Failure.bad_cards("{invalid}")
+    }
+  }
+}
 
 fn read_cards(file: cli.FileOrDash?) -> Cards {
   bytes = io.reader_or_stdin(file?.path()).read_all() catch e { fail Failure.read_failed("{e}") }
@@ -50,19 +63,24 @@ fn judge(dishes: [Text], ledger: Ledger, options: Options) -> Verdict {
   Verdict(standings, spreads, options.threshold)
 }
 
-fn run(options: Options) {
-  tasting = read_cards(options.file)
-  if tasting.customers.is_empty() {
-    fail Failure.bad_cards("there are no complete cards: {report.card_counts(tasting)}")
+fn require_cards(counts: Counts) {
+  if counts.used == 0 {
+    fail Failure.bad_cards("there are no complete cards: {report.card_counts(counts)}")
   }
+}
 
-  doubled_ranks = ranks.rank_cards(tasting.scores, tasting.dish_count())
+fn run(options: Options) {
   if options.ranks {
-    print(report.ranks_csv(tasting, doubled_ranks))
-    io.print_error("Cards: {report.card_counts(tasting)}")
+    cards = read_cards(options.file)
+    counts = Counts { used: cards.customers.size, excluded: cards.excluded }
+    require_cards(counts)
+    print(report.ranks_csv(cards, ranks.rank_cards(cards.scores, cards.dish_count())))
+    io.print_error("Cards: {report.card_counts(counts)}")
   } else {
-    ledger = Ledger.of(doubled_ranks, tasting.dish_count())
-    print(report.summary(tasting, judge(tasting.dishes, ledger, options), options.seed))
+    tasting = read_tasting(options.file)
+    require_cards(tasting.counts)
+    decided = judge(tasting.dishes, tasting.ledger, options)
+    print(report.summary(tasting.counts, decided, options.seed))
   }
 }
 

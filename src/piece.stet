@@ -1,9 +1,12 @@
 // The cards in a run of whole rows, which one core reads while the others read theirs.
 import ./cards { Cards }
+import ./fingerprints { Fingerprints, block_size, hash_name }
+import ./ledger { Ledger }
 import ./quick { QuickCards, Span, padding }
+import ./ranks
 
 // The rows can't be read by themselves. They may have a mistake, or begin or end inside a quote.
-pub type Unreadable {}
+pub data Unreadable {}
 
 // Each card is in `quick` or in `others`. For each of the others, `places` has the number of quick
 // cards that came before it.
@@ -14,16 +17,15 @@ pub type Piece {
   pub readonly places: List<Int>,
 }
 
-// `text` begins with the LF before its first row, and `menu` has the header and no cards.
+// Reads the rows that follow the first LF in `text`. `menu` has the header and no cards.
 pub fn Piece.read(take text: List<u8>, menu: Cards) -> Piece {
-  require text.first() == '\n'
-
-  if text.utf8() is none { fail Unreadable {} }
+  first_lf = text.find('\n') else return Piece.of_cards(menu)
+  if text[first_lf..].utf8() is none { fail Unreadable {} }
   end = text.size
   text.grow_by(padding, 0)
 
   var quick = QuickCards(menu.dish_count()), others = copy menu, places = List<Int>()
-  var at = quick.read_rows(text, 1)
+  var at = quick.read_rows(text, first_lf + 1)
   while at < end {
     // Find the run of rows that the quick reader leaves, and read on to the next such run.
     (start, place) = (at, quick.names.size)
@@ -52,6 +54,31 @@ pub fn Piece.used(self) -> Size { @quick.names.size + @others.customers.size }
 pub fn Piece.excluded(self) -> Size { @quick.excluded + @others.excluded }
 
 pub inline fn Piece.name(self, span: Span) -> [u8] { @text[span.start..span.start + span.size] }
+
+pub fn Piece.ledger(self) -> Ledger {
+  dish_count = @others.dish_count()
+  var ledger = Ledger.of(ranks.rank_cards(@others.scores, dish_count), dish_count)
+  ledger.add_lanes(@quick.ranks(), @quick.names.size)
+  ledger
+}
+
+// Cards with no name have no fingerprint, since any number of them may be counted.
+pub fn Piece.fingerprints(self) -> Fingerprints {
+  var hashes = List<u64>(), padded = List<u8>()
+  hashes.reserve(@used())
+  for name in @quick.names {
+    if name.size > 0 { hashes.push(hash_name(@text[name.start..], name.size)) }
+  }
+
+  for name in @others.customers {
+    padded.clear()
+    padded.extend(name)
+    padded.grow_by(block_size, 0)
+    if name.size > 0 { hashes.push(hash_name(padded, name.size)) }
+  }
+
+  Fingerprints(hashes)
+}
 
 // Returns the offset after the first LF from `start` on that isn't inside quotes, or else the end.
 pub fn row_end(text: [u8], start: Size) -> Size {

@@ -25,6 +25,8 @@ pub fn rank_cards(scores: [Int], dish_count: DishCount) -> List<DoubledRank> {
     result[at] == doubled_rank(scores[start..start + dish_count], score)
   }
 
+  if scores.is_empty() { return [] }  // A long menu's network takes time to build.
+
   network = Network(dish_count)
   var rows: List<Row> = List.filled(dish_count, [0; lanes])
   var dishes = copy rows, ranks = List<DoubledRank>()

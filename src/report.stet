@@ -4,13 +4,13 @@ import printf
 import unicode
 import ./cards { Cards }
 import ./ranks { DoubledRank, halved_text }
+import ./tasting { Counts }
 import ./verdict { Standing, Verdict }
 
 type MeanRank = Decimal(2)
 
-pub fn card_counts(cards: Cards) -> Text {
-  used = cards.customers.size
-  "{used.with_commas()} used, {cards.excluded.with_commas()} excluded as incomplete"
+pub fn card_counts(counts: Counts) -> Text {
+  "{counts.used.with_commas()} used, {counts.excluded.with_commas()} excluded as incomplete"
 }
 
 // Returns CSV with a row of ranks for each complete card. Customers may have typed their own names,
@@ -30,12 +30,12 @@ pub fn ranks_csv(cards: Cards, doubled_ranks: [DoubledRank]) -> Text {
   writer.take_text()
 }
 
-pub fn summary(cards: Cards, decided: Verdict, seed: Int) -> Text {
+pub fn summary(counts: Counts, decided: Verdict, seed: Int) -> Text {
   threshold = decided.threshold.text().without_trailing_zeros()
   shuffles = decided.spreads.shuffles.with_noun("reshuffle")
-  var text = "Cards: {card_counts(cards)}\n"
+  var text = "Cards: {card_counts(counts)}\n"
   text.add("Chance threshold: {threshold}, judged by {shuffles} with seed {seed}\n\n")
-  text.add(standings_table(decided, cards.customers.size))
+  text.add(standings_table(decided, counts.used))
   text.add("\n{favorites_line(decided)}\n")
   for group in decided.too_close_to_call() {
     text.add("Too close to call: {dish_names(decided.standings[group.first..group.last + 1])}\n")

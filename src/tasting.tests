@@ -1,0 +1,67 @@
+import csv
+import sim
+import ./cards { InvalidLine }
+import ./ranks
+import ./samples
+
+type SmallMenu = Int where 2 <= it <= 9
+type PieceSize = Int where 1 <= it <= 400
+
+// The plain version reads the whole file in order, and ranks every card the general way.
+fn expect_the_plain_tasting(bytes: [u8], piece_size: Size) {
+  input = Input.memory(copy bytes)
+  text = bytes.utf8() else {
+    expect Tasting.read(input, piece_size) fails NotUtf8 {}
+    return
+  }
+
+  plain = Cards.parse(text) catch e {
+    match e {
+      InvalidLine(expected) =>
+        expect Tasting.read(input, piece_size) fails InvalidLine(found) and found == expected
+      csv.ParseError(expected) =>
+        expect Tasting.read(input, piece_size) fails csv.ParseError(found) and found == expected
+    }
+
+    return
+  }
+
+  tasting = Tasting.read(input, piece_size)
+  dish_count = plain.dish_count()
+  expect tasting.dishes == plain.dishes
+  expect tasting.counts == Counts { used: plain.customers.size, excluded: plain.excluded }
+  expect tasting.ledger == Ledger.of(ranks.rank_cards(plain.scores, dish_count), dish_count)
+}
+
+test "any file gives the plain version's tasting" (dishes: SmallMenu, rows: u8, size: PieceSize) {
+  start = sim.one_of(["", "", "\u{feff}", "\r\n\n", "\u{feff}\n"])
+  expect_the_plain_tasting(
+    start + samples.header(dishes) + samples.any_rows(dishes, rows % 50),
+    size,
+  )
+}
+
+test "a damaged file gets the plain version's answer" (rows: u8, size: PieceSize) {
+  var bytes = (samples.header(3) + samples.any_rows(3, rows % 20)).into_bytes()
+  for _ in 0..=Sim.below(2) { samples.damage(edit bytes) }
+  expect_the_plain_tasting(bytes, size)
+}
+
+test "a repeated customer is found, however each card is written and wherever pieces end" {
+  spellings = ["Ann,1,2", "\"Ann\",1,2", " Ann ,1,2", "Ann,1.5,2"]
+  text = "who,A,B\n{spellings[each(0..4)]}\nBo,1,2\n{spellings[each(0..4)]}\n"
+  expect Tasting.read(:memory(text.into_bytes()), each(1, 100)) fails InvalidLine {
+    line: 4,
+    problem: :repeated_customer("Ann", 2),
+  }
+}
+
+test "a quoted line that looks like a card isn't one, wherever pieces end" {
+  expect_the_plain_tasting("who,A,B\n\"Ann\nBo,1,2\nCy\",2,1\n\"\nDi,1,2\n\",2,1\n", each(1..40))
+}
+
+test "an ordinary file is read in pieces, with no second look" {
+  text = "\r\nwho,A,{"B".repeat(5000)}\r\nAnn,1,2\r\n,1,2\r\n,2.5,1\r\nAnn,,1\r\n\"Bo, Lee\",3,3"
+  tasting = Tasting.read_in_pieces(:memory(text.into_bytes()), each(1..60))
+  expect tasting.counts == Counts { used: 4, excluded: 1 } and tasting.ledger.totals == [13, 11]
+}
