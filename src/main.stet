@@ -6,14 +6,14 @@ import cli
 import csv
 import io
 import system
-import ./cards { Cards, InvalidLine }
+import ./cards { InvalidLine }
 import ./chance { ShuffleCount, Spreads, Threshold }
 import ./input { Input }
 import ./ledger { Ledger }
-import ./ranks
+import ./ranks_csv
 import ./report
 import ./shuffle { Deck }
-import ./tasting { Counts, NotUtf8, Tasting }
+import ./tasting { Changed, NotUtf8, Purpose, Tasting }
 import ./verdict { Standing, Verdict }
 
 // Ranks each customer's dish scores, and reports the clear favorites.
@@ -27,11 +27,11 @@ data Options {
 
 Options is cli.Cli { file as "FILE" }
 
-// The ways that a run can fail. Each one holds the message for the user.
-type Failure = bad_cards(Text) | read_failed(Text) | write_failed(Text)
+// The ways that a run can fail. A Text is the message for the user.
+type Failure = bad_cards(Text) | read_failed(Text) | write_failed(Text) | pipe_closed
 
-fn read_tasting(file: cli.FileOrDash?) -> Tasting {
-  Tasting.read(Input.open(file?.path())) catch e {
+fn read_tasting(file: cli.FileOrDash?, purpose: Purpose) -> Tasting {
+  Tasting.read(Input.open(file?.path()), purpose) catch e {
     fail match e {
       io.Error(error) => Failure.read_failed("{error}")
       NotUtf8(_) => Failure.bad_cards("the cards aren't UTF-8 text")
@@ -41,19 +41,27 @@ fn read_tasting(file: cli.FileOrDash?) -> Tasting {
   }
 }
 
-fn read_cards(file: cli.FileOrDash?) -> Cards {
-  bytes = io.reader_or_stdin(file?.path()).read_all() catch e { fail Failure.read_failed("{e}") }
-  text = bytes.utf8() else fail Failure.bad_cards("the cards aren't UTF-8 text")
-  Cards.parse(text) catch e {
-    fail Failure.bad_cards(match e {
-      InvalidLine(invalid) => invalid.message()
-      csv.ParseError(invalid) => "{invalid}"
-    })
+fn print(output: [u8]) {
+  io.write_stdout(output) catch e {
+    fail if e.reason is :closed {
+      Failure.pipe_closed
+    } else {
+      Failure.write_failed("output was lost: {e}")
+    }
   }
 }
 
-fn print(output: Str) {
-  io.with_stdout(add => add(output)) catch e { fail Failure.write_failed("output was lost: {e}") }
+fn print_ranks(tasting: Tasting) {
+  print(ranks_csv.header(tasting.dishes))
+  tasting.list(ranks_csv.rows, print) catch e {
+    fail match e {
+      Failure(failure) => failure
+      io.Error(error) => Failure.read_failed("{error}")
+      Changed(_) => Failure.read_failed("the cards changed while they were being read")
+    }
+  }
+
+  io.print_error("Cards: {report.card_counts(tasting.counts)}")
 }
 
 fn judge(dishes: [Text], ledger: Ledger, options: Options) -> Verdict {
@@ -63,22 +71,15 @@ fn judge(dishes: [Text], ledger: Ledger, options: Options) -> Verdict {
   Verdict(standings, spreads, options.threshold)
 }
 
-fn require_cards(counts: Counts) {
-  if counts.used == 0 {
-    fail Failure.bad_cards("there are no complete cards: {report.card_counts(counts)}")
-  }
-}
-
 fn run(options: Options) {
+  tasting = read_tasting(options.file, if options.ranks { :listing } else { :report })
+  if tasting.counts.used == 0 {
+    fail Failure.bad_cards("there are no complete cards: {report.card_counts(tasting.counts)}")
+  }
+
   if options.ranks {
-    cards = read_cards(options.file)
-    counts = Counts { used: cards.customers.size, excluded: cards.excluded }
-    require_cards(counts)
-    print(report.ranks_csv(cards, ranks.rank_cards(cards.scores, cards.dish_count())))
-    io.print_error("Cards: {report.card_counts(counts)}")
+    print_ranks(tasting)
   } else {
-    tasting = read_tasting(options.file)
-    require_cards(tasting.counts)
     decided = judge(tasting.dishes, tasting.ledger, options)
     print(report.summary(tasting.counts, decided, options.seed))
   }
@@ -100,6 +101,8 @@ fn main() -> u8 {
       :bad_cards(message) => report_error(1, message)
       :read_failed(message) => report_error(2, message)
       :write_failed(message) => report_error(3, message)
+      // As after `| head`. The shell gives this code to a program that SIGPIPE ends.
+      :pipe_closed => 141
     }
   }
 

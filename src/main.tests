@@ -1,6 +1,8 @@
 // These tests run the real main on a simulated machine.
 import random
 import server/scenarios { CommandResult, run_command, write_file }
+import ./cards { Cards }
+import ./ranks
 
 const few_cards = "who,Soup,Pie,Salad\nAnn,9,10,8\nBo,2,2,1\nCy,5,,7\n"
 const sample: [u8] = embed "../sample.csv"
@@ -23,6 +25,22 @@ test "ranks are printed in menu order, from a file or standard input" with scena
     expect run_command("--ranks few.csv") == expected
     expect run_command("--ranks", input: few_cards) == expected
     expect run_command("--ranks -", input: few_cards) == expected
+  })
+}
+
+test "a file of several pieces is listed in order, or not at all" with scenarios {
+  names = List.filled_by(300, number => "{"n".repeat(1000)}{number}")
+  input = "who,A,B\n" + names.map(name => "{name},1,2\n").join("")
+  with_tool(() => {
+    write_file("long.csv", input)
+    expect run_command("--ranks long.csv") == CommandResult {
+      stdout: "customer,A,B\n" + names.map(name => "{name},2,1\n").join(""),
+      stderr: "Cards: 300 used, 0 excluded as incomplete\n",
+    }
+
+    write_file("long.csv", "{input}Ann,1,2,3\n")
+    expect run_command("--ranks long.csv")
+      == refusal(1, "line 302: this card has more cells than the header")
   })
 }
 

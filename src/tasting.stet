@@ -12,6 +12,9 @@ import ./piece { Piece, Unreadable }
 
 pub type NotUtf8 {}
 
+// The file was rewritten after it was checked.
+pub type Changed {}
+
 pub data Counts { used: Size = 0, excluded: Size = 0 }
 
 fn Counts.of(piece: Piece) -> Counts { Counts { used: piece.used(), excluded: piece.excluded() } }
@@ -21,28 +24,87 @@ fn Counts.add(edit self, more: Counts) {
   @excluded += more.excluded
 }
 
+// A report needs the ledger. A listing leaves it empty, and goes through the cards afterward.
+pub type Purpose = report | listing
+
+// The file cut into pieces, and its header as a menu with no cards.
+data Pieces { menu: Cards, starts: List<Size>, size: Size }
+
+type Source = in_pieces(Input, Pieces) | whole(Piece)
+
+// A file of cards that has been checked from end to end.
 pub type Tasting {
   pub readonly dishes: List<Text>,
   pub readonly counts: Counts,
   pub readonly ledger: Ledger,
+  source: Source,
 }
+
+// What some pieces hold.
+data Survey { counts: Counts, ledger: Ledger, names: List<Fingerprints> = [] }
 
 // A piece and what's made of it should fit in a core's cache. With a long menu it has to be larger,
 // to hold enough cards to fill the lanes.
 const default_piece_size = 1 << 17
 const piece_size_per_dish = 128
 
-pub fn Tasting.read(take input: Input, piece_size: Size? = none) -> Tasting {
-  quickly: Tasting? = Tasting.read_in_pieces(input, piece_size) catch Unreadable(_) { none }
-  if take quickly is some(tasting) { return tasting }
+pub fn Tasting.read(take input: Input, purpose: Purpose, piece_size: Size? = none) -> Tasting {
+  (pieces, survey) = survey_in_pieces(input, purpose, piece_size) catch Unreadable(_) {
+    bytes = input.into_bytes()
+    whole = Piece.of_cards(Cards.parse(bytes.utf8() else fail NotUtf8 {}))
+    Survey { counts, ledger, .. } = Survey.of(whole, purpose)
+    return Tasting { dishes: whole.others.dishes, counts, ledger, source: :whole(whole) }
+  }
 
-  bytes = input.into_bytes()
-  whole = Piece.of_cards(Cards.parse(bytes.utf8() else fail NotUtf8 {}))
-  Tasting { dishes: whole.others.dishes, counts: Counts.of(whole), ledger: whole.ledger() }
+  Tasting {
+    dishes: pieces.menu.dishes,
+    counts: survey.counts,
+    ledger: take survey.ledger,
+    source: :in_pieces(input, pieces),
+  }
 }
 
-// What some pieces hold.
-data Survey { counts: Counts, ledger: Ledger, names: List<Fingerprints> }
+// Passes `write` the text that `format` makes of each piece, in order. Reading the pieces again
+// takes about as long as keeping them would, and far less memory.
+pub fn Tasting.list<E: Copy>(
+  self,
+  format: concurrent fn(Piece) -> List<u8>,
+  write: concurrent fn([u8]) fails E,
+) {
+  match @source {
+    :whole(whole) => write(format(whole))
+    :in_pieces(input, pieces) => {
+      listed = cores.fold(
+        pieces.starts,
+        :in_order,
+        Counts {},
+        start => {
+          part = pieces.read(input, start) catch Unreadable(_) { fail Changed {} }
+          (Counts.of(part), format(part))
+        },
+        (edit total, take listing) => {
+          total.add(listing.0)
+          write(listing.1)
+        },
+      )
+
+      if listed != @counts { fail Changed {} }
+    }
+  }
+}
+
+fn Pieces.read(self, input: Input, start: Size) -> Piece {
+  Piece.read(input.read_piece(start, @size), @menu)
+}
+
+fn Survey.of(part: Piece, purpose: Purpose) -> Survey {
+  ledger = match purpose {
+    :report => part.ledger()
+    :listing => Ledger(part.others.dish_count())
+  }
+
+  Survey { counts: Counts.of(part), ledger }
+}
 
 fn Survey.merge(edit self, take other: Survey) {
   @counts.add(other.counts)
@@ -50,25 +112,26 @@ fn Survey.merge(edit self, take other: Survey) {
   @names.append(take other.names)
 }
 
-fn Tasting.read_in_pieces(input: Input, piece_size: Size?) -> Tasting {
+fn survey_in_pieces(input: Input, purpose: Purpose, piece_size: Size?) -> (Pieces, Survey) {
   (menu, header_size) = read_header(input)
   size = piece_size else max(default_piece_size, piece_size_per_dish * menu.dish_count())
-  var starts = List<Int>()
+  var starts = List<Size>()
   for start in header_size - 1..input.size() by size { starts.push(start) }
 
+  pieces = Pieces { menu, starts, size }
   survey = cores.fold(
-    starts,
+    pieces.starts,
     :any_order,
-    Survey { counts: Counts {}, ledger: Ledger(menu.dish_count()), names: [] },
+    Survey { counts: Counts {}, ledger: Ledger(pieces.menu.dish_count()) },
     start => {
-      piece = Piece.read(input.read_piece(start, size), menu)
-      Survey { counts: Counts.of(piece), ledger: piece.ledger(), names: [piece.fingerprints()] }
+      part = pieces.read(input, start)
+      Survey { ..Survey.of(part, purpose), names: [part.fingerprints()] }
     },
     (edit whole, take part) => whole.merge(part),
   )
 
   if fingerprints.has_match(survey.names) { fail Unreadable {} }
-  Tasting { dishes: menu.dishes, counts: survey.counts, ledger: survey.ledger }
+  (pieces, survey)
 }
 
 // Returns the menu with no cards, and the number of bytes up to the end of the header's line.

@@ -9,24 +9,29 @@ type PieceSize = Int where 1 <= it <= 400
 
 // The plain version reads the whole file in order, and ranks every card the general way.
 fn expect_the_plain_tasting(bytes: [u8], piece_size: Size) {
-  input = Input.memory(copy bytes)
   text = bytes.utf8() else {
-    expect Tasting.read(input, piece_size) fails NotUtf8 {}
+    expect Tasting.read(Input.memory(copy bytes), :report, piece_size) fails NotUtf8 {}
     return
   }
 
   plain = Cards.parse(text) catch e {
     match e {
-      InvalidLine(expected) =>
-        expect Tasting.read(input, piece_size) fails InvalidLine(found) and found == expected
-      csv.ParseError(expected) =>
-        expect Tasting.read(input, piece_size) fails csv.ParseError(found) and found == expected
+      InvalidLine(expected) => expect Tasting.read(
+        Input.memory(copy bytes),
+        :report,
+        piece_size,
+      ) fails InvalidLine(found) and found == expected
+      csv.ParseError(expected) => expect Tasting.read(
+        Input.memory(copy bytes),
+        :report,
+        piece_size,
+      ) fails csv.ParseError(found) and found == expected
     }
 
     return
   }
 
-  tasting = Tasting.read(input, piece_size)
+  tasting = Tasting.read(Input.memory(copy bytes), :report, piece_size)
   dish_count = plain.dish_count()
   expect tasting.dishes == plain.dishes
   expect tasting.counts == Counts { used: plain.customers.size, excluded: plain.excluded }
@@ -50,10 +55,11 @@ test "a damaged file gets the plain version's answer" (rows: u8, size: PieceSize
 test "a repeated customer is found, however each card is written and wherever pieces end" {
   spellings = ["Ann,1,2", "\"Ann\",1,2", " Ann ,1,2", "Ann,1.5,2"]
   text = "who,A,B\n{spellings[each(0..4)]}\nBo,1,2\n{spellings[each(0..4)]}\n"
-  expect Tasting.read(:memory(text.into_bytes()), each(1, 100)) fails InvalidLine {
-    line: 4,
-    problem: :repeated_customer("Ann", 2),
-  }
+  expect Tasting.read(
+    :memory(text.into_bytes()),
+    each(Purpose.all),
+    each(1, 100),
+  ) fails InvalidLine { line: 4, problem: :repeated_customer("Ann", 2) }
 }
 
 test "a quoted line that looks like a card isn't one, wherever pieces end" {
@@ -62,6 +68,16 @@ test "a quoted line that looks like a card isn't one, wherever pieces end" {
 
 test "an ordinary file is read in pieces, with no second look" {
   text = "\r\nwho,A,{"B".repeat(5000)}\r\nAnn,1,2\r\n,1,2\r\n,2.5,1\r\nAnn,,1\r\n\"Bo, Lee\",3,3"
-  tasting = Tasting.read_in_pieces(:memory(text.into_bytes()), each(1..60))
-  expect tasting.counts == Counts { used: 4, excluded: 1 } and tasting.ledger.totals == [13, 11]
+  (_, survey) = survey_in_pieces(:memory(text.into_bytes()), :report, each(1..60))
+  expect survey.counts == Counts { used: 4, excluded: 1 } and survey.ledger.totals == [13, 11]
+}
+
+test "a listing fails if the cards are no longer the ones that were checked" {
+  var tasting = Tasting.read(:memory(copy "who,A,B\nAnn,1,2\nBo,1,2\n".bytes), :listing, 8)
+  tasting.list(_ => [], _ => {})
+
+  :in_pieces(_, pieces) = tasting.source else panic("these cards can be read in pieces")
+  changed = each("who,A,B\nAnn,1,2\nBo,1, \n", "who,A,B\nAnn,1,2\nBo,1,x\n")
+  tasting.source = :in_pieces(:memory(copy changed.bytes), pieces)
+  expect tasting.list(_ => [], _ => {}) fails Changed {}
 }

@@ -40,7 +40,7 @@ plain_ranks() {
     }' cards.csv
 }
 
-for dishes in 2 7 40; do
+for dishes in 2 7 8 31 40; do
   make_cards 1003 "$dishes"
   plain_ranks > expected
   "$PROGRAM" --ranks cards.csv > out 2> err
@@ -70,6 +70,23 @@ make_cards 100000 8
 "$PROGRAM" cards.csv > out
 expect_line 'Cards: 99,000 used, 1,000 excluded as incomplete'
 expect_line 'Clear favorite: d2'
+
+# Its pieces are listed in order, from a file, a redirection or a pipe, on any number of cores.
+plain_ranks > expected
+"$PROGRAM" --ranks cards.csv 2> err | cmp expected -
+"$PROGRAM" --ranks < cards.csv 2> err | cmp expected -
+cat cards.csv | STET_CORES=1 "$PROGRAM" --ranks 2> err | cmp expected -
+
+# A reader that stops early ends it quietly.
+{ "$PROGRAM" --ranks cards.csv 2> err || echo "exit $?" > out; } | head -n 1 > first
+expect_line 'exit 141'
+[ ! -s err ]
+
+# A repeat at the far end is found before anything is printed.
+echo 'c1,1,2,3,4,5,6,7,8' >> cards.csv
+"$PROGRAM" --ranks cards.csv > listed 2> out && exit 1
+expect_line 'tasting: line 100002: "c1" already has a card, on line 2'
+[ ! -s listed ]
 
 # The longest menu.
 make_cards 3 32767
