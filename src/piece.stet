@@ -24,7 +24,7 @@ pub fn Piece.read(take text: List<u8>, menu: Cards) -> Piece {
   end = text.size
   text.grow_by(padding, 0)
 
-  var quick = QuickCards(menu.dish_count()), others = copy menu, places = List<Int>()
+  var quick = QuickCards(menu.dish_count(), end), others = copy menu, places = List<Int>()
   var at = quick.read_rows(text, first_lf + 1)
   while at < end {
     // Find the run of rows that the quick reader leaves, and read on to the next such run.

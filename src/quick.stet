@@ -28,17 +28,28 @@ pub type QuickCards {
   pub readonly excluded: Size = 0,
 }
 
-pub fn QuickCards.new(dish_count: DishCount) -> QuickCards { QuickCards { dish_count } }
+// Makes room for as many cards as a text of this size could have.
+pub fn QuickCards.new(dish_count: DishCount, text_size: Size = 0) -> QuickCards {
+  var cards = QuickCards { dish_count }
+  if dish_count <= max_dishes {
+    most = text_size / (2 * dish_count + 1)
+    cards.names.reserve(most)
+    cards.digits.reserve(most.ceil_div(small_lanes) * dish_count)
+  }
 
-// A bit for each byte of a window that's of each kind. A stop is a quote, a CR or an LF.
-data Window { commas: u64, digits: u64, stops: u64 }
+  cards
+}
+
+// A bit for each byte of a window that's of each kind.
+data Window { commas: u64, digits: u64, lfs: u64, quotes_and_crs: u64 }
 
 inline fn Window.new(text: [u8], at: Size) -> Window {
   bytes = text[at..at + window_size]
   Window {
     commas: masks.bitmask_x64(i => bytes[i] == ','),
     digits: masks.bitmask_x64(i => bytes[i] -% '0' < 10),
-    stops: masks.bitmask_x64(i => (bytes[i] == '\n') | (bytes[i] == '\r') | (bytes[i] == '"')),
+    lfs: masks.bitmask_x64(i => bytes[i] == '\n'),
+    quotes_and_crs: masks.bitmask_x64(i => (bytes[i] == '"') | (bytes[i] == '\r')),
   }
 }
 
@@ -55,25 +66,23 @@ pub simd fn QuickCards.read_rows(edit self, text: [u8], start: Size) -> Size {
     // The window is moved past a name that's quoted, or too long to leave room for the scores.
     var base = at, window = Window(text, at)
     var name = Span { start: at, size: window.commas.trailing_zeros() }
-    if window.stops == 0 or text[at] == '"' {
+    if window.lfs == 0 or text[at] == '"' {
       (name, base) = find_name(text, at) else return at
       window = Window(text, base)
     }
 
-    if window.stops == 0 { return at }
-    row_end = base + window.stops.trailing_zeros()
-    next = row_end + 1 + Int(text[row_end] == '\r')
-    if text[next - 1] != '\n' { return at }
-
-    in_row = (window.stops -% 1) & ~window.stops
+    // Only the LF decides where the next row is, so the processor can start on that row early.
+    if window.lfs == 0 { return at }
+    lf = base + window.lfs.trailing_zeros()
+    in_row = ((window.lfs -% 1) & ~window.lfs) >> Int(text[lf - 1] == '\r')
     commas = window.commas & in_row
     in_cells = in_row & (commas | (0 -% commas))  // That's from the first comma on.
     digits = window.digits & in_cells
-    is_simple = (digits != 0)
-      & (commas | digits == in_cells)
-      & (digits & (digits >> 1) & (digits >> 2) == 0)
-      & (commas.count_ones() <= dish_count)
-    if not is_simple or not is_trimmed(text, name) { return at }
+    misfits = (window.quotes_and_crs & in_row)
+      | (in_cells & ~(commas | digits))
+      | (digits & (digits >> 1) & (digits >> 2))
+    if misfits != 0 or digits == 0 or commas.count_ones() > dish_count { return at }
+    if not is_trimmed(text, name) { return at }
 
     last_digits = digits & ~(digits >> 1)
     if last_digits.count_ones() == dish_count {
@@ -82,7 +91,7 @@ pub simd fn QuickCards.read_rows(edit self, text: [u8], start: Size) -> Size {
       @excluded += 1
     }
 
-    at = next
+    at = lf + 1
   }
 }
 

@@ -45,7 +45,7 @@ data Survey { counts: Counts, ledger: Ledger, names: List<Fingerprints> = [] }
 
 // A piece and what's made of it should fit in a core's cache. With a long menu it has to be larger,
 // to hold enough cards to fill the lanes.
-const default_piece_size = 1 << 17
+const default_piece_size = 1 << 18
 const piece_size_per_dish = 128
 
 pub fn Tasting.read(take input: Input, purpose: Purpose, piece_size: Size? = none) -> Tasting {
