@@ -1,6 +1,5 @@
 // Random numbers, a vector at a time. These are 16 xoshiro128++ generators side by side
 // (prng.di.unimi.it), and each one's result is split between two lanes.
-import hint
 import masks
 import random
 
@@ -85,7 +84,6 @@ inline fn Dice.rolls_where(edit self, is_fair: fn(u16) -> Bool) -> Row {
   var rolls = @roll()
   var unfair = masks.bitmask_x32(lane => not is_fair(rolls[lane]))
   while unfair != 0 {
-    hint.cold_path()
     fresh = @roll()
     for lane in 0..lanes {
       rolls[lane] = if unfair & (u32(1) << lane) == 0 { rolls[lane] } else { fresh[lane] }

@@ -1,7 +1,6 @@
 // Reads the commonest kind of card, 64 bytes at a time. Its scores are blank or have one or two
 // digits, and its name needs no trimming and has no quote inside it. Any other row is left to
 // cards.stet, which has the rules, so nothing here refuses a row.
-import hint
 import masks
 import unicode
 import ./network { Network, SmallRow, small_lanes }
@@ -110,7 +109,6 @@ inline fn is_trimmed(text: [u8], name: Span) -> Bool {
   if name.size == 0 { return true }
   if text[name.start] is '!'..='~' and text[name.start + name.size - 1] is '!'..='~' { return true }
 
-  hint.cold_path()
   written = text[name.start..name.start + name.size].utf8() else panic("the text is UTF-8")
   unicode.trim(written).size == name.size
 }
