@@ -3,6 +3,7 @@
 ## Open questions
 - **How many dishes can be favorites?** SPEC.md speaks of "clear favorites", and of "a favorite". Here they are the smallest leading group that is clearly ahead of every other dish, as long as that group is at most half of the menu. So five equal dishes and one bad one give no favorite, and not five.
 - **Is a customer with two complete cards a mistake?** Here it is, and the file is refused, since that person would count twice. Cards with no customer's name are all counted.
+- **May a new version change what a seed gives?** Here it may not, so every card still gets its own rolls in every reshuffle, and that's nearly all of a report's time. Drawing each pile of like cards' totals at once would be as fair, and much quicker on millions of cards, but the chances' last digits would change, and with them a verdict that's near the threshold.
 
 ## Rules that must always hold
 1. My ranks follow my scores, and each rank ends up beside the dish that earned it.
@@ -24,4 +25,5 @@
 - A chance is (1 + the reshuffles with a gap as wide) / (1 + all reshuffles). It passes if it's at most the threshold, and is printed rounded up.
 - The threshold is above 0 and below 1. A run with too few reshuffles for any lead to pass it is refused.
 - Dishes with the same total are listed by name.
+- `--ranks` prints nothing until the whole file has been checked, and then reads it again. If by then it has been rewritten so that a card can't be read or the counts differ, the run ends with 2, and may have printed some rows. Rows that are added after a run starts are left out.
 - `--ranks` prints the count of cards on standard error, and puts a ' before a name that a spreadsheet would run as a formula. Control characters in names are printed as U+FFFD.

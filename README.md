@@ -39,18 +39,31 @@ It exits with 0 whether or not there's a favorite, 1 for cards that can't be use
 - Each **too close to call** line lists dishes with no clear gap between any two. A dish can be on several lines. It doesn't mean that they're equally good, only that these cards can't tell them apart.
 
 ## How it works
-A sorting network sorts eight cards at once, one in each vector lane. Two sweeps turn the sorted scores into doubled ranks, and the same network sorts those back into menu order. The reshuffles run 32 at a time in 16-bit lanes, on all cores.
+The file is read in pieces, on all cores. A vector scanner takes the cards whose scores are whole numbers below 100, and a CSV reader takes the rest. Names are compared by their fingerprints. If a piece has a mistake or two fingerprints match, the CSV reader goes through the whole file in order, and it decides whether to refuse it.
 
-With 9,999 reshuffles on four cores with AVX-512, 5,000 cards of six dishes take about 25 ms, and a million cards of eight take 4 s and 200 MB. With AVX2 it takes up to twice as long.
+A sorting network sorts many cards at once, one in each vector lane: 32 from the scanner, or eight of the others. Two sweeps turn the sorted scores into doubled ranks, and the same network sorts those back into menu order.
+
+The reshuffles run 32 at a time, on all cores. For 200 or more cards of up to eight dishes, tables follow where each card's best ranks go, which gives the same totals as dealing them out one by one.
+
+These times are for cards of eight dishes, on four cores with AVX-512. With AVX2 the reshuffles take about four times as long.
+
+| Cards | Options | Time | Memory |
+|-|-|-|-|
+| 20,000 | `--shuffles 999999` | 1.2 s | 5 MB |
+| 2,000,000 | | 1.1 s | 19 MB |
+| 2,000,000 | `--ranks` | 0.06 s | 18 MB |
+
+Input from a pipe is also kept in memory. A file that has to be read in order takes about a second and 440 MB for 2,000,000 cards. That includes a valid one, if a quoted name has a line break just where a piece ends.
 
 ## What's proved
 - Given the dishes' rank totals and the reshuffles' spreads, a favorite's lead over every dish that isn't one passes the threshold. If a dish in the top half has a clear lead over the next one, there's always a favorite, and a dish is never chosen over one that did as well or better. Working out those totals and spreads, and printing the verdict, are only tested.
-- Once a card's scores are read, it's kept whole if it has one for every dish, and otherwise it's counted as excluded and adds no scores. Reading them is only tested.
+- Once the CSV reader has read a card's scores, the card is kept whole if it has one for every dish, and otherwise it's counted as excluded and adds no scores. Reading them is only tested, and so is all that the vector scanner does, which is how most cards are read.
 - By the definition of a rank, raising all of a card's scores equally changes nothing, a higher score ranks better, and every card's ranks have the same total, whatever its ties. That the vector code follows this definition is only tested.
 
 ## What's only tested
 - The networks sort every list of up to 20 items, and generated lists besides. Ranks match a plain version on every card of up to five dishes, and on generated cards.
-- Reshuffles match a plain version, and their orders are evenly spread. Chances are near the exact ones on small tastings, and random scores raise false alarms at about the threshold's rate.
+- The scanner, the pieces and the rows of `--ranks` match plain versions that use only the CSV reader and writer, on generated files. So do the refusals of damaged files and repeated customers.
+- Reshuffles match a plain version, with the tables checked for every outcome, and a seed gives the report that was recorded for it. The reshuffles' orders are evenly spread. Chances are near the exact ones on small tastings, and random scores raise false alarms at about the threshold's rate.
 - The dishes that are too close to call, and that sorting the rows or columns doesn't change the report.
 
-Indexes and totals that aren't proved safe are checked as the program runs, apart from the reshuffles' 16-bit running sums, which are tested at their largest.
+Indexes and totals that aren't proved safe are checked as the program runs, apart from the reshuffles' 8-bit and 16-bit running sums, which are tested at their largest.
