@@ -4,6 +4,7 @@
 // a gap's chance is the share of reshuffles whose spread, from their best dish to their worst, is
 // at least as wide. Using the spread allows for all the pairs of dishes that could be compared.
 import cores
+import decimal
 import ./dice { Dice, lanes }
 import ./shuffle { Deck, Totals }
 
@@ -83,11 +84,48 @@ pub fn Spreads.is_clear(self, gap: Int, threshold: Threshold) -> Bool {
 // Writes a gap's chance with at least as many places as the threshold. It's rounded up, so it looks
 // as if it passes only when it does.
 pub fn Spreads.chance_text(self, gap: Int, threshold: Threshold) -> Text {
-  places = max(4, threshold.text().without_trailing_zeros().size - "0.".size)
-  scale = Int(10).pow(places)
-  scaled =
-    scale.mul_div(@count_as_wide(gap) + 1, @shuffles + 1, :up) else panic("a chance is at most 1")
-  "{scaled / scale}.{(scaled % scale).zero_pad(places)}"
+  claim any places in 4..10 {
+    any shown: Size {
+      result == fixed_point_text(shown, places)
+        and (shown * pow10(9 - places) <= threshold.units) == passes(self, gap, threshold)
+    }
+  }
+
+  places = places_for(threshold)
+  shown = Int(10).pow(places).mul_div(@count_as_wide(gap) + 1, @shuffles + 1, :up)
+    else panic("a chance is at most 1")
+  proof rounding_up_is_honest(
+    @count_as_wide(gap) + 1,
+    @shuffles + 1,
+    shown,
+    places,
+    threshold.units,
+  )
+  decimal.text(shown, places)
+}
+
+type Places = Int where 4 <= it <= 9
+
+fn places_for(threshold: Threshold) -> Places {
+  claim threshold.units % pow10(9 - result) == 0
+
+  for places in 4..9 {
+    if threshold.units % Int(10).pow(9 - places) == 0 { return places }
+  }
+
+  9
+}
+
+// A share that's rounded up to a limit's places, or more, stays on the same side of that limit.
+proof fn rounding_up_is_honest(part: Int, whole: Int, shown: Int, places: Places, limit: Int) {
+  require whole > 0, limit > 0, limit % pow10(9 - places) == 0
+  require (shown - 1) * whole < part * pow10(places) <= shown * whole
+  claim (shown * pow10(9 - places) <= limit) == (part * 1_000_000_000 <= limit * whole) by {
+    cases places
+  }
+
+  scaling_keeps_order(shown, limit / pow10(9 - places), whole)
+  scaling_keeps_order(limit / pow10(9 - places), shown - 1, whole)
 }
 
 fn Spreads.count_as_wide(self, gap: Int) -> Int {

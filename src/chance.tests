@@ -28,6 +28,13 @@ test "a chance counts the real tasting, and is rounded up" {
   expect thirds.chance_text(1, 0.333334) == "0.333334"
 }
 
+test "a chance has as many places as the threshold needs" {
+  thirds = Spreads([Tally { spread: 0, count: 2 }])
+  expect thirds.chance_text(1, 0.0001) == "0.3334" and thirds.chance_text(1, 0.00001) == "0.33334"
+  expect thirds.chance_text(1, 0.33333333) == "0.33333334"
+  expect thirds.chance_text(0, 0.999999999) == "1.000000000"
+}
+
 test "it reshuffles exactly as often as it's asked to" {
   shuffles = each(1, 31, 32, 33, 2100)
   expect Spreads.measure(deck_of(2, [2, 4]), shuffles, 1).shuffles == shuffles

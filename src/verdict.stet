@@ -67,11 +67,52 @@ pub fn Verdict.gap(self, ahead: Size, behind: Size) -> Int {
   @standings[behind].total - @standings[ahead].total
 }
 
+spec fn Verdict.are_close(self, ahead: Int, behind: Int) -> Bool {
+  require 0 <= ahead <= behind < @standings.size
+
+  not passes(@spreads, @standings[behind].total - @standings[ahead].total, @threshold)
+}
+
+spec fn share_a_group(groups: [Group], ahead: Int, behind: Int) -> Bool {
+  any group in groups { group.first <= ahead and behind <= group.last }
+}
+
 // Returns each longest run of dishes in which no gap is clear. Runs can overlap, since a dish may
 // be close to both of its neighbors while they're clearly apart.
 pub fn Verdict.too_close_to_call(self) -> List<Group> {
+  // Two dishes share a group exactly when the gap between them doesn't pass the threshold.
+  claim every behind in 0..@standings.size {
+    every ahead in 0..behind {
+      share_a_group(result, ahead, behind) == @are_close(ahead, behind)
+    }
+  }
+
+  // No group is a single dish, or a part of another group.
+  claim every group in result { group.first < group.last < @standings.size }
+  claim every later in 0..result.size {
+    every earlier in 0..later {
+      result[earlier].first < result[later].first and result[earlier].last < result[later].last
+    }
+  }
+
   var groups = List<Group>(), last = 0
   for first in 0..@standings.size {
+    invariant every group in groups {
+      group.first < first
+        and group.first < group.last <= last
+        and @are_close(group.first, group.last)
+    }
+
+    invariant every ahead in 0..first {
+      every behind in ahead + 1..@standings.size {
+        if @are_close(ahead, behind) { share_a_group(groups, ahead, behind) }
+      }
+    }
+
+    invariant last < first
+      or last == 0
+      or (groups.size > 0 and groups[groups.size - 1].last == last)
+
     reached = max(last, first)
     last = reached
     while last + 1 < @standings.size and not @spreads.is_clear(@gap(first, last + 1), @threshold) {
