@@ -29,35 +29,174 @@ pub fn Spreads.new(take tallies: List<Tally>) -> Spreads {
 
 // Reshuffles on all cores. Each batch has its own dice, so the number of cores doesn't matter.
 pub fn Spreads.measure(deck: Deck, shuffles: ShuffleCount, seed: Int) -> Spreads {
+  // Each of the reshuffles that were asked for is counted once, by its own spread.
+  claim result.shuffles == shuffles
+  claim every gap: Int {
+    result.as_wide(gap) == reshuffles_as_wide(deck, seed, 0, shuffles, gap)
+  }
+
   batches = shuffles.ceil_div(lanes)
   per_job = max(batches.ceil_div(max_jobs), min_ranks_per_job / (deck.rank_count() + 1) + 1)
-  counts = cores.fold(
-    List.filled_by(batches.ceil_div(per_job), job => job * per_job),
-    :any_order,
-    Map<Int, Int>(),
-    first => count_spreads(deck, first, min(first + per_job, batches), shuffles, seed),
-    (edit whole, take part) => {
-      for spread, count in part { whole.get_or_insert(spread, 0) += count }
-    },
-  )
+  jobs = plan_jobs(shuffles, per_job * lanes)
+  counts = count_in_jobs(deck, seed, jobs)
+  prove every gap: Int {
+    counted_as_wide(counts, gap) == reshuffles_as_wide(deck, seed, 0, shuffles, gap)
+  } by {
+    jobs_add_up(deck, seed, jobs, shuffles, gap)
+  }
 
+  proof jobs_add_up(deck, seed, jobs, shuffles, 0)
   Spreads(counts.map((spread, count) => Tally { spread, count }).sorted_by(tally => tally.spread))
 }
 
-// Counts how often each spread comes up in the batches `first..end`.
-fn count_spreads(deck: Deck, first: Int, end: Int, shuffles: Int, seed: Int) -> Map<Int, Int> {
+spec fn Spreads.as_wide(self, gap: Int) -> Int {
+  @tallies.sum(tally => if tally.spread >= gap { tally.count } else { 0 })
+}
+
+// How many of the reshuffles `first..end` spread at least as wide as `gap`.
+spec fn reshuffles_as_wide(deck: Deck, seed: Int, first: Int, end: Int, gap: Int) -> Int {
+  range_list(first, end).count(number => nth_spread(deck, seed, number) >= gap)
+}
+
+spec fn nth_spread(deck: Deck, seed: Int, number: Int) -> Int {
+  if not (0 <= number <= Int.max_value()) { return 0 }
+  if batch_spreads(deck, seed, number / lanes) is some(spreads) {
+    spreads[number % lanes]
+  } else {
+    0
+  }
+}
+
+// This is never none. It's optional so that a claim can call it without knowing that it returns.
+fn batch_spreads(deck: Deck, seed: Int, batch: Int) -> Totals? {
+  spread_in_each_lane(deck.reshuffle(Dice(seed, batch)))
+}
+
+// The reshuffles `first..end`, which one core makes.
+data Job { first: Int, end: Int } where 0 <= first < end and first % lanes == 0
+
+spec fn cover(jobs: [Job], end: Int) -> Bool {
+  decreases jobs.size
+
+  last = jobs.last() else return end == 0
+  last.end == end and cover(jobs[..jobs.size - 1], last.first)
+}
+
+fn plan_jobs(shuffles: ShuffleCount, per_job: Int) -> List<Job> {
+  require per_job > 0, per_job % lanes == 0
+  claim cover(result, shuffles)
+
+  var jobs = List<Job>(), first = 0
+  while first < shuffles {
+    invariant cover(jobs, first) and first <= shuffles and (first == shuffles or first % lanes == 0)
+
+    end = first + min(per_job, shuffles - first)
+    jobs.push(Job { first, end })
+    first = end
+  }
+
+  jobs
+}
+
+proof fn jobs_add_up(deck: Deck, seed: Int, jobs: [Job], end: Int, gap: Int) {
+  require cover(jobs, end)
+  decreases jobs.size
+  claim jobs.sum(job => job.end - job.first) == end
+  claim jobs.sum(job => reshuffles_as_wide(deck, seed, job.first, job.end, gap))
+    == reshuffles_as_wide(deck, seed, 0, end, gap)
+
+  if jobs.last() is some(last) {
+    jobs_add_up(deck, seed, jobs[..jobs.size - 1], last.first, gap)
+    range_list_join(0, last.first, end)
+  }
+}
+
+spec fn counted_as_wide(counts: Map<Int, Int>, gap: Int) -> Int {
+  counts.entry_list().sum(entry => if entry.key >= gap { entry.value } else { 0 })
+}
+
+spec fn counted(counts: Map<Int, Int>) -> Int { counts.entry_list().sum(entry => entry.value) }
+
+// The results are merged in order, since only then can a proof tell that each is merged once.
+fn count_in_jobs(deck: Deck, seed: Int, jobs: [Job]) -> Map<Int, Int> {
+  claim counted(result) == jobs.sum(job => job.end - job.first)
+  claim every gap: Int {
+    counted_as_wide(result, gap)
+      == jobs.sum(job => reshuffles_as_wide(deck, seed, job.first, job.end, gap))
+  }
+
+  cores.fold(
+    jobs,
+    :in_order,
+    Map<Int, Int>(),
+    job => count_spreads(deck, seed, job),
+    (edit whole, take part) => add_counts(edit whole, part),
+  )
+}
+
+fn add_counts(edit whole: Map<Int, Int>, part: Map<Int, Int>) {
+  claim counted(whole) == counted(old whole) + counted(part)
+  claim every gap: Int {
+    counted_as_wide(whole, gap) == counted_as_wide(old whole, gap) + counted_as_wide(part, gap)
+  }
+
+  for spread, count in part { whole.get_or_insert(spread, 0) += count }
+}
+
+// Counts how often each spread comes up in a job's reshuffles.
+fn count_spreads(deck: Deck, seed: Int, job: Job) -> Map<Int, Int> {
+  claim counted(result) == job.end - job.first
+  claim every gap: Int {
+    counted_as_wide(result, gap) == reshuffles_as_wide(deck, seed, job.first, job.end, gap)
+  }
+
   var counts = Map<Int, Int>()
-  for batch in first..end {
-    spreads = spread_in_each_lane(deck.reshuffle(Dice(seed, batch)))
-    for spread in spreads[..min(lanes, shuffles - batch * lanes)] { counts.increment(spread) }
+  for batch in job.first / lanes..job.end.ceil_div(lanes) {
+    invariant counted(counts) == min(batch * lanes, job.end) - job.first
+    invariant every gap: Int {
+      counted_as_wide(counts, gap)
+        == reshuffles_as_wide(deck, seed, job.first, min(batch * lanes, job.end), gap)
+    }
+
+    spreads = batch_spreads(deck, seed, batch) else panic("every batch has its spreads")
+    for lane in 0..min(lanes, job.end - batch * lanes) {
+      invariant counted(counts) == batch * lanes + lane - job.first
+      invariant every gap: Int {
+        counted_as_wide(counts, gap)
+          == reshuffles_as_wide(deck, seed, job.first, batch * lanes + lane, gap)
+      }
+
+      prove nth_spread(deck, seed, batch * lanes + lane) == spreads[lane]
+      counts.get_or_insert(spreads[lane], 0) += 1
+    }
   }
 
   counts
 }
 
+// A spread is the widest gap between any two dishes' totals.
+spec fn is_spread(totals: [Totals], lane: Int, spread: Int) -> Bool {
+  require 0 <= lane < lanes
+
+  (every a in totals {
+    every b in totals { a[lane] - b[lane] <= spread }
+  })
+    and any a in totals {
+      any b in totals { a[lane] - b[lane] == spread }
+    }
+}
+
 simd fn spread_in_each_lane(totals: [Totals]) -> Totals {
+  claim every lane in 0..lanes { is_spread(totals, lane, result[lane]) }
+
   var lowest = totals[0], highest = totals[0]
-  for total in totals {
+  for at, total in totals {
+    invariant every lane in 0..lanes {
+      (every dish in 0..at { lowest[lane] <= totals[dish][lane] <= highest[lane] })
+        and (any dish in 0..totals.size { totals[dish][lane] == lowest[lane] })
+        and (any dish in 0..totals.size { totals[dish][lane] == highest[lane] })
+    }
+
     for lane in 0..lanes {
       lowest[lane] = min(lowest[lane], total[lane])
       highest[lane] = max(highest[lane], total[lane])
@@ -70,8 +209,7 @@ simd fn spread_in_each_lane(totals: [Totals]) -> Totals {
 
 // The rule. The real tasting counts as one more arrangement, so that no chance is ever 0.
 pub spec fn passes(spreads: Spreads, gap: Int, threshold: Threshold) -> Bool {
-  as_wide = spreads.tallies.sum(tally => if tally.spread >= gap { tally.count } else { 0 })
-  (as_wide + 1) * 1_000_000_000 <= threshold.units * (spreads.shuffles + 1)
+  (spreads.as_wide(gap) + 1) * 1_000_000_000 <= threshold.units * (spreads.shuffles + 1)
 }
 
 // Returns true if the chance of this gap is at most the threshold.
