@@ -3,9 +3,9 @@
 // cards.stet, which has the rules, so nothing here refuses a row.
 import masks
 import unicode
-import ./network { Network, SmallRow, small_lanes }
-import ./ranks { DishCount }
-import ./small_ranks
+import ./network { SmallRow, small_lanes }
+import ./ranks { DishCount, ranks_of }
+import ./small_ranks { card_in_lanes }
 
 const window_size = 64
 
@@ -21,11 +21,12 @@ pub data Span { start: Size, size: Size }
 // `digits` has a row for each dish of the first 32 cards, then of the next 32, and so on. A lane
 // holds the two bytes that end a score, of which the first may be a comma.
 pub type QuickCards {
-  dish_count: DishCount,
+  pub readonly dish_count: DishCount,
   pub readonly names: List<Span> = [],
   digits: List<SmallRow> = [],
   pub readonly excluded: Size = 0,
 }
+  claim @digits.size == @names.size.ceil_div(small_lanes) * @dish_count
 
 // Makes room for as many cards as a text of this size could have.
 pub fn QuickCards.new(dish_count: DishCount, text_size: Size = 0) -> QuickCards {
@@ -131,8 +132,34 @@ inline fn QuickCards.add(edit self, name: Span, bytes: [u8], last_digits: u64) {
 // Returns the doubled ranks, with a row for each dish of the first 32 cards, then of the next 32.
 // The last rows may have lanes that aren't cards.
 pub simd fn QuickCards.ranks(self) -> List<SmallRow> {
+  claim result.size == @digits.size
+  claim every number in 0..@names.size {
+    card_in_lanes(result, @dish_count, number) == ranks_of(@card(number))
+  }
+
   var rows = copy @digits
   if rows.is_empty() { return rows }
+
+  read_scores(edit rows)
+  prove every number in 0..@names.size { card_in_lanes(rows, @dish_count, number) == @card(number) }
+  small_ranks.rank_batches(edit rows, @dish_count)
+  rows
+}
+
+// A card's scores, in menu order.
+pub spec fn QuickCards.card(self, number: Int) -> [Int] {
+  card_in_lanes(@digits, @dish_count, number)
+    .map(ending => score_ending_in(ending / 256, ending % 256))
+}
+
+spec fn score_ending_in(tens: Int, ones: Int) -> Int { 10 * (max(tens, '0') % 16) + ones % 16 }
+
+inline fn read_scores(edit rows: [SmallRow]) {
+  claim every at in 0..rows.size {
+    every lane in 0..small_lanes {
+      rows[at][lane] == score_ending_in((old rows)[at][lane] / 256, (old rows)[at][lane] % 256)
+    }
+  }
 
   for edit row in rows {
     var scores = copy row
@@ -142,11 +169,4 @@ pub simd fn QuickCards.ranks(self) -> List<SmallRow> {
 
     row = scores
   }
-
-  network = Network(@dish_count)
-  for batch in 0..rows.size / @dish_count {
-    small_ranks.rank_lanes(network, edit rows.chunk(batch, @dish_count))
-  }
-
-  rows
 }

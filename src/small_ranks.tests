@@ -1,5 +1,4 @@
 import random
-import ./ranks
 
 fn expect_the_general_ranks(scores: [SmallRow]) {
   var rows = copy scores
