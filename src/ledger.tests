@@ -1,5 +1,4 @@
 import random
-import ./ranks
 
 type LaneMenu = Int where 2 <= it <= 31
 

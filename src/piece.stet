@@ -3,7 +3,7 @@ import ./cards { Cards }
 import ./fingerprints { Fingerprints, block_size, hash_name }
 import ./ledger { Ledger }
 import ./quick { QuickCards, Span, padding }
-import ./ranks
+import ./ranks { cards_in, ranks_of }
 
 // The rows can't be read by themselves. They may have a mistake, or begin or end inside a quote.
 pub data Unreadable {}
@@ -16,6 +16,7 @@ pub type Piece {
   pub readonly others: Cards,
   pub readonly places: List<Int>,
 }
+  claim @quick.dish_count == @others.dishes.size
 
 // Reads the rows that follow the first LF in `text`. `menu` has the header and no cards.
 pub fn Piece.read(take text: List<u8>, menu: Cards) -> Piece {
@@ -55,11 +56,31 @@ pub fn Piece.excluded(self) -> Size { @quick.excluded + @others.excluded }
 
 pub inline fn Piece.name(self, span: Span) -> [u8] { @text[span.start..span.start + span.size] }
 
+// The ranks of each complete card, whichever reader took it.
+pub spec fn Piece.ranked_cards(self) -> [List<Int>] {
+  (cards_in(@others.scores, @others.dishes.size) + @quick.cards()).map(card => ranks_of(card))
+}
+
 pub fn Piece.ledger(self) -> Ledger {
+  claim result.totals.size == @others.dishes.size and result.holds(@ranked_cards())
+
   dish_count = @others.dish_count()
-  var ledger = Ledger.of(ranks.rank_cards(@others.scores, dish_count), dish_count)
-  ledger.add_lanes(@quick.ranks(), @quick.names.size)
-  ledger
+  var whole = Ledger.of(ranks.rank_cards(@others.scores, dish_count), dish_count)
+  rows = @quick.ranks()
+  spec (before, in_lanes) = (whole, ledger.cards_in_lanes(rows, dish_count, @quick.names.size))
+  prove in_lanes == @quick.cards().map(card => ranks_of(card))
+  prove every card in @quick.cards() { ranks.is_ranking(ranks_of(card)) } by {
+    ranks.ranks_are_a_ranking(card)
+  }
+
+  whole.add_lanes(rows, @quick.names.size)
+  proof ledger.added_cards_are_held(
+    before,
+    cards_in(@others.scores, dish_count).map(card => ranks_of(card)),
+    whole,
+    in_lanes,
+  )
+  whole
 }
 
 // Cards with no name have no fingerprint, since any number of them may be counted.

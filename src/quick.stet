@@ -146,6 +146,12 @@ pub simd fn QuickCards.ranks(self) -> List<SmallRow> {
   rows
 }
 
+pub spec fn QuickCards.cards(self) -> [List<Int>] {
+  claim result.size == @names.size and every at in 0..@names.size { result[at] == @card(at) }
+
+  range_list(0, @names.size).map(at => @card(at))
+}
+
 // A card's scores, in menu order.
 pub spec fn QuickCards.card(self, number: Int) -> [Int] {
   card_in_lanes(@digits, @dish_count, number)

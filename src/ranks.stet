@@ -26,10 +26,29 @@ pub spec fn ranks_of(card: [Int]) -> [Int] {
   card.map(score => doubled_rank(card, score))
 }
 
+// These could be a card's doubled ranks. Each is its first place plus its last.
+pub spec fn is_ranking(ranks: [Int]) -> Bool {
+  opaque
+  every rank in ranks {
+    rank == ranks.count(other => other < rank) + 1 + ranks.count(other => other <= rank)
+  }
+}
+
+// The cards that a list holds one after another.
+pub spec fn cards_in(items: [Int], dish_count: Int) -> [List<Int>] {
+  require dish_count > 0
+  claim result.size == items.size / dish_count
+  claim every at in 0..result.size { result[at] == nth_card(items, dish_count, at) }
+
+  range_list(0, items.size / dish_count).map(at => nth_card(items, dish_count, at))
+}
+
 // Ranks each card. The scores and the result both hold one card after another, in menu order.
 pub fn rank_cards(scores: [Int], dish_count: DishCount) -> List<DoubledRank> {
   require scores.size % dish_count == 0
   claim result.size == scores.size
+  claim cards_in(result, dish_count) == cards_in(scores, dish_count).map(card => ranks_of(card))
+  claim every card in cards_in(result, dish_count) { is_ranking(card) }
   claim every at, score in scores {
     start = at - at % dish_count
     result[at] == doubled_rank(scores[start..start + dish_count], score)
@@ -66,6 +85,10 @@ pub fn rank_cards(scores: [Int], dish_count: DishCount) -> List<DoubledRank> {
       append_lane(edit ranks, ranked, lane)
       proof one_more_is_ranked(scores, before, ranks, dish_count, first + lane)
     }
+  }
+
+  prove every card in cards_in(scores, dish_count) { is_ranking(ranks_of(card)) } by {
+    ranks_are_a_ranking(card)
   }
 
   prove every at, score in scores {

@@ -172,3 +172,34 @@ pub proof fn one_rising_order(a: [Int], b: [Int]) {
 
   permutation_sorted(a, b, (x, y) => x < y)
 }
+
+pub proof fn ranks_are_a_ranking(card: [Int]) {
+  claim is_ranking(ranks_of(card))
+
+  ranks = ranks_of(card)
+  prove every dish in 0..card.size {
+    ranks[dish]
+      == ranks.count(other => other < ranks[dish]) + 1 + ranks.count(other => other <= ranks[dish])
+  } by {
+    prove every other in card {
+      (doubled_rank(card, other) < ranks[dish]) == (other > card[dish])
+        and (doubled_rank(card, other) <= ranks[dish]) == (other >= card[dish])
+    } by {
+      if other > card[dish] { a_higher_score_ranks_better(card, other, card[dish]) }
+      if other < card[dish] { a_higher_score_ranks_better(card, card[dish], other) }
+    }
+
+    prove ranks.count(other => other < ranks[dish]) == card.count(other => other > card[dish])
+    prove ranks.count(other => other <= ranks[dish]) == card.count(other => other >= card[dish])
+  }
+
+  unfold is_ranking(ranks)
+}
+
+pub proof fn any_order_is_a_ranking(ranks: [Int], reordered: [Int]) {
+  require is_ranking(ranks), is_permutation(reordered, ranks)
+  claim is_ranking(reordered)
+
+  unfold is_ranking(ranks)
+  unfold is_ranking(reordered)
+}
