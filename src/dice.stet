@@ -98,6 +98,10 @@ inline fn Dice.rolls_where(edit self, is_fair: fn(u16) -> Bool) -> Row {
 // Picks a number below `bound` in each lane, and leaves the rest of the roll for later picks. The
 // picks are fair and independent if their bounds multiply to the choice's outcomes.
 pub inline fn pick(edit rolls: Row, bound: u16) -> Row {
+  claim if bound > 0 {
+    every picked in result { picked < bound }
+  }
+
   var picks: Row = [0; lanes]
   for lane in 0..lanes {
     picks[lane] = u16((u32(rolls[lane]) * u32(bound)) >> 16)

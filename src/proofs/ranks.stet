@@ -203,3 +203,10 @@ pub proof fn any_order_is_a_ranking(ranks: [Int], reordered: [Int]) {
   unfold is_ranking(ranks)
   unfold is_ranking(reordered)
 }
+
+pub proof fn rankings_are_in_range(ranks: [Int]) {
+  require is_ranking(ranks)
+  claim every rank in ranks { 2 <= rank <= 2 * ranks.size }
+
+  unfold is_ranking(ranks)
+}
