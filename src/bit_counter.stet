@@ -22,10 +22,67 @@ pub type BitCounter {
   blocks: u8 = 0,
   padding: [u8; width - 1] = [0; width - 1],  // This keeps an array of counters on cache lines.
 }
+  // So the overflows never wrap.
+  claim every bit in 0..8 {
+    every byte in 0..width { @count(bit, byte) <= block_size * @blocks }
+  }
 
-pub fn BitCounter.new() -> BitCounter { BitCounter {} }
+// How often this bit of this byte was set.
+pub spec fn BitCounter.count(self, bit: Int, byte: Int) -> Int {
+  require 0 <= bit < 8, 0 <= byte < width
 
-pub fn BitCounter.is_empty(self) -> Bool { @blocks == 0 }
+  block_size * @overflows[bit][byte] + spelled(@digits, bit, byte)
+}
+
+spec fn spelled(digits: Digits, bit: Int, byte: Int) -> Int {
+  require 0 <= byte < width
+
+  one_if(digits[0][byte], bit)
+    + 2 * one_if(digits[1][byte], bit)
+    + 4 * one_if(digits[2][byte], bit)
+    + 8 * one_if(digits[3][byte], bit)
+    + 16 * one_if(digits[4][byte], bit)
+    + 32 * one_if(digits[5][byte], bit)
+}
+
+pub spec fn one_if(bits: u8, bit: Int) -> Int {
+  opaque
+
+  claim 0 <= result <= 1 and (bits != 0 or result == 0)
+
+  Int(has_bit(bits, bit))
+}
+
+// How many of the block's first `size` vectors have this bit of this byte set.
+pub spec fn times_set(block: Block, size: Int, bit: Int, byte: Int) -> Int {
+  require 0 <= size <= block_size, 0 <= byte < width
+  decreases size
+  claim 0 <= result <= size
+
+  if size == 0 {
+    0
+  } else {
+    times_set(block, size - 1, bit, byte) + one_if(block[size - 1][byte], bit)
+  }
+}
+
+pub fn BitCounter.new() -> BitCounter {
+  claim result.has_none()
+
+  BitCounter {}
+}
+
+pub spec fn BitCounter.has_none(self) -> Bool {
+  every bit in 0..8 {
+    every byte in 0..width { @count(bit, byte) == 0 }
+  }
+}
+
+pub fn BitCounter.is_empty(self) -> Bool {
+  claim if result { @has_none() }
+
+  @blocks == 0
+}
 
 // A block overflows each count at most once, so the overflows fit for as long as `blocks` does.
 pub fn BitCounter.is_full(self) -> Bool { @blocks == 255 }
@@ -33,40 +90,131 @@ pub fn BitCounter.is_full(self) -> Bool { @blocks == 255 }
 // Counts the bits of the block's first `size` vectors, and may clear the vectors after them.
 pub inline fn BitCounter.add(edit self, edit block: Block, size: BlockSize) {
   require not @is_full()
+  claim every bit in 0..8 {
+    every byte in 0..width {
+      @count(bit, byte) == (old self).count(bit, byte) + times_set(old block, size, bit, byte)
+    }
+  }
 
   // Clearing a fixed number is quicker than a loop whose end can't be predicted.
   if size < block_size {
     for at in 0..group_size - 1 { block[min(size + at, block_size - 1)] = [0; width] }
   }
 
+  prove is_padded(block, size)
+  prove every at in 0..size { block[at] == (old block)[at] }
   var digits = copy @digits, thirty_twos: [Vector; 2] = [[0; width]; 2]
   for half in 0..2 {
+    invariant every left in half..2 { thirty_twos[left] == [0; width] }
+    invariant every bit in 0..8 {
+      every byte in 0..width {
+        spelled(digits, bit, byte)
+            + 32 * one_if(thirty_twos[0][byte], bit)
+            + 32 * one_if(thirty_twos[1][byte], bit)
+          == spelled(@digits, bit, byte) + times_set(block, min(32 * half, size), bit, byte)
+      }
+    }
+
     if 32 * half >= size { continue }
-    first_sixteens = add_sixteen(edit digits, block, 32 * half, size)
-    second_sixteens = add_sixteen(edit digits, block, 32 * half + 16, size)
-    thirty_twos[half] = add_two(edit digits[4], first_sixteens, second_sixteens)
+    thirty_twos[half] = add_thirty_two(edit digits, block, 32 * half, size)
   }
 
   overflowed = add_two(edit digits[5], thirty_twos[0], thirty_twos[1])
-  for bit in 0..8 { add_where_set(edit @overflows[bit], 1, overflowed, bit) }
+  prove every bit in 0..8 {
+    every byte in 0..width {
+      spelled(digits, bit, byte) + 64 * one_if(overflowed[byte], bit)
+        == spelled(@digits, bit, byte) + times_set(old block, size, bit, byte)
+    }
+  } by {
+    same_vectors_count_alike(block, old block, size, bit)
+  }
+
+  add_overflows(edit @overflows, overflowed)
   @digits = digits
   @blocks += 1
 }
 
+pub proof fn same_vectors_count_alike(a: Block, b: Block, size: BlockSize, bit: Int) {
+  require every at in 0..size { a[at] == b[at] }
+  decreases size
+  claim every byte in 0..width {
+    times_set(a, size, bit, byte) == times_set(b, size, bit, byte)
+  }
+
+  if size > 0 { same_vectors_count_alike(a, b, size - 1, bit) }
+}
+
+// The last group of vectors is filled up with zeros.
+spec fn is_padded(block: Block, size: BlockSize) -> Bool {
+  every at in size..min(size + group_size - 1, block_size) { block[at] == [0; width] }
+}
+
+// The vectors `first..end` were added to the digits, and each carry stands for `weight` of them.
+spec fn adds_up(
+  digits: Digits,
+  before: Digits,
+  carries: Vector,
+  weight: Int,
+  block: Block,
+  first: Int,
+  end: Int,
+) -> Bool {
+  0 <= first <= end <= block_size and every bit in 0..8 {
+    every byte in 0..width {
+      spelled(digits, bit, byte) + weight * one_if(carries[byte], bit)
+        == spelled(before, bit, byte)
+          + times_set(block, end, bit, byte)
+          - times_set(block, first, bit, byte)
+    }
+  }
+}
+
 // Each of these adds the vectors from `at` on to the lowest digits, and returns the carries.
+inline fn add_thirty_two(edit digits: Digits, block: Block, at: Int, size: BlockSize) -> Vector {
+  proved require 0 <= at <= block_size - 32 and is_padded(block, size)
+  claim adds_up(digits, old digits, result, 32, block, min(at, size), min(at + 32, size))
+
+  first_sixteens = add_sixteen(edit digits, block, at, size)
+  second_sixteens = add_sixteen(edit digits, block, at + 16, size)
+  add_two(edit digits[4], first_sixteens, second_sixteens)
+}
+
 inline fn add_sixteen(edit digits: Digits, block: Block, at: Int, size: BlockSize) -> Vector {
-  first_eights = if at < size { add_eight(edit digits, block, at) } else { [0; width] }
-  second_eights = if at + 8 < size { add_eight(edit digits, block, at + 8) } else { [0; width] }
+  proved require 0 <= at <= block_size - 16 and is_padded(block, size)
+  claim adds_up(digits, old digits, result, 16, block, min(at, size), min(at + 16, size))
+
+  first_eights = add_eight(edit digits, block, at, size)
+  second_eights = add_eight(edit digits, block, at + 8, size)
   add_two(edit digits[3], first_eights, second_eights)
 }
 
-inline fn add_eight(edit digits: Digits, block: Block, at: Int) -> Vector {
+inline fn add_eight(edit digits: Digits, block: Block, at: Int, size: BlockSize) -> Vector {
+  proved require 0 <= at <= block_size - 8 and is_padded(block, size)
+  claim adds_up(digits, old digits, result, 8, block, min(at, size), min(at + 8, size))
+
+  if at >= size { return [0; width] }
+  proof padding_adds_nothing(block, min(at + 8, size), at + 8)
   first_fours = add_four(edit digits, block, at)
   second_fours = add_four(edit digits, block, at + 4)
   add_two(edit digits[2], first_fours, second_fours)
 }
 
+proof fn padding_adds_nothing(block: Block, size: BlockSize, end: BlockSize) {
+  require size <= end, every at in size..end { block[at] == [0; width] }
+  decreases end
+  claim every bit in 0..8 {
+    every byte in 0..width {
+      times_set(block, end, bit, byte) == times_set(block, size, bit, byte)
+    }
+  }
+
+  if size < end { padding_adds_nothing(block, size, end - 1) }
+}
+
 inline fn add_four(edit digits: Digits, block: Block, at: Int) -> Vector {
+  proved require 0 <= at <= block_size - 4
+  claim adds_up(digits, old digits, result, 4, block, at, at + 4)
+
   first_twos = add_two(edit digits[0], block[at], block[at + 1])
   second_twos = add_two(edit digits[0], block[at + 2], block[at + 3])
   add_two(edit digits[1], first_twos, second_twos)
@@ -74,6 +222,13 @@ inline fn add_four(edit digits: Digits, block: Block, at: Int) -> Vector {
 
 // Adds two bits to each bit of `digit`, and returns the carries.
 inline fn add_two(edit digit: Vector, a: Vector, b: Vector) -> Vector {
+  claim every bit in 0..8 {
+    every i in 0..width {
+      one_if(digit[i], bit) + 2 * one_if(result[i], bit)
+        == one_if((old digit)[i], bit) + one_if(a[i], bit) + one_if(b[i], bit)
+    }
+  }
+
   var carries: Vector = [0; width]
   for i in 0..width {
     carries[i] = (digit[i] & a[i]) | (digit[i] & b[i]) | (a[i] & b[i])
@@ -83,7 +238,27 @@ inline fn add_two(edit digit: Vector, a: Vector, b: Vector) -> Vector {
   carries
 }
 
+inline fn add_overflows(edit overflows: [Vector; 8], overflowed: Vector) {
+  proved require every bit in 0..8 {
+    every i in 0..width { overflows[bit][i] < 255 }
+  }
+
+  claim every bit in 0..8 {
+    every i in 0..width {
+      overflows[bit][i] == (old overflows)[bit][i] + one_if(overflowed[i], bit)
+    }
+  }
+
+  for bit in 0..8 { add_where_set(edit overflows[bit], 1, overflowed, bit) }
+}
+
+// The sums never wrap.
 inline fn add_where_set(edit sums: Vector, amount: u8, bits: Vector, bit: Bit) {
+  proved require every i in 0..width { sums[i] + amount <= 255 }
+  claim every i in 0..width {
+    sums[i] == (old sums)[i] + if one_if(bits[i], bit) == 1 { amount } else { 0 }
+  }
+
   var added = copy sums
   for i in 0..width {
     added[i] = if bits[i] & (u8(1) << bit) != 0 { added[i] +% amount } else { added[i] }
@@ -94,9 +269,16 @@ inline fn add_where_set(edit sums: Vector, amount: u8, bits: Vector, bit: Bit) {
 
 // Returns how often this bit was set in each byte.
 pub inline fn BitCounter.counts(self, bit: Bit) -> [u16; width] {
+  claim every byte in 0..width { result[byte] == @count(bit, byte) }
+
   var rest: Vector = [0; width], counts: [u16; width] = [0; width]
   for digit in 0..digit_count {
+    invariant every i in 0..width { rest[i] == spelled(@digits, bit, i) % (1 << digit) }
+
     add_where_set(edit rest, u8(1) << digit, @digits[digit], bit)
+    prove every i in 0..width { rest[i] == spelled(@digits, bit, i) % (2 << digit) } by {
+      cases digit
+    }
   }
 
   for i in 0..width { counts[i] = u16(@overflows[bit][i]) * block_size + rest[i] }
