@@ -8,9 +8,13 @@
 // ranks costs nothing.
 //
 // A vector's even bytes are the 32 reshuffles of one card, and its odd bytes those of the next.
-import ./bit_counter { BitCounter, Block, BlockSize, Vector, block_size, width }
+part proofs/short_shuffle
+
+import ./bit_counter { BitCounter, Block, BlockSize, Vector, block_size, one_if, times_set, width }
 import ./dice { Choice, Dice, Row, lanes }
-import ./shuffle { Pile, Totals }
+import ./ledger { is_ranked_card }
+import ./ranks { DoubledRank }
+import ./shuffle { Pile, Totals, cards_of, copies, is_reshuffle, totals_in }
 
 pub const max_dishes = 8
 
@@ -32,9 +36,7 @@ const max_rise = max_dishes
 type Cuts = u8
 
 // Each table is a vector, so that one instruction looks up all of the lanes.
-pub type Tables {
-  dish_count: DishCount,
-  choice: Choice,
+type Lookups {
   // By the early outcome, the sets of cuts 1 to 4 after the early swaps.
   early_sets: [Vector; 4],
   first_cut_if_unswapped: Vector,
@@ -44,6 +46,10 @@ pub type Tables {
   leaving: Vector,
   corners: Vector,
 }
+
+pub type Tables { pub readonly dish_count: DishCount, choice: Choice, lookups: Lookups }
+  // Whatever the outcome, the sets are those of some order of a card's ranks.
+  claim are_right(@lookups, min(@dish_count, 7))
 
 // The late swaps move the ranks of up to two early positions, one to position 5 and one to 6. What
 // that does to a set depends on more bits than a table has, so `moves` has a copy of the five early
@@ -73,10 +79,82 @@ fn list_moves() -> Vector {
   flips
 }
 
+// Each menu's tables are made and checked as the program is built, which fails if one is wrong.
+const tables_by_size: List<Tables> = List.filled_by(max_dishes - 1, at => checked_tables(at + 2))
+
 pub fn Tables.new(dish_count: DishCount, choice: Choice) -> Tables {
-  var tables = Tables {
-    dish_count,
-    choice,
+  claim result.dish_count == dish_count
+
+  checked = tables_by_size.first_where(tables => tables.dish_count == dish_count)
+    else panic("every short menu has tables")
+  Tables { ..checked, choice }
+}
+
+fn checked_tables(dish_count: DishCount) -> Tables {
+  lookups = Lookups(dish_count)
+  for early in 0..early_outcomes {
+    invariant every done in 0..early {
+      every late in 0..late_outcomes { has_an_order(lookups, min(dish_count, 7), done, late) }
+    }
+
+    for late in 0..late_outcomes {
+      invariant every done in 0..late { has_an_order(lookups, min(dish_count, 7), early, done) }
+
+      if not lookups.match_the_swaps(min(dish_count, 7), early, late) { panic("a table is wrong") }
+    }
+  }
+
+  Tables { dish_count, choice: Choice(1), lookups }
+}
+
+type Early = Int where 0 <= it < early_outcomes
+type Late = Int where 0 <= it < late_outcomes
+type Cut = Int where 0 <= it < 6
+
+// Returns true if the sets for an outcome are what the deal's swaps would make of `size` ranks.
+fn Lookups.match_the_swaps(self, size: Int, early: Early, late: Late) -> Bool {
+  require 2 <= size <= 7
+  claim if result { has_an_order(self, size, early, late) }
+
+  var order = List.filled_by(size, at => at), weight = early_outcomes * late_outcomes
+  prove order == range_list(0, size)
+  for at in 1..size {
+    invariant is_permutation(order, range_list(0, size))
+
+    weight /= at + 1
+    order.swap(at, (early * late_outcomes + late) / weight % (at + 1))
+  }
+
+  for cut in 0..size - 1 {
+    invariant every done in 0..cut { is_above(@set(done, early, late), done, order) }
+
+    set = @set(cut, early, late)
+    for dish, origin in order {
+      invariant is_above(set, cut, order[..dish])
+
+      if ((set >> dish) & 1 == 1) != (origin <= cut) { return false }
+    }
+  }
+
+  proof order_is_found(self, early, late, Order { origins: order })
+  true
+}
+
+// What `deal_pair` looks up in one byte of a vector.
+fn Lookups.set(self, cut: Cut, early: Early, late: Late) -> u8 {
+  if cut >= 4 { return @late_sets[cut - 4][late] }
+  row = early % early_rows
+  set = if cut == 0 and early >= early_rows {
+    @first_cut_if_unswapped[row]
+  } else {
+    @early_sets[cut][row]
+  }
+
+  set ^ moves[((set & @leaving[late]) ^ @corners[late]) & 63]
+}
+
+fn Lookups.new(dish_count: DishCount) -> Lookups {
+  var tables = Lookups {
     early_sets: [[0; width]; 4],
     first_cut_if_unswapped: [0; width],
     late_sets: [[0; width]; 2],
@@ -123,18 +201,34 @@ fn above(cut: Int, hand: [Int; 7]) -> u8 {
   positions
 }
 
+// There's a counter for each rise.
+type Counters = [BitCounter; max_rise - min_rise + 1]
+
+// For each cut, a block of sets.
+type Sets = [Block; max_dishes - 1]
+
 // Returns each dish's total of doubled ranks, after a different reshuffle in each lane.
 pub simd fn Tables.reshuffle(self, piles: [Pile], start: Dice) -> List<Totals> {
-  var source = copy start, totals: List<Totals> = List.filled(@dish_count, [0; lanes])
-  var sets: [Block; max_dishes - 1] = [[[0; width]; block_size]; max_dishes - 1]
-  var counters = [BitCounter(); max_rise - min_rise + 1], worst_total = 0, card_count = 0
-  for pile in piles {
-    var cuts: Cuts = 0
-    for at in 1..@dish_count { cuts |= u8(pile.ranks[at] != pile.ranks[at - 1]) << (at - 1) }
-    worst_total += pile.count * pile.ranks[@dish_count - 1]
-    card_count += pile.count
+  proved require every pile in piles { is_ranked_card(pile.ranks, @dish_count) }
+  claim result.size == @dish_count
+  claim every lane in 0..lanes { is_reshuffle(totals_in(result, lane), cards_of(piles)) }
 
-    for dealt in 0..pile.count by 2 * block_size {
+  var source = copy start, totals: List<Totals> = List.filled(@dish_count, [0; lanes])
+  var sets: Sets = [[[0; width]; block_size]; max_dishes - 1]
+  var counters: Counters = [BitCounter(); max_rise - min_rise + 1], worst_total = 0, card_count = 0
+  proof nothing_is_followed(totals, counters)
+  for at, pile in piles {
+    invariant totals.size == @dish_count and card_count == cards_of(piles[..at]).size
+    invariant have_followed(totals, counters, worst_total, cards_of(piles[..at]))
+
+    cuts = find_cuts(pile.ranks, @dish_count)
+    var dealt = 0
+    while dealt < pile.count {
+      spec done = cards_of(piles[..at]) + copies(pile.ranks, dealt)
+
+      invariant dealt <= pile.count and totals.size == @dish_count and card_count == done.size
+      invariant have_followed(totals, counters, worst_total, done)
+
       cards = min(pile.count - dealt, 2 * block_size)
       if @dish_count == 8 {
         @deal(cards, cuts, true, edit source, edit sets)
@@ -142,41 +236,217 @@ pub simd fn Tables.reshuffle(self, piles: [Pile], start: Dice) -> List<Totals> {
         @deal(cards, cuts, false, edit source, edit sets)
       }
 
-      // An odd card out was dealt as both cards of its pair, and has to count once.
-      pairs = (cards + 1) / 2
-      last_pair = bytes_of([if cards % 2 == 1 { 0x00ff } else { 0xffff }; lanes])
-      var uncounted = cuts
-      while uncounted != 0 {
-        cut = uncounted.trailing_zeros()
-        uncounted &= uncounted - 1
-        rise = Int(pile.ranks[cut + 1] - pile.ranks[cut])
-        sets[cut][pairs - 1] = intersect(sets[cut][pairs - 1], last_pair)
-        edit counter = counters[rise - min_rise]
-        counter.add(edit sets[cut], pairs)
-        if counter.is_full() { subtract_rises(edit counter, rise, edit totals) }
-      }
+      spec (dealt_sets, totals_before, counters_before) = (sets, totals, counters)
+      count_cuts(pile.ranks, cuts, cards, edit sets, edit counters, edit totals)
+      proof block_is_followed(
+        totals_before, counters_before, worst_total, done, dealt_sets, pile.ranks, cuts, cards,
+        totals, counters,
+      )
+      proof copies_join(pile.ranks, dealt, cards)
+      prove done + copies(pile.ranks, cards)
+        == cards_of(piles[..at]) + copies(pile.ranks, dealt + cards)
+      worst_total += cards * pile.ranks[@dish_count - 1]
+      card_count += cards
+      dealt += cards
     }
   }
 
-  for at, edit counter in counters {
-    if not counter.is_empty() { subtract_rises(edit counter, at + min_rise, edit totals) }
+  finish(edit counters, worst_total, card_count, edit totals)
+  totals
+}
+
+inline fn find_cuts(sorted: [DoubledRank], dish_count: DishCount) -> Cuts {
+  proved require sorted.size == dish_count
+  claim are_cuts(result, sorted)
+
+  var cuts: Cuts = 0
+  for at in 1..dish_count {
+    invariant are_cuts(cuts, sorted[..at])
+
+    cuts |= u8(sorted[at] != sorted[at - 1]) << (at - 1)
+  }
+
+  cuts
+}
+
+// Counts how often each dish was above each cut, in a block of cards that have these ranks.
+inline fn count_cuts(
+  sorted: [DoubledRank],
+  cuts: Cuts,
+  cards: Int,
+  edit sets: Sets,
+  edit counters: Counters,
+  edit totals: [Totals],
+) {
+  proved require 1 <= cards <= 2 * block_size
+    and 2 <= sorted.size <= max_dishes
+    and totals.size == sorted.size
+    and are_cuts(cuts, sorted)
+  claim every dish in 0..totals.size {
+    every lane in 0..lanes {
+      balance(totals, counters, dish, lane)
+        == balance(old totals, old counters, dish, lane)
+          - rises(old sets, sorted, sorted.size - 1, cards, dish, lane)
+    }
+  }
+
+  // An odd card out was dealt as both cards of its pair, and has to count once.
+  pairs = (cards + 1) / 2
+  last_pair = bytes_of([if cards % 2 == 1 { 0x00ff } else { 0xffff }; lanes])
+  var uncounted = cuts
+  spec var from = 0
+  while uncounted != 0 {
+    invariant 0 <= from < sorted.size
+    invariant every cut in 0..8 {
+      has_bit(uncounted, cut) == (cut >= from and has_bit(cuts, cut))
+    }
+
+    invariant every left in from..max_dishes - 1 { sets[left] == (old sets)[left] }
+    invariant every dish in 0..totals.size {
+      every lane in 0..lanes {
+        balance(totals, counters, dish, lane)
+          == balance(old totals, old counters, dish, lane)
+            - rises(old sets, sorted, from, cards, dish, lane)
+      }
+    }
+
+    cut = uncounted.trailing_zeros()
+    prove has_bit(uncounted, cut) and every lower in 0..cut { not has_bit(uncounted, lower) }
+    proof ties_have_no_rise(old sets, sorted, from, cut, cards)
+    uncounted &= uncounted - 1
+    rise = Int(sorted[cut + 1] - sorted[cut])
+    count_cut(rise, pairs, last_pair, proof_only(cards), edit sets[cut], edit counters, edit totals)
+    spec from = cut + 1
+  }
+
+  proof ties_have_no_rise(old sets, sorted, from, sorted.size - 1, cards)
+}
+
+inline fn count_cut(
+  rise: Int,
+  pairs: Int,
+  last_pair: Vector,
+  cards: ProofOnly<Int>,
+  edit block: Block,
+  edit counters: Counters,
+  edit totals: [Totals],
+) {
+  proved require 1 <= cards <= 2 * block_size
+    and pairs == (cards + 1) / 2
+    and totals.size <= max_dishes
+  proved require is_last_pair(last_pair, cards)
+  claim every dish in 0..totals.size {
+    every lane in 0..lanes {
+      balance(totals, counters, dish, lane)
+        == balance(old totals, old counters, dish, lane)
+          - rise * times_above(old block, cards, dish, lane)
+    }
+  }
+
+  block[pairs - 1] = intersect(block[pairs - 1], last_pair)
+  spec masked = block
+  counters[rise - min_rise].add(edit block, pairs)
+  prove every dish in 0..totals.size {
+    every lane in 0..lanes {
+      balance(totals, counters, dish, lane)
+        == balance(old totals, old counters, dish, lane)
+          - rise * times_above(old block, cards, dish, lane)
+    }
+  } by {
+    pairs_count_each_card(old block, masked, last_pair, cards, dish, lane)
+    one_counter_changes(old counters, counters, rise, dish, lane)
+  }
+
+  if counters[rise - min_rise].is_full() { empty_counter(rise, edit counters, edit totals) }
+}
+
+inline fn empty_counter(rise: Int, edit counters: Counters, edit totals: [Totals]) {
+  proved require min_rise <= rise <= max_rise and totals.size <= max_dishes
+  claim counters[rise - min_rise].has_none()
+  claim every at in 0..counters.size { at == rise - min_rise or counters[at] == (old counters)[at] }
+  claim every dish in 0..totals.size {
+    every lane in 0..lanes {
+      balance(totals, counters, dish, lane) == balance(old totals, old counters, dish, lane)
+    }
+  }
+
+  subtract_rises(edit counters[rise - min_rise], rise, edit totals)
+  prove every dish in 0..totals.size {
+    every lane in 0..lanes {
+      balance(totals, counters, dish, lane) == balance(old totals, old counters, dish, lane)
+    }
+  } by {
+    one_counter_changes(old counters, counters, rise, dish, lane)
+  }
+}
+
+// Turns what has been counted into each dish's total.
+inline fn finish(
+  edit counters: Counters,
+  worst_total: Int,
+  card_count: Int,
+  edit totals: [Totals],
+) {
+  proved require totals.size <= max_dishes
+  claim every lane in 0..lanes {
+    totals_in(totals, lane)
+      == with_eighth(followed(old totals, old counters, worst_total, lane), card_count)
+  }
+
+  for at in 0..counters.size {
+    invariant every done in 0..at { counters[done].has_none() }
+    invariant every dish in 0..totals.size {
+      every lane in 0..lanes {
+        balance(totals, counters, dish, lane) == balance(old totals, old counters, dish, lane)
+      }
+    }
+
+    if not counters[at].is_empty() { empty_counter(at + min_rise, edit counters, edit totals) }
+  }
+
+  prove every dish in 0..totals.size {
+    every lane in 0..lanes {
+      totals[dish][lane] == balance(old totals, old counters, dish, lane)
+    }
+  } by {
+    empty_counters_hold_nothing(counters, dish, lane)
+  }
+
+  add_to_each(worst_total, edit totals)
+  prove every lane in 0..lanes {
+    totals_in(totals, lane) == followed(old totals, old counters, worst_total, lane)
+  }
+
+  if totals.size == 8 { fill_in_eighth(card_count, edit totals) }
+}
+
+inline fn add_to_each(amount: Int, edit totals: [Totals]) {
+  claim every dish in 0..totals.size {
+    every lane in 0..lanes { totals[dish][lane] == (old totals)[dish][lane] + amount }
   }
 
   for edit total in totals {
-    for lane in 0..lanes { total[lane] += worst_total }
+    for lane in 0..lanes { total[lane] += amount }
+  }
+}
+
+// No set follows the eighth position. It has what the others leave of each card's 72.
+inline fn fill_in_eighth(card_count: Int, edit totals: [Totals]) {
+  proved require totals.size == 8
+  claim every lane in 0..lanes {
+    totals_in(totals, lane) == with_eighth(totals_in(old totals, lane), card_count)
   }
 
-  // No set follows the eighth position. It has what the others leave of each card's 72.
-  if @dish_count == 8 {
-    var rest: Totals = [8 * 9 * card_count; lanes]
-    for total in totals[..7] {
-      for lane in 0..lanes { rest[lane] -= total[lane] }
+  var rest: Totals = [8 * 9 * card_count; lanes]
+  for dish, total in totals[..7] {
+    invariant every lane in 0..lanes {
+      rest[lane] == 72 * card_count - totals_in(totals, lane)[..dish].sum()
     }
 
-    totals[7] = rest
+    for lane in 0..lanes { rest[lane] -= total[lane] }
   }
 
-  totals
+  totals[7] = rest
 }
 
 // The positions below 7 that keep their ranks, by the place that position 7 swaps with.
@@ -195,12 +465,24 @@ inline fn Tables.deal(
   cuts: Cuts,
   has_eighth: Bool,
   edit source: Dice,
-  edit sets: [Block; max_dishes - 1],
+  edit sets: Sets,
 ) {
   require 1 <= cards <= 2 * block_size
+  proved require has_eighth == (@dish_count == 8)
+  claim every pair in 0..(cards + 1) / 2 {
+    every byte in 0..width {
+      follow_an_order(sets_at(sets, pair, byte), cuts, @dish_count)
+    }
+  }
 
   var dice = copy source
   for pair in 0..(cards + 1) / 2 {
+    invariant every done in 0..pair {
+      every byte in 0..width {
+        follow_an_order(sets_at(sets, done, byte), cuts, @dish_count)
+      }
+    }
+
     (first, first_last) = @roll_card(has_eighth, edit dice)
     (second, second_last) = if 2 * pair + 1 < cards {
       @roll_card(has_eighth, edit dice)
@@ -211,34 +493,76 @@ inline fn Tables.deal(
     early = pick_for_both(first, second, 1, early_outcomes)
     late = pick_for_both(first, second, early_outcomes, late_outcomes)
     kept = if has_eighth { kept_for_both(first_last, second_last) } else { [255; width] }
-    leaving = look_up(@leaving, late)
-    corners = look_up(@corners, late)
-    var rows = copy early
-    for i in 0..width { rows[i] = min(early[i], early[i] -% early_rows) }
-
-    for cut in 0..4 {
-      if cuts & (u8(1) << cut) == 0 { continue }
-      var set = look_up(@early_sets[cut], rows)
-      if cut == 0 {
-        unswapped = look_up(@first_cut_if_unswapped, rows)
-        for i in 0..width {
-          set[i] = if early[i] == rows[i] { set[i] } else { unswapped[i] }
-        }
-      }
-
-      sets[cut][pair] = intersect(move_late(set, leaving, corners), kept)
-    }
-
-    for cut in 4..6 {
-      if cuts & (u8(1) << cut) != 0 {
-        sets[cut][pair] = intersect(look_up(@late_sets[cut - 4], late), kept)
-      }
-    }
-
+    spec before = sets
+    @lookups.deal_pair(early, late, kept, cuts, pair, edit sets)
     if has_eighth { sets[6][pair] = kept }
+    prove every done in 0..pair {
+      every byte in 0..width { sets_at(sets, done, byte) == sets_at(before, done, byte) }
+    }
+
+    prove every byte in 0..width {
+      follow_an_order(sets_at(sets, pair, byte), cuts, @dish_count)
+    } by {
+      looked_up_sets_follow_an_order(
+        self,
+        early[byte],
+        late[byte],
+        kept[byte],
+        cuts,
+        sets_at(sets, pair, byte),
+      )
+    }
   }
 
   source = dice
+}
+
+// Writes one pair's sets for the first six cuts.
+inline fn Lookups.deal_pair(
+  self,
+  early: Vector,
+  late: Vector,
+  kept: Vector,
+  cuts: Cuts,
+  pair: Int,
+  edit sets: Sets,
+) {
+  proved require 0 <= pair < block_size
+    and every i in 0..width { early[i] < early_outcomes and late[i] < late_outcomes }
+  claim are_others_alone(sets, old sets, pair)
+  claim @have_written(sets, 6, early, late, kept, cuts, pair)
+
+  leaving = look_up(@leaving, late)
+  corners = look_up(@corners, late)
+  var rows = copy early
+  for i in 0..width { rows[i] = min(early[i], early[i] -% early_rows) }
+
+  for cut in 0..4 {
+    invariant are_others_alone(sets, old sets, pair)
+    invariant @have_written(sets, cut, early, late, kept, cuts, pair)
+
+    if cuts & (u8(1) << cut) == 0 { continue }
+    var set = look_up(@early_sets[cut], rows)
+    if cut == 0 {
+      unswapped = look_up(@first_cut_if_unswapped, rows)
+      for i in 0..width {
+        set[i] = if early[i] == rows[i] { set[i] } else { unswapped[i] }
+      }
+    }
+
+    moved = move_late(set, leaving, corners)
+    prove every i in 0..width { moved[i] == @set(cut, early[i], late[i]) }
+    sets[cut][pair] = intersect(moved, kept)
+  }
+
+  for cut in 4..6 {
+    invariant are_others_alone(sets, old sets, pair)
+    invariant @have_written(sets, cut, early, late, kept, cuts, pair)
+
+    if cuts & (u8(1) << cut) != 0 {
+      sets[cut][pair] = intersect(look_up(@late_sets[cut - 4], late), kept)
+    }
+  }
 }
 
 // Returns a card's roll for the swaps at 1 to 6, and its roll for the swap at 7 if it has one.
@@ -250,6 +574,9 @@ inline fn Tables.roll_card(self, has_eighth: Bool, edit dice: Dice) -> (Row, Row
 
 // Picks a number below `bound` for each of two cards, after earlier picks that had `used` outcomes.
 inline fn pick_for_both(first: Row, second: Row, used: u16, bound: u8) -> Vector {
+  proved require bound > 0
+  claim every i in 0..width { result[i] < bound }
+
   var picks: Row = [0; lanes], high: Row = [0; lanes]
   for lane in 0..lanes {
     picks[lane] = u16((u32(first[lane] *% used) * u32(bound)) >> 16)
@@ -261,6 +588,10 @@ inline fn pick_for_both(first: Row, second: Row, used: u16, bound: u8) -> Vector
 }
 
 inline fn kept_for_both(first: Row, second: Row) -> Vector {
+  claim every i in 0..width {
+    any place in 0..8 { result[i] == kept_by(place) }
+  }
+
   var picks: Row = [0; lanes]
   for lane in 0..lanes {
     picks[lane] = (first[lane] >> 13) | ((second[lane] >> 5) & 0xff00)
@@ -270,6 +601,10 @@ inline fn kept_for_both(first: Row, second: Row) -> Vector {
 }
 
 inline fn move_late(set: Vector, leaving: Vector, corners: Vector) -> Vector {
+  claim every i in 0..width {
+    result[i] == set[i] ^ moves[((set[i] & leaving[i]) ^ corners[i]) & 63]
+  }
+
   var moved: Vector = [0; width]
   for i in 0..width {
     moved[i] = set[i] ^ moves[((set[i] & leaving[i]) ^ corners[i]) & 63]
@@ -281,6 +616,12 @@ inline fn move_late(set: Vector, leaving: Vector, corners: Vector) -> Vector {
 // Takes `rise` off a dish's total for each time that it was above a cut, and empties the counter.
 simd fn subtract_rises(edit counter: BitCounter, rise: Int, edit totals: [Totals]) {
   require min_rise <= rise <= max_rise, totals.size <= max_dishes
+  claim counter.has_none()
+  claim every dish in 0..totals.size {
+    every lane in 0..lanes {
+      totals[dish][lane] == (old totals)[dish][lane] - rise * in_lane(old counter, dish, lane)
+    }
+  }
 
   for dish, edit total in totals {
     counts = counter.counts(dish)
@@ -294,18 +635,26 @@ simd fn subtract_rises(edit counter: BitCounter, rise: Int, edit totals: [Totals
 
 // The rows are all below 64, and the mask is what lets the compiler see that.
 inline fn look_up(entries: Vector, rows: Vector) -> Vector {
+  claim every i in 0..width { result[i] == entries[rows[i] % 64] }
+
   var found: Vector = [0; width]
   for i in 0..width { found[i] = entries[rows[i] & 63] }
   found
 }
 
 inline fn intersect(a: Vector, b: Vector) -> Vector {
+  claim every i in 0..width { result[i] == a[i] & b[i] }
+
   var shared: Vector = [0; width]
   for i in 0..width { shared[i] = a[i] & b[i] }
   shared
 }
 
 inline fn bytes_of(row: Row) -> Vector {
+  claim every i in 0..width {
+    result[i] == if i % 2 == 0 { row[i / 2] % 256 } else { row[i / 2] / 256 }
+  }
+
   var bytes: Vector = [0; width]
   for lane in 0..lanes {
     bytes[2 * lane] = u8.wrap(row[lane])

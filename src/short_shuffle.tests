@@ -12,7 +12,7 @@ fn members(set: u8) -> List<Int> {
 
 test "the tables give every cut's positions, for every outcome" {
   dish_count = each(2..=7)
-  tables = Tables(dish_count, Choice(1))
+  tables = Tables(dish_count, Choice(1)).lookups
   for early in 0..early_outcomes {
     row = early % early_rows
     var sets = List.filled_by(4, cut => [tables.early_sets[cut][row]; width])

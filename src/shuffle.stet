@@ -72,6 +72,7 @@ pub type Deck {
 }
   claim every pile in @piles { is_ranked_card(pile.ranks, @dish_count) }
   claim fill_up_to(@draws, @dish_count)
+  claim if @tables is some(tables) { tables.dish_count == @dish_count }
 
 pub spec fn Deck.cards(self) -> [List<Int>] { cards_of(@piles) }
 
@@ -135,6 +136,9 @@ fn plan_draws(dish_count: DishCount) -> List<Draw> {
 
 // Returns each dish's total of doubled ranks, after a different reshuffle in each lane.
 pub fn Deck.reshuffle(self, start: Dice) -> List<Totals> {
+  claim result.size == @dish_count
+  claim every lane in 0..lanes { is_reshuffle(totals_in(result, lane), @cards()) }
+
   if @tables is some(tables) { tables.reshuffle(@piles, start) } else { @deal_every_card(start) }
 }
 

@@ -210,3 +210,13 @@ pub proof fn rankings_are_in_range(ranks: [Int]) {
 
   unfold is_ranking(ranks)
 }
+
+pub proof fn rankings_weigh_the_same(ranks: [Int]) {
+  require is_ranking(ranks)
+  claim ranks.sum() == ranks.size * (ranks.size + 1)
+
+  unfold is_ranking(ranks)
+  scores = ranks.map(rank => -rank)
+  every_card_weighs_the_same(scores)
+  prove every rank in ranks { doubled_rank(scores, -rank) == rank }
+}
