@@ -1,8 +1,10 @@
 // Reads the score cards from CSV. The header names the customers' column and then the dishes, and
 // each later row is one customer's card.
+part proofs/cards
+
 import csv
 import unicode
-import ./ranks { DishCount, max_dishes }
+import ./ranks { DishCount, max_dishes, nth_card }
 
 // Scores are exact, so that two of them tie only if they're really equal.
 type Score = Decimal(9)
@@ -14,6 +16,82 @@ pub type Cards {
   pub readonly scores: List<Int> = [],
   pub readonly excluded: Size = 0,
 } where 2 <= dishes.size <= max_dishes
+  claim @scores.size == @customers.size * @dishes.size
+
+// A customer's name and the scores that they gave, in menu order. This is what claims call a card.
+pub spec data Card { name: List<u8>, scores: List<Int> }
+
+pub spec fn complete(cards: [Card], dish_count: Int) -> [Card] {
+  cards.filter(card => card.scores.size == dish_count)
+}
+
+pub spec fn count_incomplete(cards: [Card], dish_count: Int) -> Int {
+  cards.count(card => card.scores.size != dish_count)
+}
+
+// Nobody has two of these cards, though any number of them may have no name.
+pub spec fn are_from_different_customers(cards: [Card]) -> Bool {
+  every later in 0..cards.size {
+    every earlier in 0..later {
+      cards[later].name.size == 0 or cards[earlier].name != cards[later].name
+    }
+  }
+}
+
+pub spec fn Cards.kept(self) -> [Card] {
+  claim result.size == @customers.size
+  claim every at in 0..result.size {
+    result[at].name == @customers[at] and result[at].scores == nth_card(@scores, @dishes.size, at)
+  }
+
+  range_list(0, @customers.size)
+    .map(at => Card { name: @customers[at], scores: nth_card(@scores, @dishes.size, at) })
+}
+
+// The rule. Each of these cards was kept whole if it's complete, and otherwise only counted.
+pub spec fn Cards.have_added(self, before: Cards, cards: [Card]) -> Bool {
+  @dishes == before.dishes
+    and @kept() == before.kept() + complete(cards, @dishes.size)
+    and @excluded == before.excluded + count_incomplete(cards, @dishes.size)
+}
+
+// A row of CSV, as its cells.
+pub type Cells = List<List<u8>>
+
+pub spec fn csv_rows(text: [u8]) -> [Cells] { csv.table_of(csv.without_bom(text, true), ',') }
+
+// The text closes each of its quotes, and has no other mistake. That number is csv's "no limit".
+pub spec fn is_csv(text: [u8]) -> Bool { csv.is_table(csv.without_bom(text, true), ',', 1 << 56) }
+
+// Each row is a card, unless all of its cells are blank.
+pub spec fn cards_on(rows: [Cells]) -> [Card] {
+  rows.filter(row => is_card(row)).map(row => card_on(row))
+}
+
+spec fn is_card(row: [List<u8>]) -> Bool {
+  any cell in row { trimmed(cell).size > 0 }
+}
+
+spec fn card_on(row: [List<u8>]) -> Card {
+  if row.size == 0 { return Card { name: [], scores: [] } }
+  Card { name: trimmed(row[0]), scores: scores_in(row[1..]) }
+}
+
+spec fn scores_in(cells: [List<u8>]) -> [Int] {
+  cells.filter(cell => trimmed(cell).size > 0).map(cell => score_in(trimmed(cell)))
+}
+
+// A score that can't be read refuses the file, so its 0 here is never used.
+spec fn score_in(cell: [u8]) -> Int {
+  if is_text(cell) { read_score(cell) else 0 } else { 0 }
+}
+
+pub spec fn trimmed(cell: [u8]) -> [u8] {
+  opaque
+  if is_text(cell) { unicode.trim(cell) } else { cell }
+}
+
+spec fn is_text(bytes: [u8]) -> Bool { bytes.size <= Size.max_items() and is_utf8(bytes) }
 
 pub type Problem =
   | too_few_dishes
@@ -46,35 +124,75 @@ pub fn InvalidLine.message(self) -> Text {
 pub fn Cards.dish_count(self) -> DishCount { @dishes.size }
 
 pub fn Cards.parse(text: Str) -> Cards {
+  spec rows = csv_rows(text)
+  claim if succeeds {
+    is_csv(text) and rows.size > 0 and is_menu(result.dishes, rows[0])
+  }
+
+  claim if succeeds {
+    result.kept() == complete(cards_on(rows[1..]), result.dishes.size)
+      and result.excluded == count_incomplete(cards_on(rows[1..]), result.dishes.size)
+  }
+
+  claim if succeeds { are_from_different_customers(result.kept()) }
+
   var reader = csv.reader(text, ',')
   if not reader.next() { fail InvalidLine { line: 1, problem: :too_few_dishes } }
   var cards = Cards { dishes: parse_menu(reader.row, reader.line) }
   var card = List<Int>(), first_lines = Map<Text, Int>()
+  spec (menu, header) = (cards, reader.row)
+  spec var done: List<Cells> = []
   while reader.next() {
+    invariant is_reading(reader, text, [header] + done)
+    invariant cards.have_added(menu, cards_on(done))
+    invariant every name in cards.customers { name.size == 0 or first_lines.has(name) }
+    invariant are_from_different_customers(cards.kept())
+
     line = reader.line
-    if not cards.add_row(reader.row, line, edit card) { continue }
+    is_complete = cards.add_row(reader.row, line, edit card)
+    proof cards_on_one_more(done, reader.row)
+    spec done += [reader.row]
+    if not is_complete { continue }
 
     name = unicode.trim(reader.row[0])
-    if not name.is_empty() {
-      first_line = first_lines.get_or_insert(name, line)
-      if first_line != line {
-        fail InvalidLine { line, problem: :repeated_customer(name, first_line) }
-      }
+    if not name.is_empty() and first_lines.put(name, line) is some(first_line) {
+      fail InvalidLine { line, problem: :repeated_customer(name, first_line) }
     }
   }
 
+  prove rows == [header] + done and rows[1..] == done
   cards
 }
 
 // Adds rows from the middle of a file. It's left to the caller to look for repeated customers.
 pub fn Cards.add_rows(edit self, text: Str) {
+  claim if succeeds {
+    is_csv(text) and @have_added(old self, cards_on(csv_rows(text)))
+  }
+
   var reader = csv.reader(text, ','), card = List<Int>()
-  while reader.next() { _ = @add_row(reader.row, reader.line, edit card) }
+  spec var done: List<Cells> = []
+  while reader.next() {
+    invariant is_reading(reader, text, done)
+    invariant @have_added(old self, cards_on(done))
+
+    _ = @add_row(reader.row, reader.line, edit card)
+    proof cards_on_one_more(done, reader.row)
+    spec done += [reader.row]
+  }
+
+  prove done == csv_rows(text)
 }
 
 // Returns true if the row is a complete card. `card` is scratch space.
 fn Cards.add_row(edit self, row: [Text], line: Int, edit card: List<Int>) -> Bool {
+  claim if succeeds { @have_added(old self, cards_on([row])) }
+  claim if succeeds {
+    @customers == if result { old @customers + [trimmed(row[0])] } else { old @customers }
+  }
+
   // Spreadsheets save an unused row as a line of commas, which is nobody's card.
+  proof one_row(row)
   if row.all(cell => unicode.trim(cell).is_empty()) { return false }
 
   parse_scores(row[1..], @dishes, line, edit card)
@@ -85,8 +203,9 @@ fn Cards.add_row(edit self, row: [Text], line: Int, edit card: List<Int>) -> Boo
 fn Cards.add(edit self, customer: Str, card: [Int]) -> Bool {
   claim result == (card.size == @dishes.size)
   claim @scores == if result { old @scores + card } else { old @scores }
-  claim @customers.size == old @customers.size + Int(result)
+  claim @customers == if result { old @customers + [customer] } else { old @customers }
   claim @customers.size + @excluded == old @customers.size + old @excluded + 1
+  claim @have_added(old self, [Card { name: customer, scores: card }])
 
   if card.size != @dishes.size {
     @excluded += 1
@@ -95,10 +214,25 @@ fn Cards.add(edit self, customer: Str, card: [Int]) -> Bool {
 
   @customers.push(customer)
   @scores.extend(card)
+  prove every at in 0..old @customers.size {
+    nth_card(@scores, @dishes.size, at) == nth_card(old @scores, @dishes.size, at)
+  } by {
+    scaling_keeps_order(at, old @customers.size, @dishes.size)
+  }
+
+  prove nth_card(@scores, @dishes.size, old @customers.size) == card
+  prove @kept() == (old self).kept() + [Card { name: customer, scores: card }]
   true
 }
 
+// The dishes are the header's cells, after the first.
+pub spec fn is_menu(dishes: [Text], header: [List<u8>]) -> Bool {
+  header.size == dishes.size + 1 and every at, dish in dishes { dish == trimmed(header[at + 1]) }
+}
+
 fn parse_menu(header: [Text], line: Int) -> List<Text> {
+  claim if succeeds { is_menu(result, header) }
+
   if header.size - 1 < 2 { fail InvalidLine { line, problem: :too_few_dishes } }
   if header.size - 1 > max_dishes { fail InvalidLine { line, problem: :too_many_dishes } }
 
@@ -115,14 +249,20 @@ fn parse_menu(header: [Text], line: Int) -> List<Text> {
 
 // Fills `card` with the scores that were given, so a blank or missing cell leaves it short.
 fn parse_scores(cells: [Text], dishes: [Text], line: Int, edit card: List<Int>) {
+  claim if succeeds { cells.size <= dishes.size and card == scores_in(cells) }
+
   if cells.size > dishes.size { fail InvalidLine { line, problem: :too_many_cells } }
 
   card.clear()
   for at, cell in cells {
+    invariant card == scores_in(cells[..at])
+
     written = unicode.trim(cell)
     if written.is_empty() { continue }
-    score = Score.read(written)
+    score = read_score(written)
       else fail InvalidLine { line, problem: :bad_score(dishes[at], written) }
-    card.push(score.units)
+    card.push(score)
   }
 }
+
+fn read_score(written: Str) -> Int? { Score.read(written)?.units }
