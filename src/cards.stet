@@ -63,6 +63,21 @@ pub spec fn csv_rows(text: [u8]) -> [Cells] { csv.table_of(csv.without_bom(text,
 // The text closes each of its quotes, and has no other mistake. That number is csv's "no limit".
 pub spec fn is_csv(text: [u8]) -> Bool { csv.is_table(csv.without_bom(text, true), ',', 1 << 56) }
 
+// No card has more cells than the menu, or a cell that's neither blank nor a score. So a card with
+// as many scores as dishes has each dish's score in that dish's column.
+pub spec fn fit_the_menu(rows: [Cells], dish_count: Int) -> Bool {
+  every row in rows {
+    not is_card(row) or (row.size <= dish_count + 1 and are_scores(row[1..]))
+  }
+}
+
+spec fn are_scores(cells: [List<u8>]) -> Bool {
+  every cell in cells {
+    written = trimmed(cell)
+    written.size == 0 or (is_text(written) and read_score(written) is not none)
+  }
+}
+
 // Each row is a card, unless all of its cells are blank.
 pub spec fn cards_on(rows: [Cells]) -> [Card] {
   rows.filter(row => is_card(row)).map(row => card_on(row))
@@ -134,6 +149,7 @@ pub fn Cards.parse(text: Str) -> Cards {
       and result.excluded == count_incomplete(cards_on(rows[1..]), result.dishes.size)
   }
 
+  claim if succeeds { fit_the_menu(rows[1..], result.dishes.size) }
   claim if succeeds { are_from_different_customers(result.kept()) }
 
   var reader = csv.reader(text, ',')
@@ -144,7 +160,7 @@ pub fn Cards.parse(text: Str) -> Cards {
   spec var done: List<Cells> = []
   while reader.next() {
     invariant is_reading(reader, text, [header] + done)
-    invariant cards.have_added(menu, cards_on(done))
+    invariant cards.have_added(menu, cards_on(done)) and fit_the_menu(done, menu.dishes.size)
     invariant every name in cards.customers { name.size == 0 or first_lines.has(name) }
     invariant are_from_different_customers(cards.kept())
 
@@ -166,6 +182,7 @@ pub fn Cards.parse(text: Str) -> Cards {
 
 // Adds rows from the middle of a file. It's left to the caller to look for repeated customers.
 pub fn Cards.add_rows(edit self, text: Str) {
+  claim if succeeds { fit_the_menu(csv_rows(text), @dishes.size) }
   claim if succeeds {
     is_csv(text) and @have_added(old self, cards_on(csv_rows(text)))
   }
@@ -174,7 +191,7 @@ pub fn Cards.add_rows(edit self, text: Str) {
   spec var done: List<Cells> = []
   while reader.next() {
     invariant is_reading(reader, text, done)
-    invariant @have_added(old self, cards_on(done))
+    invariant @have_added(old self, cards_on(done)) and fit_the_menu(done, @dishes.size)
 
     _ = @add_row(reader.row, reader.line, edit card)
     proof cards_on_one_more(done, reader.row)
@@ -186,6 +203,7 @@ pub fn Cards.add_rows(edit self, text: Str) {
 
 // Returns true if the row is a complete card. `card` is scratch space.
 fn Cards.add_row(edit self, row: [Text], line: Int, edit card: List<Int>) -> Bool {
+  claim if succeeds { fit_the_menu([row], @dishes.size) }
   claim if succeeds { @have_added(old self, cards_on([row])) }
   claim if succeeds {
     @customers == if result { old @customers + [trimmed(row[0])] } else { old @customers }
@@ -249,13 +267,15 @@ fn parse_menu(header: [Text], line: Int) -> List<Text> {
 
 // Fills `card` with the scores that were given, so a blank or missing cell leaves it short.
 fn parse_scores(cells: [Text], dishes: [Text], line: Int, edit card: List<Int>) {
-  claim if succeeds { cells.size <= dishes.size and card == scores_in(cells) }
+  claim if succeeds {
+    cells.size <= dishes.size and are_scores(cells) and card == scores_in(cells)
+  }
 
   if cells.size > dishes.size { fail InvalidLine { line, problem: :too_many_cells } }
 
   card.clear()
   for at, cell in cells {
-    invariant card == scores_in(cells[..at])
+    invariant are_scores(cells[..at]) and card == scores_in(cells[..at])
 
     written = unicode.trim(cell)
     if written.is_empty() { continue }
