@@ -1,10 +1,14 @@
 // Reads the commonest kind of card, 64 bytes at a time. Its scores are blank or have one or two
 // digits, and its name needs no trimming and has no quote inside it. Any other row is left to
 // cards.stet, which has the rules, so nothing here refuses a row.
+part proofs/quick
+
 import masks
 import unicode
+import ./cards { Card, complete, count_incomplete, trimmed }
 import ./network { SmallRow, small_lanes }
 import ./ranks { DishCount, ranks_of }
+import ./rows as meaning { are_simple_cells, is_name_cell, numbers_before, numbers_in, reads_as }
 import ./small_ranks { card_in_lanes }
 
 const window_size = 64
@@ -25,11 +29,17 @@ pub type QuickCards {
   pub readonly names: List<Span> = [],
   digits: List<SmallRow> = [],
   pub readonly excluded: Size = 0,
+  pub readonly seen: ProofOnly<List<Card>> = proof_only([]),
 }
+  // Each card that has been read was kept whole if it's complete, and otherwise only counted.
+  claim @cards() == complete(@seen, @dish_count).map(card => card.scores)
+  claim @excluded == count_incomplete(@seen, @dish_count)
   claim @digits.size == @names.size.ceil_div(small_lanes) * @dish_count
 
 // Makes room for as many cards as a text of this size could have.
 pub fn QuickCards.new(dish_count: DishCount, text_size: Size = 0) -> QuickCards {
+  claim result.dish_count == dish_count and result.seen.size == 0 and result.names.size == 0
+
   var cards = QuickCards { dish_count }
   if dish_count <= max_dishes {
     most = text_size / (2 * dish_count + 1)
@@ -44,6 +54,8 @@ pub fn QuickCards.new(dish_count: DishCount, text_size: Size = 0) -> QuickCards 
 data Window { commas: u64, digits: u64, lfs: u64, quotes_and_crs: u64 }
 
 inline fn Window.new(text: [u8], at: Size) -> Window {
+  claim result.describes(text, at)
+
   bytes = text[at..at + window_size]
   Window {
     commas: masks.bitmask_x64(i => bytes[i] == ','),
@@ -53,16 +65,30 @@ inline fn Window.new(text: [u8], at: Size) -> Window {
   }
 }
 
+// The spans are where the complete cards' names are in this text.
+pub spec fn QuickCards.are_named_in(self, text: [u8]) -> Bool {
+  kept = complete(@seen, @dish_count)
+  kept.size == @names.size and every at, name in @names {
+    name.start + name.size <= text.size
+      and kept[at].name == text[name.start..name.start + name.size]
+  }
+}
+
 // Reads rows from `start`, which follows an LF, and returns the offset of the first that it leaves.
 // The text has to be UTF-8.
 pub simd fn QuickCards.read_rows(edit self, text: [u8], start: Size) -> Size {
   require start >= 1
+  proved require start <= text.size and @are_named_in(text)
+  claim @has_read(old self, text, start, result)
 
   dish_count = @dish_count
+  proof nothing_is_read(self, text, start)
   if dish_count > max_dishes { return start }
 
   var at = start
   loop {
+    invariant @has_read(old self, text, start, at)
+
     // The window is moved past a name that's quoted, or too long to leave room for the scores.
     var base = at, window = Window(text, at)
     var name = Span { start: at, size: window.commas.trailing_zeros() }
@@ -74,29 +100,73 @@ pub simd fn QuickCards.read_rows(edit self, text: [u8], start: Size) -> Size {
     // Only the LF decides where the next row is, so the processor can start on that row early.
     if window.lfs == 0 { return at }
     lf = base + window.lfs.trailing_zeros()
-    in_row = ((window.lfs -% 1) & ~window.lfs) >> Int(text[lf - 1] == '\r')
-    commas = window.commas & in_row
-    in_cells = in_row & (commas | (0 -% commas))  // That's from the first comma on.
-    digits = window.digits & in_cells
-    misfits = (window.quotes_and_crs & in_row)
-      | (in_cells & ~(commas | digits))
-      | (digits & (digits >> 1) & (digits >> 2))
-    if misfits != 0 or digits == 0 or commas.count_ones() > dish_count { return at }
-    if not is_trimmed(text, name) { return at }
+    last_digits =
+      window.last_digits(text[lf - 1] == '\r', dish_count, proof_only(text), proof_only(base))
+    if last_digits == 0 or not is_trimmed(text, name) { return at }
 
-    last_digits = digits & ~(digits >> 1)
+    spec (before, card) = (
+      self,
+      Card {
+        name: text[name.start..name.start + name.size],
+        scores: endings(text, base, last_digits, window_size),
+      },
+    )
+    proof row_is_simple(text, at, name, base, window, last_digits, card, dish_count)
+    proof scores_are_counted(text, base, last_digits)
     if last_digits.count_ones() == dish_count {
-      @add(name, text[base - 1..base + window_size + 1], last_digits)
+      @add(name, text, base, last_digits, proof_only(card))
     } else {
-      @excluded += 1
+      @exclude(proof_only(card))
     }
 
+    proof one_more_is_read(old self, before, self, text, start, at, lf + 1, name, card)
     at = lf + 1
   }
 }
 
+// Returns a bit for the last digit of each of a row's scores, or 0 if the row isn't a simple one.
+inline fn Window.last_digits(
+  self,
+  has_cr: Bool,
+  dish_count: DishCount,
+  text: ProofOnly<List<u8>>,
+  base: ProofOnly<Int>,
+) -> u64 {
+  spec end = @lfs.trailing_zeros() - Int(has_cr)
+  proved require @describes(text, base) and @lfs != 0
+  claim result == 0
+    or has_simple_cells(text, base, @commas.trailing_zeros(), end, result, dish_count)
+
+  in_row = ((@lfs -% 1) & ~@lfs) >> Int(has_cr)
+  commas = @commas & in_row
+  in_cells = in_row & (commas | (0 -% commas))  // That's from the first comma on.
+  digits = @digits & in_cells
+  misfits = (@quotes_and_crs & in_row)
+    | (in_cells & ~(commas | digits))
+    | (digits & (digits >> 1) & (digits >> 2))
+  if misfits != 0 or digits == 0 or commas.count_ones() > dish_count { return 0 }
+
+  last_digits = digits & ~(digits >> 1)
+  spec comma = @commas.trailing_zeros()
+  prove every k in 0..64 { has_bit(in_row, k) == (k < end) } by bits
+  prove every k in 0..64 { has_bit(in_cells, k) == (comma <= k < end) } by bits
+  prove 0 <= comma < end and has_bit(@commas, comma) by bits
+  proof {
+    both_bits(@commas, in_row)
+    both_bits(@digits, in_cells)
+    both_bits(@quotes_and_crs, in_row)
+    misfits_by_bit(@quotes_and_crs & in_row, in_cells, commas, digits)
+    last_bits_of_runs(digits)
+  }
+
+  proof masks_show_simple_cells(self, text, base, comma, end, commas, last_digits, dish_count)
+  last_digits
+}
+
 // Returns the name that starts a row and the offset of the comma after it, if it's a simple one.
 fn find_name(text: [u8], at: Size) -> (Span, Size)? {
+  claim if result is some((name, comma)) { is_name_before(text, at, name, comma) }
+
   is_quoted = text[at] == '"'
   start = at + Int(is_quoted)
   size = try if is_quoted { text[start..].find('"') } else { text[start..].find_in(name_ends) }
@@ -107,6 +177,10 @@ fn find_name(text: [u8], at: Size) -> (Span, Size)? {
 const name_ends = ascii_set(",\"\r\n")
 
 inline fn is_trimmed(text: [u8], name: Span) -> Bool {
+  claim if result and name.start + name.size <= text.size {
+    trimmed(text[name.start..name.start + name.size]) == text[name.start..name.start + name.size]
+  }
+
   if name.size == 0 { return true }
   if text[name.start] is '!'..='~' and text[name.start + name.size - 1] is '!'..='~' { return true }
 
@@ -114,18 +188,58 @@ inline fn is_trimmed(text: [u8], name: Span) -> Bool {
   unicode.trim(written).size == name.size
 }
 
-// `bytes` starts one before the window, so the two bytes that end at a bit are at that bit's index.
-inline fn QuickCards.add(edit self, name: Span, bytes: [u8], last_digits: u64) {
-  require bytes.size == window_size + 2
+inline fn QuickCards.exclude(edit self, card: ProofOnly<Card>) {
+  proved require card.scores.size != @dish_count
+  claim @seen == old @seen + [card] and @names == old @names
 
+  @excluded += 1
+  @seen = proof_only(@seen + [card])
+}
+
+inline fn QuickCards.add(
+  edit self,
+  name: Span,
+  text: [u8],
+  base: Size,
+  last_digits: u64,
+  card: ProofOnly<Card>,
+) {
+  proved require card.scores.size == @dish_count
+    and card.scores == endings(text, base, last_digits, window_size)
+  claim @seen == old @seen + [card] and @names == old @names + [name]
+
+  spec count = @names.size
   lane = @names.size % small_lanes
   if lane == 0 { @digits.grow_by(@dish_count, [0x3030; small_lanes]) }
   @names.push(name)
 
+  first_row = @digits.size - @dish_count
+  spec grown = @digits
+  store_digits(edit @digits[first_row..], lane, text, base, last_digits)
+  proof one_more_lane(old @digits, grown, @digits, @dish_count, count, card.scores)
+  @seen = proof_only(@seen + [card])
+  prove @cards() == (old self).cards() + [card.scores]
+}
+
+inline fn store_digits(edit rows: [SmallRow], lane: Int, text: [u8], base: Size, last_digits: u64) {
+  spec scores = endings(text, base, last_digits, window_size)
+  proved require 0 <= lane < small_lanes and scores.size == rows.size
+  claim is_stored(rows, old rows, lane, scores, rows.size)
+
+  // This starts one before the window, so the two bytes that end at a bit are at that bit's index.
+  bytes = text[base - 1..base + window_size + 1]
   var rest = last_digits
-  for edit row in @digits[@digits.size - @dish_count..] {
-    row[lane] = bytes.load_be16(rest.trailing_zeros())
-    rest &= rest -% 1
+  spec var from = 0
+  for dish, edit row in rows {
+    invariant 0 <= from <= 64 and endings(text, base, last_digits, from).size == dish
+    invariant every k in 0..64 { has_bit(rest, k) == (k >= from and has_bit(last_digits, k)) }
+    invariant is_stored(rows, old rows, lane, scores, dish)
+
+    last = masks.first_set_bit(rest)
+    proof next_ending(text, base, last_digits, from, last)
+    row[lane] = bytes.load_be16(last)
+    rest = masks.clear_first_set_bit(rest)
+    spec from = last + 1
   }
 }
 
