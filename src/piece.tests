@@ -27,7 +27,7 @@ fn expect_the_plain_cards(rows: [u8], dish_count: Int) {
   var plain = Cards.parse(samples.header(dish_count)), is_valid = rows.utf8() is not none
   plain.add_rows("\n" + rows.utf8_lossy()) catch _ { is_valid = false }
   if is_valid {
-    expect piece_of(rows, dish_count).ranked() == Piece.of_cards(plain).ranked()
+    expect piece_of(rows, dish_count).ranked() == Piece.of_cards(plain, proof_only([])).ranked()
   } else {
     expect piece_of(rows, dish_count) fails Unreadable {}
   }

@@ -4,7 +4,7 @@
 // can be read by itself, the guess was right. If one can't, or if two names may be the same, then
 // `Cards.parse` reads the whole file in order, and so it decides every refusal.
 import cores
-import ./cards { Cards }
+import ./cards { Cards, cards_on, csv_rows }
 import ./fingerprints { Fingerprints }
 import ./input { Input }
 import ./ledger { Ledger }
@@ -28,7 +28,8 @@ fn Counts.add(edit self, more: Counts) {
 pub type Purpose = report | listing
 
 // The file cut into pieces, and its header as a menu with no cards.
-data Pieces { menu: Cards, starts: List<Size>, size: Size }
+type Pieces { menu: Cards, starts: List<Size>, size: Size }
+  claim @menu.customers.size == 0 and @menu.excluded == 0
 
 type Source = in_pieces(Input, Pieces) | whole(Piece)
 
@@ -51,7 +52,8 @@ const piece_size_per_dish = 128
 pub fn Tasting.read(take input: Input, purpose: Purpose, piece_size: Size? = none) -> Tasting {
   (pieces, survey) = survey_in_pieces(input, purpose, piece_size) catch Unreadable(_) {
     bytes = input.into_bytes()
-    whole = Piece.of_cards(Cards.parse(bytes.utf8() else fail NotUtf8 {}))
+    text = bytes.utf8() else fail NotUtf8 {}
+    whole = Piece.of_cards(Cards.parse(text), proof_only(cards_on(csv_rows(text)[1..])))
     Survey { counts, ledger, .. } = Survey.of(whole, purpose)
     return Tasting { dishes: whole.others.dishes, counts, ledger, source: :whole(whole) }
   }
@@ -142,7 +144,9 @@ fn read_header(input: Input) -> (Cards, Size) {
     end = piece.row_end(head, head.skip(0, line_endings))
     if end < head.size or head.size == input.size() {
       header = head[..end].utf8() else fail Unreadable {}
-      return (Cards.parse(header) catch _ { fail Unreadable {} }, end)
+      menu = Cards.parse(header) catch _ { fail Unreadable {} }
+      if menu.customers.size + menu.excluded > 0 { fail Unreadable {} }
+      return (menu, end)
     }
 
     size *= 2
