@@ -3,7 +3,7 @@ part proofs/piece
 
 import csv
 import ./cards { Card, Cards, complete, count_incomplete }
-import ./fingerprints { Fingerprints, block_size, hash_name }
+import ./fingerprints { Fingerprints, block_size, hash_name, name_hash }
 import ./ledger { Ledger }
 import ./quick { QuickCards, Span, padding }
 import ./ranks { cards_in, ranks_of }
@@ -167,18 +167,42 @@ pub fn Piece.ledger(self) -> Ledger {
 }
 
 // Cards with no name have no fingerprint, since any number of them may be counted.
+pub spec fn times_named(cards: [Card], hash: u64) -> Int {
+  cards.count(card => card.name.size > 0 and name_hash(card.name) == hash)
+}
+
 pub fn Piece.fingerprints(self) -> Fingerprints {
+  // A name has the same hash, whichever reader took its card.
+  claim every hash: u64 { result.hashes.count_of(hash) == times_named(@kept(), hash) }
+
+  spec quick_cards = complete(@quick.seen, @others.dishes.size)
   var hashes = List<u64>(), padded = List<u8>()
   hashes.reserve(@used())
-  for name in @quick.names {
+  for at, name in @quick.names {
+    invariant every hash: u64 {
+      hashes.count_of(hash) == times_named(quick_cards[..at], hash)
+    }
+
+    prove @text[name.start..][..name.size] == quick_cards[at].name
     if name.size > 0 { hashes.push(hash_name(@text[name.start..], name.size)) }
   }
 
-  for name in @others.customers {
+  for at, name in @others.customers {
+    invariant every hash: u64 {
+      hashes.count_of(hash)
+        == times_named(quick_cards, hash) + times_named(@others.kept()[..at], hash)
+    }
+
     padded.clear()
     padded.extend(name)
     padded.grow_by(block_size, 0)
+    prove padded[..name.size] == @others.kept()[at].name
     if name.size > 0 { hashes.push(hash_name(padded, name.size)) }
+  }
+
+  prove every hash: u64 { hashes.count_of(hash) == times_named(@kept(), hash) } by {
+    prove hashes.count_of(hash) == times_named(@others.kept() + quick_cards, hash)
+    order_changes_no_names(@kept(), @others.kept() + quick_cards, hash)
   }
 
   Fingerprints(hashes)

@@ -95,3 +95,8 @@ proof fn order_changes_no_ledger(whole: Ledger, some_order: [Card], another: [Ca
 
   prove is_permutation(ranked(another), ranked(some_order))
 }
+
+proof fn order_changes_no_names(some_order: [Card], another: [Card], hash: u64) {
+  require is_permutation(some_order, another)
+  claim times_named(some_order, hash) == times_named(another, hash)
+}
