@@ -1,8 +1,17 @@
 // The bytes of the cards, which several cores can read at once, and read again. A file stays on
 // disk, and only a stream has to be kept in memory.
 import io
+import ./piece { after_first_lf, next_line }
 
 pub type Input = file(io.File, size: Size) | memory(List<u8>)
+
+// These are its bytes. For a file, that means that every read of it so far has agreed with them.
+pub spec fn Input.holds(self, contents: [u8]) -> Bool {
+  match self {
+    :file(file, size) => size == contents.size and io.holds(file.name, contents)
+    :memory(bytes) => bytes == contents
+  }
+}
 
 // Some special files claim to have a page of bytes or none, so small files are read to their end.
 const max_small_file = 1 << 16
@@ -33,6 +42,10 @@ pub fn Input.size(self) -> Size {
 // Returns the bytes in `start..end`, or as many of them as there are.
 pub fn Input.read(self, start: Size, end: Size) -> List<u8> {
   require start <= end, start <= @size()
+  claim if succeeds { result.size == min(end, @size()) - start }
+  claim every contents: List<u8> {
+    if succeeds and @holds(contents) { result == contents[start..start + result.size] }
+  }
 
   stop = min(end, @size())
   match self {
@@ -42,27 +55,95 @@ pub fn Input.read(self, start: Size, end: Size) -> List<u8> {
 }
 
 pub fn Input.into_bytes(take self) -> List<u8> {
+  claim every contents: List<u8> {
+    if succeeds and (old self).holds(contents) { result == contents }
+  }
+
   match take self {
     :file(file, size) => file.read_exact(0, size) else fail file.error(:busy)
     :memory(bytes) => bytes
   }
 }
 
+// A piece has each line that follows an LF in `start..start + size`.
+pub spec fn piece_rows(contents: [u8], start: Int, size: Int) -> [u8] {
+  (first, end) = (next_line(contents, start), next_line(contents, start + size))
+  if first <= end { contents[first..end] } else { [] }
+}
+
 // Returns the bytes from `start`, through each line that follows an LF in the next `size` bytes.
 // So pieces that start `size` apart have each line once, if each skips past its first LF.
 pub fn Input.read_piece(self, start: Size, size: Size) -> List<u8> {
+  claim every contents: List<u8> {
+    if succeeds and @holds(contents) { after_first_lf(result) == piece_rows(contents, start, size) }
+  }
+
   var bytes = @read(start, start + size + overrun)
-  if not bytes.first_items(size).has('\n') { return [] }
+  if not bytes.first_items(size).has('\n') {
+    prove every contents: List<u8> {
+      if @holds(contents) { piece_rows(contents, start, size) == [] }
+    } by {
+      no_line_starts(contents, start, size, bytes)
+    }
+
+    return []
+  }
 
   var searched = min(size, bytes.size)
   loop {
-    if bytes[searched..].find('\n') is some(at) {
-      bytes.truncate(searched + at + 1)
-      return bytes
+    invariant start + bytes.size <= @size() and searched <= bytes.size
+    invariant searched >= size or start + searched == @size()
+    invariant bytes.first_items(size).has('\n') and every at in size..searched { bytes[at] != '\n' }
+    invariant every contents: List<u8> {
+      if @holds(contents) { bytes == contents[start..start + bytes.size] }
     }
 
-    if start + bytes.size == @size() { return bytes }
+    if bytes[searched..].find('\n') is some(at) {
+      bytes.truncate(searched + at + 1)
+      break
+    }
+
+    if start + bytes.size == @size() { break }
     searched = bytes.size
     bytes.append(@read(start + searched, start + 2 * searched))
   }
+
+  prove every contents: List<u8> {
+    if @holds(contents) { after_first_lf(bytes) == piece_rows(contents, start, size) }
+  } by {
+    piece_has_its_lines(contents, start, size, bytes)
+  }
+
+  bytes
+}
+
+proof fn no_line_starts(contents: [u8], start: Size, size: Size, bytes: [u8]) {
+  require start + bytes.size <= contents.size, bytes == contents[start..start + bytes.size]
+  require bytes.size >= size or start + bytes.size == contents.size
+  require every at in 0..min(size, bytes.size) { bytes[at] != '\n' }
+  claim piece_rows(contents, start, size) == []
+
+  prove every at in start..start + min(size, bytes.size) { contents[at] == bytes[at - start] }
+
+  piece.next_line_skips(contents, start, start + min(size, bytes.size))
+}
+
+proof fn piece_has_its_lines(contents: [u8], start: Size, size: Size, bytes: [u8]) {
+  require start + bytes.size <= contents.size, bytes == contents[start..start + bytes.size]
+  require any at in 0..min(size, bytes.size) { bytes[at] == '\n' }
+  require every at in size..bytes.size - 1 { bytes[at] != '\n' }
+  require start + bytes.size == contents.size
+    or (bytes.size > size and bytes[bytes.size - 1] == '\n')
+  claim after_first_lf(bytes) == piece_rows(contents, start, size)
+
+  prove every at in start..start + bytes.size { contents[at] == bytes[at - start] }
+
+  first_lf = bytes.find_where(byte => byte == '\n') else 0
+  piece.next_line_is_found(bytes, 0, first_lf)
+  piece.next_line_is_found(contents, start, start + first_lf)
+  if bytes.size > size {
+    piece.next_line_skips(contents, start + size, start + bytes.size - 1)
+  }
+
+  prove next_line(contents, start + size) == start + bytes.size
 }

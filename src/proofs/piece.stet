@@ -10,6 +10,14 @@ pub proof fn next_line_is_found(text: [u8], start: Int, lf: Int) {
   if start < lf { next_line_is_found(text, start + 1, lf) }
 }
 
+pub proof fn next_line_skips(text: [u8], start: Int, end: Int) {
+  require 0 <= start <= end <= text.size, every at in start..end { text[at] != '\n' }
+  decreases end - start
+  claim next_line(text, start) == next_line(text, end)
+
+  if start < end { next_line_skips(text, start + 1, end) }
+}
+
 // The CSV reader is given a run with the LF before it.
 spec fn cards_in_run(text: [u8], start: Int, end: Int) -> [Card] {
   require 1 <= start <= end <= text.size
