@@ -138,7 +138,7 @@ pub proof fn texts_join(
   dish_count: Int,
 ) {
   require reads_as(text, cards, dish_count),
-    ends_a_line(text),
+    ends_a_line(text) or next.size == 0,
     reads_as(next, next_cards, dish_count)
   claim reads_as(text + next, cards + next_cards, dish_count)
 
@@ -152,9 +152,24 @@ pub proof fn texts_join(
       }
     }
   } by {
-    stretches_join(first.stretches, second.stretches, dish_count)
-    cut_shows_cards(text + next, cards + next_cards, dish_count, Cut {
-      stretches: first.stretches + second.stretches,
-    })
+    if next.size == 0 {
+      empty_stretches_have_no_cards(second.stretches, dish_count)
+      prove text + next == text and cards + next_cards == cards
+    } else {
+      stretches_join(first.stretches, second.stretches, dish_count)
+      cut_shows_cards(text + next, cards + next_cards, dish_count, Cut {
+        stretches: first.stretches + second.stretches,
+      })
+    }
+  }
+}
+
+proof fn empty_stretches_have_no_cards(stretches: [Stretch], dish_count: Int) {
+  require are_read(stretches, dish_count), text_of(stretches).size == 0
+  decreases stretches.size
+  claim cards_of(stretches).size == 0
+
+  if stretches.size > 0 {
+    empty_stretches_have_no_cards(stretches[..stretches.size - 1], dish_count)
   }
 }

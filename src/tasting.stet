@@ -3,12 +3,18 @@
 // Pieces are cut at line endings, on the guess that none of those is inside quotes. If each piece
 // can be read by itself, the guess was right. If one can't, or if two names may be the same, then
 // `Cards.parse` reads the whole file in order, and so it decides every refusal.
+part proofs/tasting
+
 import cores
-import ./cards { Cards, cards_on, csv_rows }
-import ./fingerprints { Fingerprints }
-import ./input { Input }
+import ./cards {
+  Card, Cards, are_from_different_customers, cards_on, complete, count_incomplete, csv_rows,
+  fit_the_menu, is_csv, is_menu,
+}
+import ./fingerprints { Fingerprints, times_in }
+import ./input { Input, piece_rows }
 import ./ledger { Ledger }
-import ./piece { Piece, Unreadable }
+import ./piece { Piece, Unreadable, next_line, ranked, times_named }
+import ./rows { ends_a_line, reads_as }
 
 pub type NotUtf8 {}
 
@@ -17,7 +23,16 @@ pub type Changed {}
 
 pub data Counts { used: Size = 0, excluded: Size = 0 }
 
-fn Counts.of(piece: Piece) -> Counts { Counts { used: piece.used(), excluded: piece.excluded() } }
+// Every card is counted once, as used if it has a score for each dish, and otherwise as excluded.
+pub spec fn Counts.are_of(self, cards: [Card], dish_count: Int) -> Bool {
+  @used == complete(cards, dish_count).size and @used + @excluded == cards.size
+}
+
+fn Counts.of(part: Piece) -> Counts {
+  claim result.are_of(part.cards, part.others.dishes.size)
+
+  Counts { used: part.used(), excluded: part.excluded() }
+}
 
 fn Counts.add(edit self, more: Counts) {
   @used += more.used
@@ -39,10 +54,54 @@ pub type Tasting {
   pub readonly counts: Counts,
   pub readonly ledger: Ledger,
   source: Source,
+  pub readonly cards: ProofOnly<List<Card>>,
+}
+  claim @counts.are_of(@cards, @dishes.size) and @ledger.totals.size == @dishes.size
+  claim are_from_different_customers(complete(@cards, @dishes.size))
+
+// The ledger has the ranks of each complete card, and nothing of any other.
+pub spec fn has_ranks_of(ledger: Ledger, cards: [Card]) -> Bool {
+  ledger.holds(ranked(complete(cards, ledger.totals.size)))
 }
 
-// What some pieces hold.
-data Survey { counts: Counts, ledger: Ledger, names: List<Fingerprints> = [] }
+// The file has this menu and these cards, whether it's read as one text or in stretches.
+pub spec fn has_cards(file: [u8], dishes: [Text], cards: [Card]) -> Bool {
+  is_whole_file(file, dishes, cards)
+    or any header_end in 0..file.size + 1 { is_cut_file(file, header_end, dishes, cards) }
+}
+
+spec fn is_whole_file(file: [u8], dishes: [Text], cards: [Card]) -> Bool {
+  table = csv_rows(file)
+  is_csv(file)
+    and table.size > 0
+    and is_menu(dishes, table[0])
+    and fit_the_menu(table[1..], dishes.size)
+    and cards == cards_on(table[1..])
+}
+
+spec fn is_cut_file(file: [u8], header_end: Int, dishes: [Text], cards: [Card]) -> Bool {
+  is_header(file, header_end, dishes) and reads_as(file[header_end..], cards, dishes.size)
+}
+
+spec fn is_header(file: [u8], end: Int, dishes: [Text]) -> Bool {
+  0 <= end <= file.size
+    and (end == file.size or ends_a_line(file[..end]))
+    and is_whole_file(file[..end], dishes, [])
+}
+
+// What some pieces hold. `parts` has each one's cards.
+type Survey {
+  purpose: Purpose,
+  counts: Counts,
+  ledger: Ledger,
+  names: List<Fingerprints>,
+  parts: ProofOnly<List<List<Card>>>,
+}
+  claim @counts.are_of(joined(@parts), @ledger.totals.size)
+  claim @purpose is :listing or has_ranks_of(@ledger, joined(@parts))
+  claim every hash: u64 {
+    times_in(@names, hash) == times_named(complete(joined(@parts), @ledger.totals.size), hash)
+  }
 
 // A piece and what's made of it should fit in a core's cache. With a long menu it has to be larger,
 // to hold enough cards to fill the lanes.
@@ -50,19 +109,38 @@ const default_piece_size = 1 << 18
 const piece_size_per_dish = 128
 
 pub fn Tasting.read(take input: Input, purpose: Purpose, piece_size: Size? = none) -> Tasting {
+  claim never uses files except [files.read]
+  claim every file: List<u8> {
+    if succeeds and (old input).holds(file) { has_cards(file, result.dishes, result.cards) }
+  }
+
+  claim if succeeds and purpose is :report { has_ranks_of(result.ledger, result.cards) }
+
   (pieces, survey) = survey_in_pieces(input, purpose, piece_size) catch Unreadable(_) {
-    bytes = input.into_bytes()
-    text = bytes.utf8() else fail NotUtf8 {}
-    whole = Piece.of_cards(Cards.parse(text), proof_only(cards_on(csv_rows(text)[1..])))
-    Survey { counts, ledger, .. } = Survey.of(whole, purpose)
-    return Tasting { dishes: whole.others.dishes, counts, ledger, source: :whole(whole) }
+    return Tasting.read_whole(input.into_bytes(), purpose)
   }
 
   Tasting {
     dishes: pieces.menu.dishes,
     counts: survey.counts,
+    cards: proof_only(joined(survey.parts)),
     ledger: take survey.ledger,
     source: :in_pieces(input, pieces),
+  }
+}
+
+fn Tasting.read_whole(file: [u8], purpose: Purpose) -> Tasting {
+  claim if succeeds { is_whole_file(file, result.dishes, result.cards) }
+  claim if succeeds and purpose is :report { has_ranks_of(result.ledger, result.cards) }
+
+  text = file.utf8() else fail NotUtf8 {}
+  whole = Piece.of_cards(Cards.parse(text), proof_only(cards_on(csv_rows(text)[1..])))
+  Tasting {
+    dishes: whole.others.dishes,
+    counts: Counts.of(whole),
+    cards: whole.cards,
+    ledger: ledger_for(whole, purpose),
+    source: :whole(whole),
   }
 }
 
@@ -96,48 +174,148 @@ pub fn Tasting.list<E: Copy>(
 }
 
 fn Pieces.read(self, input: Input, start: Size) -> Piece {
+  claim if succeeds { result.others.dishes == @menu.dishes }
+  claim every file: List<u8> {
+    if succeeds and input.holds(file) {
+      reads_as(piece_rows(file, start, @size), result.cards, @menu.dishes.size)
+    }
+  }
+
   Piece.read(input.read_piece(start, @size), @menu)
 }
 
-fn Survey.of(part: Piece, purpose: Purpose) -> Survey {
-  ledger = match purpose {
+fn ledger_for(part: Piece, purpose: Purpose) -> Ledger {
+  claim result.totals.size == part.others.dishes.size
+  claim purpose is :listing or has_ranks_of(result, part.cards)
+
+  match purpose {
     :report => part.ledger()
     :listing => Ledger(part.others.dish_count())
   }
+}
 
-  Survey { counts: Counts.of(part), ledger }
+fn Survey.new(menu: Cards, purpose: Purpose) -> Survey {
+  claim result.parts.size == 0
+    and result.purpose == purpose
+    and result.ledger.totals.size == menu.dishes.size
+
+  Survey {
+    purpose,
+    counts: Counts {},
+    ledger: Ledger(menu.dish_count()),
+    names: [],
+    parts: proof_only([]),
+  }
+}
+
+fn Survey.of(part: Piece, purpose: Purpose) -> Survey {
+  claim result.parts == [part.cards]
+
+  prove joined([part.cards]) == part.cards
+  Survey {
+    purpose,
+    counts: Counts.of(part),
+    ledger: ledger_for(part, purpose),
+    names: [part.fingerprints()],
+    parts: proof_only([part.cards]),
+  }
 }
 
 fn Survey.merge(edit self, take other: Survey) {
+  require other.purpose == @purpose
+  claim @parts == old @parts + old other.parts
+  claim @purpose == old @purpose and @ledger.totals.size == old @ledger.totals.size
+
   @counts.add(other.counts)
   @ledger.merge(other.ledger)
+  proof surveys_add_up(old self, other, @ledger)
+  @parts = proof_only(@parts + other.parts)
   @names.append(take other.names)
 }
 
 fn survey_in_pieces(input: Input, purpose: Purpose, piece_size: Size?) -> (Pieces, Survey) {
+  claim if succeeds {
+    result.1.purpose == purpose and result.1.ledger.totals.size == result.0.menu.dishes.size
+  }
+
+  claim if succeeds {
+    are_from_different_customers(complete(joined(result.1.parts), result.0.menu.dishes.size))
+  }
+
+  claim every file: List<u8> {
+    if succeeds and input.holds(file) {
+      has_cards(file, result.0.menu.dishes, joined(result.1.parts))
+    }
+  }
+
   (menu, header_size) = read_header(input)
   size = piece_size else max(default_piece_size, piece_size_per_dish * menu.dish_count())
-  var starts = List<Size>()
-  for start in header_size - 1..input.size() by size { starts.push(start) }
+  pieces = Pieces { menu, starts: plan_starts(header_size - 1, input.size(), size), size }
+  survey = pieces.survey(input, purpose)
+  if fingerprints.has_match(survey.names) { fail Unreadable {} }
 
-  pieces = Pieces { menu, starts, size }
-  survey = cores.fold(
-    pieces.starts,
-    :any_order,
-    Survey { counts: Counts {}, ledger: Ledger(pieces.menu.dish_count()) },
-    start => {
-      part = pieces.read(input, start)
-      Survey { ..Survey.of(part, purpose), names: [part.fingerprints()] }
-    },
+  proof different_hashes_show_different_names(
+    complete(joined(survey.parts), pieces.menu.dishes.size)
+  )
+  prove every file: List<u8> {
+    if input.holds(file) {
+      is_cut_file(file, header_size, pieces.menu.dishes, joined(survey.parts))
+    }
+  } by {
+    pieces_cover_the_rest(
+      file, header_size, pieces.starts, size, survey.parts, pieces.menu.dishes.size,
+    )
+  }
+
+  (pieces, survey)
+}
+
+fn plan_starts(first: Size, end: Size, size: Size) -> List<Size> {
+  require size > 0
+  claim are_apart(result, first, size) and first + result.size * size >= end
+
+  var starts = List<Size>(), start: Int = first
+  while start < end {
+    invariant are_apart(starts, first, size) and start == first + starts.size * size
+
+    starts.push(start)
+    start += size
+  }
+
+  starts
+}
+
+// The surveys are merged in order, since only then can a proof tell that each is merged once.
+fn Pieces.survey(self, input: Input, purpose: Purpose) -> Survey {
+  claim if succeeds {
+    result.purpose == purpose and result.ledger.totals.size == @menu.dishes.size
+  }
+
+  claim if succeeds { result.parts.size == @starts.size }
+  claim every file: List<u8> {
+    if succeeds and input.holds(file) {
+      every at in 0..@starts.size {
+        reads_as(piece_rows(file, @starts[at], @size), result.parts[at], @menu.dishes.size)
+      }
+    }
+  }
+
+  cores.fold(
+    @starts,
+    :in_order,
+    Survey(@menu, purpose),
+    start => Survey.of(@read(input, start), purpose),
     (edit whole, take part) => whole.merge(part),
   )
-
-  if fingerprints.has_match(survey.names) { fail Unreadable {} }
-  (pieces, survey)
 }
 
 // Returns the menu with no cards, and the number of bytes up to the end of the header's line.
 fn read_header(input: Input) -> (Cards, Size) {
+  claim if succeeds { result.0.customers.size == 0 and result.0.excluded == 0 }
+  claim every file: List<u8> {
+    if succeeds and input.holds(file) { is_header(file, result.1, result.0.dishes) }
+  }
+
   var size = 4096
   loop {
     head = input.read(0, size)
@@ -146,6 +324,11 @@ fn read_header(input: Input) -> (Cards, Size) {
       header = head[..end].utf8() else fail Unreadable {}
       menu = Cards.parse(header) catch _ { fail Unreadable {} }
       if menu.customers.size + menu.excluded > 0 { fail Unreadable {} }
+      prove is_whole_file(head[..end], menu.dishes, [])
+      prove every file: List<u8> {
+        if input.holds(file) { file[..end] == head[..end] }
+      }
+
       return (menu, end)
     }
 

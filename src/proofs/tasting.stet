@@ -1,0 +1,121 @@
+// Why the pieces have each of a file's rows once, and why their surveys add up.
+part of tasting
+
+spec fn joined(parts: [List<Card>]) -> [Card] { parts.flat_map(part => part) }
+
+proof fn surveys_add_up(first: Survey, second: Survey, merged: Ledger) {
+  spec (size, all) = (merged.totals.size, joined(first.parts + second.parts))
+
+  require merged.is_sum_of(first.ledger, second.ledger), first.purpose == second.purpose
+
+  claim all == joined(first.parts) + joined(second.parts)
+  claim complete(all, size)
+    == complete(joined(first.parts), size) + complete(joined(second.parts), size)
+  claim first.purpose is :listing or has_ranks_of(merged, all)
+
+  (a, b) = (
+    complete(joined(first.parts), merged.totals.size),
+    complete(joined(second.parts), merged.totals.size),
+  )
+  prove complete(joined(first.parts + second.parts), merged.totals.size) == a + b
+  prove ranked(a + b) == ranked(a) + ranked(b)
+  if first.purpose is :report {
+    ledger.merged_cards_are_held(first.ledger, ranked(a), second.ledger, ranked(b), merged)
+  }
+}
+
+proof fn different_hashes_show_different_names(kept: [Card]) {
+  require every hash: u64 { times_named(kept, hash) <= 1 }
+  claim are_from_different_customers(kept)
+
+  prove every later in 0..kept.size {
+    every earlier in 0..later {
+      kept[later].name.size == 0 or kept[earlier].name != kept[later].name
+    }
+  } by {
+    hash = fingerprints.name_hash(kept[later].name)
+    prove times_named(kept[..later], hash) >= 1 and times_named(kept[later..], hash) >= 1
+    prove times_named(kept, hash) >= 2
+  }
+}
+
+spec fn are_apart(starts: [Int], first: Int, size: Int) -> Bool {
+  every at, start in starts { start == first + at * size }
+}
+
+proof fn later_lines_start_later(file: [u8], start: Int, later: Int) {
+  require 0 <= start <= later
+  decreases later - start
+  claim next_line(file, start) <= next_line(file, later)
+
+  if start < later { later_lines_start_later(file, start + 1, later) }
+}
+
+// The first `count` pieces have the lines up to where the next piece's begin.
+proof fn pieces_join(
+  file: [u8],
+  first: Size,
+  starts: [Int],
+  size: Size,
+  parts: [List<Card>],
+  dish_count: Int,
+  count: Int,
+) {
+  spec (from, to) = (next_line(file, first), next_line(file, first + count * size))
+
+  require 0 <= count <= starts.size, parts.size == starts.size, are_apart(starts, first, size)
+  require every at in 0..starts.size {
+    reads_as(piece_rows(file, starts[at], size), parts[at], dish_count)
+  }
+
+  decreases count
+
+  claim from <= to and reads_as(file[from..to], joined(parts[..count]), dish_count)
+
+  begin = next_line(file, first)
+  if count == 0 {
+    rows.no_text_has_no_cards(dish_count)
+    prove file[begin..begin] == [] and joined(parts[..0]) == []
+  } else {
+    last = count - 1
+    pieces_join(file, first, starts, size, parts, dish_count, last)
+    (start, middle, end) =
+      (starts[last], next_line(file, starts[last]), next_line(file, starts[last] + size))
+    prove start == first + last * size and start + size == first + count * size
+    later_lines_start_later(file, start, start + size)
+    prove reads_as(file[middle..end], parts[last], dish_count)
+    rows.texts_join(
+      file[begin..middle],
+      joined(parts[..last]),
+      file[middle..end],
+      parts[last],
+      dish_count,
+    )
+    prove file[begin..middle] + file[middle..end] == file[begin..end]
+    prove joined(parts[..count]) == joined(parts[..last]) + parts[last]
+  }
+}
+
+proof fn pieces_cover_the_rest(
+  file: [u8],
+  header_size: Size,
+  starts: [Int],
+  size: Size,
+  parts: [List<Card>],
+  dish_count: Int,
+) {
+  require 1 <= header_size <= file.size,
+    header_size == file.size or ends_a_line(file[..header_size])
+  require are_apart(starts, header_size - 1, size),
+    header_size - 1 + starts.size * size >= file.size
+  require parts.size == starts.size
+  require every at in 0..starts.size {
+    reads_as(piece_rows(file, starts[at], size), parts[at], dish_count)
+  }
+
+  claim reads_as(file[header_size..], joined(parts), dish_count)
+
+  pieces_join(file, header_size - 1, starts, size, parts, dish_count, starts.size)
+  prove next_line(file, header_size - 1) == header_size
+  prove parts[..starts.size] == parts
+}
