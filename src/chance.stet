@@ -6,7 +6,7 @@
 import cores
 import decimal
 import ./dice { Dice, lanes }
-import ./shuffle { Deck, Totals }
+import ./shuffle { Deck, Totals, is_reshuffle, totals_in }
 
 pub type Threshold = Decimal(9) where 0 < it < 1, "has to be between 0 and 1, such as 0.05"
 pub type ShuffleCount = Int where it >= 1, "has to be at least 1"
@@ -49,12 +49,12 @@ pub fn Spreads.measure(deck: Deck, shuffles: ShuffleCount, seed: Int) -> Spreads
   Spreads(counts.map((spread, count) => Tally { spread, count }).sorted_by(tally => tally.spread))
 }
 
-spec fn Spreads.as_wide(self, gap: Int) -> Int {
+pub spec fn Spreads.as_wide(self, gap: Int) -> Int {
   @tallies.sum(tally => if tally.spread >= gap { tally.count } else { 0 })
 }
 
 // How many of the reshuffles `first..end` spread at least as wide as `gap`.
-spec fn reshuffles_as_wide(deck: Deck, seed: Int, first: Int, end: Int, gap: Int) -> Int {
+pub spec fn reshuffles_as_wide(deck: Deck, seed: Int, first: Int, end: Int, gap: Int) -> Int {
   range_list(first, end).count(number => nth_spread(deck, seed, number) >= gap)
 }
 
@@ -69,6 +69,14 @@ spec fn nth_spread(deck: Deck, seed: Int, number: Int) -> Int {
 
 // This is never none. It's optional so that a claim can call it without knowing that it returns.
 fn batch_spreads(deck: Deck, seed: Int, batch: Int) -> Totals? {
+  claim result is some(spreads) and every lane in 0..lanes {
+    any totals: List<Totals> {
+      is_reshuffle(totals_in(totals, lane), deck.cards())
+        and totals.size == deck.dish_count
+        and is_spread(totals, lane, spreads[lane])
+    }
+  }
+
   spread_in_each_lane(deck.reshuffle(Dice(seed, batch)))
 }
 

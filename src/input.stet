@@ -21,6 +21,12 @@ const overrun = 1024
 
 // Opens standard input if there's no path.
 pub fn Input.open(path: Path?) -> Input {
+  claim every contents: List<u8> {
+    if succeeds and result is :file(opened, size) and io.holds(opened.name, contents) {
+      size == contents.size
+    }
+  }
+
   file: io.File? = match path {
     none => io.open_stdin()
     some(named) => if io.stat(named)?.kind == :file { io.open(named) } else { none }

@@ -13,7 +13,7 @@ import ./ledger { Ledger }
 import ./ranks_csv
 import ./report
 import ./shuffle { Deck }
-import ./tasting { Changed, NotUtf8, Purpose, Tasting }
+import ./tasting { Changed, NotUtf8, Purpose, Tasting, has_ranks_of }
 import ./verdict { Standing, Verdict }
 
 // Ranks each customer's dish scores, and reports the clear favorites.
@@ -52,6 +52,9 @@ fn print(output: [u8]) {
 }
 
 fn print_ranks(tasting: Tasting) {
+  claim before io.print_error(message) { message == "Cards: " + report.counts_text(tasting.counts) }
+  claim if succeeds { io.print_error called }
+
   print(ranks_csv.header(tasting.dishes))
   tasting.list(ranks_csv.rows, print) catch e {
     fail match e {
@@ -65,24 +68,59 @@ fn print_ranks(tasting: Tasting) {
 }
 
 fn judge(dishes: [Text], ledger: Ledger, options: Options) -> Verdict {
+  proved require ledger.totals.size == dishes.size
+  claim result.threshold == options.threshold and result.spreads.shuffles == options.shuffles
+
+  // Each dish stands with its own total, and is judged by reshuffles of the same ledger.
+  claim is_permutation(
+    result.standings.map(standing => (standing.dish, Int(standing.total))),
+    range_list(0, dishes.size).map(at => (dishes[at], ledger.totals[at])),
+  )
+  claim every gap: Int {
+    result.spreads.as_wide(gap)
+      == chance.reshuffles_as_wide(Deck(ledger), options.seed, 0, options.shuffles, gap)
+  }
+
   standings =
     List.filled_by(dishes.size, at => Standing { dish: dishes[at], total: ledger.totals[at] })
   spreads = Spreads.measure(Deck(ledger), options.shuffles, options.seed)
   Verdict(standings, spreads, options.threshold)
 }
 
+fn print_report(tasting: Tasting, options: Options) {
+  proved require has_ranks_of(tasting.ledger, tasting.cards)
+  claim if succeeds {
+    io.printed() is some(output)
+      and output.starts_with("Cards: " + report.counts_text(tasting.counts) + "\n")
+  }
+
+  decided = judge(tasting.dishes, tasting.ledger, options)
+  print(report.summary(tasting.counts, decided, options.seed))
+}
+
 fn run(options: Options) {
+  // Whatever is printed comes from the tasting that was read.
+  claim Tasting.read.calls.size <= 1
+  claim before print_ranks(listed) {
+    any Tasting.read() returned read { listed.counts == read.counts }
+  }
+
+  claim before print_report(judged, chosen) {
+    chosen.threshold == options.threshold
+      and chosen.shuffles == options.shuffles
+      and any Tasting.read() returned read {
+        judged.counts == read.counts and judged.dishes == read.dishes and judged.cards == read.cards
+      }
+  }
+
+  claim if succeeds { print_ranks returned _ or print_report returned _ }
+
   tasting = read_tasting(options.file, if options.ranks { :listing } else { :report })
   if tasting.counts.used == 0 {
     fail Failure.bad_cards("there are no complete cards: {report.card_counts(tasting.counts)}")
   }
 
-  if options.ranks {
-    print_ranks(tasting)
-  } else {
-    decided = judge(tasting.dishes, tasting.ledger, options)
-    print(report.summary(tasting.counts, decided, options.seed))
-  }
+  if options.ranks { print_ranks(tasting) } else { print_report(tasting, options) }
 }
 
 fn report_error(exit_code: u8, message: Str) -> u8 {

@@ -7,11 +7,22 @@ import ./verdict { Standing, Verdict }
 
 type MeanRank = Decimal(2)
 
+pub spec fn counts_text(counts: Counts) -> [u8] {
+  decimal_with_commas(counts.used)
+    + " used, "
+    + decimal_with_commas(counts.excluded)
+    + " excluded as incomplete"
+}
+
 pub fn card_counts(counts: Counts) -> Text {
+  claim result == counts_text(counts)
+
   "{counts.used.with_commas()} used, {counts.excluded.with_commas()} excluded as incomplete"
 }
 
 pub fn summary(counts: Counts, decided: Verdict, seed: Int) -> Text {
+  claim result.starts_with("Cards: " + counts_text(counts) + "\n")
+
   threshold = decided.threshold.text().without_trailing_zeros()
   shuffles = decided.spreads.shuffles.with_noun("reshuffle")
   var text = "Cards: {card_counts(counts)}\n"
