@@ -233,6 +233,7 @@ pub fn Spreads.chance_text(self, gap: Int, threshold: Threshold) -> Text {
   claim any places in 4..10 {
     any shown: Size {
       result == fixed_point_text(shown, places)
+        and is_rounded_up(shown, (@as_wide(gap) + 1) * pow10(places), @shuffles + 1)
         and (shown * pow10(9 - places) <= threshold.units) == passes(self, gap, threshold)
     }
   }
@@ -250,6 +251,10 @@ pub fn Spreads.chance_text(self, gap: Int, threshold: Threshold) -> Text {
   decimal.text(shown, places)
 }
 
+spec fn is_rounded_up(rounded: Int, part: Int, whole: Int) -> Bool {
+  (rounded - 1) * whole < part <= rounded * whole
+}
+
 type Places = Int where 4 <= it <= 9
 
 fn places_for(threshold: Threshold) -> Places {
@@ -265,7 +270,7 @@ fn places_for(threshold: Threshold) -> Places {
 // A share that's rounded up to a limit's places, or more, stays on the same side of that limit.
 proof fn rounding_up_is_honest(part: Int, whole: Int, shown: Int, places: Places, limit: Int) {
   require whole > 0, limit > 0, limit % pow10(9 - places) == 0
-  require (shown - 1) * whole < part * pow10(places) <= shown * whole
+  require is_rounded_up(shown, part * pow10(places), whole)
   claim (shown * pow10(9 - places) <= limit) == (part * 1_000_000_000 <= limit * whole) by {
     cases places
   }

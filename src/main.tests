@@ -154,6 +154,34 @@ test "generosity, incomplete cards and sorting don't change the findings" (
   })
 }
 
+// The proofs stop at the verdict, so this checks that the printed report agrees with itself.
+test "the printed chances, favorites and groups tell the same story" (
+  drawn: List<[u8; 4]>,
+  seed: Int,
+) with scenarios {
+  rows = (drawn.first_items(12) + [[0, 1, 2, 3]]).map(card => {
+    List.filled_by(4, dish => card[dish] % 3 + dish)
+  })
+
+  with_tool(() => {
+    input = csv_of(["A", "B", "C", "D"], rows)
+    ran = run_command("--shuffles 79 --threshold 0.25 --seed={seed}", input: input)
+    lines = ran.stdout.lines()
+    table = lines[4..8].map(line => line.words().list())
+    groups = lines.filter_map(line => line.strip_prefix("Too close to call: "))
+    var favorites = "No clear favorite"
+    for at in reverse 0..3 {
+      (dish, next) = (table[at][0], table[at + 1][0])
+      looks_clear = (table[at][4].to_float() else panic("a chance is a number")) <= 0.25
+      expect groups.any(group => group.contains(dish) and group.contains(next)) != looks_clear
+      if looks_clear and at == 1 { favorites = "Clear favorites: {table[0][0]}, {dish}" }
+      if looks_clear and at == 0 { favorites = "Clear favorite: {dish}" }
+    }
+
+    expect lines[9] == favorites
+  })
+}
+
 // With a threshold of 0.1, about 20 of these 200 tastings should show a gap, give or take 4.
 test "when scores are pure luck, a gap is called clear about as often as the threshold says" {
   var luck = random.new(1), false_alarms = 0

@@ -53,6 +53,15 @@ test "every row of up to five telling bytes is read as the plain version reads i
   }
 }
 
+// The proofs define a simple row's scores by its digits, and leave other rows' to `Decimal.read`.
+test "the two readers agree on every score of one or two digits" {
+  written = List.filled_by(100, score => "{score}") + List.filled_by(10, score => "0{score}")
+  first = written[each(0..110)]
+  rows = written.map(second => ",{first},{second}\n").join("")
+  expect piece_of(rows, 2).quick.names.size == 110
+  expect_the_plain_cards(rows, 2)
+}
+
 test "rows are read wherever they end in a window" {
   ending = each("\n", "\r\n")
   for size in 50..70 {

@@ -323,6 +323,8 @@ fn read_header(input: Input) -> (Cards, Size) {
     if end < head.size or head.size == input.size() {
       header = head[..end].utf8() else fail Unreadable {}
       menu = Cards.parse(header) catch _ { fail Unreadable {} }
+
+      // Each piece starts from a copy of the menu, so a card in it would count many times.
       if menu.customers.size + menu.excluded > 0 { fail Unreadable {} }
       prove is_whole_file(head[..end], menu.dishes, [])
       prove every file: List<u8> {

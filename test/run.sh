@@ -71,6 +71,16 @@ make_cards 100000 8
 expect_line 'Cards: 99,000 used, 1,000 excluded as incomplete'
 expect_line 'Clear favorite: d2'
 
+# Its report doesn't depend on the cores, the order of the rows, or which reader takes each card.
+# Every third card is raised by a half, which leaves it to the CSV reader.
+"$PROGRAM" --shuffles 500 cards.csv > expected
+STET_CORES=1 "$PROGRAM" --shuffles 500 cards.csv | cmp expected -
+{ head -n 1 cards.csv; tail -n +2 cards.csv | sort -r; } > sorted.csv
+"$PROGRAM" --shuffles 500 sorted.csv | cmp expected -
+awk -F, -v OFS=, 'NR % 3 == 0 { for (i = 2; i <= NF; i++) if ($i != "") $i = $i ".5" } 1' \
+  cards.csv > raised.csv
+"$PROGRAM" --shuffles 500 raised.csv | cmp expected -
+
 # Its pieces are listed in order, from a file, a redirection or a pipe, on any number of cores.
 plain_ranks > expected
 "$PROGRAM" --ranks cards.csv 2> err | cmp expected -
@@ -87,6 +97,11 @@ echo 'c1,1,2,3,4,5,6,7,8' >> cards.csv
 "$PROGRAM" --ranks cards.csv > listed 2> out && exit 1
 expect_line 'tasting: line 100002: "c1" already has a card, on line 2'
 [ ! -s listed ]
+
+# So is one whose two cards go to different readers.
+echo ' c1 ,1.5,2,3,4,5,6,7,8' >> raised.csv
+"$PROGRAM" raised.csv > listed 2> out && exit 1
+expect_line 'tasting: line 100002: "c1" already has a card, on line 2'
 
 # The longest menu.
 make_cards 3 32767
