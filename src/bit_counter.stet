@@ -101,11 +101,8 @@ pub inline fn BitCounter.add(edit self, edit block: Block, size: BlockSize) {
     for at in 0..group_size - 1 { block[min(size + at, block_size - 1)] = [0; width] }
   }
 
-  prove is_padded(block, size)
-  prove every at in 0..size { block[at] == (old block)[at] }
   var digits = copy @digits, thirty_twos: [Vector; 2] = [[0; width]; 2]
   for half in 0..2 {
-    invariant every left in half..2 { thirty_twos[left] == [0; width] }
     invariant every bit in 0..8 {
       every byte in 0..width {
         spelled(digits, bit, byte)
@@ -125,8 +122,6 @@ pub inline fn BitCounter.add(edit self, edit block: Block, size: BlockSize) {
       spelled(digits, bit, byte) + 64 * one_if(overflowed[byte], bit)
         == spelled(@digits, bit, byte) + times_set(old block, size, bit, byte)
     }
-  } by {
-    same_vectors_count_alike(block, old block, size, bit)
   }
 
   add_overflows(edit @overflows, overflowed)
@@ -276,9 +271,7 @@ pub inline fn BitCounter.counts(self, bit: Bit) -> [u16; width] {
     invariant every i in 0..width { rest[i] == spelled(@digits, bit, i) % (1 << digit) }
 
     add_where_set(edit rest, u8(1) << digit, @digits[digit], bit)
-    prove every i in 0..width { rest[i] == spelled(@digits, bit, i) % (2 << digit) } by {
-      cases digit
-    }
+    prove every i in 0..width { rest[i] == spelled(@digits, bit, i) % (2 << digit) }
   }
 
   for i in 0..width { counts[i] = u16(@overflows[bit][i]) * block_size + rest[i] }

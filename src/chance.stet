@@ -115,7 +115,6 @@ proof fn jobs_add_up(deck: Deck, seed: Int, jobs: [Job], end: Int, gap: Int) {
 
   if jobs.last() is some(last) {
     jobs_add_up(deck, seed, jobs[..jobs.size - 1], last.first, gap)
-    range_list_join(0, last.first, end)
   }
 }
 
@@ -274,9 +273,6 @@ proof fn rounding_up_is_honest(part: Int, whole: Int, shown: Int, places: Places
   claim (shown * pow10(9 - places) <= limit) == (part * 1_000_000_000 <= limit * whole) by {
     cases places
   }
-
-  scaling_keeps_order(shown, limit / pow10(9 - places), whole)
-  scaling_keeps_order(limit / pow10(9 - places), shown - 1, whole)
 }
 
 fn Spreads.count_as_wide(self, gap: Int) -> Int {

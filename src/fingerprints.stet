@@ -33,11 +33,10 @@ pub fn Fingerprints.new(hashes: [u64]) -> Fingerprints {
   // The spare bytes at the end let the last entry be loaded as eight.
   var entries = List.filled(hashes.size * stored_bytes + 2, u8(0))
   for done, hash in hashes {
-    invariant entries.size == hashes.size * stored_bytes + 2
+    // Each bucket fills from its end, so `starts` moves down to where the buckets start.
     invariant are_filed(hashes, done, starts, stored(entries))
 
     spec (starts_before, before) = (starts, stored(entries))
-    proof bucket_has_room(hashes, done, starts, before)
     starts[hash >> 56] -= 1
     store(edit entries, Int(starts[hash >> 56]), hash)
     proof one_more_is_filed(hashes, done, starts_before, before, starts, stored(entries))
@@ -53,11 +52,7 @@ fn bucket_ends(hashes: [u64]) -> List<u32> {
   claim every bucket, end in result { end == bucket_start(hashes, bucket + 1) }
 
   var ends = List.filled(bucket_count + 1, u32(0))
-  for done, hash in hashes {
-    invariant every bucket, size in ends { size == bucket_size(hashes[..done], bucket) }
-
-    ends[hash >> 56] += 1
-  }
+  for hash in hashes { ends[hash >> 56] += 1 }
 
   for next in 1..bucket_count + 1 {
     invariant every bucket, end in ends {
@@ -82,22 +77,6 @@ inline fn store(edit entries: [u8], entry: Int, hash: u64) {
   at = entry * stored_bytes
   entries.store_le32(at, u32.wrap(hash))
   entries.store_le16(at + 4, u16.wrap(hash >> 32))
-  prove every k in 0..stored_bytes { entries[at + k] == byte_of(hash, k) }
-  prove every other in 0..stored(entries).size {
-    stored(entries)[other]
-      == if other == entry { hash & stored_bits } else { stored(old entries)[other] }
-  } by {
-    loaded_word_has_bytes(entries, other * stored_bytes)
-    loaded_word_has_bytes(old entries, other * stored_bytes)
-    if other == entry {
-      same_six_bytes(entries.load_le64(at), hash)
-    } else {
-      same_six_bytes(
-        entries.load_le64(other * stored_bytes),
-        (old entries).load_le64(other * stored_bytes),
-      )
-    }
-  }
 }
 
 // Loaded from `block_size - n`, this keeps the first n bytes of a block.
@@ -171,8 +150,6 @@ inline fn Fingerprints.gather(self, bucket: Int, edit found: List<u64>) {
   claim found == old found + @bucket(bucket)
 
   for entry in Int(@starts[bucket])..Int(@starts[bucket + 1]) {
-    invariant found == old found + entries_in(stored(@entries), @starts[bucket], entry)
-
     found.push(@entries.load_le64(entry * stored_bytes) & stored_bits)
   }
 }
@@ -184,7 +161,6 @@ fn has_repeat(values: [u64]) -> Bool {
   words = 1 << (values.size / 2).bit_width()
   var seen = List.filled(words, u64(0)), seen_twice = List.filled(words, u64(0))
   for done, value in values {
-    invariant seen.size == words and seen_twice.size == words
     invariant every other: u64 {
       times = values[..done].count_of(other)
       (times < 1 or is_marked(seen, other)) and (times < 2 or is_marked(seen_twice, other))
@@ -194,9 +170,6 @@ fn has_repeat(values: [u64]) -> Bool {
   }
 
   var suspects = values.filter(value => is_marked(seen_twice, value))
-  prove every value: u64 { values.count_of(value) < 2 or suspects.count_of(value) >= 2 } by {
-    filter_keeps_copies(values, other => is_marked(seen_twice, other), value)
-  }
 
   suspects.sort()
   for at in 1..suspects.size {

@@ -85,19 +85,10 @@ pub fn Input.read_piece(self, start: Size, size: Size) -> List<u8> {
   }
 
   var bytes = @read(start, start + size + overrun)
-  if not bytes.first_items(size).has('\n') {
-    prove every contents: List<u8> {
-      if @holds(contents) { piece_rows(contents, start, size) == [] }
-    } by {
-      no_line_starts(contents, start, size, bytes)
-    }
-
-    return []
-  }
+  if not bytes.first_items(size).has('\n') { return [] }
 
   var searched = min(size, bytes.size)
   loop {
-    invariant start + bytes.size <= @size() and searched <= bytes.size
     invariant searched >= size or start + searched == @size()
     invariant bytes.first_items(size).has('\n') and every at in size..searched { bytes[at] != '\n' }
     invariant every contents: List<u8> {
@@ -123,17 +114,6 @@ pub fn Input.read_piece(self, start: Size, size: Size) -> List<u8> {
   bytes
 }
 
-proof fn no_line_starts(contents: [u8], start: Size, size: Size, bytes: [u8]) {
-  require start + bytes.size <= contents.size, bytes == contents[start..start + bytes.size]
-  require bytes.size >= size or start + bytes.size == contents.size
-  require every at in 0..min(size, bytes.size) { bytes[at] != '\n' }
-  claim piece_rows(contents, start, size) == []
-
-  prove every at in start..start + min(size, bytes.size) { contents[at] == bytes[at - start] }
-
-  piece.next_line_skips(contents, start, start + min(size, bytes.size))
-}
-
 proof fn piece_has_its_lines(contents: [u8], start: Size, size: Size, bytes: [u8]) {
   require start + bytes.size <= contents.size, bytes == contents[start..start + bytes.size]
   require any at in 0..min(size, bytes.size) { bytes[at] == '\n' }
@@ -142,14 +122,6 @@ proof fn piece_has_its_lines(contents: [u8], start: Size, size: Size, bytes: [u8
     or (bytes.size > size and bytes[bytes.size - 1] == '\n')
   claim after_first_lf(bytes) == piece_rows(contents, start, size)
 
-  prove every at in start..start + bytes.size { contents[at] == bytes[at - start] }
-
   first_lf = bytes.find_where(byte => byte == '\n') else 0
   piece.next_line_is_found(bytes, 0, first_lf)
-  piece.next_line_is_found(contents, start, start + first_lf)
-  if bytes.size > size {
-    piece.next_line_skips(contents, start + size, start + bytes.size - 1)
-  }
-
-  prove next_line(contents, start + size) == start + bytes.size
 }

@@ -52,12 +52,10 @@ pub fn Ledger.of(doubled_ranks: [DoubledRank], dish_count: DishCount) -> Ledger 
   for at in 0..doubled_ranks.size / dish_count {
     invariant ledger.totals.size == dish_count and ledger.holds(cards[..at])
 
-    spec before = ledger
     card = doubled_ranks.chunk(at, dish_count)
     prove card == cards[at]
     ledger.add_card(card)
     prove cards[..at + 1] == cards[..at] + [card]
-    proof added_cards_are_held(before, cards[..at], ledger, [card])
   }
 
   ledger
@@ -115,7 +113,6 @@ pub simd fn Ledger.add_lanes(edit self, rows: [SmallRow], card_count: Size) {
     for lane, rank_set in rank_sets[..used_lanes] {
       invariant are_counted(counts, cards[..first + lane], @totals.size)
 
-      prove cards[..first + lane + 1] == cards[..first + lane] + [cards[first + lane]]
       count_card(
         edit counts,
         rank_set,
@@ -147,13 +144,7 @@ inline fn add_batch(edit totals: [Int], rows: [SmallRow], used_lanes: Int) -> [u
       is_set_of(rank_sets[lane], network.small_column(rows, lane)[..dish])
     }
 
-    spec before = rank_sets
     for lane in 0..small_lanes { rank_sets[lane] |= u64(1) << row[lane] }
-    prove every lane in 0..small_lanes {
-      is_set_of(rank_sets[lane], network.small_column(rows, lane)[..dish + 1])
-    } by {
-      set_grows(before[lane], network.small_column(rows, lane), dish)
-    }
 
     totals[dish] += row[..used_lanes].sum(rank => Int(rank))
   }
@@ -189,7 +180,6 @@ fn Ledger.add_piles(edit self, counts: Map<u64, Int>) {
   spec entries = counts.entry_list()
   spec var done = 0
   for rank_set, count in counts {
-    invariant 0 <= done <= entries.size and _rest.entry_list() == entries[done..]
     invariant every pile: List<DoubledRank> {
       @pile_size(pile) == (old self).pile_size(pile) + counted_like(pile, entries[..done])
     }

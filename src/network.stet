@@ -36,8 +36,8 @@ pub fn Network.new(size: Size) -> Network {
 
   var steps = List<Step>()
   levels = max(size - 1, 0).bit_width()
-  prove size <= 1 << levels
   for level in reverse 0..levels {
+    // Each merge halves the distance at which items are in order, until neighbors are.
     invariant every list: Items {
       if list.items.size == size { is_ordered(after(steps, list.items), 1 << level) }
     }

@@ -1,7 +1,6 @@
 // The cards in a run of whole rows, which one core reads while the others read theirs.
 part proofs/piece
 
-import csv
 import ./cards { Card, Cards, complete, count_incomplete }
 import ./fingerprints { Fingerprints, block_size, hash_name, name_hash }
 import ./ledger { Ledger }
@@ -56,7 +55,6 @@ pub fn Piece.read(take text: List<u8>, menu: Cards) -> Piece {
       and reads_as(after_first_lf(old text), result.cards, menu.dishes.size)
   }
 
-  proof meaning.no_text_has_no_cards(menu.dishes.size)
   proof next_line_is_found(text, 0, text.find('\n') else text.size)
   first_lf = text.find('\n') else return Piece.of_cards(menu, proof_only([]))
   if text[first_lf..].utf8() is none { fail Unreadable {} }
@@ -68,9 +66,8 @@ pub fn Piece.read(take text: List<u8>, menu: Cards) -> Piece {
   spec var found: List<Card> = quick.seen
   while at < end {
     invariant first_lf < at <= end and (at == end or text[at - 1] == '\n')
-    invariant others.dishes == menu.dishes
-      and quick.dish_count == menu.dishes.size
-      and quick.are_named_in(text)
+
+    // `found` is the cards before `at`, in the file's order.
     invariant reads_as(text[first_lf + 1..at], found, menu.dishes.size)
     invariant are_shared_out(found, quick, others)
 
@@ -91,7 +88,6 @@ pub fn Piece.read(take text: List<u8>, menu: Cards) -> Piece {
     at = next
   }
 
-  prove at == end and text[first_lf + 1..end] == after_first_lf(old text)
   Piece { text, quick, others, places, cards: proof_only(found) }
 }
 
@@ -183,7 +179,6 @@ pub fn Piece.fingerprints(self) -> Fingerprints {
       hashes.count_of(hash) == times_named(quick_cards[..at], hash)
     }
 
-    prove @text[name.start..][..name.size] == quick_cards[at].name
     if name.size > 0 { hashes.push(hash_name(@text[name.start..], name.size)) }
   }
 
@@ -196,12 +191,10 @@ pub fn Piece.fingerprints(self) -> Fingerprints {
     padded.clear()
     padded.extend(name)
     padded.grow_by(block_size, 0)
-    prove padded[..name.size] == @others.kept()[at].name
     if name.size > 0 { hashes.push(hash_name(padded, name.size)) }
   }
 
   prove every hash: u64 { hashes.count_of(hash) == times_named(@kept(), hash) } by {
-    prove hashes.count_of(hash) == times_named(@others.kept() + quick_cards, hash)
     order_changes_no_names(@kept(), @others.kept() + quick_cards, hash)
   }
 

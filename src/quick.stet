@@ -87,6 +87,7 @@ pub simd fn QuickCards.read_rows(edit self, text: [u8], start: Size) -> Size {
 
   var at = start
   loop {
+    // Each row before `at` has been read, and nothing of the row there.
     invariant @has_read(old self, text, start, at)
 
     // The window is moved past a name that's quoted, or too long to leave room for the scores.
@@ -150,11 +151,7 @@ inline fn Window.last_digits(
   spec comma = @commas.trailing_zeros()
   prove every k in 0..64 { has_bit(in_row, k) == (k < end) } by bits
   prove every k in 0..64 { has_bit(in_cells, k) == (comma <= k < end) } by bits
-  prove 0 <= comma < end and has_bit(@commas, comma) by bits
   proof {
-    both_bits(@commas, in_row)
-    both_bits(@digits, in_cells)
-    both_bits(@quotes_and_crs, in_row)
     misfits_by_bit(@quotes_and_crs & in_row, in_cells, commas, digits)
     last_bits_of_runs(digits)
   }

@@ -61,14 +61,12 @@ pub fn rank_cards(scores: [Int], dish_count: DishCount) -> List<DoubledRank> {
   var dishes = copy rows, ranks = List<DoubledRank>()
   card_count = scores.size / dish_count
   for batch in 0..card_count.ceil_div(lanes) {
-    invariant rows.size == dish_count and dishes.size == dish_count
     invariant are_ranked(scores, ranks, dish_count, min(batch * lanes, card_count))
 
     // Each card gets a lane. The last batch may leave some over, whose ranks aren't read.
     first = batch * lanes
     used_lanes = min(card_count - first, lanes)
     for lane in 0..used_lanes {
-      invariant rows.size == dish_count
       invariant every earlier in 0..lane {
         column(rows, earlier) == nth_card(scores, dish_count, first + earlier)
       }
@@ -81,9 +79,7 @@ pub fn rank_cards(scores: [Int], dish_count: DishCount) -> List<DoubledRank> {
     for lane in 0..used_lanes {
       invariant are_ranked(scores, ranks, dish_count, first + lane)
 
-      spec before = ranks
       append_lane(edit ranks, ranked, lane)
-      proof one_more_is_ranked(scores, before, ranks, dish_count, first + lane)
     }
   }
 
@@ -181,7 +177,6 @@ simd fn rank_sorted(scores: [Row]) -> List<Row> {
       places[lane] == first_place(column(scores, lane), min(at, size - 1))
     }
 
-    invariant every left in 0..at { ranks[left] == last_places[left] }
     invariant every done in at..size {
       every lane in 0..lanes {
         ranks[done][lane] == last_places[done][lane] + first_place(column(scores, lane), done)

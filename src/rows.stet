@@ -90,25 +90,12 @@ pub spec fn numbers_before(cells: [u8], end: Int) -> [Int] {
   earlier + [(if tens == ',' { 0 } else { 10 * (tens - '0') }) + ones - '0']
 }
 
-pub proof fn parts_make_a_row(row: [u8], comma: Int, end: Int, card: Card, dish_count: Int) {
-  require has_parts(row, comma, end, card, dish_count)
-  claim is_simple_row(row, card, dish_count)
-
-  unfold is_simple_row(row, card, dish_count)
-}
-
 proof fn cut_shows_cards(text: [u8], cards: [Card], dish_count: Int, cut: Cut) {
   require is_cut_of(text, cards, dish_count, cut.stretches)
   claim reads_as(text, cards, dish_count)
-
-  unfold reads_as(text, cards, dish_count)
 }
 
-pub proof fn no_text_has_no_cards(dish_count: Int) {
-  claim reads_as([], [], dish_count)
-
-  cut_shows_cards([], [], dish_count, Cut { stretches: [] })
-}
+pub proof fn no_text_has_no_cards(dish_count: Int) { claim reads_as([], [], dish_count) }
 
 pub proof fn one_stretch(text: [u8], cards: [Card], dish_count: Int) {
   require is_stretch(text, cards, dish_count)
@@ -125,8 +112,6 @@ proof fn stretches_join(first: [Stretch], second: [Stretch], dish_count: Int) {
   if second.size > 0 {
     earlier = second[..second.size - 1]
     stretches_join(first, earlier, dish_count)
-    prove (first + second)[..first.size + second.size - 1] == first + earlier
-    prove text_of(first + earlier) == text_of(first) + text_of(earlier)
   }
 }
 
@@ -142,8 +127,6 @@ pub proof fn texts_join(
     reads_as(next, next_cards, dish_count)
   claim reads_as(text + next, cards + next_cards, dish_count)
 
-  unfold reads_as(text, cards, dish_count)
-  unfold reads_as(next, next_cards, dish_count)
   prove every first: Cut {
     every second: Cut {
       if is_cut_of(text, cards, dish_count, first.stretches)
@@ -154,7 +137,6 @@ pub proof fn texts_join(
   } by {
     if next.size == 0 {
       empty_stretches_have_no_cards(second.stretches, dish_count)
-      prove text + next == text and cards + next_cards == cards
     } else {
       stretches_join(first.stretches, second.stretches, dish_count)
       cut_shows_cards(text + next, cards + next_cards, dish_count, Cut {

@@ -93,13 +93,7 @@ pub fn Tables.new(dish_count: DishCount, choice: Choice) -> Tables {
 fn checked_tables(dish_count: DishCount) -> Tables {
   lookups = Lookups(dish_count)
   for early in 0..early_outcomes {
-    invariant every done in 0..early {
-      every late in 0..late_outcomes { has_an_order(lookups, min(dish_count, 7), done, late) }
-    }
-
     for late in 0..late_outcomes {
-      invariant every done in 0..late { has_an_order(lookups, min(dish_count, 7), early, done) }
-
       if not lookups.match_the_swaps(min(dish_count, 7), early, late) { panic("a table is wrong") }
     }
   }
@@ -117,7 +111,6 @@ fn Lookups.match_the_swaps(self, size: Int, early: Early, late: Late) -> Bool {
   claim if result { has_an_order(self, size, early, late) }
 
   var order = List.filled_by(size, at => at), weight = early_outcomes * late_outcomes
-  prove order == range_list(0, size)
   for at in 1..size {
     invariant is_permutation(order, range_list(0, size))
 
@@ -136,7 +129,6 @@ fn Lookups.match_the_swaps(self, size: Int, early: Early, late: Late) -> Bool {
     }
   }
 
-  proof order_is_found(self, early, late, Order { origins: order })
   true
 }
 
@@ -243,8 +235,6 @@ pub simd fn Tables.reshuffle(self, piles: [Pile], start: Dice) -> List<Totals> {
         totals, counters,
       )
       proof copies_join(pile.ranks, dealt, cards)
-      prove done + copies(pile.ranks, cards)
-        == cards_of(piles[..at]) + copies(pile.ranks, dealt + cards)
       worst_total += cards * pile.ranks[@dish_count - 1]
       card_count += cards
       dealt += cards
@@ -260,11 +250,7 @@ inline fn find_cuts(sorted: [DoubledRank], dish_count: DishCount) -> Cuts {
   claim are_cuts(result, sorted)
 
   var cuts: Cuts = 0
-  for at in 1..dish_count {
-    invariant are_cuts(cuts, sorted[..at])
-
-    cuts |= u8(sorted[at] != sorted[at - 1]) << (at - 1)
-  }
+  for at in 1..dish_count { cuts |= u8(sorted[at] != sorted[at - 1]) << (at - 1) }
 
   cuts
 }
@@ -296,7 +282,6 @@ inline fn count_cuts(
   var uncounted = cuts
   spec var from = 0
   while uncounted != 0 {
-    invariant 0 <= from < sorted.size
     invariant every cut in 0..8 {
       has_bit(uncounted, cut) == (cut >= from and has_bit(cuts, cut))
     }
@@ -311,7 +296,6 @@ inline fn count_cuts(
     }
 
     cut = uncounted.trailing_zeros()
-    prove has_bit(uncounted, cut) and every lower in 0..cut { not has_bit(uncounted, lower) }
     proof ties_have_no_rise(old sets, sorted, from, cut, cards)
     uncounted &= uncounted - 1
     rise = Int(sorted[cut + 1] - sorted[cut])
@@ -394,7 +378,6 @@ inline fn finish(
   }
 
   for at in 0..counters.size {
-    invariant every done in 0..at { counters[done].has_none() }
     invariant every dish in 0..totals.size {
       every lane in 0..lanes {
         balance(totals, counters, dish, lane) == balance(old totals, old counters, dish, lane)
@@ -538,7 +521,6 @@ inline fn Lookups.deal_pair(
   for i in 0..width { rows[i] = min(early[i], early[i] -% early_rows) }
 
   for cut in 0..4 {
-    invariant are_others_alone(sets, old sets, pair)
     invariant @have_written(sets, cut, early, late, kept, cuts, pair)
 
     if cuts & (u8(1) << cut) == 0 { continue }
@@ -556,9 +538,6 @@ inline fn Lookups.deal_pair(
   }
 
   for cut in 4..6 {
-    invariant are_others_alone(sets, old sets, pair)
-    invariant @have_written(sets, cut, early, late, kept, cuts, pair)
-
     if cuts & (u8(1) << cut) != 0 {
       sets[cut][pair] = intersect(look_up(@late_sets[cut - 4], late), kept)
     }

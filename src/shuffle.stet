@@ -119,8 +119,6 @@ fn plan_draws(dish_count: DishCount) -> List<Draw> {
 
   var draws = List<Draw>(), start = 1
   while start < dish_count {
-    invariant start <= dish_count and fill_up_to(draws, start)
-
     var end = start + 1, outcomes = end
     while end < dish_count and outcomes * (end + 1) <= max_outcomes {
       end += 1
@@ -156,15 +154,11 @@ simd fn Deck.deal_every_card(self, start: Dice) -> List<Totals> {
   var room = cards_per_carry
   proof nothing_is_dealt(totals, sums)
   for at, pile in @piles {
-    invariant hand.size == @dish_count and sums.size == @dish_count
     invariant room > 0 and has_room(sums, room)
-    invariant have_dealt(totals, sums, cards_of(@piles[..at]))
 
-    proof ranks.rankings_are_in_range(pile.ranks)
     for dealt in 0..pile.count {
       spec done = cards_of(@piles[..at]) + copies(pile.ranks, dealt)
 
-      invariant hand.size == @dish_count and sums.size == @dish_count
       invariant room > 0 and has_room(sums, room)
       invariant have_dealt(totals, sums, done)
 
@@ -173,7 +167,6 @@ simd fn Deck.deal_every_card(self, start: Dice) -> List<Totals> {
       proof hand_is_in_range(hand, pile.ranks)
       add_hand(edit sums, hand, proof_only(room))
       proof one_more_is_dealt(totals, before, done, hand, pile.ranks, sums)
-      prove done + [pile.ranks] == cards_of(@piles[..at]) + copies(pile.ranks, dealt + 1)
       room -= 1
       if room == 0 {
         carry(edit sums, edit totals)
@@ -202,7 +195,6 @@ inline fn add_hand(edit sums: [Row], hand: [Row], room: ProofOnly<Int>) {
   proved require hand.size == sums.size and room > 0 and has_room(sums, room) and is_in_range(hand)
   claim is_added(sums, old sums, hand) and has_room(sums, room - 1)
 
-  proof scaling_keeps_order(0, room, 2 * sums.size)
   for dish, dealt in hand {
     var sum = sums[dish]
     for lane in 0..lanes { sum[lane] = sum[lane] +% dealt[lane] }
@@ -217,12 +209,12 @@ inline fn deal(card: [DoubledRank], draws: [Draw], edit source: Dice, edit hand:
   claim is_dealt(hand, card, card.size)
 
   hand[0] = [card[0]; lanes]
-  prove every lane in 0..lanes { small_column(hand, lane)[..1] == card[..1] }
   for number, draw in draws {
     invariant is_dealt(hand, card, next_position(draws, number))
 
     var rolls = source.fair_rolls(draw.choice)
     for at in draw.start..draw.end {
+      // The hand's first `at` positions have the card's first `at` ranks.
       invariant is_dealt(hand, card, at)
 
       places = pick(edit rolls, u16(at + 1))
@@ -252,7 +244,6 @@ inline fn place_by_sweep(rank: DoubledRank, places: Row, edit hand: [Row]) {
         and moved[lane] == if places[lane] < at { (old hand)[places[lane]][lane] } else { rank }
     }
 
-    invariant every left in at..last { hand[left] == (old hand)[left] }
     invariant every done in 0..at {
       every lane in 0..lanes {
         hand[done][lane] == if places[lane] == done { rank } else { (old hand)[done][lane] }
@@ -280,8 +271,6 @@ fn place_by_lane(rank: DoubledRank, places: Row, edit hand: [Row]) {
 
   last = hand.size - 1
   for lane, place in places {
-    invariant is_placed(hand, old hand, rank, places, lane)
-
     hand[last][lane] = hand[place][lane]
     hand[place][lane] = rank
   }

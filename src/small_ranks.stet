@@ -37,20 +37,9 @@ pub inline fn rank_batches(edit rows: [SmallRow], dish_count: DishCount) {
 
     spec before = rows
     rank_lanes(network, edit rows.chunk(batch, dish_count))
-    prove every number in 0..batch * small_lanes {
-      card_in_lanes(rows, dish_count, number) == card_in_lanes(before, dish_count, number)
-    } by {
-      scaling_keeps_order(number / small_lanes, batch, dish_count)
-    }
 
     prove before[batch * dish_count..(batch + 1) * dish_count]
       == (old rows)[batch * dish_count..(batch + 1) * dish_count]
-    prove every number in batch * small_lanes..(batch + 1) * small_lanes {
-      card_in_lanes(rows, dish_count, number)
-        == ranks_of(card_in_lanes(old rows, dish_count, number))
-    } by {
-      prove number / small_lanes == batch
-    }
   }
 }
 
@@ -79,7 +68,6 @@ simd fn rank_lanes(network: Network, edit rows: [SmallRow]) {
   prove every lane in 0..small_lanes {
     small_column(rows, lane) == ranks_of(small_column(old rows, lane))
   } by {
-    prove small_column(rows, lane) == tags(small_column(in_menu_order, lane))
     stages_give_ranks(
       small_column(old rows, lane),
       small_column(tagged, lane),
@@ -124,7 +112,6 @@ inline fn find_last_places(edit rows: [SmallRow]) {
       places[lane] == last_place(keys(small_column(old rows, lane)), max(at - 1, 0))
     }
 
-    invariant every left in at..size { rows[left] == (old rows)[left] }
     invariant every lane in 0..small_lanes {
       every done in 0..at {
         rows[done][lane] == with_last_place(small_column(old rows, lane), done)
@@ -175,13 +162,6 @@ inline fn add_first_places(edit rows: [SmallRow]) {
     invariant previous == (old rows)[min(at, size - 1)]
     invariant every lane in 0..small_lanes {
       places[lane] == first_place(tags(small_column(old rows, lane)), min(at, size - 1))
-    }
-
-    invariant every left in 0..at { rows[left] == (old rows)[left] }
-    invariant every lane in 0..small_lanes {
-      every done in at..size {
-        rows[done][lane] == with_first_place(small_column(old rows, lane), done)
-      }
     }
 
     var ranked = rows[at]

@@ -276,8 +276,6 @@ fn plan_starts(first: Size, end: Size, size: Size) -> List<Size> {
 
   var starts = List<Size>(), start: Int = first
   while start < end {
-    invariant are_apart(starts, first, size) and start == first + starts.size * size
-
     starts.push(start)
     start += size
   }
@@ -327,9 +325,6 @@ fn read_header(input: Input) -> (Cards, Size) {
       // Each piece starts from a copy of the menu, so a card in it would count many times.
       if menu.customers.size + menu.excluded > 0 { fail Unreadable {} }
       prove is_whole_file(head[..end], menu.dishes, [])
-      prove every file: List<u8> {
-        if input.holds(file) { file[..end] == head[..end] }
-      }
 
       return (menu, end)
     }

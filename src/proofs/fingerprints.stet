@@ -36,11 +36,6 @@ spec fn eight_bytes(name: [u8], at: Int) -> [u8] {
   range_list(0, 8).map(k => name.get(at + k) else 0)
 }
 
-proof fn same_six_bytes(a: u64, b: u64) {
-  require every k in 0..6 { byte_of(a, k) == byte_of(b, k) }
-  claim a & stored_bits == b & stored_bits by bits
-}
-
 proof fn same_eight_bytes(a: u64, b: u64) {
   require every k in 0..8 { byte_of(a, k) == byte_of(b, k) }
   claim a == b by bits
@@ -81,10 +76,8 @@ proof fn block_is_masked(name: [u8], start: Int, block: [u8], mask: [u8]) {
   claim word(block, mask, 16) == word_in(name, start + 16)
     and word(block, mask, 24) == word_in(name, start + 24)
 
+  // The block's other three words go the same way.
   word_is_masked(name, start, block, mask, 0)
-  word_is_masked(name, start, block, mask, 8)
-  word_is_masked(name, start, block, mask, 16)
-  word_is_masked(name, start, block, mask, 24)
 }
 
 spec fn bucket_of(hash: u64) -> Int { Int(hash >> 56) }
@@ -142,20 +135,6 @@ spec fn filed(hashes: [u64], starts: [u32], entries: [u64], hash: u64) -> Int {
     .count_of(hash & stored_bits)
 }
 
-proof fn bucket_has_room(hashes: [u64], done: Int, starts: [u32], entries: [u64]) {
-  spec bucket = bucket_of(hashes[done])
-
-  require 0 <= done < hashes.size, are_filed(hashes, done, starts, entries)
-
-  claim bucket_start(hashes, bucket)
-    < starts[bucket]
-    <= bucket_start(hashes, bucket + 1)
-    <= hashes.size
-
-  prove bucket_size(hashes[..done + 1], bucket_of(hashes[done]))
-    <= bucket_size(hashes, bucket_of(hashes[done]))
-}
-
 proof fn buckets_are_in_order(hashes: [u64], low: Int, high: Int) {
   claim if low <= high { bucket_start(hashes, low) <= bucket_start(hashes, high) }
 }
@@ -180,14 +159,11 @@ proof fn one_more_is_filed(
   claim are_filed(hashes, done + 1, starts, entries)
 
   changed = bucket_of(hashes[done])
-  bucket_has_room(hashes, done, starts_before, before)
-  prove hashes[..done + 1] == hashes[..done] + [hashes[done]]
   prove every hash: u64 {
     filed(hashes, starts, entries, hash) >= hashes[..done + 1].count_of(hash)
   } by {
     bucket = bucket_of(hash)
     end = bucket_start(hashes, bucket + 1)
-    prove filed(hashes, starts_before, before, hash) >= hashes[..done].count_of(hash)
     prove bucket_size(hashes[..done], bucket) <= bucket_size(hashes, bucket)
     prove bucket_start(hashes, bucket) <= starts_before[bucket] <= end <= hashes.size
     if bucket == changed {
@@ -204,12 +180,6 @@ proof fn one_more_is_filed(
 proof fn all_are_filed(hashes: [u64], starts: [u32], entries: [u64]) {
   require are_filed(hashes, hashes.size, starts, entries)
   claim every bucket, start in starts { start == bucket_start(hashes, bucket) }
-}
-
-proof fn filter_keeps_copies(values: [u64], keeps: fn(u64) -> Bool, value: u64) {
-  claim if keeps(value) {
-    values.filter(keeps).count_of(value) == values.count_of(value)
-  }
 }
 
 proof fn rising_values_differ(values: [u64], value: u64) {

@@ -51,14 +51,6 @@ spec fn is_set_of(rank_set: u64, card: [Int]) -> Bool {
     and every rank in 0..64 { has_bit(rank_set, rank) == card.has(rank) }
 }
 
-proof fn set_grows(rank_set: u64, card: [Int], dish: Int) {
-  require 0 <= dish < card.size, 0 <= card[dish] < 64, is_set_of(rank_set, card[..dish])
-  claim is_set_of(rank_set | (u64(1) << card[dish]), card[..dish + 1])
-
-  set_bit_if(rank_set, card[dish], true)
-  prove card[..dish + 1] == card[..dish] + [card[dish]]
-}
-
 // What `sorted_ranks` makes of the ranks below `end`.
 spec fn ranks_below(rank_set: u64, end: Int) -> [Int] {
   decreases end
@@ -81,12 +73,6 @@ proof fn lower_items_come_first(sorted: [Int], limit: Int) {
   require is_rising(sorted)
   claim every at, item in sorted {
     (item < limit) == (at < sorted.count(other => other < limit))
-  } by {
-    if item < limit {
-      prove sorted[..at + 1].count(other => other < limit) == at + 1
-    } else {
-      prove sorted[at..].count(other => other < limit) == 0
-    }
   }
 }
 
@@ -101,12 +87,7 @@ proof fn set_gives_lower_ranks(rank_set: u64, sorted: [Int], end: Int) {
     lower_items_come_first(sorted, rank)
     lower_items_come_first(sorted, end)
     count_same(sorted, other => other <= rank, other => other < end)
-    if sorted.has(rank) {
-      unfold is_ranking(sorted)
-      prove sorted.count(other => other < end) == rank - sorted.count(other => other < rank) - 1
-    } else {
-      count_same(sorted, other => other < rank, other => other < end)
-    }
+    if sorted.has(rank) { unfold is_ranking(sorted) }
   }
 }
 

@@ -50,15 +50,7 @@ proof fn ordered_at_multiples(items: [Int], level: Int, upper: Int) {
   decreases upper
   claim is_ordered(items, 1 << upper)
 
-  if level < upper {
-    ordered_at_multiples(items, level, upper - 1)
-    ordered_at_double(items, 1 << (upper - 1))
-  }
-}
-
-proof fn ordered_at_double(items: [Int], distance: Int) {
-  require is_ordered(items, distance)
-  claim is_ordered(items, 2 * distance)
+  if level < upper { ordered_at_multiples(items, level, upper - 1) }
 }
 
 spec fn is_set(position: Int, bit: Int) -> Bool {
@@ -90,8 +82,6 @@ proof fn bit_flips(level: Int, upper: Int, size: Size) {
   } by {
     bit_flips_at(level, upper, at)
   }
-
-  prove every at in 0..bit { not is_set(at, bit) } by { bit_flips_at(level, upper, at) }
 }
 
 proof fn bit_flips_at(level: Int, upper: Int, at: Size) {
@@ -146,8 +136,6 @@ proof fn pass_goes_on(
     }
 
   claim is_pass(start, now, bit, has_bit, distance, low + 1)
-
-  prove is_set(low + distance, bit) != is_set(low, bit)
 }
 
 // Both runs are in order. An item of the first is at most the next one of the second, and an item

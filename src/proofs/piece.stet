@@ -25,11 +25,6 @@ spec fn cards_in_run(text: [u8], start: Int, end: Int) -> [Card] {
   cards.cards_on(cards.csv_rows(text[start - 1..end]))
 }
 
-proof fn leading_lf_changes_nothing(run: [u8]) {
-  claim cards.csv_rows(['\n'] + run) == csv.table_of(run, ',')
-  claim cards.is_csv(['\n'] + run) == csv.is_table(run, ',', 1 << 56)
-}
-
 proof fn run_is_read(
   text: [u8],
   first: Int,
@@ -56,23 +51,8 @@ proof fn run_is_read(
   )
 
   (run, in_run) = (text[start..run_end], cards_in_run(text, start, run_end))
-  prove text[start - 1..run_end] == ['\n'] + run
-  leading_lf_changes_nothing(run)
   meaning.one_stretch(run, in_run, dish_count)
   meaning.texts_join(text[first..start], earlier, run, in_run, dish_count)
-  prove text[first..start] + run == text[first..run_end]
-  if next > run_end {
-    meaning.texts_join(
-      text[first..run_end],
-      earlier + in_run,
-      text[run_end..next],
-      after_run,
-      dish_count,
-    )
-    prove text[first..run_end] + text[run_end..next] == text[first..next]
-  } else {
-    prove earlier + in_run + after_run == earlier + in_run
-  }
 }
 
 proof fn more_are_shared_out(
@@ -89,19 +69,11 @@ proof fn more_are_shared_out(
   require quick_now.seen == quick_before.seen + after_run
   require quick_now.dish_count == others.dishes.size, quick_before.dish_count == others.dishes.size
   claim are_shared_out(earlier + in_run + after_run, quick_now, others)
-
-  size = others.dishes.size
-  prove complete(earlier + in_run + after_run, size)
-    == complete(earlier, size) + complete(in_run, size) + complete(after_run, size)
-  prove complete(quick_now.seen, size)
-    == complete(quick_before.seen, size) + complete(after_run, size)
 }
 
 proof fn order_changes_no_ledger(whole: Ledger, some_order: [Card], another: [Card]) {
   require whole.holds(ranked(some_order)), is_permutation(another, some_order)
   claim whole.holds(ranked(another))
-
-  prove is_permutation(ranked(another), ranked(some_order))
 }
 
 proof fn order_changes_no_names(some_order: [Card], another: [Card], hash: u64) {

@@ -32,7 +32,6 @@ proof fn nothing_is_read(quick: QuickCards, text: [u8], start: Size) {
   claim quick.has_read(quick, text, start, start)
 
   meaning.no_text_has_no_cards(quick.dish_count)
-  prove text[start..start] == [] and quick.seen[quick.seen.size..] == []
 }
 
 proof fn one_more_is_read(
@@ -57,9 +56,6 @@ proof fn one_more_is_read(
   earlier = before.seen[first.seen.size..]
   meaning.one_stretch(text[at..end], [card], now.dish_count)
   meaning.texts_join(text[start..at], earlier, text[at..end], [card], now.dish_count)
-  prove text[start..at] + text[at..end] == text[start..end]
-  prove now.seen[first.seen.size..] == earlier + [card]
-  prove now.are_named_in(text)
 }
 
 spec fn is_name_before(text: [u8], at: Int, name: Span, comma: Int) -> Bool {
@@ -87,14 +83,6 @@ proof fn no_endings_between(text: [u8], base: Int, bits: u64, from: Int, to: Int
   claim endings(text, base, bits, to) == endings(text, base, bits, from)
 }
 
-proof fn endings_grow(text: [u8], base: Int, bits: u64, from: Int, to: Int) {
-  require 0 <= from <= to
-  decreases to
-  claim endings(text, base, bits, from).is_prefix_of(endings(text, base, bits, to))
-
-  if from < to { endings_grow(text, base, bits, from, to - 1) }
-}
-
 proof fn next_ending(text: [u8], base: Int, bits: u64, from: Int, next: Int) {
   spec done = endings(text, base, bits, from).size
 
@@ -105,7 +93,6 @@ proof fn next_ending(text: [u8], base: Int, bits: u64, from: Int, next: Int) {
   claim endings(text, base, bits, 64)[done] == score_at(text, base + next)
 
   no_endings_between(text, base, bits, from, next)
-  endings_grow(text, base, bits, next + 1, 64)
 }
 
 proof fn ones_are_counted(bits: u64) {
@@ -122,7 +109,6 @@ proof fn an_ending_for_each_bit(text: [u8], base: Int, bits: u64, end: Int) {
 proof fn scores_are_counted(text: [u8], base: Int, bits: u64) {
   claim endings(text, base, bits, 64).size == bits.count_ones()
 
-  ones_are_counted(bits)
   an_ending_for_each_bit(text, base, bits, 64)
 }
 
@@ -165,7 +151,6 @@ proof fn endings_are_numbers(text: [u8], base: Int, comma: Int, end: Int, bits: 
     no_endings_between(text, base, bits, 0, comma + size)
   } else {
     endings_are_numbers(text, base, comma, end, bits, size - 1)
-    prove text[base + comma + size - 2] is ',' | '0'..='9'
   }
 }
 
@@ -180,10 +165,6 @@ proof fn commas_are_counted(text: [u8], base: Int, comma: Int, end: Int, commas:
     == text[base + comma..base + done.clamp(comma, end)].count(byte => byte == ',')
 
   if done > 0 { commas_are_counted(text, base, comma, end, commas, done - 1) }
-}
-
-proof fn both_bits(a: u64, b: u64) {
-  claim every k in 0..64 { has_bit(a & b, k) == (has_bit(a, k) and has_bit(b, k)) }
 }
 
 proof fn last_bits_of_runs(bits: u64) {
@@ -241,9 +222,7 @@ proof fn masks_show_simple_cells(
 
   cells = text[base + comma..base + end]
   prove every k in comma..end { text[base + k] is ',' | '0'..='9' }
-  prove every at in base..base + comma { text[at] is not '"' | '\r' } by {
-    prove not has_bit(window.quotes_and_crs, at - base)
-  }
+  prove every at in base..base + comma { text[at] is not '"' | '\r' }
 
   prove every at in 2..cells.size {
     cells[at - 2] == ',' or cells[at - 1] == ',' or cells[at] == ','
@@ -256,7 +235,6 @@ proof fn masks_show_simple_cells(
 
   ones_are_counted(commas)
   commas_are_counted(text, base, comma, end, commas, 64)
-  prove are_last_digits(text, base, comma, end, bits)
   endings_are_numbers(text, base, comma, end, bits, end - comma)
   no_endings_between(text, base, bits, end, 64)
 }
@@ -300,19 +278,9 @@ proof fn row_is_simple(
   first_bit(window.lfs)
   first_bit(bits)
   scores_are_counted(text, base, bits)
-  (row, end) = (text[at..lf + 1], lf - Int(text[lf - 1] == '\r'))
-  prove text[lf] == '\n'
-  if is_name_before(text, at, name, base) {
-    prove has_bit(window.commas, 0) and comma == 0
-  } else {
-    prove every k in 0..comma { text[base + k] is not ',' | '"' | '\r' | '\n' }
-  }
+  if is_name_before(text, at, name, base) { prove has_bit(window.commas, 0) and comma == 0 }
 
   prove is_name_cell(text[at..base + comma], card.name)
-  prove row[..base + comma - at] == text[at..base + comma]
-  prove row[base + comma - at..end - at] == text[base + comma..end]
-  prove row[end - at..] == "\n" or row[end - at..] == "\r\n"
-  meaning.parts_make_a_row(row, base + comma - at, end - at, card, dish_count)
 }
 
 // The first `done` scores are in this lane, and nothing else has changed.
@@ -357,11 +325,4 @@ proof fn one_more_lane(
   claim card_in_lanes(now, dish_count, count)
       .map(ending => score_ending_in(ending / 256, ending % 256))
     == scores
-
-  prove every number in 0..count {
-    card_in_lanes(now, dish_count, number) == card_in_lanes(before, dish_count, number)
-  } by {
-    scaling_keeps_order(number / small_lanes, count / small_lanes, dish_count)
-    scaling_keeps_order(number / small_lanes, count.ceil_div(small_lanes), dish_count)
-  }
 }

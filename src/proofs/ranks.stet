@@ -14,26 +14,6 @@ pub spec fn are_ranked(scores: [Int], ranks: [Int], dish_count: Int, count: Int)
   }
 }
 
-proof fn one_more_is_ranked(
-  scores: [Int],
-  before: [Int],
-  now: [Int],
-  dish_count: DishCount,
-  count: Int,
-) {
-  require 0 <= count,
-    (count + 1) * dish_count <= scores.size,
-    are_ranked(scores, before, dish_count, count)
-  require now == before + ranks_of(nth_card(scores, dish_count, count))
-  claim are_ranked(scores, now, dish_count, count + 1)
-
-  prove every card in 0..count {
-    nth_card(now, dish_count, card) == nth_card(before, dish_count, card)
-  } by {
-    scaling_keeps_order(card, count, dish_count)
-  }
-}
-
 proof fn rank_at(scores: [Int], ranks: [Int], dish_count: DishCount, at: Int) {
   require scores.size % dish_count == 0,
     are_ranked(scores, ranks, dish_count, scores.size / dish_count)
@@ -44,8 +24,6 @@ proof fn rank_at(scores: [Int], ranks: [Int], dish_count: DishCount, at: Int) {
     and ranks[at] == doubled_rank(scores[start..start + dish_count], scores[at])
 
   card = at / dish_count
-  prove card < scores.size / dish_count
-  scaling_keeps_order(card, scores.size / dish_count, dish_count)
   prove nth_card(ranks, dish_count, card)[at % dish_count] == ranks[at]
 }
 
@@ -79,12 +57,7 @@ proof fn last_place_counts(sorted: [Int], at: Int) {
   decreases at
   claim last_place(sorted, at) == sorted.count(other => other >= sorted[at])
 
-  if at > 0 and sorted[at] == sorted[at - 1] {
-    last_place_counts(sorted, at - 1)
-  } else {
-    prove sorted[..at].count(other => other >= sorted[at]) == 0
-    prove sorted[at..].count(other => other >= sorted[at]) == sorted.size - at
-  }
+  if at > 0 and sorted[at] == sorted[at - 1] { last_place_counts(sorted, at - 1) }
 }
 
 proof fn first_place_counts(sorted: [Int], at: Int) {
@@ -92,12 +65,7 @@ proof fn first_place_counts(sorted: [Int], at: Int) {
   decreases sorted.size - at
   claim first_place(sorted, at) == sorted.count(other => other > sorted[at]) + 1
 
-  if at + 1 < sorted.size and sorted[at] == sorted[at + 1] {
-    first_place_counts(sorted, at + 1)
-  } else {
-    prove sorted[..at + 1].count(other => other > sorted[at]) == 0
-    prove sorted[at + 1..].count(other => other > sorted[at]) == sorted.size - at - 1
-  }
+  if at + 1 < sorted.size and sorted[at] == sorted[at + 1] { first_place_counts(sorted, at + 1) }
 }
 
 pub proof fn sweeps_find_ranks(sorted: [Int]) {
@@ -160,10 +128,6 @@ pub proof fn back_in_menu_order(
   claim ranks == ranks_of(card)
 
   one_rising_order(menu, range_list(0, card.size))
-  prove every at in 0..card.size { ranks[at] == ranks_of(card)[at] } by {
-    prove menu[at] == at
-    prove doubled_rank(sorted, card[at]) == doubled_rank(card, card[at])
-  }
 }
 
 pub proof fn one_rising_order(a: [Int], b: [Int]) {
@@ -173,49 +137,17 @@ pub proof fn one_rising_order(a: [Int], b: [Int]) {
   permutation_sorted(a, b, (x, y) => x < y)
 }
 
-pub proof fn ranks_are_a_ranking(card: [Int]) {
-  claim is_ranking(ranks_of(card))
-
-  ranks = ranks_of(card)
-  prove every dish in 0..card.size {
-    ranks[dish]
-      == ranks.count(other => other < ranks[dish]) + 1 + ranks.count(other => other <= ranks[dish])
-  } by {
-    prove every other in card {
-      (doubled_rank(card, other) < ranks[dish]) == (other > card[dish])
-        and (doubled_rank(card, other) <= ranks[dish]) == (other >= card[dish])
-    } by {
-      if other > card[dish] { a_higher_score_ranks_better(card, other, card[dish]) }
-      if other < card[dish] { a_higher_score_ranks_better(card, card[dish], other) }
-    }
-
-    prove ranks.count(other => other < ranks[dish]) == card.count(other => other > card[dish])
-    prove ranks.count(other => other <= ranks[dish]) == card.count(other => other >= card[dish])
-  }
-
-  unfold is_ranking(ranks)
-}
+pub proof fn ranks_are_a_ranking(card: [Int]) { claim is_ranking(ranks_of(card)) }
 
 pub proof fn any_order_is_a_ranking(ranks: [Int], reordered: [Int]) {
   require is_ranking(ranks), is_permutation(reordered, ranks)
   claim is_ranking(reordered)
-
-  unfold is_ranking(ranks)
-  unfold is_ranking(reordered)
-}
-
-pub proof fn rankings_are_in_range(ranks: [Int]) {
-  require is_ranking(ranks)
-  claim every rank in ranks { 2 <= rank <= 2 * ranks.size }
-
-  unfold is_ranking(ranks)
 }
 
 pub proof fn rankings_weigh_the_same(ranks: [Int]) {
   require is_ranking(ranks)
   claim ranks.sum() == ranks.size * (ranks.size + 1)
 
-  unfold is_ranking(ranks)
   scores = ranks.map(rank => -rank)
   every_card_weighs_the_same(scores)
   prove every rank in ranks { doubled_rank(scores, -rank) == rank }

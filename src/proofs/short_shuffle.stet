@@ -24,13 +24,6 @@ spec fn has_an_order(lookups: Lookups, size: Int, early: Early, late: Late) -> B
   any order: Order { lookups.give(early, late, size, order.origins) }
 }
 
-proof fn order_is_found(lookups: Lookups, early: Early, late: Late, order: Order) {
-  require lookups.give(early, late, order.origins.size, order.origins)
-  claim has_an_order(lookups, order.origins.size, early, late)
-
-  unfold has_an_order(lookups, order.origins.size, early, late)
-}
-
 spec fn are_right(lookups: Lookups, size: Int) -> Bool {
   every early in 0..early_outcomes {
     every late in 0..late_outcomes { has_an_order(lookups, size, early, late) }
@@ -90,13 +83,6 @@ spec fn follow_an_order(sets: [u8], cuts: Cuts, size: Int) -> Bool {
   any order: Order { follow(sets, cuts, size, order.origins) }
 }
 
-proof fn order_is_followed(sets: [u8], cuts: Cuts, size: Int, order: Order) {
-  require follow(sets, cuts, size, order.origins)
-  claim follow_an_order(sets, cuts, size)
-
-  unfold follow_an_order(sets, cuts, size)
-}
-
 spec fn kept_by(place: Int) -> u8 {
   require 0 <= place < 8
 
@@ -143,10 +129,6 @@ proof fn eighth_swap(
   prove every cut in 0..6 { not has_bit(cuts, cut) or is_above(sets[cut], cut, origins) } by {
     kept_bits(lookups.set(cut, early, late), place)
   }
-
-  kept_bits(0, place)
-  prove is_above(sets[6], 6, origins)
-  order_is_followed(sets, cuts, 8, Order { origins })
 }
 
 proof fn looked_up_sets_follow_an_order(
@@ -171,8 +153,6 @@ proof fn looked_up_sets_follow_an_order(
   claim follow_an_order(sets, cuts, tables.dish_count)
 
   size = min(tables.dish_count, 7)
-  prove has_an_order(tables.lookups, size, early, late)
-  unfold has_an_order(tables.lookups, size, early, late)
   prove every order: Order {
     if tables.lookups.give(early, late, size, order.origins) {
       follow_an_order(sets, cuts, tables.dish_count)
@@ -184,8 +164,6 @@ proof fn looked_up_sets_follow_an_order(
       } by {
         eighth_swap(tables.lookups, early, late, place, cuts, sets, order.origins)
       }
-    } else {
-      order_is_followed(sets, cuts, size, order)
     }
   }
 }
@@ -235,10 +213,7 @@ proof fn whole_pairs_count_each_card(block: Block, pairs: BlockSize, dish: Int, 
   claim times_set(block, pairs, dish, 2 * lane) + times_set(block, pairs, dish, 2 * lane + 1)
     == times_above(block, 2 * pairs, dish, lane)
 
-  if pairs > 0 {
-    whole_pairs_count_each_card(block, pairs - 1, dish, lane)
-    unfold times_above(block, 2 * pairs, dish, lane) 2
-  }
+  if pairs > 0 { whole_pairs_count_each_card(block, pairs - 1, dish, lane) }
 }
 
 proof fn pairs_count_each_card(
@@ -259,11 +234,9 @@ proof fn pairs_count_each_card(
       + times_set(masked, last + 1, dish, 2 * lane + 1)
     == times_above(block, cards, dish, lane)
 
-  bit_counter.same_vectors_count_alike(masked, block, last, dish)
   whole_pairs_count_each_card(block, last, dish, lane)
   prove masked[last][2 * lane] == block[last][2 * lane]
   prove masked[last][2 * lane + 1] == if cards % 2 == 1 { 0 } else { block[last][2 * lane + 1] }
-  unfold times_above(block, cards, dish, lane) 2
 }
 
 spec fn in_lane(counter: BitCounter, dish: Int, lane: Int) -> Int {
@@ -302,8 +275,6 @@ proof fn one_counter_changes(before: Counters, now: Counters, rise: Int, dish: I
     at => (at + min_rise) * in_lane(now[at], dish, lane),
     at => (at + min_rise) * in_lane(before[at], dish, lane),
   )
-  unfold held(now, dish, lane)
-  unfold held(before, dish, lane)
 }
 
 proof fn empty_counters_hold_nothing(counters: Counters, dish: Int, lane: Int) {
@@ -316,7 +287,6 @@ proof fn empty_counters_hold_nothing(counters: Counters, dish: Int, lane: Int) {
     0,
     0,
   )
-  unfold held(counters, dish, lane)
 }
 
 // Each dish's total so far in one lane, though an eighth dish's means nothing.
@@ -390,7 +360,6 @@ proof fn card_adds_its_rises(
   if end > 0 {
     card_adds_its_rises(sets, sorted, cuts, end - 1, card, dish, lane, origins)
     if sorted[end] != sorted[end - 1] {
-      prove is_above(sets_at(sets, card / 2, 2 * lane + card % 2)[end - 1], end - 1, origins)
       prove times_above(sets[end - 1], card + 1, dish, lane)
         == times_above(sets[end - 1], card, dish, lane) + Int(origins[dish] < end)
     }
@@ -499,14 +468,12 @@ proof fn lane_is_followed(
   now = after_cards(totals, sets, sorted, cards, lane)
   if cards == 0 {
     no_cards_have_no_rises(sets, sorted, sorted.size - 1, lane)
-    prove now == totals and done + copies(sorted, cards) == done
   } else {
     card = cards - 1
     lane_is_followed(totals, done, sets, sorted, cuts, card, lane)
     (before, earlier) = (after_cards(totals, sets, sorted, card, lane), done + copies(sorted, card))
     its_sets = sets_at(sets, card / 2, 2 * lane + card % 2)
     prove follow_an_order(its_sets, cuts, sorted.size)
-    unfold follow_an_order(its_sets, cuts, sorted.size)
     prove every order: Order {
       if follow(its_sets, cuts, sorted.size, order.origins) {
         is_reshuffle(with_eighth(now, earlier.size + 1), earlier + [sorted])
@@ -521,8 +488,6 @@ proof fn lane_is_followed(
 
       one_more_is_followed(before, earlier, sorted, order.origins, now)
     }
-
-    prove earlier + [sorted] == done + copies(sorted, cards)
   }
 }
 

@@ -24,15 +24,11 @@ proof fn entries_have_each_key_once(piles: Map<List<DoubledRank>, Int>, card: Li
 pub proof fn no_cards_give_no_totals(totals: [Int]) {
   require every total in totals { total == 0 }
   claim is_reshuffle(totals, [])
-
-  hands_show_a_reshuffle(Hands { cards: [] }, totals, [])
 }
 
 proof fn hands_show_a_reshuffle(hands: Hands, totals: [Int], cards: [List<Int>]) {
   require is_deal(hands.cards, totals, cards)
   claim is_reshuffle(totals, cards)
-
-  unfold is_reshuffle(totals, cards)
 }
 
 pub proof fn one_more_hand(
@@ -76,10 +72,6 @@ proof fn nothing_is_dealt(totals: [Totals], sums: [Row]) {
   }
 
   claim have_dealt(totals, sums, [])
-
-  prove every lane in 0..lanes { is_reshuffle(running_totals(totals, sums, lane), []) } by {
-    no_cards_give_no_totals(running_totals(totals, sums, lane))
-  }
 }
 
 spec fn is_added(sums: [Row], before: [Row], hand: [Row]) -> Bool {
@@ -130,10 +122,6 @@ spec fn is_in_range(hand: [Row]) -> Bool {
 proof fn hand_is_in_range(hand: [Row], card: [Int]) {
   require is_dealt(hand, card, card.size), every rank in card { rank <= 2 * card.size }
   claim is_in_range(hand)
-
-  prove every dish in 0..hand.size {
-    every lane in 0..lanes { card.has(small_column(hand, lane)[dish]) }
-  }
 }
 
 // In the lanes below `done`, the rank has gone to its place, and the one that was there to the end.

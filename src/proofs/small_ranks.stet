@@ -38,8 +38,6 @@ proof fn sorting_moves_both(before: [Int], high: [Int], low: [Int], now: [Int]) 
 
   prove keys(before) == high and tags(before) == low
 
-  ranks.map_keeps_permutation(now, before, item => item / 256)
-  ranks.map_keeps_permutation(now, before, item => item % 256)
   prove every at in 0..now.size { before.has(now[at]) }
 }
 
@@ -70,7 +68,6 @@ proof fn stages_give_ranks(
   claim tags(in_menu_order) == ranks_of(card)
 
   sorting_moves_both(tagged, card, range_list(0, card.size), sorted)
-  prove every at in 0..card.size { tags(placed)[at] == last_place(keys(sorted), at) }
   prove every at in 0..card.size {
     first_place(tags(placed), at) == first_place(keys(sorted), at)
   } by {

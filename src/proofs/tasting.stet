@@ -17,8 +17,6 @@ proof fn surveys_add_up(first: Survey, second: Survey, merged: Ledger) {
     complete(joined(first.parts), merged.totals.size),
     complete(joined(second.parts), merged.totals.size),
   )
-  prove complete(joined(first.parts + second.parts), merged.totals.size) == a + b
-  prove ranked(a + b) == ranked(a) + ranked(b)
   if first.purpose is :report {
     ledger.merged_cards_are_held(first.ledger, ranked(a), second.ledger, ranked(b), merged)
   }
@@ -35,20 +33,11 @@ proof fn different_hashes_show_different_names(kept: [Card]) {
   } by {
     hash = fingerprints.name_hash(kept[later].name)
     prove times_named(kept[..later], hash) >= 1 and times_named(kept[later..], hash) >= 1
-    prove times_named(kept, hash) >= 2
   }
 }
 
 spec fn are_apart(starts: [Int], first: Int, size: Int) -> Bool {
   every at, start in starts { start == first + at * size }
-}
-
-proof fn later_lines_start_later(file: [u8], start: Int, later: Int) {
-  require 0 <= start <= later
-  decreases later - start
-  claim next_line(file, start) <= next_line(file, later)
-
-  if start < later { later_lines_start_later(file, start + 1, later) }
 }
 
 // The first `count` pieces have the lines up to where the next piece's begin.
@@ -73,17 +62,12 @@ proof fn pieces_join(
   claim from <= to and reads_as(file[from..to], joined(parts[..count]), dish_count)
 
   begin = next_line(file, first)
-  if count == 0 {
-    rows.no_text_has_no_cards(dish_count)
-    prove file[begin..begin] == [] and joined(parts[..0]) == []
-  } else {
+  if count > 0 {
     last = count - 1
     pieces_join(file, first, starts, size, parts, dish_count, last)
     (start, middle, end) =
       (starts[last], next_line(file, starts[last]), next_line(file, starts[last] + size))
     prove start == first + last * size and start + size == first + count * size
-    later_lines_start_later(file, start, start + size)
-    prove reads_as(file[middle..end], parts[last], dish_count)
     rows.texts_join(
       file[begin..middle],
       joined(parts[..last]),
@@ -91,8 +75,6 @@ proof fn pieces_join(
       parts[last],
       dish_count,
     )
-    prove file[begin..middle] + file[middle..end] == file[begin..end]
-    prove joined(parts[..count]) == joined(parts[..last]) + parts[last]
   }
 }
 
@@ -116,6 +98,4 @@ proof fn pieces_cover_the_rest(
   claim reads_as(file[header_size..], joined(parts), dish_count)
 
   pieces_join(file, header_size - 1, starts, size, parts, dish_count, starts.size)
-  prove next_line(file, header_size - 1) == header_size
-  prove parts[..starts.size] == parts
 }
