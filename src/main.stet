@@ -94,6 +94,15 @@ fn print_report(tasting: Tasting, options: Options) {
       and output.starts_with("Cards: " + report.counts_text(tasting.counts) + "\n")
   }
 
+  claim before report.summary(_, shown, _) {
+    any judge(dishes, ledger, chosen) returned verdict {
+      shown == verdict
+        and dishes == tasting.dishes
+        and identical(ledger, tasting.ledger)
+        and identical(chosen, options)
+    }
+  }
+
   decided = judge(tasting.dishes, tasting.ledger, options)
   print(report.summary(tasting.counts, decided, options.seed))
 }
