@@ -56,14 +56,27 @@ These times are for cards of eight dishes, on four cores with AVX-512. With AVX2
 Input from a pipe is also kept in memory. A file that has to be read in order takes about a second and 440 MB for 2,000,000 cards. That includes a valid one, if a quoted name has a line break just where a piece ends.
 
 ## What's proved
-- Given the dishes' rank totals and the reshuffles' spreads, a favorite's lead over every dish that isn't one passes the threshold. If a dish in the top half has a clear lead over the next one, there's always a favorite, and a dish is never chosen over one that did as well or better. Working out those totals and spreads, and printing the verdict, are only tested.
-- Once the CSV reader has read a card's scores, the card is kept whole if it has one for every dish, and otherwise it's counted as excluded and adds no scores. Reading them is only tested, and so is all that the vector scanner does, which is how most cards are read.
-- By the definition of a rank, raising all of a card's scores equally changes nothing, a higher score ranks better, and every card's ranks have the same total, whatever its ties. That the vector code follows this definition is only tested.
+These hold for every run that finishes, as long as nothing changes the file while it's read. Each says where its proof stops.
+
+- **Every card is counted once.** Each byte after the header is in exactly one piece, and is taken by exactly one of the two readers. A card with a score for every dish is kept whole, and any other is counted as excluded and adds nothing. The counts that are printed are those counts.
+  - A simple row's card is defined byte by byte in src/rows.stet, and other rows' cards by the csv library. That the two agree on a simple row, and that cutting well-formed CSV between rows changes none of them, are only tested.
+  - Trimming a cell and reading a decimal are left to Stet's libraries. For a pipe or a small file, the proof starts from the bytes that were read.
+- **Nobody counts twice.** No file is accepted in which two complete cards have the same name, whichever reader takes each card and whichever pieces they're in.
+- **Ranks follow their definition.** The networks sort every list of any size, and both kinds of vector code give each dish the rank that its score earns. So raising all of a card's scores equally changes nothing, a higher score ranks better, and every card's ranks have the same total, whatever its ties. Writing them out for `--ranks` is only tested.
+- **Totals and piles are exact.** A dish's total is the sum of its own ranks on the used cards of all the pieces, and the deck that's reshuffled has each used card's ranks once.
+- **A reshuffle keeps each card's ranks on that card.** Its totals are those of putting each card's ranks in some order, whether it's dealt or made by tables, and its 8-bit and 16-bit sums never wrap. The tables themselves are checked for every outcome as the program is built. That every order is equally likely is only tested.
+- **There are as many reshuffles as were asked for.** Each is counted once, by the gap between its best and its worst total.
+- **A favorite's lead over every dish that isn't one passes the threshold.** If a dish in the top half has a clear lead over the next one, there's always a favorite, and a dish is never chosen over one that did as well or better.
+- **Two dishes share a group that's too close to call exactly when their gap doesn't pass.** No group is a single dish, or a part of another.
+- **A chance is written rounded up, and looks as if it passes exactly when it does.** Putting the totals, chances, favorites and groups in their places in the report is only tested.
+
+The proofs take it from Stet that work which is spread over the cores, and merged in order, gives a plain loop's result. `stet prove --list-claims` lists the claims.
 
 ## What's only tested
-- The networks sort every list of up to 20 items, and generated lists besides. Ranks match a plain version on every card of up to five dishes, and on generated cards.
-- The scanner, the pieces and the rows of `--ranks` match plain versions that use only the CSV reader and writer, on generated files. So do the refusals of damaged files and repeated customers.
-- Reshuffles match a plain version, with the tables checked for every outcome, and a seed gives the report that was recorded for it. The reshuffles' orders are evenly spread. Chances are near the exact ones on small tastings, and random scores raise false alarms at about the threshold's rate.
-- The dishes that are too close to call, and that sorting the rows or columns doesn't change the report.
+- That a valid file is accepted, that ordinary cards take the scanner, and what each refusal says.
+- The scanner, the pieces and the rows of `--ranks` match plain versions that use only the CSV reader and writer, on generated and damaged files, and on every score of one or two digits.
+- Reshuffles match a plain version, and a seed gives the report that was recorded for it. The reshuffles' orders are evenly spread. Chances are near the exact ones on small tastings, and random scores raise false alarms at about the threshold's rate.
+- The report's chances, favorites and groups agree with each other. Sorting the rows or columns doesn't change it, and nor does the number of cores.
 
-Indexes and totals that aren't proved safe are checked as the program runs, apart from the reshuffles' 8-bit and 16-bit running sums, which are tested at their largest.
+## What's checked as it runs
+Indexes and totals that aren't proved safe are checked, and stop the run if they fail. `--ranks` checks that its second reading of a file has the same counts as the first.
