@@ -1,5 +1,6 @@
 // These tests run the real main on a simulated machine.
 import random
+import sim
 import server/scenarios { CommandResult, run_command, write_file }
 import ./cards { Cards }
 import ./ranks
@@ -41,6 +42,35 @@ test "a file of several pieces is listed in order, or not at all" with scenarios
     write_file("long.csv", "{input}Ann,1,2,3\n")
     expect run_command("--ranks long.csv")
       == refusal(1, "line 302: this card has more cells than the header")
+  })
+}
+
+// Runs the command, and saves `saved` over cards.csv just before the run's nth file operation.
+// Returns none if it has fewer operations than that.
+fn run_while_saving(command: Str, operation: Int, saved: Str) -> CommandResult? {
+  (ran, save) = sim.pause_at_file_operation(
+    operation,
+    1m,
+    () => run_command(command),
+    _ => write_file("cards.csv", saved),
+  )
+
+  if save is none { none } else { ran }
+}
+
+test "moving a column during a run never makes a favorite of the worse dish" with scenarios {
+  names = List.filled_by(70, number => "{"n".repeat(1000)}{number}")
+  before = "who,Good,Bad\n" + names.map(name => "{name},9,1\n").join("")
+  after = "who,Bad,Good\n" + names.map(name => "{name},1,9\n").join("")
+  with_tool(() => {
+    for operation in 1..100 {
+      write_file("cards.csv", before)
+      ran = run_while_saving("--shuffles 19 cards.csv", operation, after) else return
+      expect ran.stdout.ends_with("Clear favorite: Good\n")
+        or (ran.exit_code == 2 and ran.stdout == "")
+    }
+
+    panic("a run has only a few file operations")
   })
 }
 

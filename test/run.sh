@@ -92,6 +92,19 @@ cat cards.csv | STET_CORES=1 "$PROGRAM" --ranks 2> err | cmp expected -
 expect_line 'exit 141'
 [ ! -s err ]
 
+# A file that's sorted while a slow reader takes its ranks stops the run, before any wrong row. On
+# one core the program can't get far ahead of that reader.
+cp cards.csv changing.csv
+: > out
+{ STET_CORES=1 "$PROGRAM" --ranks changing.csv 2> err || echo "exit $?" > out; } | {
+  read -r header
+  cat sorted.csv 1<> changing.csv
+  echo "$header"
+  cat
+} > listed
+head -c "$(wc -c < listed)" expected | cmp - listed
+expect_line 'exit 2'
+
 # A repeat at the far end is found before anything is printed.
 echo 'c1,1,2,3,4,5,6,7,8' >> cards.csv
 "$PROGRAM" --ranks cards.csv > listed 2> out && exit 1
