@@ -13,6 +13,7 @@
 5. A reshuffle is fair: it keeps each card's ranks on that card, and every order is as likely as any other.
 6. A dish is named a favorite only when its lead over every dish that isn't one passes the chance threshold that I chose.
 7. The same cards and options give the same verdict, however the rows and columns are sorted.
+8. An answer comes from one version of the file, and never from a mix of two.
 
 ## Other rules
 - The input is UTF-8, separated by commas, and its first row is always the header. Spaces around a cell are ignored, and names are otherwise compared exactly.
@@ -25,5 +26,6 @@
 - A chance is (1 + the reshuffles with a gap as wide) / (1 + all reshuffles). It passes if it's at most the threshold, and is printed rounded up.
 - The threshold is above 0 and below 1. A run with too few reshuffles for any lead to pass it is refused.
 - Dishes with the same total are listed by name.
-- `--ranks` prints nothing until the whole file has been checked, and then reads it again. If by then it has been rewritten so that a card can't be read or the counts differ, the run ends with 2, and may have printed some rows. Rows that are added after a run starts are left out.
+- `--ranks` prints nothing until the whole file has been checked.
+- If the file is rewritten while a run still needs it, the run ends with 2. Any rows that `--ranks` has printed by then are right for the file as it was. Rows that are added after the first reading are left out, and don't stop the run.
 - `--ranks` prints the count of cards on standard error, and puts a ' before a name that a spreadsheet would run as a formula. Control characters in names are printed as U+FFFD.

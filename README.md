@@ -30,7 +30,7 @@ The input is CSV, from a file or standard input. Its first column names the cust
 | `--seed N` | 1 | Chooses the reshuffles. The same seed gives the same report |
 | `--ranks` | | Prints each customer's ranks as CSV, in menu order, in place of the report |
 
-It exits with 0 whether or not there's a favorite, 1 for cards that can't be used, 2 for a bad option or a file that can't be read, and 3 if output was lost.
+It exits with 0 whether or not there's a favorite, 1 for cards that can't be used, 2 for a bad option or a file that can't be read or that changes during the run, and 3 if output was lost.
 
 ## Reading the report
 - Rank 1 is best, and tied dishes share their average rank.
@@ -39,7 +39,7 @@ It exits with 0 whether or not there's a favorite, 1 for cards that can't be use
 - Each **too close to call** line lists dishes with no clear gap between any two. A dish can be on several lines. It doesn't mean that they're equally good, only that these cards can't tell them apart.
 
 ## How it works
-The file is read in pieces, on all cores. A vector scanner takes the cards whose scores are whole numbers below 100, and a CSV reader takes the rest. Names are compared by their fingerprints. If a piece has a mistake or two fingerprints match, the CSV reader goes through the whole file in order, and it decides whether to refuse it.
+A large file is read once for its checksums, and then in pieces, on all cores. A vector scanner takes the cards whose scores are whole numbers below 100, and a CSV reader takes the rest. Names are compared by their fingerprints. If a piece has a mistake or two fingerprints match, the CSV reader goes through the whole file in order, and it decides whether to refuse it.
 
 A sorting network sorts many cards at once, one in each vector lane: 32 from the scanner, or eight of the others. Two sweeps turn the sorted scores into doubled ranks, and the same network sorts those back into menu order.
 
@@ -51,12 +51,12 @@ These times are for cards of eight dishes, on four cores with AVX-512. With AVX2
 |-|-|-|-|
 | 20,000 | `--shuffles 999999` | 1.2 s | 5 MB |
 | 2,000,000 | | 1.1 s | 19 MB |
-| 2,000,000 | `--ranks` | 0.06 s | 18 MB |
+| 2,000,000 | `--ranks` | 0.07 s | 18 MB |
 
 Input from a pipe is also kept in memory. A file that has to be read in order takes about a second and 440 MB for 2,000,000 cards. That includes a valid one, if a quoted name has a line break just where a piece ends.
 
 ## What's proved
-These hold for every run that finishes, as long as nothing changes the file while it's read. Each says where its proof stops.
+These hold for every run that finishes, as long as nothing changes the file while it's read. Noticing such a change is only tested. Each says where its proof stops.
 
 - **Every card is counted once.** Each byte after the header is in exactly one piece, and is taken by exactly one of the two readers. A card with a score for every dish is kept whole, and any other is counted as excluded and adds nothing. The counts that are printed are those counts.
   - A simple row's card is defined byte by byte in src/rows.stet, and other rows' cards by the csv library. That the two agree on a simple row, and that cutting well-formed CSV between rows changes none of them, are only tested.
@@ -74,9 +74,10 @@ The proofs take it from Stet that work which is spread over the cores, and merge
 
 ## What's only tested
 - That a valid file is accepted, that ordinary cards take the scanner, and what each refusal says.
+- A run whose file is rewritten, at any of its steps, answers for one version of it or stops.
 - The scanner, the pieces and the rows of `--ranks` match plain versions that use only the CSV reader and writer, on generated and damaged files, and on every score of one or two digits.
 - Reshuffles match a plain version, and a seed gives the report that was recorded for it. The reshuffles' orders are evenly spread. Chances are near the exact ones on small tastings, and random scores raise false alarms at about the threshold's rate.
 - The report's chances, favorites and groups agree with each other. Sorting the rows or columns doesn't change it, and nor does the number of cores.
 
 ## What's checked as it runs
-Indexes and totals that aren't proved safe are checked, and stop the run if they fail. `--ranks` checks that its second reading of a file has the same counts as the first.
+Indexes and totals that aren't proved safe are checked, and stop the run if they fail. Each part of a large file is compared with its checksum whenever it's read again.

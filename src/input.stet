@@ -2,13 +2,14 @@
 // disk, and only a stream has to be kept in memory.
 import io
 import ./piece { after_first_lf, next_line }
+import ./pinned_file { PinnedFile }
 
-pub type Input = file(io.File, size: Size) | memory(List<u8>)
+pub type Input = file(PinnedFile) | memory(List<u8>)
 
-// These are its bytes. For a file, that means that every read of it so far has agreed with them.
+// These are its bytes.
 pub spec fn Input.holds(self, contents: [u8]) -> Bool {
   match self {
-    :file(file, size) => size == contents.size and io.holds(file.name, contents)
+    :file(file) => file.holds(contents)
     :memory(bytes) => bytes == contents
   }
 }
@@ -22,8 +23,8 @@ const overrun = 1024
 // Opens standard input if there's no path.
 pub fn Input.open(path: Path?) -> Input {
   claim every contents: List<u8> {
-    if succeeds and result is :file(opened, size) and io.holds(opened.name, contents) {
-      size == contents.size
+    if succeeds and result is :file(pinned) and io.holds(pinned.name(), contents) {
+      pinned.size == contents.size
     }
   }
 
@@ -33,14 +34,16 @@ pub fn Input.open(path: Path?) -> Input {
   }
 
   opened = take file else return :memory(io.reader_or_stdin(path).read_all())
-  size = opened.size()
-  if size > max_small_file { :file(opened, size) } else { :memory(opened.into_reader().read_all()) }
+  if opened.size() > max_small_file {
+    :file(PinnedFile(opened))
+  } else {
+    :memory(opened.read_all())
+  }
 }
 
-// Whatever is added to a file after it was opened is left out.
 pub fn Input.size(self) -> Size {
   match self {
-    :file(_, size) => size
+    :file(file) => file.size
     :memory(bytes) => bytes.size
   }
 }
@@ -55,7 +58,7 @@ pub fn Input.read(self, start: Size, end: Size) -> List<u8> {
 
   stop = min(end, @size())
   match self {
-    :file(file, _) => file.read_exact(start, stop - start) else fail file.error(:busy)
+    :file(file) => file.read(start, stop)
     :memory(bytes) => copy bytes[start..stop]
   }
 }
@@ -66,7 +69,7 @@ pub fn Input.into_bytes(take self) -> List<u8> {
   }
 
   match take self {
-    :file(file, size) => file.read_exact(0, size) else fail file.error(:busy)
+    :file(file) => file.read(0, file.size)
     :memory(bytes) => bytes
   }
 }

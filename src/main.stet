@@ -13,7 +13,7 @@ import ./ledger { Ledger }
 import ./ranks_csv
 import ./report
 import ./shuffle { Deck }
-import ./tasting { Changed, NotUtf8, Purpose, Tasting, has_ranks_of }
+import ./tasting { NotUtf8, Purpose, Tasting, has_ranks_of }
 import ./verdict { Standing, Verdict }
 
 // Ranks each customer's dish scores, and reports the clear favorites.
@@ -60,7 +60,6 @@ fn print_ranks(tasting: Tasting) {
     fail match e {
       Failure(failure) => failure
       io.Error(error) => Failure.read_failed("{error}")
-      Changed(_) => Failure.read_failed("the cards changed while they were being read")
     }
   }
 

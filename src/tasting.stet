@@ -18,9 +18,6 @@ import ./rows { ends_a_line, reads_as }
 
 pub type NotUtf8 {}
 
-// The file was rewritten after it was checked.
-pub type Changed {}
-
 pub data Counts { used: Size = 0, excluded: Size = 0 }
 
 // Every card is counted once, as used if it has a score for each dish, and otherwise as excluded.
@@ -153,23 +150,16 @@ pub fn Tasting.list<E: Copy>(
 ) {
   match @source {
     :whole(whole) => write(format(whole))
-    :in_pieces(input, pieces) => {
-      listed = cores.fold(
-        pieces.starts,
-        :in_order,
-        Counts {},
-        start => {
-          part = pieces.read(input, start) catch Unreadable(_) { fail Changed {} }
-          (Counts.of(part), format(part))
-        },
-        (edit total, take listing) => {
-          total.add(listing.0)
-          write(listing.1)
-        },
-      )
-
-      if listed != @counts { fail Changed {} }
-    }
+    :in_pieces(input, pieces) => cores.fold(
+      pieces.starts,
+      :in_order,
+      (),
+      start => {
+        part = pieces.read(input, start) catch Unreadable(_) { panic("these bytes were checked") }
+        format(part)
+      },
+      (edit _, take text) => write(text),
+    )
   }
 }
 

@@ -1,6 +1,9 @@
 import csv
+import io
 import sim
+import system { FakeDisk }
 import ./cards { InvalidLine }
+import ./pinned_file { PinnedFile }
 import ./ranks
 import ./samples
 
@@ -72,12 +75,12 @@ test "an ordinary file is read in pieces, with no second look" {
   expect survey.counts == Counts { used: 4, excluded: 1 } and survey.ledger.totals == [13, 11]
 }
 
-test "a listing fails if the cards are no longer the ones that were checked" {
-  var tasting = Tasting.read(:memory(copy "who,A,B\nAnn,1,2\nBo,1,2\n".bytes), :listing, 8)
+test "a listing fails if the cards are no longer the ones that were checked"
+    with Fs, Disk, FileInfo, FileControl = FakeDisk.new() {
+  Fs.write_file("cards.csv", "who,A,B\nAnn,1,2\nBo,1,2\n")
+  tasting = Tasting.read(:file(PinnedFile(io.open("cards.csv"))), :listing, 8)
   tasting.list(_ => [], _ => {})
 
-  :in_pieces(_, pieces) = tasting.source else panic("these cards can be read in pieces")
-  changed = each("who,A,B\nAnn,1,2\nBo,1, \n", "who,A,B\nAnn,1,2\nBo,1,x\n")
-  tasting.source = :in_pieces(:memory(copy changed.bytes), pieces)
-  expect tasting.list(_ => [], _ => {}) fails Changed {}
+  Fs.write_file("cards.csv", "who,A,B\nAnn,1,2\n{each("Bo,1, ", "Bo,1,x", "Bo,2,1")}\n")
+  expect tasting.list(_ => [], _ => {}) fails io.Error { reason: :changed, .. }
 }
