@@ -35,8 +35,9 @@ It exits with 0 whether or not there's a favorite, 1 for cards that can't be use
 ## Reading the report
 - Rank 1 is best, and tied dishes share their average rank.
 - A lead's **chance** is how often luck alone opens a gap that wide between any two dishes, when each card's ranks are dealt out at random. So it already allows for comparing many dishes. It's an estimate: if it's near the threshold, use more reshuffles.
+- The reshuffles treat all dishes alike. So luck lifts a dish that people either love or hate more often than its chance says.
 - The **favorites** are the smallest leading group that's clearly ahead of every other dish, if that's at most half of the menu.
-- Each **too close to call** line lists dishes with no clear gap between any two. A dish can be on several lines. It doesn't mean that they're equally good, only that these cards can't tell them apart.
+- Each **too close to call** line lists dishes with no clear gap between any two. A dish can be on several lines. It doesn't mean that they're equally good, only that the gap between their totals is one that luck could open. On a small tasting, that can be so even if everyone put them in the same order.
 
 ## How it works
 A large file is read once for its checksums, and then in pieces, on all cores. A vector scanner takes the cards whose scores are whole numbers below 100, and a CSV reader takes the rest. Names are compared by their fingerprints. If a piece has a mistake or two fingerprints match, the CSV reader goes through the whole file in order, and it decides whether to refuse it.
@@ -60,12 +61,12 @@ These hold for every run that finishes, as long as nothing changes the file whil
 
 - **Every card is counted once.** Each byte after the header is in exactly one piece, and is taken by exactly one of the two readers. A card with a score for every dish is kept whole, and any other is counted as excluded and adds nothing. The counts that are printed are those counts.
   - A simple row's card is defined byte by byte in src/rows.stet, and other rows' cards by the csv library. That the two agree on a simple row, and that cutting well-formed CSV between rows changes none of them, are only tested.
-  - Trimming a cell and reading a decimal are left to Stet's libraries. For a pipe or a small file, the proof starts from the bytes that were read.
-- **Nobody counts twice.** No file is accepted in which two complete cards have the same name, whichever reader takes each card and whichever pieces they're in.
+  - Trimming a cell and reading a decimal score exactly are only tested. For a pipe or a small file, the proof starts from the bytes that were read.
+- **No name counts twice.** No file is accepted in which two complete cards have exactly the same name, whichever reader takes each card and whichever pieces they're in. "Ann" and "ann" are two customers, and so are two cards with no name.
 - **Ranks follow their definition.** The networks sort every list of any size, and both kinds of vector code give each dish the rank that its score earns. So raising all of a card's scores equally changes nothing, a higher score ranks better, and every card's ranks have the same total, whatever its ties. Writing them out for `--ranks` is only tested.
 - **Totals and piles are exact.** A dish's total is the sum of its own ranks on the used cards of all the pieces, and the deck that's reshuffled has each used card's ranks once.
 - **A reshuffle keeps each card's ranks on that card.** Its totals are those of putting each card's ranks in some order, whether it's dealt or made by tables, and its 8-bit and 16-bit sums never wrap. The tables themselves are checked for every outcome as the program is built. That every order is equally likely is only tested.
-- **There are as many reshuffles as were asked for.** Each is counted once, by the gap between its best and its worst total.
+- **There are as many reshuffles as were asked for.** Each is counted once, by the gap between its best and its worst total. That they don't just repeat each other is only tested.
 - **A favorite's lead over every dish that isn't one passes the threshold.** If a dish in the top half has a clear lead over the next one, there's always a favorite, and a dish is never chosen over one that did as well or better.
 - **Two dishes share a group that's too close to call exactly when their gap doesn't pass.** No group is a single dish, or a part of another.
 - **A chance is written rounded up, and looks as if it passes exactly when it does.** Putting the totals, chances, favorites and groups in their places in the report is only tested.
