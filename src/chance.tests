@@ -1,4 +1,5 @@
 import ./ledger { Ledger }
+import ./ranks
 
 fn deck_of(cards: Int, card: [u16]) -> Deck {
   Deck(Ledger.of(List.filled(cards, copy card).flat_map(ranks => ranks), card.size))
@@ -44,6 +45,18 @@ test "the seed decides the reshuffles" {
   deck = deck_of(20, [2, 4, 6])
   expect Spreads.measure(deck, 64, 1) == Spreads.measure(deck, 64, 1)
   expect Spreads.measure(deck, 64, 1) != Spreads.measure(deck, 64, 2)
+}
+
+// A new version may change how a lead is judged, but never these. Menus of up to eight dishes are
+// reshuffled by tables, and longer ones are dealt.
+test "a seed's reshuffles keep the widest gaps that were recorded for it" {
+  sums = [2, 5, 8, 9, 40].map(dish_count => {
+    scores = List.filled_by(200 * dish_count, at => at * at % 11)
+    deck = Deck(Ledger.of(ranks.rank_cards(scores, dish_count), dish_count))
+    Spreads.measure(deck, 70, 7).tallies.sum(tally => tally.count * tally.spread * tally.spread)
+  })
+
+  expect sums == [43_104, 955_170, 2_603_451, 3_496_459, 133_503_027]
 }
 
 test "chances are near the exact ones, from every arrangement of three cards" {
