@@ -21,7 +21,7 @@ Turns each customer's dish scores into ranks, so that generous and harsh raters 
     Clear favorite: Miso salmon
     Too close to call: Pad thai, Mushroom pie, Lentil dal, Kale salad
 
-The input is CSV, from a file or standard input. Its first column names the customer, and each other column is a dish. Higher scores are better, on any scale. A card with a blank or missing score is excluded and counted.
+The input is CSV, from a file or standard input. Its first column names the customer, and each other column is a dish. Higher scores are better, on any scale. A card with a blank or missing score is excluded and counted. A report takes at most 100 dishes, and `--ranks` 32,767.
 
 | Option | Default | What it does |
 |-|-|-|

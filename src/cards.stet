@@ -110,7 +110,7 @@ spec fn is_text(bytes: [u8]) -> Bool { bytes.size <= Size.max_items() and is_utf
 
 pub type Problem =
   | too_few_dishes
-  | too_many_dishes
+  | too_many_dishes(limit: DishCount)
   | unnamed_dish(column: Int)
   | repeated_dish(name: Text)
   | too_many_cells
@@ -123,7 +123,7 @@ pub fn InvalidLine.message(self) -> Text {
   reason: Text = match @problem {
     :too_few_dishes =>
       "the header needs a column for customers and at least two dishes, separated by commas"
-    :too_many_dishes => "there are more than {max_dishes.with_commas()} dishes"
+    :too_many_dishes(limit) => "there are more than {limit.with_commas()} dishes"
     :unnamed_dish(column) => "column {column} has no dish's name"
     :repeated_dish(name) => "\"{name}\" is on the menu twice"
     :too_many_cells => "this card has more cells than the header"
@@ -138,8 +138,9 @@ pub fn InvalidLine.message(self) -> Text {
 
 pub fn Cards.dish_count(self) -> DishCount { @dishes.size }
 
-pub fn Cards.parse(text: Str) -> Cards {
+pub fn Cards.parse(text: Str, dish_limit: DishCount = max_dishes) -> Cards {
   spec rows = csv_rows(text)
+  claim if succeeds { result.dishes.size <= dish_limit }
   claim if succeeds {
     is_csv(text) and rows.size > 0 and is_menu(result.dishes, rows[0])
   }
@@ -154,7 +155,7 @@ pub fn Cards.parse(text: Str) -> Cards {
 
   var reader = csv.reader(text, ',')
   if not reader.next() { fail InvalidLine { line: 1, problem: :too_few_dishes } }
-  var cards = Cards { dishes: parse_menu(reader.row, reader.line) }
+  var cards = Cards { dishes: parse_menu(reader.row, reader.line, dish_limit) }
   var card = List<Int>(), first_lines = Map<Text, Int>()
   spec (menu, header) = (cards, reader.row)
   spec var done: List<Cells> = []
@@ -239,11 +240,11 @@ pub spec fn is_menu(dishes: [Text], header: [List<u8>]) -> Bool {
   header.size == dishes.size + 1 and every at, dish in dishes { dish == trimmed(header[at + 1]) }
 }
 
-fn parse_menu(header: [Text], line: Int) -> List<Text> {
-  claim if succeeds { is_menu(result, header) }
+fn parse_menu(header: [Text], line: Int, limit: DishCount) -> List<Text> {
+  claim if succeeds { is_menu(result, header) and result.size <= limit }
 
   if header.size - 1 < 2 { fail InvalidLine { line, problem: :too_few_dishes } }
-  if header.size - 1 > max_dishes { fail InvalidLine { line, problem: :too_many_dishes } }
+  if header.size - 1 > limit { fail InvalidLine { line, problem: :too_many_dishes(limit) } }
 
   var dishes = List<Text>(), seen = Set<Text>()
   for at, cell in header[1..] {

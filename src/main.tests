@@ -4,6 +4,7 @@ import sim
 import server/scenarios { CommandResult, run_command, write_file }
 import ./cards { Cards }
 import ./ranks
+import ./samples
 
 const few_cards = "who,Soup,Pie,Salad\nAnn,9,10,8\nBo,2,2,1\nCy,5,,7\n"
 const sample: [u8] = embed "../sample.csv"
@@ -186,6 +187,26 @@ test "there's no report without a complete card" with scenarios {
   with_tool(() => {
     expect run_command("", input: "who,A,B\nAnn,1,")
       == refusal(1, "there are no complete cards: 0 used, 1 excluded as incomplete")
+  })
+}
+
+test "a report takes at most 100 dishes, and --ranks takes more" with scenarios {
+  too_long = refusal(1, "line 1: there are more than 100 dishes")
+  scores = List.filled_by(101, dish => ",{101 - dish}")
+  ranked = List.filled_by(101, dish => ",{dish + 1}")
+  input = samples.header(101) + "c1{scores.join("")}\n"
+  with_tool(() => {
+    expect run_command("", input: input) == too_long
+    expect run_command("--ranks", input: input).stdout
+      == samples.header(101).replace("who", "customer") + "c1{ranked.join("")}\n"
+
+    longest = samples.header(100) + "c1{scores[1..].join("")}\n"
+    expect run_command("--shuffles 19", input: longest).exit_code == 0
+
+    // The report's limit is the one to give, whatever else is wrong.
+    expect run_command("", input: samples.header(101)) == too_long
+    expect run_command("", input: input + "c2,n/a\n") == too_long
+    expect run_command("", input: samples.header(32_768)) == too_long
   })
 }
 

@@ -14,6 +14,7 @@ import ./fingerprints { Fingerprints, times_in }
 import ./input { Input, piece_rows }
 import ./ledger { Ledger }
 import ./piece { Piece, Unreadable, next_line, ranked, times_named }
+import ./ranks { DishCount }
 import ./rows { ends_a_line, reads_as }
 
 pub type NotUtf8 {}
@@ -37,7 +38,10 @@ fn Counts.add(edit self, more: Counts) {
 }
 
 // A report needs the ledger. A listing leaves it empty, and goes through the cards afterward.
-pub type Purpose = report | listing
+pub table Purpose | dish_limit: DishCount {
+  report          | 100
+  listing         | ranks.max_dishes
+}
 
 // The file cut into pieces, and its header as a menu with no cards.
 type Pieces { menu: Cards, starts: List<Size>, size: Size }
@@ -112,6 +116,7 @@ pub fn Tasting.read(take input: Input, purpose: Purpose, piece_size: Size? = non
   }
 
   claim if succeeds and purpose is :report { has_ranks_of(result.ledger, result.cards) }
+  claim if succeeds and purpose is :report { result.dishes.size <= 100 }
 
   (pieces, survey) = survey_in_pieces(input, purpose, piece_size) catch Unreadable(_) {
     return Tasting.read_whole(input.into_bytes(), purpose)
@@ -129,9 +134,11 @@ pub fn Tasting.read(take input: Input, purpose: Purpose, piece_size: Size? = non
 fn Tasting.read_whole(file: [u8], purpose: Purpose) -> Tasting {
   claim if succeeds { is_whole_file(file, result.dishes, result.cards) }
   claim if succeeds and purpose is :report { has_ranks_of(result.ledger, result.cards) }
+  claim if succeeds { result.dishes.size <= purpose.dish_limit }
 
   text = file.utf8() else fail NotUtf8 {}
-  whole = Piece.of_cards(Cards.parse(text), proof_only(cards_on(csv_rows(text)[1..])))
+  whole =
+    Piece.of_cards(Cards.parse(text, purpose.dish_limit), proof_only(cards_on(csv_rows(text)[1..])))
   Tasting {
     dishes: whole.others.dishes,
     counts: Counts.of(whole),
@@ -224,6 +231,7 @@ fn Survey.merge(edit self, take other: Survey) {
 }
 
 fn survey_in_pieces(input: Input, purpose: Purpose, piece_size: Size?) -> (Pieces, Survey) {
+  claim if succeeds { result.0.menu.dishes.size <= purpose.dish_limit }
   claim if succeeds {
     result.1.purpose == purpose and result.1.ledger.totals.size == result.0.menu.dishes.size
   }
@@ -238,7 +246,7 @@ fn survey_in_pieces(input: Input, purpose: Purpose, piece_size: Size?) -> (Piece
     }
   }
 
-  (menu, header_size) = read_header(input)
+  (menu, header_size) = read_header(input, purpose.dish_limit)
   size = piece_size else max(default_piece_size, piece_size_per_dish * menu.dish_count())
   pieces = Pieces { menu, starts: plan_starts(header_size - 1, input.size(), size), size }
   survey = pieces.survey(input, purpose)
@@ -298,7 +306,8 @@ fn Pieces.survey(self, input: Input, purpose: Purpose) -> Survey {
 }
 
 // Returns the menu with no cards, and the number of bytes up to the end of the header's line.
-fn read_header(input: Input) -> (Cards, Size) {
+fn read_header(input: Input, dish_limit: DishCount) -> (Cards, Size) {
+  claim if succeeds { result.0.dishes.size <= dish_limit }
   claim if succeeds { result.0.customers.size == 0 and result.0.excluded == 0 }
   claim every file: List<u8> {
     if succeeds and input.holds(file) { is_header(file, result.1, result.0.dishes) }
@@ -310,7 +319,7 @@ fn read_header(input: Input) -> (Cards, Size) {
     end = piece.row_end(head, head.skip(0, line_endings))
     if end < head.size or head.size == input.size() {
       header = head[..end].utf8() else fail Unreadable {}
-      menu = Cards.parse(header) catch _ { fail Unreadable {} }
+      menu = Cards.parse(header, dish_limit) catch _ { fail Unreadable {} }
 
       // Each piece starts from a copy of the menu, so a card in it would count many times.
       if menu.customers.size + menu.excluded > 0 { fail Unreadable {} }

@@ -116,8 +116,18 @@ echo ' c1 ,1.5,2,3,4,5,6,7,8' >> raised.csv
 "$PROGRAM" raised.csv > listed 2> out && exit 1
 expect_line 'tasting: line 100002: "c1" already has a card, on line 2'
 
-# The longest menu.
-make_cards 3 32767
+# The longest menu for a report.
+make_cards 3 100
 "$PROGRAM" --shuffles 99 cards.csv > out
 expect_line 'Cards: 3 used, 0 excluded as incomplete'
 expect_line 'No clear favorite'
+
+# The longest for --ranks, on which every card's ranks still add up to 1 + 2 + … + 32,767.
+make_cards 3 32767
+"$PROGRAM" --ranks cards.csv > listed 2> out
+expect_line 'Cards: 3 used, 0 excluded as incomplete'
+awk -F, 'NR > 1 { sum = 0; for (i = 2; i <= NF; i++) sum += $i; right += sum == 32767 * 16384 }
+  END { exit right != 3 }' listed
+"$PROGRAM" cards.csv > listed 2> out && exit 1
+expect_line 'tasting: line 1: there are more than 100 dishes'
+[ ! -s listed ]
