@@ -13,7 +13,7 @@ import ./ledger { Ledger }
 import ./ranks_csv
 import ./report
 import ./shuffle { Deck }
-import ./tasting { NotUtf8, Purpose, Tasting, has_ranks_of }
+import ./tasting { NotUtf8, Purpose, Tasting }
 import ./verdict { Standing, Verdict }
 
 // Ranks each customer's dish scores, and reports the clear favorites.
@@ -87,7 +87,7 @@ fn judge(dishes: [Text], ledger: Ledger, options: Options) -> Verdict {
 }
 
 fn print_report(tasting: Tasting, options: Options) {
-  proved require has_ranks_of(tasting.ledger, tasting.cards)
+  proved require tasting.ledger is not none
   claim if succeeds {
     io.printed() is some(output)
       and output.starts_with("Cards: " + report.counts_text(tasting.counts) + "\n")
@@ -97,12 +97,14 @@ fn print_report(tasting: Tasting, options: Options) {
     any judge(dishes, ledger, chosen) returned verdict {
       shown == verdict
         and dishes == tasting.dishes
-        and identical(ledger, tasting.ledger)
+        and tasting.ledger is some(kept)
+        and identical(ledger, kept)
         and identical(chosen, options)
     }
   }
 
-  decided = judge(tasting.dishes, tasting.ledger, options)
+  ledger = tasting.ledger else panic("a report's tasting has a ledger")
+  decided = judge(tasting.dishes, ledger, options)
   print(report.summary(tasting.counts, decided, options.seed))
 }
 

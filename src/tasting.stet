@@ -37,7 +37,7 @@ fn Counts.add(edit self, more: Counts) {
   @excluded += more.excluded
 }
 
-// A report needs the ledger. A listing leaves it empty, and goes through the cards afterward.
+// A report needs the ledger. A listing has none, and goes through the cards afterward.
 pub table Purpose | dish_limit: DishCount {
   report          | 100
   listing         | ranks.max_dishes
@@ -53,16 +53,17 @@ type Source = in_pieces(Input, Pieces) | whole(Piece)
 pub type Tasting {
   pub readonly dishes: List<Text>,
   pub readonly counts: Counts,
-  pub readonly ledger: Ledger,
+  pub readonly ledger: Ledger?,
   source: Source,
   pub readonly cards: ProofOnly<List<Card>>,
 }
-  claim @counts.are_of(@cards, @dishes.size) and @ledger.totals.size == @dishes.size
+  claim @counts.are_of(@cards, @dishes.size)
+  claim if @ledger is some(ledger) { has_ranks_of(ledger, @cards, @dishes.size) }
   claim are_from_different_customers(complete(@cards, @dishes.size))
 
 // The ledger has the ranks of each complete card, and nothing of any other.
-pub spec fn has_ranks_of(ledger: Ledger, cards: [Card]) -> Bool {
-  ledger.holds(ranked(complete(cards, ledger.totals.size)))
+pub spec fn has_ranks_of(ledger: Ledger, cards: [Card], dish_count: Int) -> Bool {
+  ledger.totals.size == dish_count and ledger.holds(ranked(complete(cards, dish_count)))
 }
 
 // The file has this menu and these cards, whether it's read as one text or in stretches.
@@ -92,16 +93,16 @@ spec fn is_header(file: [u8], end: Int, dishes: [Text]) -> Bool {
 
 // What some pieces hold. `parts` has each one's cards.
 type Survey {
-  purpose: Purpose,
+  dish_count: DishCount,
   counts: Counts,
-  ledger: Ledger,
+  ledger: Ledger?,
   names: List<Fingerprints>,
   parts: ProofOnly<List<List<Card>>>,
 }
-  claim @counts.are_of(joined(@parts), @ledger.totals.size)
-  claim @purpose is :listing or has_ranks_of(@ledger, joined(@parts))
+  claim @counts.are_of(joined(@parts), @dish_count)
+  claim if @ledger is some(ledger) { has_ranks_of(ledger, joined(@parts), @dish_count) }
   claim every hash: u64 {
-    times_in(@names, hash) == times_named(complete(joined(@parts), @ledger.totals.size), hash)
+    times_in(@names, hash) == times_named(complete(joined(@parts), @dish_count), hash)
   }
 
 // A piece and what's made of it should fit in a core's cache. With a long menu it has to be larger,
@@ -115,8 +116,9 @@ pub fn Tasting.read(take input: Input, purpose: Purpose, piece_size: Size? = non
     if succeeds and (old input).holds(file) { has_cards(file, result.dishes, result.cards) }
   }
 
-  claim if succeeds and purpose is :report { has_ranks_of(result.ledger, result.cards) }
-  claim if succeeds and purpose is :report { result.dishes.size <= 100 }
+  claim if succeeds and purpose is :report {
+    result.ledger is not none and result.dishes.size <= 100
+  }
 
   (pieces, survey) = survey_in_pieces(input, purpose, piece_size) catch Unreadable(_) {
     return Tasting.read_whole(input.into_bytes(), purpose)
@@ -133,7 +135,7 @@ pub fn Tasting.read(take input: Input, purpose: Purpose, piece_size: Size? = non
 
 fn Tasting.read_whole(file: [u8], purpose: Purpose) -> Tasting {
   claim if succeeds { is_whole_file(file, result.dishes, result.cards) }
-  claim if succeeds and purpose is :report { has_ranks_of(result.ledger, result.cards) }
+  claim if succeeds and purpose is :report { result.ledger is not none }
   claim if succeeds { result.dishes.size <= purpose.dish_limit }
 
   text = file.utf8() else fail NotUtf8 {}
@@ -181,25 +183,27 @@ fn Pieces.read(self, input: Input, start: Size) -> Piece {
   Piece.read(input.read_piece(start, @size), @menu)
 }
 
-fn ledger_for(part: Piece, purpose: Purpose) -> Ledger {
-  claim result.totals.size == part.others.dishes.size
-  claim purpose is :listing or has_ranks_of(result, part.cards)
+fn ledger_for(part: Piece, purpose: Purpose) -> Ledger? {
+  claim (result is not none) == (purpose is :report)
+  claim if result is some(ledger) { has_ranks_of(ledger, part.cards, part.others.dishes.size) }
 
   match purpose {
     :report => part.ledger()
-    :listing => Ledger(part.others.dish_count())
+    :listing => none
   }
 }
 
+spec fn Survey.is_for(self, purpose: Purpose) -> Bool {
+  (@ledger is not none) == (purpose is :report)
+}
+
 fn Survey.new(menu: Cards, purpose: Purpose) -> Survey {
-  claim result.parts.size == 0
-    and result.purpose == purpose
-    and result.ledger.totals.size == menu.dishes.size
+  claim result.parts.size == 0 and result.is_for(purpose) and result.dish_count == menu.dishes.size
 
   Survey {
-    purpose,
+    dish_count: menu.dish_count(),
     counts: Counts {},
-    ledger: Ledger(menu.dish_count()),
+    ledger: if purpose is :report { Ledger(menu.dish_count()) } else { none },
     names: [],
     parts: proof_only([]),
   }
@@ -210,7 +214,7 @@ fn Survey.of(part: Piece, purpose: Purpose) -> Survey {
 
   prove joined([part.cards]) == part.cards
   Survey {
-    purpose,
+    dish_count: part.others.dish_count(),
     counts: Counts.of(part),
     ledger: ledger_for(part, purpose),
     names: [part.fingerprints()],
@@ -219,12 +223,12 @@ fn Survey.of(part: Piece, purpose: Purpose) -> Survey {
 }
 
 fn Survey.merge(edit self, take other: Survey) {
-  require other.purpose == @purpose
+  require other.dish_count == @dish_count, (other.ledger is none) == (@ledger is none)
   claim @parts == old @parts + old other.parts
-  claim @purpose == old @purpose and @ledger.totals.size == old @ledger.totals.size
+  claim @dish_count == old @dish_count and (@ledger is none) == (old @ledger is none)
 
   @counts.add(other.counts)
-  @ledger.merge(other.ledger)
+  if edit @ledger is some(ledger) and other.ledger is some(more) { ledger.merge(more) }
   proof surveys_add_up(old self, other, @ledger)
   @parts = proof_only(@parts + other.parts)
   @names.append(take other.names)
@@ -233,7 +237,7 @@ fn Survey.merge(edit self, take other: Survey) {
 fn survey_in_pieces(input: Input, purpose: Purpose, piece_size: Size?) -> (Pieces, Survey) {
   claim if succeeds { result.0.menu.dishes.size <= purpose.dish_limit }
   claim if succeeds {
-    result.1.purpose == purpose and result.1.ledger.totals.size == result.0.menu.dishes.size
+    result.1.is_for(purpose) and result.1.dish_count == result.0.menu.dishes.size
   }
 
   claim if succeeds {
@@ -284,7 +288,7 @@ fn plan_starts(first: Size, end: Size, size: Size) -> List<Size> {
 // The surveys are merged in order, since only then can a proof tell that each is merged once.
 fn Pieces.survey(self, input: Input, purpose: Purpose) -> Survey {
   claim if succeeds {
-    result.purpose == purpose and result.ledger.totals.size == @menu.dishes.size
+    result.is_for(purpose) and result.dish_count == @menu.dishes.size
   }
 
   claim if succeeds { result.parts.size == @starts.size }

@@ -72,7 +72,12 @@ test "a quoted line that looks like a card isn't one, wherever pieces end" {
 test "an ordinary file is read in pieces, with no second look" {
   text = "\r\nwho,A,{"B".repeat(5000)}\r\nAnn,1,2\r\n,1,2\r\n,2.5,1\r\nAnn,,1\r\n\"Bo, Lee\",3,3"
   (_, survey) = survey_in_pieces(:memory(text.into_bytes()), :report, each(1..60))
-  expect survey.counts == Counts { used: 4, excluded: 1 } and survey.ledger.totals == [13, 11]
+  expect survey.counts == Counts { used: 4, excluded: 1 } and survey.ledger?.totals == [13, 11]
+}
+
+test "a listing has no ledger, whether it's read in pieces or in order" {
+  text = "{each("", "\u{feff}\n")}who,A,B\nAnn,1,2\nBo,1,2\n"
+  expect Tasting.read(:memory(text.into_bytes()), :listing, 8).ledger is none
 }
 
 test "a listing fails if the cards are no longer the ones that were checked"

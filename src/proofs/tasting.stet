@@ -3,22 +3,27 @@ part of tasting
 
 spec fn joined(parts: [List<Card>]) -> [Card] { parts.flat_map(part => part) }
 
-proof fn surveys_add_up(first: Survey, second: Survey, merged: Ledger) {
-  spec (size, all) = (merged.totals.size, joined(first.parts + second.parts))
+proof fn surveys_add_up(first: Survey, second: Survey, merged: Ledger?) {
+  spec (size, all) = (first.dish_count, joined(first.parts + second.parts))
 
-  require merged.is_sum_of(first.ledger, second.ledger), first.purpose == second.purpose
+  require second.dish_count == size
+  require if merged is some(sum) {
+    first.ledger is some(a) and second.ledger is some(b) and sum.is_sum_of(a, b)
+  }
 
   claim all == joined(first.parts) + joined(second.parts)
   claim complete(all, size)
     == complete(joined(first.parts), size) + complete(joined(second.parts), size)
-  claim first.purpose is :listing or has_ranks_of(merged, all)
+  claim if merged is some(sum) { has_ranks_of(sum, all, size) }
 
-  (a, b) = (
-    complete(joined(first.parts), merged.totals.size),
-    complete(joined(second.parts), merged.totals.size),
-  )
-  if first.purpose is :report {
-    ledger.merged_cards_are_held(first.ledger, ranked(a), second.ledger, ranked(b), merged)
+  if merged is some(sum) and first.ledger is some(a) and second.ledger is some(b) {
+    ledger.merged_cards_are_held(
+      a,
+      ranked(complete(joined(first.parts), first.dish_count)),
+      b,
+      ranked(complete(joined(second.parts), first.dish_count)),
+      sum,
+    )
   }
 }
 
