@@ -4,6 +4,10 @@ type LaneMenu = Int where 2 <= it <= 31
 
 test "each dish gets its own ranks" { expect Ledger.of([2, 4, 6, 3, 6, 3], 3).totals == [5, 10, 9] }
 
+test "each pair gets the squares of its own differences" {
+  expect Ledger.of([2, 4, 6, 3, 6, 3], 3).scatters.rows == [[], [4 + 9], [16 + 0, 4 + 9]]
+}
+
 test "cards in lanes, and ledgers that are merged, add up as the cards do one by one" (
   dish_count: LaneMenu,
   size: u8,
@@ -14,7 +18,9 @@ test "cards in lanes, and ledgers that are merged, add up as the cards do one by
   scores = List.filled_by(card_count * dish_count, _ => luck.below(dish_count))
   doubled_ranks = ranks.rank_cards(scores, dish_count)
 
-  var rows: List<SmallRow> = List.filled(card_count.ceil_div(32) * dish_count, [9; small_lanes])
+  // The spare lanes differ from dish to dish, so that they'd show in a scatter.
+  var rows: List<SmallRow> =
+    List.filled_by(card_count.ceil_div(32) * dish_count, at => [u16(9 + at % 7); small_lanes])
   for at, card in doubled_ranks.chunks(dish_count) {
     for dish, rank in card { rows[at / 32 * dish_count + dish][at % 32] = rank }
   }

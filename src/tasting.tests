@@ -75,6 +75,12 @@ test "an ordinary file is read in pieces, with no second look" {
   expect survey.counts == Counts { used: 4, excluded: 1 } and survey.ledger?.totals == [13, 11]
 }
 
+test "a scatter has each used card once, from either reader, and no excluded card" {
+  text = "who,A,B,C\nAnn,3,2,1\nBo,9,1,\nCy,1.5,2,2\nDi,1.5,,9\n,1,2,3\n"
+  tasting = Tasting.read(:memory(copy text.bytes), :report, each(1..60))
+  expect tasting.ledger?.scatters.rows == [[], [4 + 9 + 4], [16 + 9 + 16, 4 + 0 + 4]]
+}
+
 test "a listing has no ledger, whether it's read in pieces or in order" {
   text = "{each("", "\u{feff}\n")}who,A,B\nAnn,1,2\nBo,1,2\n"
   expect Tasting.read(:memory(text.into_bytes()), :listing, 8).ledger is none
