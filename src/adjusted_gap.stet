@@ -1,0 +1,70 @@
+// A pair's adjusted gap is the gap between its totals, times the square root of (the menu's scatter
+// / the pair's scatter). So a steady lead counts for more than one that swings from card to card.
+import big { Integer }
+import ./scatters { Scatters }
+
+// The menu's scatter is the mean of its pairs', which is `sum / pairs`.
+pub data MenuScatter { sum: i128, pairs: Size }
+
+pub spec fn MenuScatter.is_of(self, all: Scatters) -> Bool {
+  @sum == all.rows.sum(row => row.sum()) and 2 * @pairs == all.rows.size * (all.rows.size - 1)
+}
+
+pub fn MenuScatter.new(all: Scatters) -> MenuScatter {
+  claim result.is_of(all)
+
+  var sum: i128 = 0, pairs = 0
+  for row in all.rows {
+    for scatter in row { sum += scatter }
+    pairs += row.size
+  }
+
+  MenuScatter { sum, pairs }
+}
+
+// The rule. A spread is at least the adjusted gap. Both sides are squared and multiplied out, so
+// there's no root or fraction, and any spread reaches a gap of 0.
+spec fn reaches(spread: Int, gap: Int, scatter: Int, menu: MenuScatter) -> Bool {
+  spread * spread * (scatter * menu.pairs) >= gap * gap * menu.sum
+}
+
+// Spreads are whole numbers, so this whole number can stand for the adjusted gap with no error.
+pub spec fn stands_for(whole: Int, gap: Int, scatter: Int, menu: MenuScatter) -> Bool {
+  opaque
+  every spread: Size { (spread >= whole) == reaches(spread, gap, scatter, menu) }
+}
+
+// Returns the narrowest spread that's at least a pair's adjusted gap.
+pub fn adjusted_gap(gap: Size, scatter: Int, menu: MenuScatter) -> Size {
+  // Two dishes' totals can only differ if their ranks do on some card.
+  require scatter > 0 or (scatter == 0 and gap == 0)
+  claim stands_for(result, gap, scatter, menu)
+  claim if gap == 0 { result == 0 }
+
+  // These products grow with the cube of the number of cards, so they can outgrow an i128.
+  weight = Integer.from_int(scatter).mul_int(menu.pairs)
+  goal = Integer.from_i128(menu.sum).mul_int(gap).mul_int(gap)
+
+  var too_narrow = -1, enough = 0
+  while not is_enough(enough, weight, goal) { (too_narrow, enough) = (enough, 2 * enough + 1) }
+  while too_narrow + 1 < enough {
+    middle = (too_narrow + enough) / 2
+    if is_enough(middle, weight, goal) { enough = middle } else { too_narrow = middle }
+  }
+
+  enough
+}
+
+fn is_enough(spread: Int, weight: Integer, goal: Integer) -> Bool {
+  claim result == (spread * spread * weight.value() >= goal.value())
+
+  weight.mul_int(spread).mul_int(spread).compare(goal) >= 0
+}
+
+// With two dishes, the menu's scatter is the one pair's.
+pub proof fn a_typical_scatter_changes_nothing(gap: Size, scatter: Int, menu: MenuScatter) {
+  require scatter > 0, menu.pairs > 0, menu.sum == scatter * menu.pairs
+  claim stands_for(gap, gap, scatter, menu)
+
+  unfold stands_for(gap, gap, scatter, menu)
+}
