@@ -225,9 +225,53 @@ test "options that can't give an answer are refused" with scenarios {
   })
 }
 
-fn csv_of(dishes: [Str], rows: [List<Int>]) -> Text {
+fn csv_of(dishes: [Text], rows: [List<Int>]) -> Text {
   lines = rows.map(row => "," + row.map(score => "{score}").join(","))
   "who,{dishes.join(",")}\n{lines.join("\n")}\n"
+}
+
+fn expect_report(options: Str, input: Str, expected: Str) {
+  with_tool(() => {
+    expect run_command(options, input: input) == CommandResult { stdout: expected }
+  })
+}
+
+test "if everyone agrees, their first dish is the favorite" with scenarios {
+  input = csv_of(["Salmon", "Dal", "Pie", "Noodles", "Salad"], List.filled(22, [5, 4, 3, 2, 1]))
+  expected = """
+    Cards: 22 used, 0 excluded as incomplete
+    Chance threshold: 0.05, judged by 9,999 reshuffles with seed 1
+
+    Dish     Mean rank  Rank total  Lead over next  Chance
+    Salmon        1.00          22              22  0.0001
+    Dal           2.00          44              22  0.0001
+    Pie           3.00          66              22  0.0001
+    Noodles       4.00          88              22  0.0001
+    Salad         5.00         110
+
+    Clear favorite: Salmon
+
+    """
+  expect_report("", input, expected)
+}
+
+test "a dish that 13 people love and 7 hate isn't a favorite" with scenarios {
+  others = List.filled_by(19, at => "Dish {Char(u8(65 + at))}")
+  rows = List.filled_by(20, at => [if at < 13 { 9 } else { 1 }] + List.filled(19, 5))
+  expected = """
+    Cards: 20 used, 0 excluded as incomplete
+    Chance threshold: 0.05, judged by 9,999 reshuffles with seed 1
+
+    Dish    Mean rank  Rank total  Lead over next  Chance
+    Durian       7.65         153              60  0.9991
+    {others[..18].map(dish => "{dish}      10.65         213               0  1.0000").join("\n")}
+    Dish S      10.65         213
+
+    No clear favorite
+    Too close to call: Durian, {others.join(", ")}
+
+    """
+  expect_report("", csv_of(["Durian"] + others, rows), expected)
 }
 
 // Returns the report below its count of cards.
