@@ -274,6 +274,50 @@ test "a dish that 13 people love and 7 hate isn't a favorite" with scenarios {
   expect_report("", csv_of(["Durian"] + others, rows), expected)
 }
 
+type Menu = Int where 2 <= it <= 40
+
+// The dishes are named d0, d1 and so on, each with a full stop so that no name is part of another.
+fn report_on(rows: [List<Int>], seed: Int) -> Text {
+  input = csv_of(List.filled_by(rows[0].size, dish => "d{dish}."), rows)
+  ran = run_command("--shuffles 319 --seed={seed}", input: input)
+  expect ran.exit_code == 0
+  ran.stdout
+}
+
+test "a narrow lead that 30 people all agree on is clear, whatever the other dishes get" (
+  dish_count: Menu,
+  seed: Int,
+) with scenarios {
+  var luck = random.new(seed)
+  rows = List.filled_by(30, _ => {
+    between = 3 * luck.below(10)
+    [between + 2, between + 1] + List.filled_by(dish_count - 2, _ => 3 * luck.below(10))
+  })
+
+  with_tool(() => {
+    expect not report_on(rows, seed)
+      .lines()
+      .any(line => line.contains("d0.") and line.contains("d1."))
+  })
+}
+
+// A coin's lead is as large as the square root of twice its tosses about one time in six.
+test "a lead that a coin often gives is never clear, however strongly people feel" (
+  dish_count: Menu,
+  size: u8,
+  seed: Int,
+) with scenarios {
+  card_count = 10 + Int(size % 30)
+  lovers = (card_count + (2 * card_count).isqrt()) / 2
+  rows = List.filled_by(card_count, at => {
+    [if at < lovers { 9 } else { 1 }] + List.filled(dish_count - 1, 5)
+  })
+
+  with_tool(() => {
+    expect report_on(rows, seed).contains("\nNo clear favorite\nToo close to call: d0., d1.")
+  })
+}
+
 // Returns the report below its count of cards.
 fn findings(input: Str) -> Text {
   ran = run_command("--shuffles 64 --threshold 0.3", input: input)
