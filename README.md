@@ -13,15 +13,23 @@ Turns each customer's dish scores into ranks, so that generous and harsh raters 
 
     Dish          Mean rank  Rank total  Lead over next  Chance
     Miso salmon        1.07        23.5            44.5  0.0001
-    Pad thai           3.09          68               3  0.9987
-    Mushroom pie       3.23          71             4.5  0.9935
-    Lentil dal         3.43        75.5            16.5  0.4730
+    Pad thai           3.09          68               3  0.9957
+    Mushroom pie       3.23          71             4.5  0.9728
+    Lentil dal         3.43        75.5            16.5  0.2254
     Kale salad         4.18          92
 
     Clear favorite: Miso salmon
-    Too close to call: Pad thai, Mushroom pie, Lentil dal, Kale salad
+    Too close to call: Pad thai, Mushroom pie, Lentil dal
+    Too close to call: Pad thai, Lentil dal, Kale salad
 
 The input is CSV, from a file or standard input. Its first column names the customer, and each other column is a dish. Higher scores are better, on any scale. A card with a blank or missing score is excluded and counted. A report takes at most 100 dishes, and `--ranks` 32,767.
+
+Names are compared exactly, so "José" and "josé" are two customers, and two complete cards under one name refuse the file.
+
+**Check that the file is whole.** Three kinds of damage can't be told from a sound file, and are accepted:
+- A file that's cut off in its last score, so that 10 reads as 1.
+- A missing header. The first card is then lost, and its scores become the dishes' names.
+- A header that's repeated by joining two files, if the dishes are named by numbers. It counts as a card.
 
 | Option | Default | What it does |
 |-|-|-|
@@ -34,10 +42,11 @@ It exits with 0 whether or not there's a favorite, 1 for cards that can't be use
 
 ## Reading the report
 - Rank 1 is best, and tied dishes share their average rank.
-- A lead's **chance** is how often luck alone opens a gap that wide between any two dishes, when each card's ranks are dealt out at random. So it already allows for comparing many dishes. It's an estimate: if it's near the threshold, use more reshuffles.
-- The reshuffles treat all dishes alike. So luck lifts a dish that people either love or hate more often than its chance says.
-- The **favorites** are the smallest leading group that's clearly ahead of every other dish, if that's at most half of the menu.
-- Each **too close to call** line lists dishes with no clear gap between any two. A dish can be on several lines. It doesn't mean that they're equally good, only that the gap between their totals is one that luck could open. On a small tasting, that can be so even if everyone put them in the same order.
+- **Lead over next** is the plain gap between two rank totals.
+- A lead's **chance** says how easily luck could explain it. A dish that's a little ahead on nearly every card has a more convincing lead than one that's far ahead on some cards and far behind on others. So the gap is first scaled up if those two dishes stay closer together, card by card, than the menu's pairs do on average, and scaled down if they swing further apart. The chance is how often luck alone opens a gap that wide between any two dishes, when each card's ranks are dealt out at random. So it already allows for comparing many dishes. NOTES.md has the formula.
+- A chance has its limits. It's approximate on a very small tasting, and with under about a dozen cards few leads can pass. It's also an estimate: if it's near the threshold, use more reshuffles.
+- The **favorites** are the smallest leading group in which every dish is clearly ahead of every dish outside it, if that's at most half of the menu. Beating the next dish isn't enough: a love-it-or-hate-it dish further down may still be too close.
+- Each **too close to call** line lists dishes with no clear lead between any two. A dish can be on several lines, and a line can skip a dish. Above, Mushroom pie is steadily ahead of Kale salad, while Pad thai's lead over it swings too much to be clear. Sharing a line doesn't mean that dishes are equally good, only that luck could explain the gap between them.
 
 ## How it works
 A large file is read once for its checksums, and then in pieces, on all cores. A vector scanner takes the cards whose scores are whole numbers below 100, and a CSV reader takes the rest. Names are compared by their fingerprints. If a piece has a mistake or two fingerprints match, the CSV reader goes through the whole file in order, and it decides whether to refuse it.

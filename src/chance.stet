@@ -2,7 +2,8 @@
 //
 // If nobody preferred any dish, each card's ranks would be as likely in one order as in another. So
 // a gap's chance is the share of reshuffles whose spread, from their best dish to their worst, is
-// at least as wide. Using the spread allows for all the pairs of dishes that could be compared.
+// at least as wide. Using the spread allows for all the pairs of dishes that could be compared. The
+// gap has to be adjusted first, since a reshuffle gives every pair the menu's scatter on average.
 import cores
 import decimal
 import ./dice { Dice, lanes }

@@ -70,20 +70,26 @@ fn judge(dishes: [Text], ledger: Ledger, options: Options) -> Verdict {
   proved require ledger.totals.size == dishes.size
   claim result.threshold == options.threshold and result.spreads.shuffles == options.shuffles
 
-  // Each dish stands with its own total, and is judged by reshuffles of the same ledger.
+  // Each dish stands with its own total and scatters, and is judged by reshuffles of the same
+  // ledger.
   claim is_permutation(
-    result.standings.map(standing => (standing.dish, Int(standing.total))),
-    range_list(0, dishes.size).map(at => (dishes[at], ledger.totals[at])),
+    result.standings.map(standing => (standing.dish, Int(standing.column), Int(standing.total))),
+    range_list(0, dishes.size).map(at => (dishes[at], at, ledger.totals[at])),
   )
+  claim verdict.are_adjusted(result.leads, result.standings, ledger.scatters)
   claim every gap: Int {
     result.spreads.as_wide(gap)
       == chance.reshuffles_as_wide(Deck(ledger), options.seed, 0, options.shuffles, gap)
   }
 
-  standings =
-    List.filled_by(dishes.size, at => Standing { dish: dishes[at], total: ledger.totals[at] })
+  standings = List.filled_by(dishes.size, at => Standing {
+    dish: dishes[at],
+    column: at,
+    total: ledger.totals[at],
+  })
+
   spreads = Spreads.measure(Deck(ledger), options.shuffles, options.seed)
-  Verdict(standings, spreads, options.threshold)
+  Verdict(standings, ledger.scatters, spreads, options.threshold)
 }
 
 fn print_report(tasting: Tasting, options: Options) {

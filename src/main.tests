@@ -146,13 +146,14 @@ test "the sample's report" with scenarios {
 
     Dish          Mean rank  Rank total  Lead over next  Chance
     Miso salmon        1.07        23.5            44.5  0.0001
-    Pad thai           3.09          68               3  0.9987
-    Mushroom pie       3.23          71             4.5  0.9935
-    Lentil dal         3.43        75.5            16.5  0.4730
+    Pad thai           3.09          68               3  0.9957
+    Mushroom pie       3.23          71             4.5  0.9728
+    Lentil dal         3.43        75.5            16.5  0.2254
     Kale salad         4.18          92
 
     Clear favorite: Miso salmon
-    Too close to call: Pad thai, Mushroom pie, Lentil dal, Kale salad
+    Too close to call: Pad thai, Mushroom pie, Lentil dal
+    Too close to call: Pad thai, Lentil dal, Kale salad
 
     """
   with_tool(() => {
@@ -354,13 +355,20 @@ test "the printed chances, favorites and groups tell the same story" (
     lines = ran.stdout.lines()
     table = lines[4..8].map(line => line.words().list())
     groups = lines.filter_map(line => line.strip_prefix("Too close to call: "))
+    dishes = table.map(row => row[0])
     var favorites = "No clear favorite"
     for at in reverse 0..3 {
-      (dish, next) = (table[at][0], table[at + 1][0])
+      (dish, next) = (dishes[at], dishes[at + 1])
       looks_clear = (table[at][4].to_float() else panic("a chance is a number")) <= 0.25
       expect groups.any(group => group.contains(dish) and group.contains(next)) != looks_clear
-      if looks_clear and at == 1 { favorites = "Clear favorites: {table[0][0]}, {dish}" }
-      if looks_clear and at == 0 { favorites = "Clear favorite: {dish}" }
+
+      is_clear_of_the_rest = not groups.any(group => {
+        dishes[..at + 1].any(ahead => group.contains(ahead))
+          and dishes[at + 1..].any(behind => group.contains(behind))
+      })
+
+      if is_clear_of_the_rest and at == 1 { favorites = "Clear favorites: {dishes[0]}, {dish}" }
+      if is_clear_of_the_rest and at == 0 { favorites = "Clear favorite: {dish}" }
     }
 
     expect lines[9] == favorites
@@ -376,7 +384,7 @@ test "when scores are pure luck, a gap is called clear about as often as the thr
     tasting = Cards.parse(csv_of(["A", "B", "C"], rows))
     options = Options { file: none, threshold: 0.1, shuffles: 99, seed, ranks: false }
     decided = judge(tasting.dishes, Ledger.of(ranks.rank_cards(tasting.scores, 3), 3), options)
-    if decided.too_close_to_call() != [verdict.Group { first: 0, last: 2 }] { false_alarms += 1 }
+    if decided.leads.too_close_to_call() != [[0, 1, 2]] { false_alarms += 1 }
   }
 
   expect 8 <= false_alarms <= 32

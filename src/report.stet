@@ -29,8 +29,8 @@ pub fn summary(counts: Counts, decided: Verdict, seed: Int) -> Text {
   text.add("Chance threshold: {threshold}, judged by {shuffles} with seed {seed}\n\n")
   text.add(standings_table(decided, counts.used))
   text.add("\n{favorites_line(decided)}\n")
-  for group in decided.too_close_to_call() {
-    text.add("Too close to call: {dish_names(decided.standings[group.first..group.last + 1])}\n")
+  for group in decided.leads.too_close_to_call() {
+    text.add("Too close to call: {dish_names(group.map(at => decided.standings[at]))}\n")
   }
 
   text
@@ -43,9 +43,8 @@ fn standings_table(decided: Verdict, card_count: Size) -> Text {
       else panic("a verdict needs a card")
     var row: List<Text> = [standing.dish, mean.text(), halved_text(standing.total)]
     if at + 1 < decided.standings.size {
-      lead = decided.gap(at, at + 1)
-      row.push(halved_text(lead))
-      row.push(decided.spreads.chance_text(lead, decided.threshold))
+      row.push(halved_text(decided.gap(at, at + 1)))
+      row.push(decided.chance_text(at, at + 1))
     }
 
     rows.push(row)

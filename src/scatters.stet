@@ -42,6 +42,16 @@ pub fn Scatters.new(dish_count: DishCount) -> Scatters {
   Scatters { rows: List.filled_by(dish_count, later => List.filled(later, 0)) }
 }
 
+pub spec fn Scatters.between(self, a: Int, b: Int) -> Int {
+  if 0 <= min(a, b) < max(a, b) < @rows.size { @rows[max(a, b)][min(a, b)] } else { 0 }
+}
+
+pub fn Scatters.of_pair(self, a: Size, b: Size) -> Int {
+  claim result == @between(a, b)
+
+  @rows[max(a, b)][min(a, b)]
+}
+
 pub fn Scatters.add_card(edit self, card: [DoubledRank]) {
   proved require card.size == @rows.size
   claim @have_added(old self, [card])

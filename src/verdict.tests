@@ -1,9 +1,16 @@
 import ./chance { Tally }
 
-// The dishes are named A, B, C and so on. Every reshuffle spread by 9, so a gap of 10 is clear.
+// The dishes are named A, B, C and so on. Every reshuffle spread by 9, and every pair has the
+// same scatter, so a gap of 10 is clear.
 fn verdict_on(totals: [Int]) -> Verdict {
-  dishes = List.filled_by(totals.size, at => Standing { dish: letter(at), total: totals[at] })
-  Verdict(dishes, Spreads([Tally { spread: 9, count: 99 }]), 0.05)
+  dishes =
+    List.filled_by(totals.size, at => Standing { dish: letter(at), column: at, total: totals[at] })
+  var scatters = Scatters(max(totals.size, 2))
+  for at in 0..scatters.rows.size {
+    scatters.add_card(List.filled_by(scatters.rows.size, dish => if dish == at { 2 } else { 4 }))
+  }
+
+  Verdict(dishes, scatters, Spreads([Tally { spread: 9, count: 99 }]), 0.05)
 }
 
 fn letter(at: Int) -> Text { "{Char(u8(65 + at))}" }
@@ -17,10 +24,10 @@ fn favorites(totals: [Int]) -> Text {
 
 fn close_groups(totals: [Int]) -> List<Text> {
   verdict = verdict_on(totals)
-  verdict.too_close_to_call().map(group => names(verdict.standings[group.first..group.last + 1]))
+  verdict.leads.too_close_to_call().map(group => names(group.map(at => verdict.standings[at])))
 }
 
-test "a favorite has to be clear of the next dish" {
+test "a favorite has to be clear of even its nearest rival" {
   expect favorites([30, 20, 50]) == "B"
   expect favorites([29, 20, 50]) == ""
   expect favorites([20, 20]) == ""
@@ -40,17 +47,17 @@ test "groups that are too close to call may overlap" {
 
 test "two dishes share a group exactly when their gap isn't clear" (drawn: List<u8>) {
   verdict = verdict_on(drawn.first_items(12).map(total => Int(total % 50)))
-  groups = verdict.too_close_to_call()
+  groups = verdict.leads.too_close_to_call()
   for behind, standing in verdict.standings {
     for ahead in 0..behind {
       is_close = standing.total - verdict.standings[ahead].total < 10
-      expect groups.any(group => group.first <= ahead and behind <= group.last) == is_close
+      expect groups.any(group => group.has(ahead) and group.has(behind)) == is_close
     }
   }
 
   // No group is a single dish, or a part of another group.
   for group in groups {
-    expect group.first < group.last
-    expect groups.count(other => other.first <= group.first and group.last <= other.last) == 1
+    expect group.size >= 2
+    expect groups.count(other => group.all(dish => other.has(dish))) == 1
   }
 }

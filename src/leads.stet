@@ -1,0 +1,106 @@
+// Finds the favorites and the groups that are too close to call, from which pairs' leads are clear.
+// Dishes are numbered in the table's order. Each pair has its own chance, so a dish can be clear of
+// the next one, and still too close to one further down.
+
+pub data Lead { adjusted_gap: Size, is_clear: Bool }
+
+// Each dish has a row, with the lead over it of each dish that's ahead of it.
+pub type Leads { pub readonly rows: List<List<Lead>> }
+  claim every behind, row in @rows { row.size == behind }
+
+pub fn Leads.new(take rows: List<List<Lead>>) -> Leads {
+  proved require every behind, row in rows { row.size == behind }
+
+  Leads { rows }
+}
+
+// Each of the first `count` dishes is clear of every dish after them.
+pub spec fn Leads.are_clear_after(self, count: Int) -> Bool {
+  every behind in max(count, 0)..@rows.size {
+    every ahead in 0..count { @rows[behind][ahead].is_clear }
+  }
+}
+
+// Returns the size of the smallest leading group, of at most half of the menu, that's clear of the
+// rest. It's 0 if there's none.
+pub fn Leads.count_favorites(self) -> Size {
+  claim 2 * result <= @rows.size and @are_clear_after(result)
+  claim every count in 1..@rows.size / 2 + 1 {
+    if @are_clear_after(count) { 1 <= result <= count }
+  }
+
+  for count in 1..@rows.size / 2 + 1 {
+    if @rows[count..].all(row => row[..count].all(lead => lead.is_clear)) { return count }
+  }
+
+  0
+}
+
+// These are two different dishes, and the lead of one over the other isn't clear.
+spec fn Leads.are_close(self, a: Int, b: Int) -> Bool {
+  (0 <= a < b < @rows.size and not @rows[b][a].is_clear)
+    or (0 <= b < a < @rows.size and not @rows[a][b].is_clear)
+}
+
+fn Leads.is_close_pair(self, a: Int, b: Int) -> Bool {
+  claim result == @are_close(a, b)
+
+  a != b and not @rows[max(a, b)][min(a, b)].is_clear
+}
+
+spec fn share_a_group(groups: [List<Int>], a: Int, b: Int) -> Bool {
+  any group in groups { group.has(a) and group.has(b) }
+}
+
+spec fn is_part_of(group: [Int], other: [Int]) -> Bool {
+  every dish in group { other.has(dish) }
+}
+
+// Returns groups in which no lead is clear. Groups can overlap, since a dish may be close to two
+// others while they're clearly apart.
+pub fn Leads.too_close_to_call(self) -> List<List<Int>> {
+  // Two dishes share a group exactly when the lead between them isn't clear.
+  claim every behind in 0..@rows.size {
+    every ahead in 0..behind {
+      share_a_group(result, ahead, behind) == not @rows[behind][ahead].is_clear
+    }
+  }
+
+  // No group is a single dish, or a part of another group.
+  claim every group in result { group.size >= 2 and @is_in_table_order(group) }
+  claim every later in 0..result.size {
+    every earlier in 0..later {
+      not is_part_of(result[earlier], result[later])
+        and not is_part_of(result[later], result[earlier])
+    }
+  }
+
+  var groups = List<List<Int>>()
+  for first in 0..@rows.size {
+    for second in first + 1..@rows.size {
+      if @is_close_pair(first, second)
+          and not groups.any(group => group.has(first) and group.has(second)) {
+        groups.push(@group_around(first, second))
+      }
+    }
+  }
+
+  groups
+}
+
+spec fn Leads.is_in_table_order(self, group: [Int]) -> Bool {
+  every later in 0..group.size {
+    0 <= group[later] < @rows.size and every earlier in 0..later { group[earlier] < group[later] }
+  }
+}
+
+// Each other dish joins the pair in turn, if it's too close to all that have so far.
+fn Leads.group_around(self, first: Int, second: Int) -> List<Int> {
+  var group: List<Int> = [first, second]
+  for dish in 0..@rows.size {
+    if group.all(member => @is_close_pair(dish, member)) { group.push(dish) }
+  }
+
+  group.sort()
+  group
+}
