@@ -275,6 +275,89 @@ test "a dish that 13 people love and 7 hate isn't a favorite" with scenarios {
   expect_report("", csv_of(["Durian"] + others, rows), expected)
 }
 
+test "a favorite can be just ahead of a dish that's far ahead of the rest" with scenarios {
+  rows = List.filled_by(54, at => {
+    best: List<Int> = if at < 42 { [10, 9] } else { [9, 10] }
+    best + List.filled_by(6, dish => 3 + (at + dish) % 6)
+  })
+
+  dishes: List<Text> = ["Salmon", "Dal", "Pie", "Noodles", "Salad", "Soup", "Tacos", "Wrap"]
+  expected = """
+    Cards: 54 used, 1 excluded as incomplete
+    Chance threshold: 0.05, judged by 9,999 reshuffles with seed 1
+
+    Dish     Mean rank  Rank total  Lead over next  Chance
+    Salmon        1.22          66              30  0.0014
+    Dal           1.78          96             201  0.0001
+    Noodles       5.50         297               0  1.0000
+    Pie           5.50         297               0  1.0000
+    Salad         5.50         297               0  1.0000
+    Soup          5.50         297               0  1.0000
+    Tacos         5.50         297               0  1.0000
+    Wrap          5.50         297
+
+    Clear favorite: Salmon
+    Too close to call: Noodles, Pie, Salad, Soup, Tacos, Wrap
+
+    """
+  expect_report("", csv_of(dishes, rows) + "late,1,10,,4,5,6,7,8\n", expected)
+}
+
+test "a dish that beats the next one isn't a favorite while another is too close" with scenarios {
+  rows: List<List<Int>> = List.filled_by(30, at => [8, 7, 6, 5, if at < 17 { 10 } else { 1 }])
+  expected = """
+    Cards: 30 used, 0 excluded as incomplete
+    Chance threshold: 0.05, judged by 9,999 reshuffles with seed 1
+
+    Dish      Mean rank  Rank total  Lead over next  Chance
+    Salmon         1.57          47              30  0.0001
+    Dal            2.57          77               5  0.9970
+    Vindaloo       2.73          82              25  0.4094
+    Pie            3.57         107              30  0.0001
+    Salad          4.57         137
+
+    No clear favorite
+    Too close to call: Salmon, Vindaloo
+    Too close to call: Dal, Vindaloo
+    Too close to call: Vindaloo, Pie
+
+    """
+  expect_report("", csv_of(["Salmon", "Dal", "Pie", "Salad", "Vindaloo"], rows), expected)
+}
+
+test "two dishes are judged by their plain gap" with scenarios {
+  input = "who,Salmon,Dal\n" + ",5,3\n".repeat(11) + ",2,4\n".repeat(3) + ",3,3\n".repeat(2)
+  expected = """
+    Cards: 16 used, 0 excluded as incomplete
+    Chance threshold: 0.1, judged by 9,999 reshuffles with seed 7
+
+    Dish    Mean rank  Rank total  Lead over next  Chance
+    Salmon       1.25          20               8  0.0566
+    Dal          1.75          28
+
+    Clear favorite: Salmon
+
+    """
+  expect_report("--seed 7 --threshold 0.1", input, expected)
+}
+
+test "cards that tie every dish have no scatter, and no clear lead" with scenarios {
+  expected = """
+    Cards: 2 used, 0 excluded as incomplete
+    Chance threshold: 0.05, judged by 9,999 reshuffles with seed 1
+
+    Dish    Mean rank  Rank total  Lead over next  Chance
+    Dal          2.00           4               0  1.0000
+    Pie          2.00           4               0  1.0000
+    Salmon       2.00           4
+
+    No clear favorite
+    Too close to call: Dal, Pie, Salmon
+
+    """
+  expect_report("", "who,Salmon,Dal,Pie\nc1,3,3,3\nc2,9,9,9\n", expected)
+}
+
 type Menu = Int where 2 <= it <= 40
 
 // The dishes are named d0, d1 and so on, each with a full stop so that no name is part of another.
@@ -372,6 +455,79 @@ test "the printed chances, favorites and groups tell the same story" (
     }
 
     expect lines[9] == favorites
+  })
+}
+
+// The plain version follows the words of NOTES.md. It shares only the ranks and the reshuffles with
+// the program. Returns a pair's chance, as it's printed.
+fn plain_chance(cards: [List<Int>], a: Int, b: Int, spreads: Spreads) -> Text {
+  var scatters = List<Int>()
+  for later in 0..cards[0].size {
+    for earlier in 0..later { scatters.push(plain_scatter(cards, earlier, later)) }
+  }
+
+  (gap, scatter) = (cards.sum(card => card[a] - card[b]), plain_scatter(cards, a, b))
+  var spread = 0
+  while spread.pow(2) * scatter * scatters.size < gap.pow(2) * scatters.sum() { spread += 1 }
+  spreads.chance_text(spread, 0.25)
+}
+
+fn plain_scatter(cards: [List<Int>], a: Int, b: Int) -> Int {
+  cards.sum(card => (card[a] - card[b]).pow(2))
+}
+
+// Returns the report's lines below the table. `chances` has every pair's, in table order.
+fn plain_verdict(names: [Text], chances: [List<Text>]) -> Text {
+  close = chances.map(row => row.map(chance => chance > "0.2500"))
+  var lines: List<Text> = ["No clear favorite"]
+  for count in reverse 1..names.size / 2 + 1 {
+    if not close[..count].any(row => row[count..].has(true)) {
+      lines[0] = "Clear favorite{if count > 1 { "s" } else { "" }}: {names[..count].join(", ")}"
+    }
+  }
+
+  var groups = List<List<Int>>()
+  for a in 0..names.size {
+    for b in a + 1..names.size {
+      if not close[a][b] or groups.any(group => group.has(a) and group.has(b)) { continue }
+      var group: List<Int> = [a, b]
+      for other in 0..names.size {
+        if not group.has(other) and group.all(dish => close[dish][other]) { group.push(other) }
+      }
+
+      lines.push("Too close to call: {group.sorted().map(dish => names[dish]).join(", ")}")
+      groups.push(group)
+    }
+  }
+
+  lines.join("\n")
+}
+
+type SmallMenu = Int where 2 <= it <= 7
+
+test "the report has the plain version's chances, favorites and groups" (
+  dish_count: SmallMenu,
+  size: u8,
+  seed: Int,
+) with scenarios {
+  // Each dish has its own lowest score, and some dishes' scores swing far more than others'.
+  var luck = random.new(seed)
+  tastes = List.filled_by(dish_count, _ => (luck.below(6), 1 + luck.below(4).pow(2)))
+  rows = List.filled_by(1 + size % 40, _ => tastes.map(((low, swing)) => low + luck.below(swing)))
+  names = List.filled_by(dish_count, dish => "d{dish}")
+
+  doubled_ranks = ranks.rank_cards(rows.flat_map(row => row), dish_count)
+  spreads = Spreads.measure(Deck(Ledger.of(doubled_ranks, dish_count)), 79, seed)
+  cards = doubled_ranks.chunks(dish_count).map(card => card.map(rank => Int(rank)))
+  order = List.filled_by(dish_count, dish => dish).sorted_by(dish => cards.sum(card => card[dish]))
+  chances = order.map(a => order.map(b => plain_chance(cards, a, b, spreads)))
+
+  with_tool(() => {
+    input = csv_of(names, rows) + "Ann,9\n"
+    lines = run_command("--shuffles 79 --threshold 0.25 --seed={seed}", input: input).stdout.lines()
+    for at in 0..dish_count - 1 { expect lines[4 + at].ends_with(chances[at][at + 1]) }
+    expect lines[5 + dish_count..].join("\n")
+      == plain_verdict(order.map(dish => names[dish]), chances)
   })
 }
 
