@@ -1,5 +1,7 @@
 // A pair's adjusted gap is the gap between its totals, times the square root of (the menu's scatter
 // / the pair's scatter). So a steady lead counts for more than one that swings from card to card.
+part proofs/adjusted_gap
+
 import big { Integer }
 import ./scatters { Scatters }
 
@@ -46,12 +48,23 @@ pub fn adjusted_gap(gap: Size, scatter: Int, menu: MenuScatter) -> Size {
   goal = Integer.from_i128(menu.sum).mul_int(gap).mul_int(gap)
 
   var too_narrow = -1, enough = 0
-  while not is_enough(enough, weight, goal) { (too_narrow, enough) = (enough, 2 * enough + 1) }
+  while not is_enough(enough, weight, goal) {
+    invariant -1 <= too_narrow < enough
+      and (too_narrow == -1 or not reaches(too_narrow, gap, scatter, menu))
+
+    (too_narrow, enough) = (enough, 2 * enough + 1)
+  }
+
   while too_narrow + 1 < enough {
+    invariant -1 <= too_narrow < enough
+      and (too_narrow == -1 or not reaches(too_narrow, gap, scatter, menu))
+    invariant reaches(enough, gap, scatter, menu)
+
     middle = (too_narrow + enough) / 2
     if is_enough(middle, weight, goal) { enough = middle } else { too_narrow = middle }
   }
 
+  proof the_narrowest_stands_for_it(enough, gap, scatter, menu)
   enough
 }
 

@@ -1,6 +1,7 @@
 // Finds the favorites and the groups that are too close to call, from which pairs' leads are clear.
 // Dishes are numbered in the table's order. Each pair has its own chance, so a dish can be clear of
 // the next one, and still too close to one further down.
+part proofs/leads
 
 pub data Lead { adjusted_gap: Size, is_clear: Bool }
 
@@ -77,10 +78,28 @@ pub fn Leads.too_close_to_call(self) -> List<List<Int>> {
 
   var groups = List<List<Int>>()
   for first in 0..@rows.size {
+    invariant @are_full_groups(groups) and are_distinct(groups)
+    invariant every ahead in 0..first {
+      every behind in ahead + 1..@rows.size {
+        if @are_close(ahead, behind) { share_a_group(groups, ahead, behind) }
+      }
+    }
+
     for second in first + 1..@rows.size {
+      invariant @are_full_groups(groups) and are_distinct(groups)
+      invariant every ahead in 0..first + 1 {
+        every behind in ahead + 1..@rows.size {
+          if (ahead < first or behind < second) and @are_close(ahead, behind) {
+            share_a_group(groups, ahead, behind)
+          }
+        }
+      }
+
       if @is_close_pair(first, second)
           and not groups.any(group => group.has(first) and group.has(second)) {
-        groups.push(@group_around(first, second))
+        group = @group_around(first, second)
+        proof a_new_pair_makes_a_new_group(self, groups, group, first, second)
+        groups.push(group)
       }
     }
   }
@@ -96,8 +115,20 @@ spec fn Leads.is_in_table_order(self, group: [Int]) -> Bool {
 
 // Each other dish joins the pair in turn, if it's too close to all that have so far.
 fn Leads.group_around(self, first: Int, second: Int) -> List<Int> {
+  proved require @are_close(first, second)
+  claim @is_full_group(result) and result.has(first) and result.has(second)
+
   var group: List<Int> = [first, second]
   for dish in 0..@rows.size {
+    invariant group.size >= 2 and group[0] == first and group[1] == second
+    invariant every later in 0..group.size {
+      every earlier in 0..later { @are_close(group[earlier], group[later]) }
+    }
+
+    invariant every done in 0..dish {
+      any member in group { not @are_close(done, member) }
+    }
+
     if group.all(member => @is_close_pair(dish, member)) { group.push(dish) }
   }
 

@@ -1,5 +1,7 @@
 // How far apart each pair of dishes is, card by card. The ranks are doubled, so each scatter is
 // four times what it would be in plain ranks.
+part proofs/scatters
+
 import ./network { SmallRow, small_column, small_lanes }
 import ./ranks { DishCount, DoubledRank }
 
@@ -62,16 +64,38 @@ pub fn Scatters.add_card(edit self, card: [DoubledRank]) {
 // Adds the cards in the first lanes. `batch` has a row of ranks for each dish.
 pub inline fn Scatters.add_lanes(edit self, batch: [SmallRow], used_lanes: Int) {
   proved require batch.size == @rows.size and 0 <= used_lanes <= small_lanes
-  claim @have_added(old self, range_list(0, used_lanes).map(lane => small_column(batch, lane)))
+  claim @have_added(old self, first_cards(batch, used_lanes))
 
   @add_each((earlier, later) => lanes_scatter(batch[earlier], batch[later], used_lanes))
+  prove every later in 0..batch.size {
+    every earlier in 0..later {
+      scatter_in_lanes(batch[earlier], batch[later], used_lanes)
+        == scatter_for(earlier, later, first_cards(batch, used_lanes))
+    }
+  } by {
+    lanes_are_cards(batch, earlier, later, used_lanes)
+  }
+}
+
+pub spec fn first_cards(batch: [SmallRow], count: Int) -> [List<Int>] {
+  require 0 <= count <= small_lanes
+  claim result.size == count
+    and every lane in 0..count { result[lane] == small_column(batch, lane) }
+
+  range_list(0, count).map(lane => small_column(batch, lane))
 }
 
 inline fn lanes_scatter(a: SmallRow, b: SmallRow, used_lanes: Int) -> Int {
   proved require 0 <= used_lanes <= small_lanes
+  claim result == scatter_in_lanes(a, b, used_lanes)
 
   var scatter = 0
-  for lane in 0..used_lanes { scatter += squared_gap(a[lane], b[lane]) }
+  for lane in 0..used_lanes {
+    invariant scatter == scatter_in_lanes(a, b, lane)
+
+    scatter += squared_gap(a[lane], b[lane])
+  }
+
   scatter
 }
 
