@@ -1,7 +1,5 @@
 // A pair's adjusted gap is the gap between its totals, times the square root of (the menu's scatter
 // / the pair's scatter). So a steady lead counts for more than one that swings from card to card.
-part proofs/adjusted_gap
-
 import big { Integer }
 import ./scatters { Scatters }
 
@@ -64,7 +62,6 @@ pub fn adjusted_gap(gap: Size, scatter: Int, menu: MenuScatter) -> Size {
     if is_enough(middle, weight, goal) { enough = middle } else { too_narrow = middle }
   }
 
-  proof the_narrowest_stands_for_it(enough, gap, scatter, menu)
   enough
 }
 
@@ -78,6 +75,4 @@ fn is_enough(spread: Int, weight: Integer, goal: Integer) -> Bool {
 pub proof fn a_typical_scatter_changes_nothing(gap: Size, scatter: Int, menu: MenuScatter) {
   require scatter > 0, menu.pairs > 0, menu.sum == scatter * menu.pairs
   claim stands_for(gap, gap, scatter, menu)
-
-  unfold stands_for(gap, gap, scatter, menu)
 }

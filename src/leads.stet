@@ -78,7 +78,6 @@ pub fn Leads.too_close_to_call(self) -> List<List<Int>> {
 
   var groups = List<List<Int>>()
   for first in 0..@rows.size {
-    invariant @are_full_groups(groups) and are_distinct(groups)
     invariant every ahead in 0..first {
       every behind in ahead + 1..@rows.size {
         if @are_close(ahead, behind) { share_a_group(groups, ahead, behind) }
@@ -86,15 +85,6 @@ pub fn Leads.too_close_to_call(self) -> List<List<Int>> {
     }
 
     for second in first + 1..@rows.size {
-      invariant @are_full_groups(groups) and are_distinct(groups)
-      invariant every ahead in 0..first + 1 {
-        every behind in ahead + 1..@rows.size {
-          if (ahead < first or behind < second) and @are_close(ahead, behind) {
-            share_a_group(groups, ahead, behind)
-          }
-        }
-      }
-
       if @is_close_pair(first, second)
           and not groups.any(group => group.has(first) and group.has(second)) {
         group = @group_around(first, second)

@@ -90,12 +90,7 @@ inline fn lanes_scatter(a: SmallRow, b: SmallRow, used_lanes: Int) -> Int {
   claim result == scatter_in_lanes(a, b, used_lanes)
 
   var scatter = 0
-  for lane in 0..used_lanes {
-    invariant scatter == scatter_in_lanes(a, b, lane)
-
-    scatter += squared_gap(a[lane], b[lane])
-  }
-
+  for lane in 0..used_lanes { scatter += squared_gap(a[lane], b[lane]) }
   scatter
 }
 

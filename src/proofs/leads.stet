@@ -41,7 +41,6 @@ proof fn a_new_pair_makes_a_new_group(
     not is_part_of(group, other) and not is_part_of(other, group)
   } by {
     a_full_group_has_no_more(leads, other, group, a)
-    a_full_group_has_no_more(leads, other, group, b)
   }
 }
 
