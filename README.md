@@ -53,6 +53,8 @@ A large file is read once for its checksums, and then in pieces, on all cores. A
 
 A sorting network sorts many cards at once, one in each vector lane: 32 from the scanner, or eight of the others. Two sweeps turn the sorted scores into doubled ranks, and the same network sorts those back into menu order.
 
+As the cards are ranked, each pair of dishes gets its *scatter*, the sum of the squared differences between their ranks. That's what scales the pair's gap, in whole numbers of any size, so that no rounding can tip a chance.
+
 The reshuffles run 32 at a time, on all cores. For 200 or more cards of up to eight dishes, tables follow where each card's best ranks go, which gives the same totals as dealing them out one by one.
 
 These times are for cards of eight dishes, on four cores with AVX-512. With AVX2 the reshuffles take about four times as long.
@@ -73,11 +75,12 @@ These hold for every run that finishes, as long as nothing changes the file whil
   - Trimming a cell and reading a decimal score exactly are only tested. For a pipe or a small file, the proof starts from the bytes that were read.
 - **No name counts twice.** No file is accepted in which two complete cards have exactly the same name, whichever reader takes each card and whichever pieces they're in. "Ann" and "ann" are two customers, and so are two cards with no name.
 - **Ranks follow their definition.** The networks sort every list of any size, and both kinds of vector code give each dish the rank that its score earns. So raising all of a card's scores equally changes nothing, a higher score ranks better, and every card's ranks have the same total, whatever its ties. Writing them out for `--ranks` is only tested.
-- **Totals and piles are exact.** A dish's total is the sum of its own ranks on the used cards of all the pieces, and the deck that's reshuffled has each used card's ranks once.
+- **Totals, scatters and piles are exact.** A dish's total is the sum of its own ranks on the used cards of all the pieces. A pair's scatter comes from each of those cards once, and from no excluded card. The deck that's reshuffled has each used card's ranks once.
 - **A reshuffle keeps each card's ranks on that card.** Its totals are those of putting each card's ranks in some order, whether it's dealt or made by tables, and its 8-bit and 16-bit sums never wrap. The tables themselves are checked for every outcome as the program is built. That every order is equally likely is only tested.
 - **There are as many reshuffles as were asked for.** Each is counted once, by the gap between its best and its worst total. That they don't just repeat each other is only tested.
-- **A favorite's lead over every dish that isn't one passes the threshold.** If a dish in the top half has a clear lead over the next one, there's always a favorite, and a dish is never chosen over one that did as well or better.
-- **Two dishes share a group that's too close to call exactly when their gap doesn't pass.** No group is a single dish, or a part of another.
+- **Each pair's chance goes by its own gap and its own scatter.** A reshuffle counts against a lead exactly when its widest gap is at least the scaled gap, with no rounding. That this makes a good judge of luck is only tested.
+- **A favorite's chance against every dish that isn't one passes the threshold.** If a leading group of at most half of the menu is clear of the rest, the smallest such group is always named, and a dish is never chosen over one that did as well or better.
+- **Two dishes share a group that's too close to call exactly when their pair's chance doesn't pass.** No group is a single dish, or a part of another. Which of the possible groups are chosen, and in what order, is only tested.
 - **A chance is written rounded up, and looks as if it passes exactly when it does.** Putting the totals, chances, favorites and groups in their places in the report is only tested.
 
 The proofs take it from Stet that work which is spread over the cores, and merged in order, gives a plain loop's result. `stet prove --list-claims` lists the claims.
@@ -87,7 +90,8 @@ The proofs take it from Stet that work which is spread over the cores, and merge
 - A run whose file is rewritten, at any of its steps, answers for one version of it or stops.
 - The scanner, the pieces and the rows of `--ranks` match plain versions that use only the CSV reader and writer, on generated and damaged files, and on every score of one or two digits.
 - Reshuffles match a plain version, and a seed gives the report that was recorded for it. The reshuffles' orders are evenly spread. Chances are near the exact ones on small tastings, and random scores raise false alarms at about the threshold's rate.
-- The report's chances, favorites and groups agree with each other. Sorting the rows or columns doesn't change it, and nor does the number of cores.
+- On menus of up to 40 dishes, a narrow lead that 30 people all agree on is clear, and a love-it-or-hate-it split that a coin often gives isn't.
+- The report's chances, favorites and groups match a plain version, and agree with each other. Sorting the rows or columns doesn't change it, and nor does the number of cores.
 
 ## What's checked as it runs
 Indexes and totals that aren't proved safe are checked, and stop the run if they fail. Each part of a large file is compared with its checksum whenever it's read again.
