@@ -4,6 +4,7 @@ part proofs/cards
 
 import csv
 import unicode
+import ./columns { Columns, cleaned }
 import ./ranks { DishCount, max_dishes, nth_card }
 
 // Scores are exact, so that two of them tie only if they're really equal.
@@ -138,8 +139,18 @@ pub fn InvalidLine.message(self) -> Text {
 
 pub fn Cards.dish_count(self) -> DishCount { @dishes.size }
 
-pub fn Cards.parse(text: Str, dish_limit: DishCount = max_dishes) -> Cards {
-  spec rows = csv_rows(text)
+// A file's rows, with only the chosen columns.
+pub spec fn cleaned_rows(text: [u8], columns: Columns?) -> [Cells] {
+  csv_rows(text).map(row => cleaned(row, columns))
+}
+
+// With no `columns`, the rows are read as they are.
+pub fn Cards.parse(
+  text: Str,
+  dish_limit: DishCount = max_dishes,
+  columns: Columns? = none,
+) -> Cards {
+  spec rows = cleaned_rows(text, columns)
   claim if succeeds { result.dishes.size <= dish_limit }
   claim if succeeds {
     is_csv(text) and rows.size > 0 and is_menu(result.dishes, rows[0])
@@ -155,7 +166,7 @@ pub fn Cards.parse(text: Str, dish_limit: DishCount = max_dishes) -> Cards {
 
   var reader = csv.reader(text, ',')
   if not reader.next() { fail InvalidLine { line: 1, problem: :too_few_dishes } }
-  var cards = Cards { dishes: parse_menu(reader.row, reader.line, dish_limit) }
+  var cards = Cards { dishes: parse_menu(reader.row, columns, reader.line, dish_limit) }
   var card = List<Int>(), first_lines = Map<Text, Int>()
   spec (menu, header) = (cards, reader.row)
   spec var done: List<Cells> = []
@@ -166,12 +177,13 @@ pub fn Cards.parse(text: Str, dish_limit: DishCount = max_dishes) -> Cards {
     invariant are_from_different_customers(cards.kept())
 
     line = reader.line
-    is_complete = cards.add_row(reader.row, line, edit card)
+    row: [Text] = if columns is some(chosen) { chosen.clean(reader.row) } else { reader.row }
+    is_complete = cards.add_row(row, line, edit card)
     proof cards_on_one_more(done, reader.row)
     spec done += [reader.row]
     if not is_complete { continue }
 
-    name = unicode.trim(reader.row[0])
+    name = unicode.trim(row[0])
     if not name.is_empty() and first_lines.put(name, line) is some(first_line) {
       fail InvalidLine { line, problem: :repeated_customer(name, first_line) }
     }
@@ -240,16 +252,23 @@ pub spec fn is_menu(dishes: [Text], header: [List<u8>]) -> Bool {
   header.size == dishes.size + 1 and every at, dish in dishes { dish == trimmed(header[at + 1]) }
 }
 
-fn parse_menu(header: [Text], line: Int, limit: DishCount) -> List<Text> {
-  claim if succeeds { is_menu(result, header) and result.size <= limit }
+fn parse_menu(row: [Text], columns: Columns?, line: Int, limit: DishCount) -> List<Text> {
+  claim if succeeds {
+    is_menu(result, cleaned(row, columns)) and result.size <= limit
+  }
 
+  header: [Text] = if columns is some(chosen) { chosen.clean(row) } else { row }
   if header.size - 1 < 2 { fail InvalidLine { line, problem: :too_few_dishes } }
   if header.size - 1 > limit { fail InvalidLine { line, problem: :too_many_dishes(limit) } }
 
   var dishes = List<Text>(), seen = Set<Text>()
   for at, cell in header[1..] {
     name = unicode.trim(cell)
-    if name.is_empty() { fail InvalidLine { line, problem: :unnamed_dish(at + 2) } }
+    column = if columns is some(chosen) { chosen.dishes[at] } else { at + 1 }
+    if name.is_empty() {
+      fail InvalidLine { line, problem: :unnamed_dish(column + 1) }
+    }
+
     if not seen.add(name) { fail InvalidLine { line, problem: :repeated_dish(name) } }
     dishes.push(name)
   }

@@ -1,6 +1,8 @@
 // Finds the chosen columns in a survey's export, and cleans each row as one would by hand. What's
 // left is a customer and then the dishes, so the rules for cards needn't know about the rest.
+import csv
 import unicode
+import ./cards { Cells }
 
 // What the options say about a file's columns. With no `dishes`, every other column is one.
 pub data Choices { customer: Text? = none, dishes: List<Text> = [] }
@@ -25,7 +27,14 @@ pub data BadColumn { name: Text, mismatch: Mismatch }
 
 pub fn BadColumn.message(self) -> Text { "the column \"{@name}\" {@mismatch.reason}" }
 
-pub fn Columns.find(header: [Text], choices: Choices) -> Columns {
+// Returns none if the text needs no cleaning, or has no header.
+pub fn Columns.of_file(text: Str, choices: Choices) -> Columns? {
+  var reader = csv.reader(text, ',')
+  if choices.are_defaults() or not reader.next() { return none }
+  Columns.find(reader.row, choices)
+}
+
+fn Columns.find(header: [Text], choices: Choices) -> Columns {
   all = List.filled_by(header.size, at => Size(at))
   by_heading = all.group_by(at => copy unicode.trim(header[at]))
   customer = if choices.customer is some(name) { only_match(by_heading, name) } else { 0 }
@@ -50,9 +59,20 @@ fn bad_column(name: Str, mismatch: Mismatch) -> BadColumn {
   BadColumn { name: unicode.trim(name), mismatch }
 }
 
-// Returns the customer's cell and then each dish's. Any cells past the header's end are kept, so
-// that such a row is still too long.
+// The rule. A row keeps its customer's cell and then each dish's. It also keeps any cells past the
+// header's end, so that it's still too long.
+pub spec fn cleaned(row: Cells, columns: Columns?) -> Cells {
+  chosen = columns else return row
+  [cell_in(row, chosen.customer)]
+    + chosen.dishes.map(column => cell_in(row, column))
+    + row[min(chosen.width, row.size)..]
+}
+
+spec fn cell_in(row: Cells, column: Int) -> [u8] { row.get(column) else [] }
+
 pub fn Columns.clean(self, row: [Text]) -> List<Text> {
+  claim result == cleaned(row, self)
+
   var cells: List<Text> = [cell_at(row, @customer)]
   for column in @dishes { cells.push(cell_at(row, column)) }
   cells.extend(row[min(@width, row.size)..])

@@ -8,6 +8,7 @@ import io
 import system
 import ./cards { InvalidLine }
 import ./chance { ShuffleCount, Spreads, Threshold }
+import ./columns { BadColumn, Choices }
 import ./input { Input }
 import ./ledger { Ledger }
 import ./ranks_csv
@@ -23,18 +24,31 @@ data Options {
   shuffles: ShuffleCount = 9999,  // how many times to reshuffle the ranks
   seed: Int = 1,  // the same seed gives the same reshuffles
   ranks: Bool,  // print each customer's ranks as CSV, in place of the report
+  customer: Text? = none,  // the customers' column, if it isn't the first
+  // a dish's column, given once for each dish. Other columns are then ignored
+  dishes: List<Text> = [],
 }
 
-Options is cli.Cli { file as "FILE" }
+Options is cli.Cli {
+  file as "FILE", customer as "--customer COLUMN", dishes as "--dish COLUMN"
+}
+
+fn Options.choices(self) -> Choices { Choices { customer: @customer, dishes: @dishes } }
 
 // The ways that a run can fail. A Text is the message for the user.
-type Failure = bad_cards(Text) | read_failed(Text) | write_failed(Text) | pipe_closed
+type Failure =
+  | bad_option(Text)
+  | bad_cards(Text)
+  | read_failed(Text)
+  | write_failed(Text)
+  | pipe_closed
 
-fn read_tasting(file: cli.FileOrDash?, purpose: Purpose) -> Tasting {
-  Tasting.read(Input.open(file?.path()), purpose) catch e {
+fn read_tasting(file: cli.FileOrDash?, purpose: Purpose, choices: Choices) -> Tasting {
+  Tasting.read(Input.open(file?.path()), purpose, choices: choices) catch e {
     fail match e {
       io.Error(error) => Failure.read_failed("{error}")
       NotUtf8(_) => Failure.bad_cards("the cards aren't UTF-8 text")
+      BadColumn(bad) => Failure.bad_option(bad.message())
       InvalidLine(invalid) => Failure.bad_cards(invalid.message())
       csv.ParseError(invalid) => Failure.bad_cards("{invalid}")
     }
@@ -131,7 +145,8 @@ fn run(options: Options) {
 
   claim if succeeds { print_ranks returned _ or print_report returned _ }
 
-  tasting = read_tasting(options.file, if options.ranks { :listing } else { :report })
+  purpose: Purpose = if options.ranks { :listing } else { :report }
+  tasting = read_tasting(options.file, purpose, options.choices())
   if tasting.counts.used == 0 {
     fail Failure.bad_cards("there are no complete cards: {report.card_counts(tasting.counts)}")
   }
@@ -153,7 +168,7 @@ fn main() -> u8 {
   run(options) catch failure {
     return match failure {
       :bad_cards(message) => report_error(1, message)
-      :read_failed(message) => report_error(2, message)
+      :bad_option(message) | :read_failed(message) => report_error(2, message)
       :write_failed(message) => report_error(3, message)
       // As after `| head`. The shell gives this code to a program that SIGPIPE ends.
       :pipe_closed => 141

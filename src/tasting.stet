@@ -2,14 +2,16 @@
 //
 // Pieces are cut at line endings, on the guess that none of those is inside quotes. If each piece
 // can be read by itself, the guess was right. If one can't, or if two names may be the same, then
-// `Cards.parse` reads the whole file in order, and so it decides every refusal.
+// `Cards.parse` reads the whole file in order, and so it decides every refusal. It also reads any
+// file whose columns were chosen, since the pieces only know the default ones.
 part proofs/tasting
 
 import cores
 import ./cards {
-  Card, Cards, are_from_different_customers, cards_on, complete, count_incomplete, csv_rows,
-  fit_the_menu, is_csv, is_menu,
+  Card, Cards, are_from_different_customers, cards_on, cleaned_rows, complete, count_incomplete,
+  csv_rows, fit_the_menu, is_csv, is_menu,
 }
+import ./columns { Choices, Columns }
 import ./fingerprints { Fingerprints, times_in }
 import ./input { Input, piece_rows }
 import ./ledger { Ledger }
@@ -110,18 +112,29 @@ type Survey {
 const default_piece_size = 1 << 18
 const piece_size_per_dish = 128
 
-pub fn Tasting.read(take input: Input, purpose: Purpose, piece_size: Size? = none) -> Tasting {
+pub fn Tasting.read(
+  take input: Input,
+  purpose: Purpose,
+  piece_size: Size? = none,
+  choices: Choices = Choices {},
+) -> Tasting {
   claim never uses files except [files.read]
   claim every file: List<u8> {
-    if succeeds and (old input).holds(file) { has_cards(file, result.dishes, result.cards) }
+    if succeeds and (old input).holds(file) and choices.are_defaults() {
+      has_cards(file, result.dishes, result.cards)
+    }
   }
 
   claim if succeeds and purpose is :report {
     result.ledger is not none and result.dishes.size <= 100
   }
 
+  if not choices.are_defaults() {
+    return Tasting.read_whole(input.into_bytes(), purpose, choices)
+  }
+
   (pieces, survey) = survey_in_pieces(input, purpose, piece_size) catch Unreadable(_) {
-    return Tasting.read_whole(input.into_bytes(), purpose)
+    return Tasting.read_whole(input.into_bytes(), purpose, choices)
   }
 
   Tasting {
@@ -133,14 +146,17 @@ pub fn Tasting.read(take input: Input, purpose: Purpose, piece_size: Size? = non
   }
 }
 
-fn Tasting.read_whole(file: [u8], purpose: Purpose) -> Tasting {
-  claim if succeeds { is_whole_file(file, result.dishes, result.cards) }
+fn Tasting.read_whole(file: [u8], purpose: Purpose, choices: Choices) -> Tasting {
+  claim if succeeds and choices.are_defaults() { is_whole_file(file, result.dishes, result.cards) }
   claim if succeeds and purpose is :report { result.ledger is not none }
   claim if succeeds { result.dishes.size <= purpose.dish_limit }
 
   text = file.utf8() else fail NotUtf8 {}
-  whole =
-    Piece.of_cards(Cards.parse(text, purpose.dish_limit), proof_only(cards_on(csv_rows(text)[1..])))
+  chosen = Columns.of_file(text, choices)
+  whole = Piece.of_cards(
+    Cards.parse(text, purpose.dish_limit, chosen),
+    proof_only(cards_on(cleaned_rows(text, chosen)[1..])),
+  )
   Tasting {
     dishes: whole.others.dishes,
     counts: Counts.of(whole),
