@@ -4,7 +4,7 @@ part proofs/cards
 
 import csv
 import unicode
-import ./columns { Columns, cleaned }
+import ./columns { Columns, cleaned, cleaned_header }
 import ./ranks { DishCount, max_dishes, nth_card }
 
 // Scores are exact, so that two of them tie only if they're really equal.
@@ -141,7 +141,9 @@ pub fn Cards.dish_count(self) -> DishCount { @dishes.size }
 
 // A file's rows, with only the chosen columns.
 pub spec fn cleaned_rows(text: [u8], columns: Columns?) -> [Cells] {
-  csv_rows(text).map(row => cleaned(row, columns))
+  rows = csv_rows(text)
+  header = rows.first() else return []
+  [cleaned_header(header, columns)] + rows[1..].map(row => cleaned(row, columns))
 }
 
 // With no `columns`, the rows are read as they are.
@@ -254,10 +256,10 @@ pub spec fn is_menu(dishes: [Text], header: [List<u8>]) -> Bool {
 
 fn parse_menu(row: [Text], columns: Columns?, line: Int, limit: DishCount) -> List<Text> {
   claim if succeeds {
-    is_menu(result, cleaned(row, columns)) and result.size <= limit
+    is_menu(result, cleaned_header(row, columns)) and result.size <= limit
   }
 
-  header: [Text] = if columns is some(chosen) { chosen.clean(row) } else { row }
+  header: [Text] = if columns is some(chosen) { chosen.clean_header(row) } else { row }
   if header.size - 1 < 2 { fail InvalidLine { line, problem: :too_few_dishes } }
   if header.size - 1 > limit { fail InvalidLine { line, problem: :too_many_dishes(limit) } }
 
@@ -297,3 +299,5 @@ fn parse_scores(cells: [Text], dishes: [Text], line: Int, edit card: List<Int>) 
 }
 
 fn read_score(written: Str) -> Int? { Score.read(written)?.units }
+
+pub fn is_score(cell: Str) -> Bool { read_score(unicode.trim(cell)) is not none }

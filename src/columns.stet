@@ -2,18 +2,21 @@
 // left is a customer and then the dishes, so the rules for cards needn't know about the rest.
 import csv
 import unicode
-import ./cards { Cells }
+import ./cards { Cells, trimmed }
 
 // What the options say about a file's columns. With no `dishes`, every other column is one.
-pub data Choices { customer: Text? = none, dishes: List<Text> = [] }
+pub data Choices { customer: Text? = none, dishes: List<Text> = [], blanks: List<Text> = [] }
 
-pub fn Choices.are_defaults(self) -> Bool { @customer is none and @dishes.is_empty() }
+pub fn Choices.are_defaults(self) -> Bool {
+  @customer is none and @dishes.is_empty() and @blanks.is_empty()
+}
 
 // Where the chosen columns are, counting from 0. `width` is the header's number of cells.
 pub type Columns {
   pub readonly customer: Size,
   pub readonly dishes: List<Size>,
   pub readonly width: Size,
+  pub readonly blanks: List<Text>,
 }
 
 pub table Mismatch | reason: Str {
@@ -46,7 +49,8 @@ fn Columns.find(header: [Text], choices: Choices) -> Columns {
   }
 
   dishes = all.filter(at => at != customer and (choices.dishes.is_empty() or taken.has(at)))
-  Columns { customer, dishes, width: header.size }
+  blanks = choices.blanks.map(blank => copy unicode.trim(blank))
+  Columns { customer, dishes, width: header.size, blanks }
 }
 
 fn only_match(by_heading: Map<Text, List<Size>>, name: Str) -> Size {
@@ -59,24 +63,44 @@ fn bad_column(name: Str, mismatch: Mismatch) -> BadColumn {
   BadColumn { name: unicode.trim(name), mismatch }
 }
 
-// The rule. A row keeps its customer's cell and then each dish's. It also keeps any cells past the
-// header's end, so that it's still too long.
+// The rule. A row keeps its customer's cell and then each dish's, which is emptied if it says one
+// of the blanks. It also keeps any cells past the header's end, so that it's still too long.
 pub spec fn cleaned(row: Cells, columns: Columns?) -> Cells {
   chosen = columns else return row
   [cell_in(row, chosen.customer)]
-    + chosen.dishes.map(column => cell_in(row, column))
+    + chosen.dishes.map(column => emptied(cell_in(row, column), chosen.blanks))
     + row[min(chosen.width, row.size)..]
 }
 
+// A heading is never emptied.
+pub spec fn cleaned_header(header: Cells, columns: Columns?) -> Cells {
+  chosen = columns else return header
+  [cell_in(header, chosen.customer)] + chosen.dishes.map(column => cell_in(header, column))
+}
+
 spec fn cell_in(row: Cells, column: Int) -> [u8] { row.get(column) else [] }
+
+spec fn emptied(cell: [u8], blanks: [Text]) -> [u8] {
+  if any blank in blanks { blank == trimmed(cell) } { [] } else { cell }
+}
 
 pub fn Columns.clean(self, row: [Text]) -> List<Text> {
   claim result == cleaned(row, self)
 
   var cells: List<Text> = [cell_at(row, @customer)]
-  for column in @dishes { cells.push(cell_at(row, column)) }
+  for column in @dishes {
+    cell = cell_at(row, column)
+    cells.push(if @blanks.has(unicode.trim(cell)) { "" } else { cell })
+  }
+
   cells.extend(row[min(@width, row.size)..])
   cells
+}
+
+pub fn Columns.clean_header(self, header: [Text]) -> List<Text> {
+  claim result == cleaned_header(header, self)
+
+  ([@customer] + @dishes).map(column => copy cell_at(header, column))
 }
 
 // A short row's missing cells are blank.

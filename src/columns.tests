@@ -7,13 +7,13 @@ fn refusal(choices: Choices) -> Text {
 
 test "by default, the customers come first and every other column is a dish" {
   expect Columns.find(header, Choices {})
-    == Columns { customer: 0, dishes: [1, 2, 3, 4, 5, 6], width: 7 }
+    == Columns { customer: 0, dishes: [1, 2, 3, 4, 5, 6], width: 7, blanks: [] }
   expect Columns.find(header, Choices { customer: "Email" }).dishes == [0, 2, 3, 4, 5, 6]
 }
 
 test "chosen dishes keep the file's order, and spaces around a name don't matter" {
   expect Columns.find(header, Choices { customer: "Email\u{a0}", dishes: [" Pie", "Dal"] })
-    == Columns { customer: 1, dishes: [2, 4], width: 7 }
+    == Columns { customer: 1, dishes: [2, 4], width: 7, blanks: [] }
 }
 
 test "a name has to match exactly one heading" {
@@ -37,4 +37,10 @@ test "a cleaned row has the customer, the dishes and any cells past the header" 
   expect columns.clean(["9:00", "Ann", "5"]) == ["Ann", "5", ""]
   expect columns.clean(["9:00"]) == ["", "", ""]
   expect columns.clean(["9:00", "Ann", "5", "hot", "7", "", "", "8"]) == ["Ann", "5", "7", "8"]
+}
+
+test "only a dish's cell that says exactly a blank's text is emptied" {
+  columns = Columns.find(["who", "n/a", "B", "C"], Choices { blanks: ["-", " n/a "] })
+  expect columns.clean(["n/a", "n/a\u{a0}", "N/A", " -", "n/a"]) == ["n/a", "", "N/A", "", "n/a"]
+  expect columns.clean_header(["who", "n/a", "B", "C"]) == ["who", "n/a", "B", "C"]
 }

@@ -17,6 +17,8 @@ import ./shuffle { Deck }
 import ./tasting { NotUtf8, Purpose, Tasting }
 import ./verdict { Standing, Verdict }
 
+type Blank = Text where not cards.is_score(it), "can't be a valid score"
+
 // Ranks each customer's dish scores, and reports the clear favorites.
 data Options {
   file: cli.FileOrDash?,  // CSV with a column of customers, and a column of scores for each dish
@@ -25,15 +27,20 @@ data Options {
   seed: Int = 1,  // the same seed gives the same reshuffles
   ranks: Bool,  // print each customer's ranks as CSV, in place of the report
   customer: Text? = none,  // the customers' column, if it isn't the first
-  // a dish's column, given once for each dish. Other columns are then ignored
-  dishes: List<Text> = [],
+  dishes: List<Text> = [],  // a dish's column. Give each, and other columns are ignored
+  blanks: List<Blank> = [],  // what a dish's cell may say in place of being blank, such as n/a
 }
 
 Options is cli.Cli {
-  file as "FILE", customer as "--customer COLUMN", dishes as "--dish COLUMN"
+  file as "FILE",
+  customer as "--customer COLUMN",
+  dishes as "--dish COLUMN",
+  blanks as "--blank TEXT"
 }
 
-fn Options.choices(self) -> Choices { Choices { customer: @customer, dishes: @dishes } }
+fn Options.choices(self) -> Choices {
+  Choices { customer: @customer, dishes: @dishes, blanks: @blanks }
+}
 
 // The ways that a run can fail. A Text is the message for the user.
 type Failure =

@@ -8,6 +8,7 @@ import ./samples
 
 const few_cards = "who,Soup,Pie,Salad\nAnn,9,10,8\nBo,2,2,1\nCy,5,,7\n"
 const sample: [u8] = embed "../sample.csv"
+const export: [u8] = embed "../export.csv"
 
 fn with_tool(scene: fn()) {
   scenarios.run(main, autostart: false, files: [("few.csv", few_cards)], scene)
@@ -593,5 +594,53 @@ test "an error gives the line and the column in the file as it was sent" with sc
       .starts_with("tasting: line 5: \"x\" for B isn't a score")
     expect run_command("--customer who", input: "A,,who,B\n")
       == refusal(1, "line 1: column 2 has no dish's name")
+  })
+}
+
+test "an export is read as it comes" with scenarios {
+  expected = """
+    Cards: 16 used, 3 excluded as incomplete
+    Chance threshold: 0.05, judged by 9,999 reshuffles with seed 1
+
+    Dish    Mean rank  Rank total  Lead over next  Chance
+    Salmon       1.00          16              19  0.0006
+    Dal          2.19          35              10  0.0084
+    Pie          2.81          45
+
+    Clear favorite: Salmon
+
+    """
+  columns = "--customer Email --dish Pie --dish Dal --dish Salmon"
+  expect_report("{columns} --blank n/a --blank \"Didn't try\"", export.utf8_lossy(), expected)
+}
+
+test "an export's ranks leave out the cards with a --blank dish, and no others" with scenarios {
+  input = """
+    Dal,Salmon, Name ,Pie,Soup,Notes
+    5,n/a,Ann,9,5,"good, hot"
+    7,too salty,"Lee, Ben",2,3.5
+    n/a,4,Cy,2,1,
+    1,,n/a,2,3,
+
+    """
+  command = "--ranks --dish Pie --dish Dal --dish Soup --customer Name --blank n/a"
+  with_tool(() => {
+    expect run_command(command, input: input) == CommandResult {
+      stdout: "customer,Dal,Pie,Soup\nAnn,2.5,1,2.5\n\"Lee, Ben\",1,3,2\nn/a,3,2,1\n",
+      stderr: "Cards: 3 used, 1 excluded as incomplete\n",
+    }
+  })
+}
+
+test "--blank can't hide a score" with scenarios {
+  with_tool(() => {
+    for score in ["0", "-99", "' 7.50 '", "1e1"] {
+      expect run_command("few.csv --blank n/a --blank {score}")
+        == refusal(2, "--blank: can't be a valid score (see --help)")
+    }
+
+    input = "who,A,B\nAnn,1,2\nBo,-,1\nCy,1,99999999999\n"
+    expect run_command("--ranks --blank - --blank '' --blank 99999999999", input: input).stderr
+      == "Cards: 1 used, 2 excluded as incomplete\n"
   })
 }
