@@ -9,10 +9,14 @@ import decimal
 import ./dice { Dice, lanes }
 import ./shuffle { Deck, Totals, is_reshuffle, totals_in }
 
-pub type Threshold = Decimal(9) where 0 < it < 1, "has to be between 0 and 1, such as 0.05"
+pub type ChosenThreshold = Decimal(9) where 0 < it < 1, "has to be between 0 and 1, such as 0.05"
+
+// The three extra places hold a group's share of any threshold that can be chosen.
+pub type Threshold = Decimal(12) where 0 < it < 1
+
 pub type ShuffleCount = Int where it >= 1, "has to be at least 1"
 
-const units_in_one = 1_000_000_000
+const units_in_one = 1_000_000_000_000
 
 // Many jobs let the cores finish together, but each has to be worth handing out.
 const max_jobs = 1024
@@ -217,7 +221,7 @@ simd fn spread_in_each_lane(totals: [Totals]) -> Totals {
 
 // The rule. The real tasting counts as one more arrangement, so that no chance is ever 0.
 pub spec fn passes(spreads: Spreads, gap: Int, threshold: Threshold) -> Bool {
-  (spreads.as_wide(gap) + 1) * 1_000_000_000 <= threshold.units * (spreads.shuffles + 1)
+  (spreads.as_wide(gap) + 1) * 1_000_000_000_000 <= threshold.units * (spreads.shuffles + 1)
 }
 
 // Returns true if the chance of this gap is at most the threshold.
@@ -230,11 +234,11 @@ pub fn Spreads.is_clear(self, gap: Int, threshold: Threshold) -> Bool {
 // Writes a gap's chance with at least as many places as the threshold. It's rounded up, so it looks
 // as if it passes only when it does.
 pub fn Spreads.chance_text(self, gap: Int, threshold: Threshold) -> Text {
-  claim any places in 4..10 {
+  claim any places in 4..13 {
     any shown: Size {
       result == fixed_point_text(shown, places)
         and is_rounded_up(shown, (@as_wide(gap) + 1) * pow10(places), @shuffles + 1)
-        and (shown * pow10(9 - places) <= threshold.units) == passes(self, gap, threshold)
+        and (shown * pow10(12 - places) <= threshold.units) == passes(self, gap, threshold)
     }
   }
 
@@ -255,23 +259,23 @@ spec fn is_rounded_up(rounded: Int, part: Int, whole: Int) -> Bool {
   (rounded - 1) * whole < part <= rounded * whole
 }
 
-type Places = Int where 4 <= it <= 9
+type Places = Int where 4 <= it <= 12
 
 fn places_for(threshold: Threshold) -> Places {
-  claim threshold.units % pow10(9 - result) == 0
+  claim threshold.units % pow10(12 - result) == 0
 
-  for places in 4..9 {
-    if threshold.units % Int(10).pow(9 - places) == 0 { return places }
+  for places in 4..12 {
+    if threshold.units % Int(10).pow(12 - places) == 0 { return places }
   }
 
-  9
+  12
 }
 
 // A share that's rounded up to a limit's places, or more, stays on the same side of that limit.
 proof fn rounding_up_is_honest(part: Int, whole: Int, shown: Int, places: Places, limit: Int) {
-  require whole > 0, limit > 0, limit % pow10(9 - places) == 0
+  require whole > 0, limit > 0, limit % pow10(12 - places) == 0
   require is_rounded_up(shown, part * pow10(places), whole)
-  claim (shown * pow10(9 - places) <= limit) == (part * 1_000_000_000 <= limit * whole) by {
+  claim (shown * pow10(12 - places) <= limit) == (part * 1_000_000_000_000 <= limit * whole) by {
     cases places
   }
 }
@@ -280,9 +284,28 @@ fn Spreads.count_as_wide(self, gap: Int) -> Int {
   @tallies.sum(tally => if tally.spread >= gap { tally.count } else { 0 })
 }
 
+pub fn in_full(chosen: ChosenThreshold) -> Threshold {
+  claim result.units == 1000 * chosen.units
+
+  Threshold.units(1000 * chosen.units)
+}
+
+// Divides a threshold among groups, and rounds down to two significant digits.
+pub fn share(chosen: ChosenThreshold, group_count: Int) -> Threshold {
+  require 1 <= group_count <= 100
+
+  var digits = in_full(chosen).units / group_count, scale = 1
+  while digits >= 100 {
+    digits /= 10
+    scale *= 10
+  }
+
+  Threshold.units(digits * scale)
+}
+
 // With fewer reshuffles than this, no gap could pass the threshold, however wide it was.
 pub fn fewest_shuffles(threshold: Threshold) -> Int {
-  claim result * threshold.units < 1_000_000_000 <= (result + 1) * threshold.units
+  claim result * threshold.units < 1_000_000_000_000 <= (result + 1) * threshold.units
 
   units_in_one.ceil_div(threshold.units) - 1
 }

@@ -87,3 +87,15 @@ test "a threshold needs enough reshuffles" {
   expect Spreads([Tally { spread: 0, count: 33 }]).is_clear(1, 0.03)
   expect not Spreads([Tally { spread: 0, count: 32 }]).is_clear(1, 0.03)
 }
+
+test "a share is rounded down to two significant digits" {
+  expect [1, 2, 3, 12, 100].map(groups => share(0.05, groups))
+    == [0.05, 0.025, 0.016, 0.0041, 0.0005]
+  expect share(0.125, 1) == 0.12 and share(0.999999999, 1) == 0.99 and share(0.3, 3) == 0.1
+}
+
+test "a share of the smallest threshold keeps both digits, and so does its chance" {
+  expect share(0.000000001, 60) == 0.000000000016 and share(0.000000001, 100) == 0.00000000001
+  expect fewest_shuffles(0.000000000016) == 62_499_999_999
+  expect Spreads([Tally { spread: 0, count: 2 }]).chance_text(1, 0.000000000016) == "0.333333333334"
+}

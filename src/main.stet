@@ -7,7 +7,7 @@ import csv
 import io
 import system
 import ./cards { InvalidLine }
-import ./chance { ShuffleCount, Spreads, Threshold }
+import ./chance { ChosenThreshold, ShuffleCount, Spreads, Threshold }
 import ./columns { BadColumn, Choices }
 import ./input { Input }
 import ./ledger { Ledger }
@@ -22,7 +22,7 @@ type Blank = Text where not cards.is_score(it), "can't be a valid score"
 // Ranks each customer's dish scores, and reports the clear favorites.
 data Options {
   file: cli.FileOrDash?,  // CSV with a column of customers, and a column of scores for each dish
-  threshold: Threshold = 0.05,  // the highest chance of luck at which a lead is clear
+  threshold: ChosenThreshold = 0.05,  // the highest chance of luck at which a lead is clear
   shuffles: ShuffleCount = 9999,  // how many times to reshuffle the ranks
   seed: Int = 1,  // the same seed gives the same reshuffles
   ranks: Bool,  // print each customer's ranks as CSV, in place of the report
@@ -87,9 +87,9 @@ fn print_ranks(tasting: Tasting) {
   io.print_error("Cards: {report.card_counts(tasting.counts)}")
 }
 
-fn judge(dishes: [Text], ledger: Ledger, options: Options) -> Verdict {
+fn judge(dishes: [Text], ledger: Ledger, threshold: Threshold, options: Options) -> Verdict {
   proved require ledger.totals.size == dishes.size
-  claim result.threshold == options.threshold and result.spreads.shuffles == options.shuffles
+  claim result.threshold == threshold and result.spreads.shuffles == options.shuffles
 
   // Each dish stands with its own total and scatters, and is judged by reshuffles of the same
   // ledger.
@@ -110,7 +110,7 @@ fn judge(dishes: [Text], ledger: Ledger, options: Options) -> Verdict {
   })
 
   spreads = Spreads.measure(Deck(ledger), options.shuffles, options.seed)
-  Verdict(standings, ledger.scatters, spreads, options.threshold)
+  Verdict(standings, ledger.scatters, spreads, threshold)
 }
 
 fn print_report(tasting: Tasting, options: Options) {
@@ -121,17 +121,18 @@ fn print_report(tasting: Tasting, options: Options) {
   }
 
   claim before report.summary(_, shown, _) {
-    any judge(dishes, ledger, chosen) returned verdict {
+    any judge(dishes, ledger, threshold, chosen) returned verdict {
       shown == verdict
         and dishes == tasting.dishes
         and tasting.ledger is some(kept)
         and identical(ledger, kept)
+        and threshold == chance.in_full(options.threshold)
         and identical(chosen, options)
     }
   }
 
   ledger = tasting.ledger else panic("a report's tasting has a ledger")
-  decided = judge(tasting.dishes, ledger, options)
+  decided = judge(tasting.dishes, ledger, chance.in_full(options.threshold), options)
   print(report.summary(tasting.counts, decided, options.seed))
 }
 
@@ -167,7 +168,7 @@ fn report_error(exit_code: u8, message: Str) -> u8 {
 
 fn main() -> u8 {
   options = cli.read<Options>("tasting") catch e { return cli.report(e) }
-  needed = chance.fewest_shuffles(options.threshold)
+  needed = chance.fewest_shuffles(chance.in_full(options.threshold))
   if options.shuffles < needed {
     return cli.report(cli.invalid("tasting", "this threshold needs --shuffles {needed} or more"))
   }

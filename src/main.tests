@@ -539,8 +539,8 @@ test "when scores are pure luck, a gap is called clear about as often as the thr
     var rows = List<List<Int>>()
     for _ in 0..30 { rows.push([luck.below(5), luck.below(5), luck.below(5)]) }
     tasting = Cards.parse(csv_of(["A", "B", "C"], rows))
-    options = Options { file: none, threshold: 0.1, shuffles: 99, seed, ranks: false }
-    decided = judge(tasting.dishes, Ledger.of(ranks.rank_cards(tasting.scores, 3), 3), options)
+    options = Options { file: none, shuffles: 99, seed, ranks: false }
+    decided = judge(tasting.dishes, Ledger.of(ranks.rank_cards(tasting.scores, 3), 3), 0.1, options)
     if decided.leads.too_close_to_call() != [[0, 1, 2]] { false_alarms += 1 }
   }
 
