@@ -117,6 +117,7 @@ pub type Problem =
   | too_many_cells
   | bad_score(dish: Text, cell: Text)
   | repeated_customer(name: Text, first_line: Int)
+  | too_many_groups(limit: Int)
 
 pub data InvalidLine { line: Int, problem: Problem }
 
@@ -132,12 +133,16 @@ pub fn InvalidLine.message(self) -> Text {
       "\"{cell}\" for {dish} isn't a score. Leave it blank, or write a number within 9 billion "
         + "of 0 that has at most 9 decimal places"
     :repeated_customer(name, first_line) => "\"{name}\" already has a card, on line {first_line}"
+    :too_many_groups(limit) => "there are more than {limit} groups"
   }
 
   "line {@line}: {reason}"
 }
 
 pub fn Cards.dish_count(self) -> DishCount { @dishes.size }
+
+// The same dishes, with no cards.
+pub fn Cards.menu(self) -> Cards { Cards { dishes: @dishes } }
 
 // A file's rows, with only the chosen columns.
 pub spec fn cleaned_rows(text: [u8], columns: Columns?) -> [Cells] {
@@ -215,20 +220,22 @@ pub fn Cards.add_rows(edit self, text: Str) {
 }
 
 // Returns true if the row is a complete card. `card` is scratch space.
-fn Cards.add_row(edit self, row: [Text], line: Int, edit card: List<Int>) -> Bool {
+pub fn Cards.add_row(edit self, row: [Text], line: Int, edit card: List<Int>) -> Bool {
   claim if succeeds { fit_the_menu([row], @dishes.size) }
   claim if succeeds { @have_added(old self, cards_on([row])) }
   claim if succeeds {
     @customers == if result { old @customers + [trimmed(row[0])] } else { old @customers }
   }
 
-  // Spreadsheets save an unused row as a line of commas, which is nobody's card.
   proof one_row(row)
-  if row.all(cell => unicode.trim(cell).is_empty()) { return false }
+  if is_unused_row(row) { return false }
 
   parse_scores(row[1..], @dishes, line, edit card)
   @add(unicode.trim(row[0]), card)
 }
+
+// Spreadsheets save an unused row as a line of commas, which is nobody's card.
+pub fn is_unused_row(row: [Text]) -> Bool { row.all(cell => unicode.trim(cell).is_empty()) }
 
 // Keeps a card that has a score for every dish, and returns true. Any other is only counted.
 fn Cards.add(edit self, customer: Str, card: [Int]) -> Bool {

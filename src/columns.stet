@@ -5,15 +5,26 @@ import unicode
 import ./cards { Cells, trimmed }
 
 // What the options say about a file's columns. With no `dishes`, every other column is one.
-pub data Choices { customer: Text? = none, dishes: List<Text> = [], blanks: List<Text> = [] }
+pub data Choices {
+  customer: Text? = none,
+  by: Text? = none,
+  dishes: List<Text> = [],
+  blanks: List<Text> = [],
+}
 
 pub fn Choices.are_defaults(self) -> Bool {
-  @customer is none and @dishes.is_empty() and @blanks.is_empty()
+  @customer is none and @by is none and @dishes.is_empty() and @blanks.is_empty()
+}
+
+// The columns that are named, other than the customers'.
+fn Choices.others(self) -> List<Text> {
+  if @by is some(name) { [name] + @dishes } else { @dishes }
 }
 
 // Where the chosen columns are, counting from 0. `width` is the header's number of cells.
 pub type Columns {
   pub readonly customer: Size,
+  pub readonly by: Size?,
   pub readonly dishes: List<Size>,
   pub readonly width: Size,
   pub readonly blanks: List<Text>,
@@ -41,16 +52,18 @@ fn Columns.find(header: [Text], choices: Choices) -> Columns {
   all = List.filled_by(header.size, at => Size(at))
   by_heading = all.group_by(at => copy unicode.trim(header[at]))
   customer = if choices.customer is some(name) { only_match(by_heading, name) } else { 0 }
+  by: Size? = if choices.by is some(name) { only_match(by_heading, name) } else { none }
   var taken = Set.of([customer])
-  for name in choices.dishes {
+  for name in choices.others() {
     column = only_match(by_heading, name)
     if column == customer and choices.customer is none { fail bad_column(name, :taken_by_default) }
     if not taken.add(column) { fail bad_column(name, :taken) }
   }
 
-  dishes = all.filter(at => at != customer and (choices.dishes.is_empty() or taken.has(at)))
+  dishes =
+    all.filter(at => at != customer and at != by and (choices.dishes.is_empty() or taken.has(at)))
   blanks = choices.blanks.map(blank => copy unicode.trim(blank))
-  Columns { customer, dishes, width: header.size, blanks }
+  Columns { customer, by, dishes, width: header.size, blanks }
 }
 
 fn only_match(by_heading: Map<Text, List<Size>>, name: Str) -> Size {
@@ -104,6 +117,6 @@ pub fn Columns.clean_header(self, header: [Text]) -> List<Text> {
 }
 
 // A short row's missing cells are blank.
-fn cell_at(row: [Text], column: Size) -> Str {
+pub fn cell_at(row: [Text], column: Size) -> Str {
   if column < row.size { row[column] } else { "" }
 }

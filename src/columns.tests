@@ -7,13 +7,13 @@ fn refusal(choices: Choices) -> Text {
 
 test "by default, the customers come first and every other column is a dish" {
   expect Columns.find(header, Choices {})
-    == Columns { customer: 0, dishes: [1, 2, 3, 4, 5, 6], width: 7, blanks: [] }
+    == Columns { customer: 0, by: none, dishes: [1, 2, 3, 4, 5, 6], width: 7, blanks: [] }
   expect Columns.find(header, Choices { customer: "Email" }).dishes == [0, 2, 3, 4, 5, 6]
 }
 
 test "chosen dishes keep the file's order, and spaces around a name don't matter" {
   expect Columns.find(header, Choices { customer: "Email\u{a0}", dishes: [" Pie", "Dal"] })
-    == Columns { customer: 1, dishes: [2, 4], width: 7, blanks: [] }
+    == Columns { customer: 1, by: none, dishes: [2, 4], width: 7, blanks: [] }
 }
 
 test "a name has to match exactly one heading" {
@@ -43,4 +43,15 @@ test "only a dish's cell that says exactly a blank's text is emptied" {
   columns = Columns.find(["who", "n/a", "B", "C"], Choices { blanks: ["-", " n/a "] })
   expect columns.clean(["n/a", "n/a\u{a0}", "N/A", " -", "n/a"]) == ["n/a", "", "N/A", "", "n/a"]
   expect columns.clean_header(["who", "n/a", "B", "C"]) == ["who", "n/a", "B", "C"]
+}
+
+test "the groups' column is found like the others, and is never a dish or the customers'" {
+  columns = Columns.find(header, Choices { customer: "Email", by: "Time" })
+  expect columns.by == 0 and columns.dishes == [2, 3, 4, 5, 6]
+  expect refusal(Choices { by: "Town" }) == "the column \"Town\" isn't in the header"
+  expect refusal(Choices { by: "Notes" }) == "the column \"Notes\" is in the header more than once"
+  expect refusal(Choices { by: "Dal", dishes: ["Dal"] }) == "the column \"Dal\" is chosen twice"
+  expect refusal(Choices { by: "Dal", customer: "Dal" }) == "the column \"Dal\" is chosen twice"
+  expect refusal(Choices { by: "Time" })
+    == "the column \"Time\" has the customers, unless --customer names another"
 }

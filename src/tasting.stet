@@ -13,6 +13,7 @@ import ./cards {
 }
 import ./columns { Choices, Columns }
 import ./fingerprints { Fingerprints, times_in }
+import ./groups { Group }
 import ./input { Input, piece_rows }
 import ./ledger { Ledger }
 import ./piece { Piece, Unreadable, next_line, ranked, times_named }
@@ -28,7 +29,7 @@ pub spec fn Counts.are_of(self, cards: [Card], dish_count: Int) -> Bool {
   @used == complete(cards, dish_count).size and @used + @excluded == cards.size
 }
 
-fn Counts.of(part: Piece) -> Counts {
+pub fn Counts.of(part: Piece) -> Counts {
   claim result.are_of(part.cards, part.others.dishes.size)
 
   Counts { used: part.used(), excluded: part.excluded() }
@@ -56,6 +57,7 @@ pub type Tasting {
   pub readonly dishes: List<Text>,
   pub readonly counts: Counts,
   pub readonly ledger: Ledger?,
+  pub readonly groups: List<Group> = [],
   source: Source,
   pub readonly cards: ProofOnly<List<Card>>,
 }
@@ -162,6 +164,7 @@ fn Tasting.read_whole(file: [u8], purpose: Purpose, choices: Choices) -> Tasting
     counts: Counts.of(whole),
     cards: whole.cards,
     ledger: ledger_for(whole, purpose),
+    groups: groups.read(text, chosen, whole.others),
     source: :whole(whole),
   }
 }

@@ -1,0 +1,34 @@
+import ./columns { Choices }
+
+fn groups_in(text: Str) -> List<Group> {
+  chosen = Columns.of_file(text, Choices { by: "Town", blanks: ["n/a"] })
+  read(text, chosen, Cards.parse(text, columns: chosen))
+}
+
+test "a group has its own cards' counts and ranks" {
+  text = "who,Town,A,B\nAnn,Ely,1,2\nBo,Rye,2,1\nCy, Ely ,1,1\nDi,Ely,n/a,1\nEd,Wye\n"
+  expect groups_in(text).map(group => (group.name, group.counts, group.ledger.totals)) == [
+    ("Ely", Counts { used: 2, excluded: 1 }, [4 + 3, 2 + 3]),
+    ("Rye", Counts { used: 1, excluded: 0 }, [2, 4]),
+    ("Wye", Counts { used: 0, excluded: 1 }, [0, 0]),
+  ]
+}
+
+test "groups go by their exact names, and the cards with none come last" {
+  text = "who,A,B,Town\n,1,2, \n,1,2,ely\n,1,2,n/a\n,1,2,Évry\n,1,2,Rye\n,1,2\n,1,2,Ely\n"
+  expect groups_in(text).map(group => (group.name, group.counts.used))
+    == [("Ely", 1), ("Rye", 1), ("ely", 1), ("n/a", 1), ("Évry", 1), ("", 2)]
+}
+
+test "a row that isn't a card makes no group" {
+  expect groups_in("who,Town,A,B\n,Ely,,\n,Rye,n/a, \n,,,\n").is_empty()
+}
+
+test "there are at most 100 groups, counting the blank one and those with no complete card" {
+  text = "who,Town,A,B\n" + List.filled_by(100, at => ",t{at},1,2\n").join("") + ",t0,1,2\n,Ely,,\n"
+  expect groups_in(text).size == 100
+  expect groups_in(text + each(",Ely,1,2", ",,1,2", "Ann,Ely")) fails InvalidLine {
+    line: 104,
+    problem: :too_many_groups(100),
+  }
+}
