@@ -9,6 +9,7 @@ import system
 import ./cards { InvalidLine }
 import ./chance { ChosenThreshold, ShuffleCount, Spreads, Threshold }
 import ./columns { BadColumn, Choices }
+import ./groups { Group }
 import ./input { Input }
 import ./ledger { Ledger }
 import ./ranks_csv
@@ -29,17 +30,19 @@ data Options {
   customer: Text? = none,  // the customers' column, if it isn't the first
   dishes: List<Text> = [],  // a dish's column. Give each, and other columns are ignored
   blanks: List<Blank> = [],  // what a dish's cell may say in place of being blank, such as n/a
-}
+  by: Text? = none,  // a column that sorts the cards into groups, which get a report each
+} where not (ranks and by is not none), "--ranks can't be used with --by"
 
 Options is cli.Cli {
   file as "FILE",
   customer as "--customer COLUMN",
   dishes as "--dish COLUMN",
-  blanks as "--blank TEXT"
+  blanks as "--blank TEXT",
+  by as "--by COLUMN"
 }
 
 fn Options.choices(self) -> Choices {
-  Choices { customer: @customer, dishes: @dishes, blanks: @blanks }
+  Choices { customer: @customer, by: @by, dishes: @dishes, blanks: @blanks }
 }
 
 // The ways that a run can fail. A Text is the message for the user.
@@ -136,6 +139,32 @@ fn print_report(tasting: Tasting, options: Options) {
   print(report.summary(tasting.counts, decided, options.seed))
 }
 
+// Returns each group's verdict, or none for a group with no complete card. Some group has one.
+fn judge_groups(dishes: [Text], all: [Group], options: Options) -> List<Verdict?> {
+  share = chance.share(options.threshold, all.count(group => group.counts.used > 0))
+  needed = chance.fewest_shuffles(share)
+  if options.shuffles < needed {
+    fail Failure.bad_option("the groups' share of this threshold needs --shuffles {needed} or more")
+  }
+
+  all.map(group => if group.counts.used > 0 {
+    judge(dishes, group.ledger, share, options)
+  } else {
+    none
+  })
+}
+
+// The groups are judged first, so that nothing is printed if there are too few reshuffles for them.
+fn print_with_groups(tasting: Tasting, column: Str, options: Options) {
+  proved require tasting.ledger is not none
+
+  verdicts = judge_groups(tasting.dishes, tasting.groups, options)
+  print_report(tasting, options)
+  for at, group in tasting.groups {
+    print(report.group_section(column, group, verdicts[at], options.seed))
+  }
+}
+
 fn run(options: Options) {
   // Whatever is printed comes from the tasting that was read.
   claim Tasting.read.calls.size <= 1
@@ -159,7 +188,13 @@ fn run(options: Options) {
     fail Failure.bad_cards("there are no complete cards: {report.card_counts(tasting.counts)}")
   }
 
-  if options.ranks { print_ranks(tasting) } else { print_report(tasting, options) }
+  if options.ranks {
+    print_ranks(tasting)
+  } else if options.by is some(column) {
+    print_with_groups(tasting, column, options)
+  } else {
+    print_report(tasting, options)
+  }
 }
 
 fn report_error(exit_code: u8, message: Str) -> u8 {
@@ -168,8 +203,10 @@ fn report_error(exit_code: u8, message: Str) -> u8 {
 
 fn main() -> u8 {
   options = cli.read<Options>("tasting") catch e { return cli.report(e) }
+
+  // Groups need at least this many, and how many more depends on the file.
   needed = chance.fewest_shuffles(chance.in_full(options.threshold))
-  if options.shuffles < needed {
+  if options.by is none and options.shuffles < needed {
     return cli.report(cli.invalid("tasting", "this threshold needs --shuffles {needed} or more"))
   }
 

@@ -1,6 +1,7 @@
 // Writes the report.
 import printf
 import unicode
+import ./groups { Group }
 import ./ranks { halved_text }
 import ./tasting { Counts }
 import ./verdict { Standing, Verdict }
@@ -34,6 +35,18 @@ pub fn summary(counts: Counts, decided: Verdict, seed: Int) -> Text {
   }
 
   text
+}
+
+// A group with no complete card has no verdict.
+pub fn group_section(column: Str, group: Group, decided: Verdict?, seed: Int) -> Text {
+  title = unicode.trim(column)
+    + if group.name.is_empty() { " left blank" } else { ": {group.name}" }
+  body = match decided {
+    some(judged) => summary(group.counts, judged, seed)
+    none => "Cards: {card_counts(group.counts)}\nNo complete cards\n"
+  }
+
+  "\n== {printf.replace_control_chars(title)} ==\n{body}"
 }
 
 fn standings_table(decided: Verdict, card_count: Size) -> Text {
