@@ -825,3 +825,104 @@ test "a group's heading can't control the terminal, or pass for other lines" wit
     ]
   })
 }
+
+// A survey's export, and what a person would make of it by hand. Each line of `by_hand` has its
+// row's town beside it, or none if the row isn't a card.
+data Export { text: Text, options: Text, header: Text, by_hand: List<(Text?, Text)> }
+
+const ignored_cells: List<Text> = ["", "7", "n/a", "A", "\"good, hot\"", "\"late\n1,2,3\""]
+const dish_cells: List<Text> = ["1", "2", "3", "1", "2", "3", "2.5", " 4 ", "", "n/a", " skip "]
+
+fn any_export(row_count: Int, seed: Int) -> Export {
+  var luck = random.new(seed), headings: List<Text> = ["who", "Town", "A", "B", "C", "x", "x", ""]
+  luck.shuffle(edit headings)
+  dishes = headings.filter(heading => heading is "A" | "B" | "C")
+  var text = "{headings.join(",")}\n", by_hand = List<(Text?, Text)>()
+  for number in 0..row_count {
+    size = if luck.below(6) == 0 { 1 + luck.below(headings.size) } else { headings.size }
+    cells = headings[..size].map(heading => {
+      pool: List<Text> = match heading {
+        "who" => ["c{number}", "c{number}", "", "c{luck.below(200)}"]
+        "Town" => ["Ely", " Ely ", "Rye", "ely", ""]
+        "A" | "B" | "C" => dish_cells
+        else => ignored_cells
+      }
+
+      copy pool[luck.below(pool.size)]
+    })
+
+    text.add("{cells.join(",")}\n")
+    row = Map.of_pairs(List.filled_by(size, at => (copy headings[at], copy cells[at].trim())))
+    scores = dishes.map(dish => (row.get(dish) else "").replace("n/a", "").replace("skip", ""))
+    line = "{row.get("who") else ""},{scores.join(",")}\n"
+    by_hand.push((if line == ",,,\n" { none } else { row.get("Town") else "" }, line))
+  }
+
+  options = "--customer who --dish C --dish A --dish B --blank n/a --blank skip --shuffles 39"
+  Export { text, options, header: "who,{dishes.join(",")}\n", by_hand }
+}
+
+// With no line breaks in its comments, an export's errors give the same lines as the cleaned
+// file's.
+fn Export.flat_text(self) -> Text { @text.replace("late\n", "late") }
+
+test "an export gives what cleaning it by hand gives" (size: u8, seed: Int) with scenarios {
+  made = any_export(size % 30, seed)
+  cleaned = made.header + made.by_hand.map(((_, line)) => line).join("")
+  with_tool(() => {
+    for mode in ["--ranks", "--threshold 0.3"] {
+      expected = run_command("{mode} --shuffles 39", input: cleaned)
+      expect run_command("{mode} {made.options}", input: made.flat_text()) == expected
+
+      ran = run_command("{mode} {made.options}", input: made.text)
+      expect ran.exit_code == expected.exit_code and ran.stdout == expected.stdout
+    }
+  })
+}
+
+test "a report by group is the whole report, and then what each group's cards give alone" (
+  size: u8,
+  seed: Int,
+) with scenarios {
+  made = any_export(size % 30, seed)
+  towns: List<Text> = ["Ely", "Rye", "ely", ""]
+  members =
+    towns.map(name => made.by_hand.filter(((town, _)) => town == name).map(((_, line)) => line))
+  judged =
+    members.count(lines => lines.any(line => not line.contains(",,") and not line.contains(",\n")))
+  with_tool(() => {
+    var expected = run_command("--threshold 0.5 {made.options}", input: made.text)
+    for at, lines in members {
+      if lines.is_empty() or expected.exit_code != 0 { continue }
+      share = ["0.5", "0.25", "0.16", "0.12"][judged - 1]
+      alone = run_command("--threshold {share} --shuffles 39", input: made.header + lines.join(""))
+      expected.stdout.add(
+        if at == 3 { "\n== Town left blank ==\n" } else { "\n== Town: {towns[at]} ==\n" }
+      )
+      expected.stdout.add(
+        if alone.exit_code == 0 {
+          alone.stdout
+        } else {
+          "Cards: 0 used, {lines.size} excluded as incomplete\nNo complete cards\n"
+        }
+      )
+    }
+
+    expect run_command("--by Town --threshold 0.5 {made.options}", input: made.text) == expected
+  })
+}
+
+// With a threshold of 0.1, at most 20 of these 200 tastings should name one, give or take 4.
+test "when scores are pure luck, a dozen groups together keep to the threshold" {
+  var luck = random.new(1), false_alarms = 0
+  for seed in 0..200 {
+    var text = "who,Town,A,B\n"
+    for at in 0..12 * 15 { text.add(",{at % 12},{luck.below(10)},{luck.below(10)}\n") }
+    tasting = Tasting.read(:memory(text.into_bytes()), :report, choices: Choices { by: "Town" })
+    options = Options { file: none, threshold: 0.1, shuffles: 319, seed, ranks: false }
+    verdicts = judge_groups(tasting.dishes, tasting.groups, options)
+    if verdicts.any(decided => decided?.favorite_count == 1) { false_alarms += 1 }
+  }
+
+  expect 1 <= false_alarms <= 32
+}

@@ -131,3 +131,28 @@ awk -F, 'NR > 1 { sum = 0; for (i = 2; i <= NF; i++) sum += $i; right += sum == 
 "$PROGRAM" cards.csv > listed 2> out && exit 1
 expect_line 'tasting: line 1: there are more than 100 dishes'
 [ ! -s listed ]
+
+# An export of a million cards in a dozen groups, some with comments of two lines.
+make_cards 1000000 4
+awk -F, 'NR == 1 { print "Time,Email,Region,d1,Notes,d2,d3,d4"; next } {
+  note = NR % 50 ? "" : "\"late,\n1,2,3\""
+  print "10:00," $1 ",r" NR % 12 "," $2 "," note "," $3 "," $4 "," ($5 == "" ? "n/a" : $5)
+}' cards.csv > export.csv
+set -- --customer Email --dish d1 --dish d2 --dish d3 --dish d4 --blank n/a export.csv
+"$PROGRAM" --ranks cards.csv > expected 2> err
+"$PROGRAM" --ranks "$@" 2> err | cmp expected -
+
+# Its report is what cleaning and splitting it by hand gives.
+"$PROGRAM" --shuffles 250 cards.csv > expected
+for region in 0 1 10 11 2 3 4 5 6 7 8 9; do
+  printf '\n== Region: r%s ==\n' "$region"
+  awk -v region="$region" 'NR == 1 || NR % 12 == region' cards.csv |
+    "$PROGRAM" --shuffles 250 --threshold 0.0041
+done >> expected
+"$PROGRAM" --shuffles 250 --by Region "$@" | cmp expected -
+
+# The most groups, on the longest menu.
+make_cards 300 100
+awk '{ print $0 "," (NR == 1 ? "Town" : int((NR - 2) / 3)) }' cards.csv |
+  "$PROGRAM" --by Town --threshold 0.5 --shuffles 199 > out
+[ "$(grep -c '^Chance threshold: 0.005,' out)" = 100 ]
