@@ -176,9 +176,10 @@ pub fn Cards.parse(
   var cards = Cards { dishes: parse_menu(reader.row, columns, reader.line, dish_limit) }
   var card = List<Int>(), first_lines = Map<Text, Int>()
   spec (menu, header) = (cards, reader.row)
-  spec var done: List<Cells> = []
+  spec var read: List<Cells> = [], done: List<Cells> = []
   while reader.next() {
-    invariant is_reading(reader, text, [header] + done)
+    invariant is_reading(reader, text, [header] + read)
+    invariant done == read.map(row => cleaned(row, columns))
     invariant cards.have_added(menu, cards_on(done)) and fit_the_menu(done, menu.dishes.size)
     invariant every name in cards.customers { name.size == 0 or first_lines.has(name) }
     invariant are_from_different_customers(cards.kept())
@@ -186,8 +187,9 @@ pub fn Cards.parse(
     line = reader.line
     row: [Text] = if columns is some(chosen) { chosen.clean(reader.row) } else { reader.row }
     is_complete = cards.add_row(row, line, edit card)
-    proof cards_on_one_more(done, reader.row)
-    spec done += [reader.row]
+    proof cards_on_one_more(done, row)
+    spec read += [reader.row]
+    spec done += [row]
     if not is_complete { continue }
 
     name = unicode.trim(row[0])
@@ -196,7 +198,8 @@ pub fn Cards.parse(
     }
   }
 
-  prove rows == [header] + done and rows[1..] == done
+  prove csv_rows(text) == [header] + read and csv_rows(text)[1..] == read
+  prove rows == [cleaned_header(header, columns)] + done and rows[1..] == done
   cards
 }
 
@@ -235,7 +238,12 @@ pub fn Cards.add_row(edit self, row: [Text], line: Int, edit card: List<Int>) ->
 }
 
 // Spreadsheets save an unused row as a line of commas, which is nobody's card.
-pub fn is_unused_row(row: [Text]) -> Bool { row.all(cell => unicode.trim(cell).is_empty()) }
+pub fn is_unused_row(row: [Text]) -> Bool {
+  claim result == (cards_on([row]).size == 0)
+
+  proof one_row(row)
+  row.all(cell => unicode.trim(cell).is_empty())
+}
 
 // Keeps a card that has a score for every dish, and returns true. Any other is only counted.
 fn Cards.add(edit self, customer: Str, card: [Int]) -> Bool {

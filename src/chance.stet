@@ -292,10 +292,28 @@ pub fn in_full(chosen: ChosenThreshold) -> Threshold {
 
 // Divides a threshold among groups, and rounds down to two significant digits.
 pub fn share(chosen: ChosenThreshold, group_count: Int) -> Threshold {
+  spec whole = 1000 * chosen.units
   require 1 <= group_count <= 100
 
-  var digits = in_full(chosen).units / group_count, scale = 1
+  // The shares never add up to more than the threshold.
+  claim result.units * group_count <= whole
+
+  // Only two digits are kept, and the second couldn't be any higher.
+  claim any zeros in 0..11 {
+    step = pow10(zeros)
+    result.units % step == 0
+      and 10 * step <= result.units < 100 * step
+      and whole < (result.units + step) * group_count
+  }
+
+  exact = in_full(chosen).units / group_count
+  var digits = exact, scale = 1
+  spec var zeros = 0
   while digits >= 100 {
+    invariant 0 <= zeros <= 10 and scale == pow10(zeros) and digits >= 10
+    invariant digits * scale <= exact < (digits + 1) * scale
+
+    spec zeros += 1
     digits /= 10
     scale *= 10
   }

@@ -2,7 +2,7 @@
 // left is a customer and then the dishes, so the rules for cards needn't know about the rest.
 import csv
 import unicode
-import ./cards { Cells, trimmed }
+import ./cards { Cells, csv_rows, trimmed }
 
 // What the options say about a file's columns. With no `dishes`, every other column is one.
 pub data Choices {
@@ -16,11 +16,6 @@ pub fn Choices.are_defaults(self) -> Bool {
   @customer is none and @by is none and @dishes.is_empty() and @blanks.is_empty()
 }
 
-// The columns that are named, other than the customers'.
-fn Choices.others(self) -> List<Text> {
-  if @by is some(name) { [name] + @dishes } else { @dishes }
-}
-
 // Where the chosen columns are, counting from 0. `width` is the header's number of cells.
 pub type Columns {
   pub readonly customer: Size,
@@ -28,6 +23,45 @@ pub type Columns {
   pub readonly dishes: List<Size>,
   pub readonly width: Size,
   pub readonly blanks: List<Text>,
+}
+
+// The rule. These are the columns that the options name, with the dishes in the file's order.
+pub spec fn Columns.are_chosen(self, header: Cells, choices: Choices) -> Bool {
+  has_customer = if choices.customer is some(name) {
+    is_only_match(header, name, @customer)
+  } else {
+    @customer == 0
+  }
+
+  has_by = if choices.by is some(name) {
+    @by is some(by) and by != @customer and is_only_match(header, name, by)
+  } else {
+    @by is none
+  }
+
+  has_dishes = every at: Size {
+    @dishes.has(at)
+      == (at < header.size and at != @customer and at != @by and choices.allow_dish(header[at]))
+  }
+
+  has_customer
+    and has_by
+    and has_dishes
+    and (every at in 1..@dishes.size { @dishes[at - 1] < @dishes[at] })
+    and (every name in choices.dishes {
+      any column in @dishes { is_only_match(header, name, column) }
+    })
+    and @width == header.size
+    and @blanks == choices.blanks.map(blank => trimmed(blank))
+}
+
+spec fn is_only_match(header: Cells, name: [u8], column: Int) -> Bool {
+  0 <= column < header.size
+    and every at, heading in header { (trimmed(heading) == trimmed(name)) == (at == column) }
+}
+
+spec fn Choices.allow_dish(self, heading: [u8]) -> Bool {
+  @dishes.size == 0 or any name in @dishes { trimmed(name) == trimmed(heading) }
 }
 
 pub table Mismatch | reason: Str {
@@ -43,32 +77,103 @@ pub fn BadColumn.message(self) -> Text { "the column \"{@name}\" {@mismatch.reas
 
 // Returns none if the text needs no cleaning, or has no header.
 pub fn Columns.of_file(text: Str, choices: Choices) -> Columns? {
+  spec rows = csv_rows(text)
+  claim if succeeds {
+    (result is none) == (choices.are_defaults() or rows.size == 0)
+  }
+
+  claim if succeeds and result is some(found) {
+    rows.size > 0 and found.are_chosen(rows[0], choices)
+  }
+
   var reader = csv.reader(text, ',')
   if choices.are_defaults() or not reader.next() { return none }
   Columns.find(reader.row, choices)
 }
 
 fn Columns.find(header: [Text], choices: Choices) -> Columns {
-  all = List.filled_by(header.size, at => Size(at))
-  by_heading = all.group_by(at => copy unicode.trim(header[at]))
-  customer = if choices.customer is some(name) { only_match(by_heading, name) } else { 0 }
-  by: Size? = if choices.by is some(name) { only_match(by_heading, name) } else { none }
-  var taken = Set.of([customer])
-  for name in choices.others() {
-    column = only_match(by_heading, name)
-    if column == customer and choices.customer is none { fail bad_column(name, :taken_by_default) }
-    if not taken.add(column) { fail bad_column(name, :taken) }
+  claim if succeeds { result.are_chosen(header, choices) }
+
+  var picker = Picker(header, choices.customer is none)
+  customer = if choices.customer is some(name) { picker.pick(name) } else { 0 }
+  by: Size? = if choices.by is some(name) { picker.pick(name) } else { none }
+  var named = Set<Size>()
+  for done, name in choices.dishes {
+    invariant picker.header == header and picker.has_given(customer)
+    invariant if by is some(column) { picker.has_given(column) }
+    invariant every column in 0..header.size {
+      named.has(column)
+        == any at in 0..done { trimmed(choices.dishes[at]) == trimmed(header[column]) }
+    }
+
+    invariant every at in 0..done {
+      any column in 0..header.size {
+        is_only_match(header, choices.dishes[at], column) and column != customer and column != by
+      }
+    }
+
+    _ = named.add(picker.pick(name))
   }
 
-  dishes =
-    all.filter(at => at != customer and at != by and (choices.dishes.is_empty() or taken.has(at)))
+  dishes = positions(header)
+    .filter(at => at != customer and at != by and (choices.dishes.is_empty() or named.has(at)))
   blanks = choices.blanks.map(blank => copy unicode.trim(blank))
   Columns { customer, by, dishes, width: header.size, blanks }
 }
 
-fn only_match(by_heading: Map<Text, List<Size>>, name: Str) -> Size {
-  matches = by_heading.get(unicode.trim(name)) else fail bad_column(name, :missing)
+fn positions(header: [Text]) -> List<Size> {
+  claim result == range_list(0, header.size)
+
+  List.filled_by(header.size, at => Size(at))
+}
+
+// Gives out each of a header's columns at most once. By default, the customers have the first.
+type Picker {
+  header: ProofOnly<Cells>,
+  by_heading: Map<Text, List<Size>>,
+  has_default: Bool,
+  picked: Set<Size> = Set(),
+}
+  claim @header.size <= Size.max_items()
+  claim every name, matches in @by_heading {
+    every at: Size {
+      matches.has(at) == (at < @header.size and trimmed(@header[at]) == name)
+    }
+  }
+
+spec fn Picker.has_given(self, column: Size) -> Bool {
+  @picked.has(column) or (@has_default and column == 0)
+}
+
+fn Picker.new(header: [Text], has_default: Bool) -> Picker {
+  claim result.header == header and result.has_default == has_default
+
+  by_heading = positions(header).group_by(at => copy unicode.trim(header[at]))
+  Picker { header: proof_only(header), by_heading, has_default }
+}
+
+fn Picker.pick(edit self, name: Str) -> Size {
+  claim @header == old @header
+  claim if succeeds {
+    is_only_match(@header, name, result) and not (old self).has_given(result)
+  }
+
+  claim if succeeds {
+    every column: Size {
+      @has_given(column) == (column == result or (old self).has_given(column))
+    }
+  }
+
+  matches = @by_heading.get(unicode.trim(name)) else fail bad_column(name, :missing)
   [column] = matches else fail bad_column(name, :repeated)
+  prove every at: Size { matches.has(at) == (at == column) }
+  prove every at: Size {
+    if at < @header.size { matches.has(at) == (trimmed(@header[at]) == trimmed(name)) }
+  }
+
+  prove matches.has(column)
+  if @has_default and column == 0 { fail bad_column(name, :taken_by_default) }
+  if not @picked.add(column) { fail bad_column(name, :taken) }
   column
 }
 
@@ -91,7 +196,7 @@ pub spec fn cleaned_header(header: Cells, columns: Columns?) -> Cells {
   [cell_in(header, chosen.customer)] + chosen.dishes.map(column => cell_in(header, column))
 }
 
-spec fn cell_in(row: Cells, column: Int) -> [u8] { row.get(column) else [] }
+pub spec fn cell_in(row: Cells, column: Int) -> [u8] { row.get(column) else [] }
 
 spec fn emptied(cell: [u8], blanks: [Text]) -> [u8] {
   if any blank in blanks { blank == trimmed(cell) } { [] } else { cell }

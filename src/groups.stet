@@ -1,38 +1,113 @@
 // Sorts a file's cards into groups, by what they say in one column.
 import csv
 import unicode
-import ./cards { Cards, InvalidLine, is_unused_row }
-import ./columns { Columns, cell_at }
+import ./cards {
+  Card, Cards, Cells, InvalidLine, cards_on, csv_rows, is_reading, is_unused_row, trimmed,
+}
+import ./columns { Columns, cell_at, cell_in, cleaned }
 import ./ledger { Ledger }
 import ./piece { Piece }
-import ./tasting { Counts }
+import ./tasting { Counts, has_ranks_of }
 
-pub const max_groups = 100
+const max_groups = 100
 
 // The cards that leave the column blank have an empty name.
-pub type Group { pub readonly name: Text, pub readonly counts: Counts, pub readonly ledger: Ledger }
+pub type Group {
+  pub readonly name: Text,
+  pub readonly counts: Counts,
+  pub readonly ledger: Ledger,
+  pub readonly cards: ProofOnly<List<Card>>,
+}
+  claim @counts.are_of(@cards, @ledger.totals.size)
+  claim has_ranks_of(@ledger, @cards, @ledger.totals.size)
+
+// The cards on the rows that give this name in column `by`.
+spec fn members(rows: [Cells], columns: Columns, by: Int, name: [u8]) -> [Card] {
+  cards_on(rows.filter(row => trimmed(cell_in(row, by)) == name).map(row => cleaned(row, columns)))
+}
+
+// The rule. Each name that a card gives has exactly one group, which has just the cards that give
+// it.
+pub spec fn are_groups_of(all: [Group], rows: [Cells], columns: Columns, by: Int) -> Bool {
+  (every group in all { group.cards == members(rows, columns, by, group.name) })
+    and every name: Text {
+      all.count(group => group.name == name) == min(members(rows, columns, by, name).size, 1)
+    }
+}
 
 // Returns the groups in the report's order, or an empty list if no column has them. `all` is what
 // `Cards.parse` made of this text, so its cards have been checked.
 pub fn read(text: Str, columns: Columns?, all: Cards) -> List<Group> {
+  spec rows = csv_rows(text)
+  proved require rows.size > 0
+  claim if succeeds {
+    every group in result { group.ledger.totals.size == all.dishes.size }
+  }
+
+  claim if succeeds and columns is some(chosen) and chosen.by is some(by) {
+    are_groups_of(result, rows[1..], chosen, by)
+  }
+
   chosen = columns else return []
   by = chosen.by else return []
-  var found = split(text, chosen, by, all.menu()).map((name, members) => Group.of(name, members))
+  by_name = split(text, chosen, by, all.menu())
+  var found = List<Group>()
+  for name, part in by_name {
+    invariant every group in found {
+      group.cards == members(rows[1..], chosen, by, group.name)
+        and group.ledger.totals.size == all.dishes.size
+    }
+
+    invariant every other: Text {
+      found.count(group => group.name == other)
+        == if by_name.has(other) and not _rest.has(other) { 1 } else { 0 }
+    }
+
+    spec given = members(rows[1..], chosen, by, name)
+    found.push(Group.of(name, Piece.of_cards(part, proof_only(given))))
+  }
+
   found.sort_by(group => (group.name.is_empty(), group.name[..]))
   found
 }
 
-fn Group.of(name: Str, members: Cards) -> Group {
-  part = Piece.of_cards(members, proof_only([]))
-  Group { name, counts: Counts.of(part), ledger: part.ledger() }
+fn Group.of(name: Str, part: Piece) -> Group {
+  claim result.name == name and result.cards == part.cards
+  claim result.ledger.totals.size == part.others.dishes.size
+
+  Group { name, counts: Counts.of(part), ledger: part.ledger(), cards: part.cards }
+}
+
+// Each name that has any members on these rows has an entry, with just those added to the menu.
+spec fn are_split(
+  by_name: Map<Text, Cards>,
+  rows: [Cells],
+  columns: Columns,
+  by: Int,
+  menu: Cards,
+) -> Bool {
+  every name: Text {
+    given = members(rows, columns, by, name)
+    by_name.has(name) == (given.size > 0) and (by_name.get(name) else menu).have_added(menu, given)
+  }
 }
 
 // `menu` has the header and no cards.
 fn split(text: Str, columns: Columns, by: Size, menu: Cards) -> Map<Text, Cards> {
+  proved require csv_rows(text).size > 0
+  claim if succeeds { are_split(result, csv_rows(text)[1..], columns, by, menu) }
+
   var reader = csv.reader(text, ','), by_name = Map<Text, Cards>(), card = List<Int>()
   _ = reader.next()
+  spec header = reader.row
+  spec var done: List<Cells> = []
   while reader.next() {
+    invariant is_reading(reader, text, [header] + done)
+    invariant are_split(by_name, done, columns, by, menu)
+
     (row, line) = (columns.clean(reader.row), reader.line)
+    proof one_more_row(done, reader.row, columns, by)
+    spec done += [reader.row]
     if is_unused_row(row) { continue }
 
     name = unicode.trim(cell_at(reader.row, by))
@@ -42,5 +117,14 @@ fn split(text: Str, columns: Columns, by: Size, menu: Cards) -> Map<Text, Cards>
     }
   }
 
+  prove csv_rows(text)[1..] == done
   by_name
+}
+
+proof fn one_more_row(rows: [Cells], row: Cells, columns: Columns, by: Int) {
+  claim every name: Text {
+    members(rows + [row], columns, by, name)
+      == members(rows, columns, by, name)
+        + if trimmed(cell_in(row, by)) == name { cards_on([cleaned(row, columns)]) } else { [] }
+  }
 }

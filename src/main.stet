@@ -90,17 +90,22 @@ fn print_ranks(tasting: Tasting) {
   io.print_error("Cards: {report.card_counts(tasting.counts)}")
 }
 
+// Each dish stands with its own total and scatters.
+spec fn stands_on(decided: Verdict, dishes: [Text], ledger: Ledger) -> Bool {
+  ledger.totals.size == dishes.size
+    and is_permutation(
+      decided.standings.map(standing => (standing.dish, Int(standing.column), Int(standing.total))),
+      range_list(0, dishes.size).map(at => (dishes[at], at, ledger.totals[at])),
+    )
+    and verdict.are_adjusted(decided.leads, decided.standings, ledger.scatters)
+}
+
 fn judge(dishes: [Text], ledger: Ledger, threshold: Threshold, options: Options) -> Verdict {
   proved require ledger.totals.size == dishes.size
   claim result.threshold == threshold and result.spreads.shuffles == options.shuffles
+  claim stands_on(result, dishes, ledger)
 
-  // Each dish stands with its own total and scatters, and is judged by reshuffles of the same
-  // ledger.
-  claim is_permutation(
-    result.standings.map(standing => (standing.dish, Int(standing.column), Int(standing.total))),
-    range_list(0, dishes.size).map(at => (dishes[at], at, ledger.totals[at])),
-  )
-  claim verdict.are_adjusted(result.leads, result.standings, ledger.scatters)
+  // It's judged by reshuffles of the same ledger.
   claim every gap: Int {
     result.spreads.as_wide(gap)
       == chance.reshuffles_as_wide(Deck(ledger), options.seed, 0, options.shuffles, gap)
@@ -139,24 +144,56 @@ fn print_report(tasting: Tasting, options: Options) {
   print(report.summary(tasting.counts, decided, options.seed))
 }
 
-// Returns each group's verdict, or none for a group with no complete card. Some group has one.
+// A group is judged by its own ledger and by the share, unless it has no complete card.
+spec fn is_judged(group: Group, decided: Verdict?, dishes: [Text], share: Threshold) -> Bool {
+  found = decided else return group.counts.used == 0
+  group.counts.used > 0 and stands_on(found, dishes, group.ledger) and found.threshold == share
+}
+
+// The sum of the thresholds that were used, in a threshold's units.
+spec fn total_share(verdicts: [Verdict?]) -> Int {
+  verdicts.sum(decided => decided?.threshold.units else 0)
+}
+
+// Some group has to have a complete card.
 fn judge_groups(dishes: [Text], all: [Group], options: Options) -> List<Verdict?> {
+  proved require every group in all { group.ledger.totals.size == dishes.size }
+  claim if succeeds {
+    total_share(result) <= chance.in_full(options.threshold).units
+  }
+
+  claim before judge(_, _, _, chosen) { identical(chosen, options) }
+  claim if succeeds {
+    each_gets = chance.share(options.threshold, all.count(group => group.counts.used > 0))
+    chance.fewest_shuffles(each_gets) <= options.shuffles
+      and result.size == all.size
+      and every at, group in all { is_judged(group, result[at], dishes, each_gets) }
+  }
+
   share = chance.share(options.threshold, all.count(group => group.counts.used > 0))
   needed = chance.fewest_shuffles(share)
   if options.shuffles < needed {
     fail Failure.bad_option("the groups' share of this threshold needs --shuffles {needed} or more")
   }
 
-  all.map(group => if group.counts.used > 0 {
-    judge(dishes, group.ledger, share, options)
-  } else {
-    none
-  })
+  var verdicts = List<Verdict?>()
+  for done, group in all {
+    invariant verdicts.size == done
+      and every at in 0..done { is_judged(all[at], verdicts[at], dishes, share) }
+    invariant total_share(verdicts)
+      == share.units * all[..done].count(other => other.counts.used > 0)
+
+    has_cards = group.counts.used > 0
+    verdicts.push(if has_cards { judge(dishes, group.ledger, share, options) } else { none })
+  }
+
+  verdicts
 }
 
 // The groups are judged first, so that nothing is printed if there are too few reshuffles for them.
 fn print_with_groups(tasting: Tasting, column: Str, options: Options) {
   proved require tasting.ledger is not none
+  claim before io.write_stdout(_) { judge_groups returned _ }
 
   verdicts = judge_groups(tasting.dishes, tasting.groups, options)
   print_report(tasting, options)
@@ -178,6 +215,11 @@ fn run(options: Options) {
       and any Tasting.read() returned read {
         judged.counts == read.counts and judged.dishes == read.dishes and judged.cards == read.cards
       }
+  }
+
+  claim before judge_groups(dishes, all, chosen) {
+    identical(chosen, options)
+      and any Tasting.read() returned read { dishes == read.dishes and identical(all, read.groups) }
   }
 
   claim if succeeds { print_ranks returned _ or print_report returned _ }

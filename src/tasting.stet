@@ -13,7 +13,7 @@ import ./cards {
 }
 import ./columns { Choices, Columns }
 import ./fingerprints { Fingerprints, times_in }
-import ./groups { Group }
+import ./groups { Group, are_groups_of }
 import ./input { Input, piece_rows }
 import ./ledger { Ledger }
 import ./piece { Piece, Unreadable, next_line, ranked, times_named }
@@ -64,6 +64,7 @@ pub type Tasting {
   claim @counts.are_of(@cards, @dishes.size)
   claim if @ledger is some(ledger) { has_ranks_of(ledger, @cards, @dishes.size) }
   claim are_from_different_customers(complete(@cards, @dishes.size))
+  claim every group in @groups { group.ledger.totals.size == @dishes.size }
 
 // The ledger has the ranks of each complete card, and nothing of any other.
 pub spec fn has_ranks_of(ledger: Ledger, cards: [Card], dish_count: Int) -> Bool {
@@ -95,6 +96,26 @@ spec fn is_header(file: [u8], end: Int, dishes: [Text]) -> Bool {
     and is_whole_file(file[..end], dishes, [])
 }
 
+// The tasting has the menu, the cards and the groups that are left by cleaning the file's rows.
+pub spec fn has_chosen_cards(file: [u8], choices: Choices, tasting: Tasting) -> Bool {
+  any columns: Columns { is_cleaned_file(file, choices, columns, tasting) }
+}
+
+spec fn is_cleaned_file(file: [u8], choices: Choices, columns: Columns, tasting: Tasting) -> Bool {
+  (table, cleaned) = (csv_rows(file), cleaned_rows(file, columns))
+  is_csv(file)
+    and table.size > 0
+    and columns.are_chosen(table[0], choices)
+    and is_menu(tasting.dishes, cleaned[0])
+    and fit_the_menu(cleaned[1..], tasting.dishes.size)
+    and tasting.cards == cards_on(cleaned[1..])
+    and if columns.by is some(by) {
+      are_groups_of(tasting.groups, table[1..], columns, by)
+    } else {
+      true
+    }
+}
+
 // What some pieces hold. `parts` has each one's cards.
 type Survey {
   dish_count: DishCount,
@@ -122,8 +143,12 @@ pub fn Tasting.read(
 ) -> Tasting {
   claim never uses files except [files.read]
   claim every file: List<u8> {
-    if succeeds and (old input).holds(file) and choices.are_defaults() {
-      has_cards(file, result.dishes, result.cards)
+    if succeeds and (old input).holds(file) {
+      if choices.are_defaults() {
+        has_cards(file, result.dishes, result.cards)
+      } else {
+        has_chosen_cards(file, choices, result)
+      }
     }
   }
 
@@ -150,6 +175,7 @@ pub fn Tasting.read(
 
 fn Tasting.read_whole(file: [u8], purpose: Purpose, choices: Choices) -> Tasting {
   claim if succeeds and choices.are_defaults() { is_whole_file(file, result.dishes, result.cards) }
+  claim if succeeds and not choices.are_defaults() { has_chosen_cards(file, choices, result) }
   claim if succeeds and purpose is :report { result.ledger is not none }
   claim if succeeds { result.dishes.size <= purpose.dish_limit }
 

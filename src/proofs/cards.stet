@@ -2,7 +2,7 @@
 part of cards
 
 // The reader has given these rows, and the text's other rows are still to come.
-spec fn is_reading(reader: csv.Reader, text: [u8], done: [Cells]) -> Bool {
+pub spec fn is_reading(reader: csv.Reader, text: [u8], done: [Cells]) -> Bool {
   reader.separator_byte() == ','
     and not reader.is_exact()
     and reader.max_cells == 1 << 56
