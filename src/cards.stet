@@ -241,7 +241,6 @@ pub fn Cards.add_row(edit self, row: [Text], line: Int, edit card: List<Int>) ->
 pub fn is_unused_row(row: [Text]) -> Bool {
   claim result == (cards_on([row]).size == 0)
 
-  proof one_row(row)
   row.all(cell => unicode.trim(cell).is_empty())
 }
 

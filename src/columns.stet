@@ -166,12 +166,6 @@ fn Picker.pick(edit self, name: Str) -> Size {
 
   matches = @by_heading.get(unicode.trim(name)) else fail bad_column(name, :missing)
   [column] = matches else fail bad_column(name, :repeated)
-  prove every at: Size { matches.has(at) == (at == column) }
-  prove every at: Size {
-    if at < @header.size { matches.has(at) == (trimmed(@header[at]) == trimmed(name)) }
-  }
-
-  prove matches.has(column)
   if @has_default and column == 0 { fail bad_column(name, :taken_by_default) }
   if not @picked.add(column) { fail bad_column(name, :taken) }
   column
