@@ -22,7 +22,7 @@ Turns each customer's dish scores into ranks, so that generous and harsh raters 
     Too close to call: Pad thai, Mushroom pie, Lentil dal
     Too close to call: Pad thai, Lentil dal, Kale salad
 
-The input is CSV, from a file or standard input. Its first column names the customer, and each other column is a dish. Higher scores are better, on any scale. A card with a blank or missing score is excluded and counted. A report takes at most 100 dishes, and `--ranks` 32,767.
+The input is CSV, from a file or standard input. Unless you choose otherwise, its first column names the customer, and each other column is a dish. Higher scores are better, on any scale. A card with a blank or missing score is excluded and counted. A report takes at most 100 dishes, and `--ranks` 32,767.
 
 Names are compared exactly, so "José" and "josé" are two customers, and two complete cards under one name refuse the file.
 
@@ -37,8 +37,64 @@ Names are compared exactly, so "José" and "josé" are two customers, and two co
 | `--shuffles N` | 9999 | How many times to reshuffle |
 | `--seed N` | 1 | Chooses the reshuffles. The same seed gives the same report |
 | `--ranks` | | Prints each customer's ranks as CSV, in menu order, in place of the report |
+| `--customer COLUMN` | The first | The customers' column |
+| `--dish COLUMN` | All the others | A dish's column. Give it once for each dish, and any other column is ignored |
+| `--blank TEXT` | | Makes a dish's cell that says TEXT count as blank. It may be repeated, and can't be a score |
+| `--by COLUMN` | | Sorts the cards into at most 100 groups, and adds a report on each. It can't be used with `--ranks` |
 
-It exits with 0 whether or not there's a favorite, 1 for cards that can't be used, 2 for a bad option or a file that can't be read or that changes during the run, and 3 if output was lost.
+It exits with 0 whether or not there's a favorite, 1 for cards that can't be used, 2 for a bad option or column, or a file that can't be read or that changes during the run, and 3 if output was lost.
+
+## Reading a survey's export
+Name the columns that matter, and what people wrote for a dish that they didn't try. The dishes keep the file's order, and errors give the line in the file as it is.
+
+    $ head -n 3 export.csv
+    Time,Email,Region,Dal,Salmon,Pie,Notes,Notes,
+    2027-01-04 10:00,c0@example.org,South,5,9,3,"said ""more""",,
+    2027-01-04 10:00,c1@example.org,North,7,10,4,,,
+    $ tmp/tasting --customer Email --dish Dal --dish Salmon --dish Pie \
+        --blank n/a --blank "Didn't try" --by Region export.csv
+    Cards: 16 used, 3 excluded as incomplete
+    Chance threshold: 0.05, judged by 9,999 reshuffles with seed 1
+
+    Dish    Mean rank  Rank total  Lead over next  Chance
+    Salmon       1.00          16              19  0.0006
+    Dal          2.19          35              10  0.0084
+    Pie          2.81          45
+
+    Clear favorite: Salmon
+
+    == Region: North ==
+    Cards: 9 used, 1 excluded as incomplete
+    Chance threshold: 0.025, judged by 9,999 reshuffles with seed 1
+
+    Dish    Mean rank  Rank total  Lead over next  Chance
+    Salmon       1.00           9            10.5  0.0072
+    Dal          2.17        19.5               6  0.0386
+    Pie          2.83        25.5
+
+    Clear favorite: Salmon
+    Too close to call: Dal, Pie
+
+    == Region: South ==
+    Cards: 7 used, 1 excluded as incomplete
+    Chance threshold: 0.025, judged by 9,999 reshuffles with seed 1
+
+    Dish    Mean rank  Rank total  Lead over next  Chance
+    Salmon       1.00           7             8.5  0.0297
+    Dal          2.21        15.5               4  0.2533
+    Pie          2.79        19.5
+
+    No clear favorite
+    Too close to call: Salmon, Dal
+    Too close to call: Dal, Pie
+
+    == Region left blank ==
+    Cards: 0 used, 1 excluded as incomplete
+    No complete cards
+
+With `--by`, the report on all cards comes first, at your full threshold. The groups that have a complete card then share that threshold equally, rounded down to two significant digits, so that looking at many groups doesn't give luck more tries. A smaller share may need more reshuffles, and the error says how many.
+
+**A favorite in one group but not in another doesn't show that their tastes differ.** Each group is judged by itself, and no two are compared. Above, every used card in both regions puts Salmon first, and the South just has too few cards for that to be clear.
 
 ## Reading the report
 - Rank 1 is best, and tied dishes share their average rank.
@@ -50,6 +106,8 @@ It exits with 0 whether or not there's a favorite, 1 for cards that can't be use
 
 ## How it works
 A large file is read once for its checksums, and then in pieces, on all cores. A vector scanner takes the cards whose scores are whole numbers below 100, and a CSV reader takes the rest. Names are compared by their fingerprints. If a piece has a mistake or two fingerprints match, the CSV reader goes through the whole file in order, and it decides whether to refuse it.
+
+With `--customer`, `--dish`, `--blank` or `--by`, the CSV reader always goes through the whole file, and each row is first cleaned down to its customer and dishes. `--by` then goes through the same text again, to sort the cards into groups.
 
 A sorting network sorts many cards at once, one in each vector lane: 32 from the scanner, or eight of the others. Two sweeps turn the sorted scores into doubled ranks, and the same network sorts those back into menu order.
 
@@ -65,7 +123,7 @@ These times are for cards of eight dishes, on four cores with AVX-512. With AVX2
 | 2,000,000 | | 1.1 s | 19 MB |
 | 2,000,000 | `--ranks` | 0.07 s | 18 MB |
 
-Input from a pipe is also kept in memory. A file that has to be read in order takes about a second and 440 MB for 2,000,000 cards. That includes a valid one, if a quoted name has a line break just where a piece ends.
+Input from a pipe is also kept in memory. A file that has to be read in order takes about a second and 440 MB for 2,000,000 cards. That includes a valid one, if a quoted name has a line break just where a piece ends. An export of 1,000,000 cards in a dozen groups takes about 4 s and 350 MB. With more than eight dishes the reshuffles are far slower, and `--by` doubles them: that export takes about 28 s with twelve dishes.
 
 ## What's proved
 These hold for every run that finishes, as long as nothing changes the file while it's read. Noticing such a change is only tested. Each says where its proof stops.
@@ -73,6 +131,9 @@ These hold for every run that finishes, as long as nothing changes the file whil
 - **Every card is counted once.** Each byte after the header is in exactly one piece, and is taken by exactly one of the two readers. A card with a score for every dish is kept whole, and any other is counted as excluded and adds nothing. The counts that are printed are those counts.
   - A simple row's card is defined byte by byte in src/rows.stet, and other rows' cards by the csv library. That the two agree on a simple row, and that cutting well-formed CSV between rows changes none of them, are only tested.
   - Trimming a cell and reading a decimal score exactly are only tested. For a pipe or a small file, the proof starts from the bytes that were read.
+- **An export's cards are those that cleaning it by hand leaves.** The columns that are used are the ones that were named, with the dishes in the file's order. The menu and the cards come from just those cells, with the `--blank` ones emptied. Passing the options to the reader, and the lines that errors give, are only tested.
+- **Every card is in exactly one group.** Each name that a card gives has one group, whose counts, totals, scatters and piles come from just the cards that give it. Each group that has a complete card is judged by its own totals and scatters. The groups' order, their limit of 100 and writing their reports are only tested.
+- **The groups' shares never add up to more than the threshold.** Each is the threshold divided by the number of groups that are judged, rounded down to two significant digits. No report is printed if there are too few reshuffles for it.
 - **No name counts twice.** No file is accepted in which two complete cards have exactly the same name, whichever reader takes each card and whichever pieces they're in. "Ann" and "ann" are two customers, and so are two cards with no name.
 - **Ranks follow their definition.** The networks sort every list of any size, and both kinds of vector code give each dish the rank that its score earns. So raising all of a card's scores equally changes nothing, a higher score ranks better, and every card's ranks have the same total, whatever its ties. Writing them out for `--ranks` is only tested.
 - **Totals, scatters and piles are exact.** A dish's total is the sum of its own ranks on the used cards of all the pieces. A pair's scatter comes from each of those cards once, and from no excluded card. The deck that's reshuffled has each used card's ranks once.
@@ -89,6 +150,7 @@ The proofs take it from Stet that work which is spread over the cores, and merge
 - That a valid file is accepted, that ordinary cards take the scanner, and what each refusal says.
 - A run whose file is rewritten, at any of its steps, answers for one version of it or stops.
 - The scanner, the pieces and the rows of `--ranks` match plain versions that use only the CSV reader and writer, on generated and damaged files, and on every score of one or two digits.
+- Generated exports, and one of a million cards, print the same ranks and reports as cleaning and splitting them by hand. With random scores, a dozen groups together keep to the threshold.
 - Reshuffles match a plain version, and a seed gives the report that was recorded for it. The reshuffles' orders are evenly spread. Chances are near the exact ones on small tastings, and random scores raise false alarms at about the threshold's rate.
 - On menus of up to 40 dishes, a narrow lead that 30 people all agree on is clear, and a love-it-or-hate-it split that a coin often gives isn't.
 - The report's chances, favorites and groups match a plain version, and agree with each other. Sorting the rows or columns doesn't change it, and nor does the number of cores.
