@@ -8,18 +8,24 @@ import ./cards { Cells, csv_rows, trimmed }
 pub data Choices {
   customer: Text? = none,
   by: Text? = none,
+  latest: Text? = none,
   dishes: List<Text> = [],
   blanks: List<Text> = [],
 }
 
 pub fn Choices.are_defaults(self) -> Bool {
-  @customer is none and @by is none and @dishes.is_empty() and @blanks.is_empty()
+  @customer is none
+    and @by is none
+    and @latest is none
+    and @dishes.is_empty()
+    and @blanks.is_empty()
 }
 
 // Where the chosen columns are, counting from 0. `width` is the header's number of cells.
 pub type Columns {
   pub readonly customer: Size,
   pub readonly by: Size?,
+  pub readonly latest: Size?,
   pub readonly dishes: List<Size>,
   pub readonly width: Size,
   pub readonly blanks: List<Text>,
@@ -39,13 +45,20 @@ pub spec fn Columns.are_chosen(self, header: Cells, choices: Choices) -> Bool {
     @by is none
   }
 
+  has_latest = if choices.latest is some(name) {
+    @latest is some(at) and at != @customer and at != @by and is_only_match(header, name, at)
+  } else {
+    @latest is none
+  }
+
   has_dishes = every at: Size {
-    @dishes.has(at)
-      == (at < header.size and at != @customer and at != @by and choices.allow_dish(header[at]))
+    is_left = at != @customer and at != @by and at != @latest
+    @dishes.has(at) == (at < header.size and is_left and choices.allow_dish(header[at]))
   }
 
   has_customer
     and has_by
+    and has_latest
     and has_dishes
     and (every at in 1..@dishes.size { @dishes[at - 1] < @dishes[at] })
     and (every name in choices.dishes {
@@ -97,10 +110,12 @@ fn Columns.find(header: [Text], choices: Choices) -> Columns {
   var picker = Picker(header, choices.customer is none)
   customer = if choices.customer is some(name) { picker.pick(name) } else { 0 }
   by: Size? = if choices.by is some(name) { picker.pick(name) } else { none }
+  latest: Size? = if choices.latest is some(name) { picker.pick(name) } else { none }
   var named = Set<Size>()
   for done, name in choices.dishes {
     invariant picker.header == header and picker.has_given(customer)
     invariant if by is some(column) { picker.has_given(column) }
+    invariant if latest is some(column) { picker.has_given(column) }
     invariant every column in 0..header.size {
       named.has(column)
         == any at in 0..done { trimmed(choices.dishes[at]) == trimmed(header[column]) }
@@ -108,17 +123,24 @@ fn Columns.find(header: [Text], choices: Choices) -> Columns {
 
     invariant every at in 0..done {
       any column in 0..header.size {
-        is_only_match(header, choices.dishes[at], column) and column != customer and column != by
+        is_only_match(header, choices.dishes[at], column)
+          and column != customer
+          and column != by
+          and column != latest
       }
     }
 
     _ = named.add(picker.pick(name))
   }
 
-  dishes = positions(header)
-    .filter(at => at != customer and at != by and (choices.dishes.is_empty() or named.has(at)))
+  dishes = positions(header).filter(
+    at => at != customer
+      and at != by
+      and at != latest
+      and (choices.dishes.is_empty() or named.has(at))
+  )
   blanks = choices.blanks.map(blank => copy unicode.trim(blank))
-  Columns { customer, by, dishes, width: header.size, blanks }
+  Columns { customer, by, latest, dishes, width: header.size, blanks }
 }
 
 fn positions(header: [Text]) -> List<Size> {

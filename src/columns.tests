@@ -6,14 +6,21 @@ fn refusal(choices: Choices) -> Text {
 }
 
 test "by default, the customers come first and every other column is a dish" {
-  expect Columns.find(header, Choices {})
-    == Columns { customer: 0, by: none, dishes: [1, 2, 3, 4, 5, 6], width: 7, blanks: [] }
+  expect Columns.find(header, Choices {}) == Columns {
+    customer: 0,
+    by: none,
+    latest: none,
+    dishes: [1, 2, 3, 4, 5, 6],
+    width: 7,
+    blanks: [],
+  }
+
   expect Columns.find(header, Choices { customer: "Email" }).dishes == [0, 2, 3, 4, 5, 6]
 }
 
 test "chosen dishes keep the file's order, and spaces around a name don't matter" {
   expect Columns.find(header, Choices { customer: "Email\u{a0}", dishes: [" Pie", "Dal"] })
-    == Columns { customer: 1, by: none, dishes: [2, 4], width: 7, blanks: [] }
+    == Columns { customer: 1, by: none, latest: none, dishes: [2, 4], width: 7, blanks: [] }
 }
 
 test "a name has to match exactly one heading" {
@@ -54,4 +61,17 @@ test "the groups' column is found like the others, and is never a dish or the cu
   expect refusal(Choices { by: "Dal", customer: "Dal" }) == "the column \"Dal\" is chosen twice"
   expect refusal(Choices { by: "Time" })
     == "the column \"Time\" has the customers, unless --customer names another"
+}
+
+test "the times' column is found like the others, and is never used for anything else" {
+  columns = Columns.find(header, Choices { customer: "Email", latest: " Time" })
+  expect columns.latest == 0 and columns.dishes == [2, 3, 4, 5, 6]
+  expect refusal(Choices { latest: "Sent" }) == "the column \"Sent\" isn't in the header"
+  expect refusal(Choices { latest: "Notes" })
+    == "the column \"Notes\" is in the header more than once"
+  expect refusal(Choices { latest: "Time" })
+    == "the column \"Time\" has the customers, unless --customer names another"
+
+  other = each(Choices { customer: "Dal" }, Choices { by: "Dal" }, Choices { dishes: ["Dal"] })
+  expect refusal(Choices { ..other, latest: "Dal" }) == "the column \"Dal\" is chosen twice"
 }
