@@ -116,6 +116,7 @@ pub type Problem =
   | repeated_dish(name: Text)
   | too_many_cells
   | bad_score(dish: Text, cell: Text)
+  | bad_time(cell: Text)
   | repeated_customer(name: Text, first_line: Int)
   | too_many_groups(limit: Int)
 
@@ -132,6 +133,9 @@ pub fn InvalidLine.message(self) -> Text {
     :bad_score(dish, cell) =>
       "\"{cell}\" for {dish} isn't a score. Leave it blank, or write a number within 9 billion "
         + "of 0 that has at most 9 decimal places"
+    :bad_time(cell) =>
+      "\"{cell}\" isn't a time. Leave it blank, or write a date and a time that exist, as in "
+        + "2027-01-04 10:05 or 2027-01-04 10:05:30"
     :repeated_customer(name, first_line) => "\"{name}\" already has a card, on line {first_line}"
     :too_many_groups(limit) => "there are more than {limit} groups"
   }
@@ -268,7 +272,7 @@ pub spec fn is_menu(dishes: [Text], header: [List<u8>]) -> Bool {
   header.size == dishes.size + 1 and every at, dish in dishes { dish == trimmed(header[at + 1]) }
 }
 
-fn parse_menu(row: [Text], columns: Columns?, line: Int, limit: DishCount) -> List<Text> {
+pub fn parse_menu(row: [Text], columns: Columns?, line: Int, limit: DishCount) -> List<Text> {
   claim if succeeds {
     is_menu(result, cleaned_header(row, columns)) and result.size <= limit
   }
@@ -293,7 +297,7 @@ fn parse_menu(row: [Text], columns: Columns?, line: Int, limit: DishCount) -> Li
 }
 
 // Fills `card` with the scores that were given, so a blank or missing cell leaves it short.
-fn parse_scores(cells: [Text], dishes: [Text], line: Int, edit card: List<Int>) {
+pub fn parse_scores(cells: [Text], dishes: [Text], line: Int, edit card: List<Int>) {
   claim if succeeds {
     cells.size <= dishes.size and are_scores(cells) and card == scores_in(cells)
   }
