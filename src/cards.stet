@@ -118,6 +118,7 @@ pub type Problem =
   | bad_score(dish: Text, cell: Text)
   | bad_time(cell: Text)
   | repeated_customer(name: Text, first_line: Int)
+  | no_latest_card(name: Text, first_line: Int)
   | too_many_groups(limit: Int)
 
 pub data InvalidLine { line: Int, problem: Problem }
@@ -137,6 +138,8 @@ pub fn InvalidLine.message(self) -> Text {
       "\"{cell}\" isn't a time. Leave it blank, or write a date and a time that exist, as in "
         + "2027-01-04 10:05 or 2027-01-04 10:05:30"
     :repeated_customer(name, first_line) => "\"{name}\" already has a card, on line {first_line}"
+    :no_latest_card(name, first_line) =>
+      "\"{name}\" already has a card, on line {first_line}, and neither is later than the other"
     :too_many_groups(limit) => "there are more than {limit} groups"
   }
 
@@ -155,11 +158,13 @@ pub spec fn cleaned_rows(text: [u8], columns: Columns?) -> [Cells] {
   [cleaned_header(header, columns)] + rows[1..].map(row => cleaned(row, columns))
 }
 
-// With no `columns`, the rows are read as they are.
+// With no `columns`, the rows are read as they are. `replaced` says of each row after the header
+// whether to pass over it.
 pub fn Cards.parse(
   text: Str,
   dish_limit: DishCount = max_dishes,
   columns: Columns? = none,
+  replaced: [Bool]? = none,
 ) -> Cards {
   spec rows = cleaned_rows(text, columns)
   claim if succeeds { result.dishes.size <= dish_limit }
@@ -178,7 +183,7 @@ pub fn Cards.parse(
   var reader = csv.reader(text, ',')
   if not reader.next() { fail InvalidLine { line: 1, problem: :too_few_dishes } }
   var cards = Cards { dishes: parse_menu(reader.row, columns, reader.line, dish_limit) }
-  var card = List<Int>(), first_lines = Map<Text, Int>()
+  var card = List<Int>(), first_lines = Map<Text, Int>(), rows_read = 0
   spec (menu, header) = (cards, reader.row)
   spec var read: List<Cells> = [], done: List<Cells> = []
   while reader.next() {
@@ -187,6 +192,9 @@ pub fn Cards.parse(
     invariant cards.have_added(menu, cards_on(done)) and fit_the_menu(done, menu.dishes.size)
     invariant every name in cards.customers { name.size == 0 or first_lines.has(name) }
     invariant are_from_different_customers(cards.kept())
+
+    rows_read += 1
+    if replaced is some(marks) and marks[rows_read - 1] { continue }
 
     line = reader.line
     row: [Text] = if columns is some(chosen) { chosen.clean(reader.row) } else { reader.row }
@@ -198,7 +206,12 @@ pub fn Cards.parse(
 
     name = unicode.trim(row[0])
     if not name.is_empty() and first_lines.put(name, line) is some(first_line) {
-      fail InvalidLine { line, problem: :repeated_customer(name, first_line) }
+      problem: Problem = match replaced {
+        none => :repeated_customer(name, first_line)
+        some(_) => :no_latest_card(name, first_line)
+      }
+
+      fail InvalidLine { line, problem }
     }
   }
 

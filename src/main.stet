@@ -31,18 +31,22 @@ data Options {
   dishes: List<Text> = [],  // a dish's column. Give each, and other columns are ignored
   blanks: List<Blank> = [],  // what a dish's cell may say in place of being blank, such as n/a
   by: Text? = none,  // a column that sorts the cards into groups, which get a report each
-} where not (ranks and by is not none), "--ranks can't be used with --by"
+  latest: Text? = none,  // a column of times, so that only each customer's latest card counts
+}
+  where not (ranks and by is not none), "--ranks can't be used with --by",
+    latest is none or by is none, "--latest can't be used with --by yet"
 
 Options is cli.Cli {
   file as "FILE",
   customer as "--customer COLUMN",
   dishes as "--dish COLUMN",
   blanks as "--blank TEXT",
-  by as "--by COLUMN"
+  by as "--by COLUMN",
+  latest as "--latest COLUMN"
 }
 
 fn Options.choices(self) -> Choices {
-  Choices { customer: @customer, by: @by, dishes: @dishes, blanks: @blanks }
+  Choices { customer: @customer, by: @by, latest: @latest, dishes: @dishes, blanks: @blanks }
 }
 
 // The ways that a run can fail. A Text is the message for the user.

@@ -13,12 +13,19 @@ pub spec fn counts_text(counts: Counts) -> [u8] {
     + " used, "
     + decimal_with_commas(counts.excluded)
     + " excluded as incomplete"
+    + if counts.replaced is some(count) {
+      ", " + decimal_with_commas(count) + " excluded as replaced"
+    } else {
+      []
+    }
 }
 
 pub fn card_counts(counts: Counts) -> Text {
   claim result == counts_text(counts)
 
-  "{counts.used.with_commas()} used, {counts.excluded.with_commas()} excluded as incomplete"
+  text = "{counts.used.with_commas()} used, {counts.excluded.with_commas()} excluded as incomplete"
+  replaced = counts.replaced else return text
+  "{text}, {replaced.with_commas()} excluded as replaced"
 }
 
 pub fn summary(counts: Counts, decided: Verdict, seed: Int) -> Text {

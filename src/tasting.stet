@@ -15,6 +15,7 @@ import ./columns { Choices, Columns }
 import ./fingerprints { Fingerprints, times_in }
 import ./groups { Group, are_groups_of }
 import ./input { Input, piece_rows }
+import ./latest
 import ./ledger { Ledger }
 import ./piece { Piece, Unreadable, next_line, ranked, times_named }
 import ./ranks { DishCount }
@@ -22,17 +23,18 @@ import ./rows { ends_a_line, reads_as }
 
 pub type NotUtf8 {}
 
-pub data Counts { used: Size = 0, excluded: Size = 0 }
+// `excluded` counts the incomplete cards. `replaced` is none unless a column has the times.
+pub data Counts { used: Size = 0, excluded: Size = 0, replaced: Size? = none }
 
 // Every card is counted once, as used if it has a score for each dish, and otherwise as excluded.
 pub spec fn Counts.are_of(self, cards: [Card], dish_count: Int) -> Bool {
   @used == complete(cards, dish_count).size and @used + @excluded == cards.size
 }
 
-pub fn Counts.of(part: Piece) -> Counts {
+pub fn Counts.of(part: Piece, replaced: Size? = none) -> Counts {
   claim result.are_of(part.cards, part.others.dishes.size)
 
-  Counts { used: part.used(), excluded: part.excluded() }
+  Counts { used: part.used(), excluded: part.excluded(), replaced }
 }
 
 fn Counts.add(edit self, more: Counts) {
@@ -181,13 +183,14 @@ fn Tasting.read_whole(file: [u8], purpose: Purpose, choices: Choices) -> Tasting
 
   text = file.utf8() else fail NotUtf8 {}
   chosen = Columns.of_file(text, choices)
+  replaced = latest.find_replaced(text, chosen, purpose.dish_limit)
   whole = Piece.of_cards(
-    Cards.parse(text, purpose.dish_limit, chosen),
+    Cards.parse(text, purpose.dish_limit, chosen, replaced),
     proof_only(cards_on(cleaned_rows(text, chosen)[1..])),
   )
   Tasting {
     dishes: whole.others.dishes,
-    counts: Counts.of(whole),
+    counts: Counts.of(whole, replaced.map(marks => marks.count(mark => mark))),
     cards: whole.cards,
     ledger: ledger_for(whole, purpose),
     groups: groups.read(text, chosen, whole.others),
