@@ -36,8 +36,8 @@ pub spec fn are_groups_of(all: [Group], rows: [Cells], columns: Columns, by: Int
 }
 
 // Returns the groups in the report's order, or an empty list if no column has them. `all` is what
-// `Cards.parse` made of this text, so its cards have been checked.
-pub fn read(text: Str, columns: Columns?, all: Cards) -> List<Group> {
+// `Cards.parse` made of this text and `replaced`, so its cards have been checked.
+pub fn read(text: Str, columns: Columns?, all: Cards, replaced: [Bool]? = none) -> List<Group> {
   spec rows = csv_rows(text)
   proved require rows.size > 0
   claim if succeeds {
@@ -50,7 +50,7 @@ pub fn read(text: Str, columns: Columns?, all: Cards) -> List<Group> {
 
   chosen = columns else return []
   by = chosen.by else return []
-  by_name = split(text, chosen, by, all.menu())
+  by_name = split(text, chosen, by, all.menu(), replaced)
   var found = List<Group>()
   for name, part in by_name {
     invariant every group in found {
@@ -64,23 +64,27 @@ pub fn read(text: Str, columns: Columns?, all: Cards) -> List<Group> {
     }
 
     spec given = members(rows[1..], chosen, by, name)
-    found.push(Group.of(name, Piece.of_cards(part, proof_only(given))))
+    standing = Piece.of_cards(part.standing, proof_only(given))
+    found.push(Group.of(name, standing, replaced.map(_ => part.replaced)))
   }
 
   found.sort_by(group => (group.name.is_empty(), group.name[..]))
   found
 }
 
-fn Group.of(name: Str, part: Piece) -> Group {
+fn Group.of(name: Str, part: Piece, replaced: Size?) -> Group {
   claim result.name == name and result.cards == part.cards
   claim result.ledger.totals.size == part.others.dishes.size
 
-  Group { name, counts: Counts.of(part), ledger: part.ledger(), cards: part.cards }
+  Group { name, counts: Counts.of(part, replaced), ledger: part.ledger(), cards: part.cards }
 }
+
+// The cards that give one name. Those that were replaced are only counted.
+data Part { standing: Cards, replaced: Size = 0 }
 
 // Each name that has any members on these rows has an entry, with just those added to the menu.
 spec fn are_split(
-  by_name: Map<Text, Cards>,
+  by_name: Map<Text, Part>,
   rows: [Cells],
   columns: Columns,
   by: Int,
@@ -88,16 +92,17 @@ spec fn are_split(
 ) -> Bool {
   every name: Text {
     given = members(rows, columns, by, name)
-    by_name.has(name) == (given.size > 0) and (by_name.get(name) else menu).have_added(menu, given)
+    by_name.has(name) == (given.size > 0)
+      and (by_name.get(name)?.standing else menu).have_added(menu, given)
   }
 }
 
 // `menu` has the header and no cards.
-fn split(text: Str, columns: Columns, by: Size, menu: Cards) -> Map<Text, Cards> {
+fn split(text: Str, columns: Columns, by: Size, menu: Cards, replaced: [Bool]?) -> Map<Text, Part> {
   proved require csv_rows(text).size > 0
   claim if succeeds { are_split(result, csv_rows(text)[1..], columns, by, menu) }
 
-  var reader = csv.reader(text, ','), by_name = Map<Text, Cards>(), card = List<Int>()
+  var reader = csv.reader(text, ','), by_name = Map<Text, Part>(), card = List<Int>(), rows_read = 0
   _ = reader.next()
   spec header = reader.row
   spec var done: List<Cells> = []
@@ -108,10 +113,17 @@ fn split(text: Str, columns: Columns, by: Size, menu: Cards) -> Map<Text, Cards>
     (row, line) = (columns.clean(reader.row), reader.line)
     proof one_more_row(done, reader.row, columns, by)
     spec done += [reader.row]
+    rows_read += 1
     if is_unused_row(row) { continue }
 
     name = unicode.trim(cell_at(reader.row, by))
-    _ = by_name.get_or_insert_by(name, () => copy menu).add_row(row, line, edit card)
+    edit part = by_name.get_or_insert_by(name, () => Part { standing: menu })
+    if replaced is some(marks) and marks[rows_read - 1] {
+      part.replaced += 1
+    } else {
+      _ = part.standing.add_row(row, line, edit card)
+    }
+
     if by_name.size > max_groups {
       fail InvalidLine { line, problem: :too_many_groups(max_groups) }
     }

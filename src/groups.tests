@@ -1,8 +1,10 @@
 import ./columns { Choices }
+import ./latest { find_replaced }
 
-fn groups_in(text: Str) -> List<Group> {
-  chosen = Columns.of_file(text, Choices { by: "Town", blanks: ["n/a"] })
-  read(text, chosen, Cards.parse(text, columns: chosen))
+fn groups_in(text: Str, times: Text? = none) -> List<Group> {
+  chosen = Columns.of_file(text, Choices { by: "Town", latest: times, blanks: ["n/a"] })
+  replaced = find_replaced(text, chosen, 100)
+  read(text, chosen, Cards.parse(text, 100, chosen, replaced), replaced)
 }
 
 test "a group has its own cards' counts and ranks" {
@@ -29,6 +31,25 @@ test "there are at most 100 groups, counting the blank one and those with no com
   expect groups_in(text).size == 100
   expect groups_in(text + each(",Ely,1,2", ",,1,2", "Ann,Ely")) fails InvalidLine {
     line: 104,
+    problem: :too_many_groups(100),
+  }
+}
+
+test "a replaced card is counted in the group that it names, and adds nothing to it" {
+  text = "who,Town,A,B,Sent\n,Wye\nAnn,Ely,1,2\nBo,,1,2\nCy,Ely,2,1\nAnn,Rye,1,1,2027-01-04 10:00\n"
+    + "Bo,Rye,1,1,2027-01-04 10:00\nCy,Rye,1,,2027-01-04 10:00\n"
+  expect groups_in(text, "Sent").map(group => (group.name, group.counts, group.ledger.totals)) == [
+    ("Ely", Counts { used: 1, excluded: 0, replaced: 1 }, [2, 4]),
+    ("Rye", Counts { used: 2, excluded: 1, replaced: 0 }, [6, 6]),
+    ("", Counts { used: 0, excluded: 0, replaced: 1 }, [0, 0]),
+  ]
+}
+
+test "a group whose cards were all replaced counts toward the limit" {
+  moves = List.filled_by(101, at => "Ann,t{at},1,2,{2000 + at}-01-04 10:00\n")
+  expect groups_in("who,Town,A,B,Sent\n" + moves[..100].join(""), "Sent").size == 100
+  expect groups_in("who,Town,A,B,Sent\n" + moves.join(""), "Sent") fails InvalidLine {
+    line: 102,
     problem: :too_many_groups(100),
   }
 }

@@ -32,9 +32,7 @@ data Options {
   blanks: List<Blank> = [],  // what a dish's cell may say in place of being blank, such as n/a
   by: Text? = none,  // a column that sorts the cards into groups, which get a report each
   latest: Text? = none,  // a column of times, so that only each customer's latest card counts
-}
-  where not (ranks and by is not none), "--ranks can't be used with --by",
-    latest is none or by is none, "--latest can't be used with --by yet"
+} where not (ranks and by is not none), "--ranks can't be used with --by"
 
 Options is cli.Cli {
   file as "FILE",

@@ -1039,3 +1039,42 @@ test "a tie for a customer's latest time refuses the file" with scenarios {
     )
   })
 }
+
+test "cards are replaced across the whole file, and then sorted into groups" with scenarios {
+  sections = """
+
+    == Region: North ==
+    Cards: 8 used, 1 excluded as incomplete, 2 excluded as replaced
+    Chance threshold: 0.025, judged by 9,999 reshuffles with seed 1
+
+    Dish    Mean rank  Rank total  Lead over next  Chance
+    Salmon       1.00           8               9  0.0183
+    Dal          2.13          17               6  0.0768
+    Pie          2.88          23
+
+    Clear favorite: Salmon
+    Too close to call: Dal, Pie
+
+    == Region: South ==
+    Cards: 4 used, 1 excluded as incomplete, 0 excluded as replaced
+    Chance threshold: 0.025, judged by 9,999 reshuffles with seed 1
+
+    Dish    Mean rank  Rank total  Lead over next  Chance
+    Salmon       1.00           4             4.5  0.1531
+    Dal          2.13         8.5               3  0.1812
+    Pie          2.88        11.5
+
+    No clear favorite
+    Too close to call: Salmon, Dal, Pie
+
+    == Region: West ==
+    Cards: 0 used, 0 excluded as incomplete, 1 excluded as replaced
+    No complete cards
+
+    """
+  expect_report(
+    "{resent_columns} --latest Time --by Region",
+    resent.utf8_lossy(),
+    resent_report + sections,
+  )
+}

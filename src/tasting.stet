@@ -193,7 +193,7 @@ fn Tasting.read_whole(file: [u8], purpose: Purpose, choices: Choices) -> Tasting
     counts: Counts.of(whole, replaced.map(marks => marks.count(mark => mark))),
     cards: whole.cards,
     ledger: ledger_for(whole, purpose),
-    groups: groups.read(text, chosen, whole.others),
+    groups: groups.read(text, chosen, whole.others, replaced),
     source: :whole(whole),
   }
 }
