@@ -1078,3 +1078,112 @@ test "cards are replaced across the whole file, and then sorted into groups" wit
     resent_report + sections,
   )
 }
+
+// A row of a survey that some people fill in again. `minute` is below 0 if the time is blank.
+data Sent { name: Text, town: Text, minute: Int, scores: List<Text> }
+
+const sent_towns: List<Text> = ["Ely", "Rye", ""]
+
+fn any_sent(row_count: Int, seed: Int) -> List<Sent> {
+  var luck = random.new(seed), rows = List<Sent>()
+  for _ in 0..row_count {
+    rows.push(Sent {
+      name: ["Ann", "ann", "Bo", "Cy", "Di", "Ed", ""][luck.below(7)],
+      town: sent_towns[luck.below(3)],
+      minute: luck.below(23) - 3,
+      scores: List.filled_by(3, _ => copy ["1", "2", "3", "2.5", "1", "2", ""][luck.below(7)]),
+    })
+  }
+
+  rows
+}
+
+// A time can be written in several ways, whose text doesn't sort as the times do.
+fn sent_csv(rows: [Sent]) -> Text {
+  var text = "who,A,Sent,B,C,Town\n"
+  for at, row in rows {
+    time = "2027-01-04{[" ", "T"][at % 2]}10:{row.minute.zero_pad(2)}{["", ":00", " "][at % 3]}"
+    cells: List<Text> = [row.name, row.scores[0], if row.minute < 0 { "" } else { time }]
+    text.add("{(cells + row.scores[1..]).join(",")},{row.town}\n")
+  }
+
+  text
+}
+
+fn Sent.is_complete(self) -> Bool { not @scores.has("") }
+
+fn Sent.is_replaced(self, all: [Sent]) -> Bool {
+  @is_complete() and @name != "" and all.any(other => {
+    other.is_complete() and other.name == @name and other.minute >= 0 and other.minute > @minute
+  })
+}
+
+// Runs without --latest on what's left of these rows, and then writes in how many were deleted.
+fn run_by_hand(options: Str, rows: [Sent], all: [Sent]) -> CommandResult {
+  left = rows.filter(row => not row.is_replaced(all))
+  ran = run_command("{options} --dish A --dish B --dish C", input: sent_csv(left))
+  counts = "incomplete, {rows.size - left.size} excluded as replaced\n"
+  CommandResult {
+    ..ran,
+    stdout: ran.stdout.replace("incomplete\n", counts),
+    stderr: ran.stderr.replace("incomplete\n", counts),
+  }
+}
+
+fn run_latest(options: Str, rows: [Sent]) -> CommandResult {
+  run_command("{options} --dish A --dish B --dish C --latest Sent", input: sent_csv(rows))
+}
+
+test "--latest gives what deleting the replaced cards by hand gives" (size: u8, seed: Int)
+    with scenarios {
+  rows = any_sent(size % 24, seed)
+  with_tool(() => {
+    for options in ["--ranks", "--threshold 0.3 --shuffles 39"] {
+      (ran, expected) = (run_latest(options, rows), run_by_hand(options, rows, rows))
+
+      // Deleting rows changes the lines that an error gives.
+      if expected.stderr.contains("already has a card") {
+        expect ran.exit_code == 1 and ran.stdout == "" and ran.stderr.contains("neither is later")
+      } else {
+        expect ran == expected
+      }
+    }
+  })
+}
+
+test "with --latest, a group's report is what its remaining cards give alone" (size: u8, seed: Int)
+    with scenarios {
+  rows = any_sent(size % 24, seed).filter(row => row.name != "" or row.scores != ["", "", ""])
+  members = sent_towns.map(town => rows.filter(row => row.town == town))
+  judged = members.count(cards => cards.any(row => row.is_complete() and not row.is_replaced(rows)))
+  with_tool(() => {
+    var expected = run_latest("--threshold 0.5 --shuffles 39", rows)
+    for at, cards in members {
+      if cards.is_empty() or expected.exit_code != 0 { continue }
+      share = ["0.5", "0.25", "0.16"][judged - 1]
+      alone = run_by_hand("--threshold {share} --shuffles 39", cards, rows)
+      title: Text = if sent_towns[at] == "" { "Town left blank" } else { "Town: {sent_towns[at]}" }
+      expected.stdout.add("\n== {title} ==\n")
+      expected.stdout.add(match alone.stderr.strip_prefix("tasting: there are no complete cards") {
+        some(counts) => "Cards{counts}No complete cards\n"
+        none => alone.stdout
+      })
+    }
+
+    expect run_latest("--by Town --threshold 0.5 --shuffles 39", rows) == expected
+  })
+}
+
+test "with --latest, neither the rows' order nor an incomplete card sways the result" (
+  size: u8,
+  seed: Int,
+) with scenarios {
+  rows = any_sent(size % 24, seed)
+  var luck = random.new(seed), changed = rows.filter(row => row.is_complete())
+  luck.shuffle(edit changed)
+  with_tool(() => {
+    (before, after) = (run_latest("--shuffles 39", rows), run_latest("--shuffles 39", changed))
+    expect before.exit_code == after.exit_code
+    expect before.stdout.cut('\n').1 == after.stdout.cut('\n').1
+  })
+}

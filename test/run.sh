@@ -156,3 +156,24 @@ make_cards 300 100
 awk '{ print $0 "," (NR == 1 ? "Town" : int((NR - 2) / 3)) }' cards.csv |
   "$PROGRAM" --by Town --threshold 0.5 --shuffles 199 > out
 [ "$(grep -c '^Chance threshold: 0.005,' out)" = 100 ]
+
+# A million cards, of which 400,000 are second tries. Half of those are dated before the first.
+make_cards 1000000 4
+awk -F, -v OFS=, 'NR == 1 { print $0, "Sent", "Region"; next } {
+  card = NR - 1
+  $1 = "c" (card - 1) % 600000
+  day = card <= 600000 ? "05" : card <= 800000 ? "06" : "04"
+  print $0, "2027-01-" day " 10:00", "r" card % 7
+}' cards.csv > resent.csv
+
+# They give what deleting the replaced ones by hand gives.
+awk -F, 'NR == FNR { if ($5 != "" && $6 > latest[$1]) latest[$1] = $6; next }
+  $5 == "" || $6 == latest[$1]' resent.csv resent.csv > kept.csv
+set -- --shuffles 250 --dish d1 --dish d2 --dish d3 --dish d4
+"$PROGRAM" --ranks "$@" kept.csv > expected 2> err
+"$PROGRAM" --ranks --latest Sent "$@" resent.csv 2> out | cmp expected -
+expect_line 'Cards: 594,000 used, 10,000 excluded as incomplete, 396,000 excluded as replaced'
+"$PROGRAM" --by Region "$@" kept.csv > expected
+"$PROGRAM" --by Region --latest Sent "$@" resent.csv > out
+sed 's/, [0-9,]* excluded as replaced$//' out | cmp expected -
+[ "$(tr -d , < out | awk '/^Cards:/ && NR > 1 { sum += $8 } END { print sum }')" = 396000 ]
