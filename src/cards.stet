@@ -5,6 +5,7 @@ part proofs/cards
 import csv
 import unicode
 import ./columns { Columns, cleaned, cleaned_header }
+import ./latest { marks_replaced, standing }
 import ./ranks { DishCount, max_dishes, nth_card }
 
 // Scores are exact, so that two of them tie only if they're really equal.
@@ -84,11 +85,11 @@ pub spec fn cards_on(rows: [Cells]) -> [Card] {
   rows.filter(row => is_card(row)).map(row => card_on(row))
 }
 
-spec fn is_card(row: [List<u8>]) -> Bool {
+pub spec fn is_card(row: [List<u8>]) -> Bool {
   any cell in row { trimmed(cell).size > 0 }
 }
 
-spec fn card_on(row: [List<u8>]) -> Card {
+pub spec fn card_on(row: [List<u8>]) -> Card {
   if row.size == 0 { return Card { name: [], scores: [] } }
   Card { name: trimmed(row[0]), scores: scores_in(row[1..]) }
 }
@@ -151,11 +152,12 @@ pub fn Cards.dish_count(self) -> DishCount { @dishes.size }
 // The same dishes, with no cards.
 pub fn Cards.menu(self) -> Cards { Cards { dishes: @dishes } }
 
-// A file's rows, with only the chosen columns.
+// A file's rows, with only the chosen columns, and without the cards that are replaced.
 pub spec fn cleaned_rows(text: [u8], columns: Columns?) -> [Cells] {
   rows = csv_rows(text)
   header = rows.first() else return []
-  [cleaned_header(header, columns)] + rows[1..].map(row => cleaned(row, columns))
+  [cleaned_header(header, columns)]
+    + standing(rows[1..], rows[1..], columns).map(row => cleaned(row, columns))
 }
 
 // With no `columns`, the rows are read as they are. `replaced` says of each row after the header
@@ -167,6 +169,7 @@ pub fn Cards.parse(
   replaced: [Bool]? = none,
 ) -> Cards {
   spec rows = cleaned_rows(text, columns)
+  proved require csv_rows(text).size == 0 or marks_replaced(replaced, csv_rows(text)[1..], columns)
   claim if succeeds { result.dishes.size <= dish_limit }
   claim if succeeds {
     is_csv(text) and rows.size > 0 and is_menu(result.dishes, rows[0])
@@ -184,15 +187,18 @@ pub fn Cards.parse(
   if not reader.next() { fail InvalidLine { line: 1, problem: :too_few_dishes } }
   var cards = Cards { dishes: parse_menu(reader.row, columns, reader.line, dish_limit) }
   var card = List<Int>(), first_lines = Map<Text, Int>(), rows_read = 0
-  spec (menu, header) = (cards, reader.row)
+  spec (menu, header, all) = (cards, reader.row, csv_rows(text)[1..])
   spec var read: List<Cells> = [], done: List<Cells> = []
   while reader.next() {
     invariant is_reading(reader, text, [header] + read)
-    invariant done == read.map(row => cleaned(row, columns))
+    invariant rows_read == read.size
+      and done == standing(read, all, columns).map(row => cleaned(row, columns))
     invariant cards.have_added(menu, cards_on(done)) and fit_the_menu(done, menu.dishes.size)
     invariant every name in cards.customers { name.size == 0 or first_lines.has(name) }
     invariant are_from_different_customers(cards.kept())
 
+    prove all[rows_read] == reader.row
+    spec read += [reader.row]
     rows_read += 1
     if replaced is some(marks) and marks[rows_read - 1] { continue }
 
@@ -200,7 +206,6 @@ pub fn Cards.parse(
     row: [Text] = if columns is some(chosen) { chosen.clean(reader.row) } else { reader.row }
     is_complete = cards.add_row(row, line, edit card)
     proof cards_on_one_more(done, row)
-    spec read += [reader.row]
     spec done += [row]
     if not is_complete { continue }
 

@@ -139,6 +139,12 @@ fn Columns.find(header: [Text], choices: Choices) -> Columns {
       and at != latest
       and (choices.dishes.is_empty() or named.has(at))
   )
+
+  // Without this step, the search for the proof is long.
+  prove every name in choices.dishes {
+    any column in dishes { is_only_match(header, name, column) }
+  }
+
   blanks = choices.blanks.map(blank => copy unicode.trim(blank))
   Columns { customer, by, latest, dishes, width: header.size, blanks }
 }

@@ -15,7 +15,7 @@ import ./columns { Choices, Columns }
 import ./fingerprints { Fingerprints, times_in }
 import ./groups { Group, are_groups_of }
 import ./input { Input, piece_rows }
-import ./latest
+import ./latest { are_sound, counts_replaced }
 import ./ledger { Ledger }
 import ./piece { Piece, Unreadable, next_line, ranked, times_named }
 import ./ranks { DishCount }
@@ -32,7 +32,7 @@ pub spec fn Counts.are_of(self, cards: [Card], dish_count: Int) -> Bool {
 }
 
 pub fn Counts.of(part: Piece, replaced: Size? = none) -> Counts {
-  claim result.are_of(part.cards, part.others.dishes.size)
+  claim result.are_of(part.cards, part.others.dishes.size) and result.replaced == replaced
 
   Counts { used: part.used(), excluded: part.excluded(), replaced }
 }
@@ -111,6 +111,8 @@ spec fn is_cleaned_file(file: [u8], choices: Choices, columns: Columns, tasting:
     and is_menu(tasting.dishes, cleaned[0])
     and fit_the_menu(cleaned[1..], tasting.dishes.size)
     and tasting.cards == cards_on(cleaned[1..])
+    and are_sound(table[1..], columns)
+    and counts_replaced(tasting.counts.replaced, table[1..], table[1..], columns)
     and if columns.by is some(by) {
       are_groups_of(tasting.groups, table[1..], columns, by)
     } else {
@@ -184,6 +186,12 @@ fn Tasting.read_whole(file: [u8], purpose: Purpose, choices: Choices) -> Tasting
   text = file.utf8() else fail NotUtf8 {}
   chosen = Columns.of_file(text, choices)
   replaced = latest.find_replaced(text, chosen, purpose.dish_limit)
+  prove if replaced is some(marks) {
+    counts_replaced(marks.count(mark => mark), csv_rows(text)[1..], csv_rows(text)[1..], chosen)
+  } by {
+    if replaced is some(marks) { latest.marks_are_counted(marks, csv_rows(text)[1..], chosen) }
+  }
+
   whole = Piece.of_cards(
     Cards.parse(text, purpose.dish_limit, chosen, replaced),
     proof_only(cards_on(cleaned_rows(text, chosen)[1..])),
