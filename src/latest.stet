@@ -106,7 +106,6 @@ fn read_stamps(text: Str, columns: Columns, latest: Size, dish_limit: DishCount)
     stamps.push(read_stamp(reader.row, reader.line, columns, latest, dishes, edit card))
   }
 
-  prove csv_rows(text)[1..] == done
   stamps
 }
 

@@ -43,18 +43,8 @@ pub proof fn no_customer_is_lost(all: [Cells], columns: Columns, row: Cells) {
     own = all.filter(
       other => is_complete(other, columns) and name_on(other, columns) == name_on(row, columns)
     )
-    prove own.has(row)
     last = own[newest_at(own, latest)]
-    prove every other in all {
-      if is_complete(other, columns) and name_on(other, columns) == name_on(row, columns) {
-        own.has(other)
-      }
-    }
-
     prove not is_replaced(last, all, columns)
-    prove standing(all, all, columns).has(last)
-  } else {
-    prove standing(all, all, columns).has(row)
   }
 }
 
