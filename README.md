@@ -24,7 +24,7 @@ Turns each customer's dish scores into ranks, so that generous and harsh raters 
 
 The input is CSV, from a file or standard input. Unless you choose otherwise, its first column names the customer, and each other column is a dish. Higher scores are better, on any scale. A card with a blank or missing score is excluded and counted. A report takes at most 100 dishes, and `--ranks` 32,767.
 
-Names are compared exactly, so "José" and "josé" are two customers, and two complete cards under one name refuse the file.
+Names are compared exactly, so "José" and "josé" are two customers, and two complete cards under one name refuse the file, unless `--latest` can tell which is later.
 
 **Check that the file is whole.** Three kinds of damage can't be told from a sound file, and are accepted:
 - A file that's cut off in its last score, so that 10 reads as 1.
@@ -41,6 +41,7 @@ Names are compared exactly, so "José" and "josé" are two customers, and two co
 | `--dish COLUMN` | All the others | A dish's column. Give it once for each dish, and any other column is ignored |
 | `--blank TEXT` | | Makes a dish's cell that says TEXT count as blank. It may be repeated, and can't be a score |
 | `--by COLUMN` | | Sorts the cards into at most 100 groups, and adds a report on each. It can't be used with `--ranks` |
+| `--latest COLUMN` | | The column of times. Only each customer's latest complete card is used |
 
 It exits with 0 whether or not there's a favorite, 1 for cards that can't be used, 2 for a bad option or column, or a file that can't be read or that changes during the run, and 3 if output was lost.
 
@@ -96,6 +97,33 @@ With `--by`, the report on all cards comes first, at your full threshold. The gr
 
 **A favorite in one group but not in another doesn't show that their tastes differ.** Each group is judged by itself, and no two are compared. Above, every used card in both regions puts Salmon first, and the South just has too few cards for that to be clear.
 
+## Counting only a customer's latest card
+If some customers filled in the survey again, name the column that says when each card was sent. A customer's latest complete card stands, and replaces their other complete ones.
+
+    $ grep -e Time -e eve@ resent.csv
+    Time,Email,Region,Dal,Salmon,Pie,Notes
+    2027-01-05 08:00,eve@example.org,South,5,8,5,second try
+    2027-01-04 10:04,eve@example.org,North,8,1,9,
+    $ tmp/tasting --customer Email --dish Dal --dish Salmon --dish Pie \
+        --blank n/a --latest Time resent.csv
+    Cards: 12 used, 2 excluded as incomplete, 3 excluded as replaced
+    Chance threshold: 0.05, judged by 9,999 reshuffles with seed 1
+
+    Dish    Mean rank  Rank total  Lead over next  Chance
+    Salmon       1.00          12            13.5  0.0014
+    Dal          2.13        25.5               9  0.0162
+    Pie          2.88        34.5
+
+    Clear favorite: Salmon
+
+**Write a time as `2027-01-04 10:05` or `2027-01-04 10:05:30`,** on a 24-hour clock, with a space or a `T` in the middle. Missing seconds are 00, and a blank time is earlier than any other. Anything else on a card, or a date or a time that doesn't exist, ends the run with 1 and an error that gives the line. A time has no zone, so export them all in one, best of all one whose clocks are never put back.
+
+- An incomplete card is counted as incomplete, and replaces nothing, even if it's the latest.
+- Cards with no name never replace each other.
+- If two of a customer's complete cards tie for the latest time, the file is refused, and the error gives both lines.
+- `--ranks` lists the used cards in the file's order.
+- With `--by`, cards are replaced first, across the whole file. Each group counts the replaced cards that name it, and one with no card left is treated as one with no complete card.
+
 ## Reading the report
 - Rank 1 is best, and tied dishes share their average rank.
 - **Lead over next** is the plain gap between two rank totals.
@@ -107,7 +135,7 @@ With `--by`, the report on all cards comes first, at your full threshold. The gr
 ## How it works
 A large file is read once for its checksums, and then in pieces, on all cores. A vector scanner takes the cards whose scores are whole numbers below 100, and a CSV reader takes the rest. Names are compared by their fingerprints. If a piece has a mistake or two fingerprints match, the CSV reader goes through the whole file in order, and it decides whether to refuse it.
 
-With `--customer`, `--dish`, `--blank` or `--by`, the CSV reader always goes through the whole file, and each row is first cleaned down to its customer and dishes. `--by` then goes through the same text again, to sort the cards into groups.
+With `--customer`, `--dish`, `--blank`, `--by` or `--latest`, the CSV reader always goes through the whole file, and each row is first cleaned down to its customer and dishes. `--by` then goes through the same text again, to sort the cards into groups. `--latest` goes through it before either, to check every card and mark the rows that they should pass over.
 
 A sorting network sorts many cards at once, one in each vector lane: 32 from the scanner, or eight of the others. Two sweeps turn the sorted scores into doubled ranks, and the same network sorts those back into menu order.
 
@@ -123,18 +151,19 @@ These times are for cards of eight dishes, on four cores with AVX-512. With AVX2
 | 2,000,000 | | 1.1 s | 19 MB |
 | 2,000,000 | `--ranks` | 0.07 s | 18 MB |
 
-Input from a pipe is also kept in memory. A file that has to be read in order takes about a second and 440 MB for 2,000,000 cards. That includes a valid one, if a quoted name has a line break just where a piece ends. An export of 1,000,000 cards in a dozen groups takes about 4 s and 350 MB. With more than eight dishes the reshuffles are far slower, and `--by` doubles them: that export takes about 28 s with twelve dishes.
+Input from a pipe is also kept in memory. A file that has to be read in order takes about a second and 440 MB for 2,000,000 cards. That includes a valid one, if a quoted name has a line break just where a piece ends. An export of 1,000,000 cards in a dozen groups takes about 4 s and 350 MB, and `--latest` adds about a second. With more than eight dishes the reshuffles are far slower, and `--by` doubles them: that export takes about 28 s with twelve dishes.
 
 ## What's proved
 These hold for every run that finishes, as long as nothing changes the file while it's read. Noticing such a change is only tested. Each says where its proof stops.
 
-- **Every card is counted once.** Each byte after the header is in exactly one piece, and is taken by exactly one of the two readers. A card with a score for every dish is kept whole, and any other is counted as excluded and adds nothing. The counts that are printed are those counts.
+- **Every card is counted once.** Each byte after the header is in exactly one piece, and is taken by exactly one of the two readers. A card with a score for every dish is kept whole, unless it's replaced, and any other is counted as excluded and adds nothing. The counts that are printed are those counts.
   - A simple row's card is defined byte by byte in src/rows.stet, and other rows' cards by the csv library. That the two agree on a simple row, and that cutting well-formed CSV between rows changes none of them, are only tested.
   - Trimming a cell and reading a decimal score exactly are only tested. For a pipe or a small file, the proof starts from the bytes that were read.
-- **An export's cards are those that cleaning it by hand leaves.** The columns that are used are the ones that were named, with the dishes in the file's order. The menu and the cards come from just those cells, with the `--blank` ones emptied. Passing the options to the reader, and the lines that errors give, are only tested.
-- **Every card is in exactly one group.** Each name that a card gives has one group, whose counts, totals, scatters and piles come from just the cards that give it. Each group that has a complete card is judged by its own totals and scatters. The groups' order, their limit of 100 and writing their reports are only tested.
+- **An export's cards are those that cleaning it by hand leaves.** The columns that are used are the ones that were named, with the dishes in the file's order. The menu and the cards come from just those cells, with the `--blank` ones emptied and the replaced cards deleted. Passing the options to the reader, and the lines that errors give, are only tested.
+- **A card is replaced exactly when it's complete, has a name, and a complete card with that name has a later time.** It's counted as replaced, and adds nothing else. Whoever sent a complete card still has one that's used, and neither the rows' order nor an incomplete card has a say in which. No file is accepted in which a card has a score or a time that can't be read, even a replaced card. Which texts are times, and which of two is later, are only tested.
+- **Every card is in exactly one group.** Each name that a card gives has one group, whose counts come from just the cards that give it, and whose totals, scatters and piles come from just those that are used. Each group that has a complete card is judged by its own totals and scatters. The groups' order, their limit of 100 and writing their reports are only tested.
 - **The groups' shares never add up to more than the threshold.** Each is the threshold divided by the number of groups that are judged, rounded down to two significant digits. No report is printed if there are too few reshuffles for it.
-- **No name counts twice.** No file is accepted in which two complete cards have exactly the same name, whichever reader takes each card and whichever pieces they're in. "Ann" and "ann" are two customers, and so are two cards with no name.
+- **No name counts twice.** No file is accepted in which two cards that would be used have exactly the same name, whichever reader takes each card and whichever pieces they're in. "Ann" and "ann" are two customers, and so are two cards with no name.
 - **Ranks follow their definition.** The networks sort every list of any size, and both kinds of vector code give each dish the rank that its score earns. So raising all of a card's scores equally changes nothing, a higher score ranks better, and every card's ranks have the same total, whatever its ties. Writing them out for `--ranks` is only tested.
 - **Totals, scatters and piles are exact.** A dish's total is the sum of its own ranks on the used cards of all the pieces. A pair's scatter comes from each of those cards once, and from no excluded card. The deck that's reshuffled has each used card's ranks once.
 - **A reshuffle keeps each card's ranks on that card.** Its totals are those of putting each card's ranks in some order, whether it's dealt or made by tables, and its 8-bit and 16-bit sums never wrap. The tables themselves are checked for every outcome as the program is built. That every order is equally likely is only tested.
@@ -151,6 +180,7 @@ The proofs take it from Stet that work which is spread over the cores, and merge
 - A run whose file is rewritten, at any of its steps, answers for one version of it or stops.
 - The scanner, the pieces and the rows of `--ranks` match plain versions that use only the CSV reader and writer, on generated and damaged files, and on every score of one or two digits.
 - Generated exports, and one of a million cards, print the same ranks and reports as cleaning and splitting them by hand. With random scores, a dozen groups together keep to the threshold.
+- With `--latest`, generated files, and one of a million cards, print the same ranks, reports and groups as deleting the replaced cards by hand.
 - Reshuffles match a plain version, and a seed gives the report that was recorded for it. The reshuffles' orders are evenly spread. Chances are near the exact ones on small tastings, and random scores raise false alarms at about the threshold's rate.
 - On menus of up to 40 dishes, a narrow lead that 30 people all agree on is clear, and a love-it-or-hate-it split that a coin often gives isn't.
 - The report's chances, favorites and groups match a plain version, and agree with each other. Sorting the rows or columns doesn't change it, and nor does the number of cores.
