@@ -154,26 +154,34 @@ These times are for cards of eight dishes, on four cores with AVX-512. With AVX2
 Input from a pipe is also kept in memory. A file that has to be read in order takes about a second and 440 MB for 2,000,000 cards. That includes a valid one, if a quoted name has a line break just where a piece ends. An export of 1,000,000 cards in a dozen groups takes about 4 s and 350 MB, and `--latest` adds about a second. With more than eight dishes the reshuffles are far slower, and `--by` doubles them: that export takes about 28 s with twelve dishes.
 
 ## What's proved
-These hold for every run that finishes, as long as nothing changes the file while it's read. Noticing such a change is only tested. Each says where its proof stops.
+These hold for every run that finishes, as long as nothing changes the file while it's read. The proofs stop short of three jobs, which are only tested:
+- **Reading.** That's taking in the options and a pipe's or a small file's bytes, trimming spaces, turning a cell into a score or a time, and noticing that the file has changed.
+- **Agreeing with one plain CSV reader.** The proofs cover the scanner and the CSV reader, piece by piece. They don't show that reading the whole file as one CSV text gives the same cards.
+- **Printing.** That's the tables and their mean ranks, the names on the "Clear favorite" and "Too close to call" lines, each group's report, the errors, and which rows `--ranks` prints and what they say. Of the output, only the first "Cards:" line and the digits of a chance are proved.
 
-- **Every card is counted once.** Each byte after the header is in exactly one piece, and is taken by exactly one of the two readers. A card with a score for every dish is kept whole, unless it's replaced, and any other is counted as excluded and adds nothing. The counts that are printed are those counts.
-  - A simple row's card is defined byte by byte in src/rows.stet, and other rows' cards by the csv library. That the two agree on a simple row, and that cutting well-formed CSV between rows changes none of them, are only tested.
-  - Trimming a cell and reading a decimal score exactly are only tested. For a pipe or a small file, the proof starts from the bytes that were read.
-- **An export's cards are those that cleaning it by hand leaves.** The columns that are used are the ones that were named, with the dishes in the file's order. The menu and the cards come from just those cells, with the `--blank` ones emptied and the replaced cards deleted. Passing the options to the reader, and the lines that errors give, are only tested.
-- **A card is replaced exactly when it's complete, has a name, and a complete card with that name has a later time.** It's counted as replaced, and adds nothing else. Whoever sent a complete card still has one that's used, and neither the rows' order nor an incomplete card has a say in which. No file is accepted in which a card has a score or a time that can't be read, even a replaced card. Which texts are times, and which of two is later, are only tested.
-- **Every card is in exactly one group.** Each name that a card gives has one group, whose counts come from just the cards that give it, and whose totals, scatters and piles come from just those that are used. Each group that has a complete card is judged by its own totals and scatters. The groups' order, their limit of 100 and writing their reports are only tested.
-- **The groups' shares never add up to more than the threshold.** Each is the threshold divided by the number of groups that are judged, rounded down to two significant digits. No report is printed if there are too few reshuffles for it.
-- **No name counts twice.** No file is accepted in which two cards that would be used have exactly the same name, whichever reader takes each card and whichever pieces they're in. "Ann" and "ann" are two customers, and so are two cards with no name.
-- **Ranks follow their definition.** The networks sort every list of any size, and both kinds of vector code give each dish the rank that its score earns. So raising all of a card's scores equally changes nothing, a higher score ranks better, and every card's ranks have the same total, whatever its ties. Writing them out for `--ranks` is only tested.
-- **Totals, scatters and piles are exact.** A dish's total is the sum of its own ranks on the used cards of all the pieces. A pair's scatter comes from each of those cards once, and from no excluded card. The deck that's reshuffled has each used card's ranks once.
-- **A reshuffle keeps each card's ranks on that card.** Its totals are those of putting each card's ranks in some order, whether it's dealt or made by tables, and its 8-bit and 16-bit sums never wrap. The tables themselves are checked for every outcome as the program is built. That every order is equally likely is only tested.
-- **There are as many reshuffles as were asked for.** Each is counted once, by the gap between its best and its worst total. That they don't just repeat each other is only tested.
+### The cards
+- **Every card is counted once,** as used, incomplete or replaced. Only the used cards add to the result.
+- **No name counts twice.** No file is accepted in which two cards that would be used have exactly the same name. "Ann" and "ann" are two customers, and so are two cards with no name.
+- **An export gives the cards that cleaning it by hand would.** Only the chosen columns are used, with the dishes in the file's order, the `--blank` cells emptied and the replaced cards deleted.
+- **With `--latest`, a card is replaced exactly when it's complete, has a name, and a complete card with that name has a later time.** So whoever sent a complete card still has one that's used, and neither the rows' order nor an incomplete card changes which. A score or a time that can't be read refuses the file, even on a replaced card. That times are put in the right order is only tested.
+
+### The ranks
+- **Each dish gets the rank that its score earns,** on a menu of any size. So a higher score ranks better, raising all of a card's scores equally changes nothing, and every card's ranks have the same total, whatever its ties.
+- **Totals and scatters are exact.** A dish's total, and a pair's scatter, come from each used card once and from no other card.
+
+### The chances and the verdict
+- **A reshuffle deals each used card once, and keeps its ranks on that card.** The tables that speed this up are checked for every outcome as the program is built. That every order is equally likely is only tested.
+- **There are as many reshuffles as you asked for.** That they don't just repeat each other is only tested.
 - **Each pair's chance goes by its own gap and its own scatter.** A reshuffle counts against a lead exactly when its widest gap is at least the scaled gap, with no rounding. That this makes a good judge of luck is only tested.
-- **A favorite's chance against every dish that isn't one passes the threshold.** If a leading group of at most half of the menu is clear of the rest, the smallest such group is always named, and a dish is never chosen over one that did as well or better.
-- **Two dishes share a group that's too close to call exactly when their pair's chance doesn't pass.** No group is a single dish, or a part of another. Which of the possible groups are chosen, and in what order, is only tested.
-- **A chance is written rounded up, and looks as if it passes exactly when it does.** Putting the totals, chances, favorites and groups in their places in the report is only tested.
+- **A chance is written rounded up, and looks as if it passes exactly when it does.**
+- **A favorite's chance against every dish that isn't one passes the threshold.** The favorites are the fewest leading dishes of which that's true, if they're at most half of the menu. A dish is never chosen over one whose rank total is as good or better.
+- **Two dishes are too close to call exactly when their chance doesn't pass.** They then share a line, and no line is a single dish or a part of another. Which of the possible lines are chosen, and in what order, is only tested.
 
-The proofs take it from Stet that work which is spread over the cores, and merged in order, gives a plain loop's result. `stet prove --list-claims` lists the claims.
+### With `--by`
+- **Every card is in exactly one group, the one that it names.** A group's counts come from just its own cards. If any of them is used, the group is judged by their totals and scatters. That its reshuffles are of those same cards is only tested, as are the groups' order and their limit of 100.
+- **The groups' shares never add up to more than the threshold.** Each is the threshold divided by the number of groups that are judged, rounded down to two significant digits. No group is judged with too few reshuffles for its share. The report on all cards isn't part of that sum, and has the full threshold to itself.
+
+The proofs trust Stet that work which is spread over the cores gives the same result as one loop. `stet prove --list-claims` lists the claims.
 
 ## What's only tested
 - That a valid file is accepted, that ordinary cards take the scanner, and what each refusal says.
