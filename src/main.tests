@@ -489,6 +489,32 @@ test "a narrow lead that 30 people all agree on is clear, whatever the other dis
   })
 }
 
+// Every card after the 30th ties the pair. A lead is hardest to see when just a few wins are wide,
+// and the other dishes may all tie or differ freely.
+test "a lead that 30 cards show and none opposes is clear, however uneven it is" (
+  dish_count: Menu,
+  seed: Int,
+) with scenarios {
+  var luck = random.new(seed)
+  (wide_count, levels) = (1 + luck.below(1 + luck.below(30)), 1 + luck.below(4).pow(3))
+  rows = List.filled_by(30 + luck.below(4).pow(2), at => {
+    between = 3 * luck.below(levels)
+    pair: List<Int> = if at < wide_count {
+      [between + 1 + luck.below(3 * levels), between - 1 - luck.below(3 * levels)]
+    } else {
+      [between + 2, between + if at < 30 { 1 } else { 2 }]
+    }
+
+    pair + List.filled_by(dish_count - 2, _ => 3 * luck.below(levels))
+  })
+
+  with_tool(() => {
+    expect not report_on(rows, seed)
+      .lines()
+      .any(line => line.contains("d0.") and line.contains("d1."))
+  })
+}
+
 // A coin's lead is as large as the square root of twice its tosses about one time in six.
 test "a lead that a coin often gives is never clear, however strongly people feel" (
   dish_count: Menu,

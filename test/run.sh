@@ -65,6 +65,22 @@ printf 'who,A,B\n,1,2\n,1,2\n,1,2\n,1,2\n,1,2\n' | "$PROGRAM" --shuffles 1000000
 awk '$1 == "B" { chance = $5 } END { exit !(0.0615 <= chance && chance <= 0.0636) }' out ||
   { cat out; exit 1; }
 
+# With the default options, a lead that 30 cards show and none opposes is clear, on every menu of up
+# to 40 dishes, whether one of its wins is as wide as the menu, or a few, or all.
+for dishes in $(seq 2 40); do
+  for wide in 1 3 30; do
+    awk -v dishes="$dishes" -v wide="$wide" 'BEGIN {
+      printf "customer,A,B"
+      for (dish = 3; dish <= dishes; dish++) printf ",d%d", dish
+      for (card = 1; card <= 30; card++) {
+        printf "\n,99,%d", card <= wide ? 0 : 98
+        for (dish = 3; dish <= dishes; dish++) printf ",%d", 1 + (card + dish) % dishes
+      }
+    }' | "$PROGRAM" > out
+    expect_line 'Clear favorite: A'
+  done
+done
+
 # A large tasting.
 make_cards 100000 8
 "$PROGRAM" cards.csv > out
