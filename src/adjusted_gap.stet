@@ -1,22 +1,24 @@
 // A pair's adjusted gap is the gap between its totals, times the square root of (the menu's scatter
 // / the pair's scatter). So a steady lead counts for more than one that swings from card to card.
 import big { Integer }
-import ./scatters { Scatters }
+import ./pair_sums { PairSums }
 
-// The menu's scatter is the mean of its pairs', which is `sum / pairs`.
+// The menu's scatter is the mean of its pairs', which is `sum / pairs`. Counting each pair both
+// ways round doesn't change that.
 pub data MenuScatter { sum: i128, pairs: Size }
 
-pub spec fn MenuScatter.is_of(self, all: Scatters) -> Bool {
-  @sum == all.rows.sum(row => row.sum()) and 2 * @pairs == all.rows.size * (all.rows.size - 1)
+pub spec fn MenuScatter.is_of(self, all: PairSums) -> Bool {
+  @sum == all.rows.sum(row => row.sum(sums => sums.scatter))
+    and @pairs == all.rows.size * (all.rows.size - 1)
 }
 
-pub fn MenuScatter.new(all: Scatters) -> MenuScatter {
+pub fn MenuScatter.new(all: PairSums) -> MenuScatter {
   claim result.is_of(all)
 
   var sum: i128 = 0, pairs = 0
   for row in all.rows {
-    for scatter in row { sum += scatter }
-    pairs += row.size
+    for sums in row { sum += sums.scatter }
+    pairs += row.size - 1
   }
 
   MenuScatter { sum, pairs }

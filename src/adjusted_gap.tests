@@ -1,8 +1,8 @@
 import ./ledger { Ledger }
 
 test "the menu's scatter is the mean of every pair's" {
-  expect MenuScatter(Ledger.of([2, 4, 6, 3, 6, 3], 3).scatters)
-    == MenuScatter { sum: 13 + 16 + 13, pairs: 3 }
+  expect MenuScatter(Ledger.of([2, 4, 6, 3, 6, 3], 3).pair_sums)
+    == MenuScatter { sum: 2 * (13 + 16 + 13), pairs: 2 * 3 }
 }
 
 test "a steady pair's gap grows, and a scattered pair's shrinks" {

@@ -4,28 +4,28 @@ part proofs/ledger
 
 import masks
 import ./network { SmallRow, is_rising, small_lanes }
+import ./pair_sums { PairSums }
 import ./ranks { DishCount, DoubledRank, cards_in, is_ranking }
-import ./scatters { Scatters }
 import ./small_ranks { card_in_lanes }
 
 // `totals` has each dish's total of doubled ranks. `piles` counts the cards by their sorted ranks.
 pub type Ledger {
   pub readonly totals: List<Int>,
-  pub readonly scatters: Scatters,
+  pub readonly pair_sums: PairSums,
   pub readonly piles: Map<List<DoubledRank>, Int> = Map(),
 }
   claim every card, _ in @piles { is_ranked_card(card, @totals.size) }
-  claim @scatters.rows.size == @totals.size
+  claim @pair_sums.rows.size == @totals.size
 
 pub spec fn is_ranked_card(card: [Int], dish_count: Int) -> Bool {
   card.size == dish_count and is_ranking(card)
 }
 
 // The ledger has these cards' ranks, and no others. Each dish has the total of its own ranks, each
-// pair has its own scatter, and each card is in the one pile that has its ranks.
+// pair has its own sums, and each card is in the one pile that has its ranks.
 pub spec fn Ledger.holds(self, cards: [List<Int>]) -> Bool {
   (every dish, total in @totals { total == total_for(dish, cards) })
-    and @scatters.are_of(cards)
+    and @pair_sums.are_of(cards)
     and every pile: List<DoubledRank> { @pile_size(pile) == count_like(pile, cards) }
 }
 
@@ -42,7 +42,7 @@ pub spec fn Ledger.pile_size(self, pile: List<DoubledRank>) -> Int { @piles.get(
 pub fn Ledger.new(dish_count: DishCount) -> Ledger {
   claim result.totals.size == dish_count and result.holds([])
 
-  Ledger { totals: List.filled(dish_count, 0), scatters: Scatters(dish_count) }
+  Ledger { totals: List.filled(dish_count, 0), pair_sums: PairSums(dish_count) }
 }
 
 // The ranks come one card after another.
@@ -68,7 +68,7 @@ pub fn Ledger.of(doubled_ranks: [DoubledRank], dish_count: DishCount) -> Ledger 
 pub spec fn Ledger.has_added(self, before: Ledger, cards: [List<Int>]) -> Bool {
   @totals.size == before.totals.size
     and (every dish, total in @totals { total == before.totals[dish] + total_for(dish, cards) })
-    and @scatters.have_added(before.scatters, cards)
+    and @pair_sums.have_added(before.pair_sums, cards)
     and every pile: List<DoubledRank> {
       @pile_size(pile) == before.pile_size(pile) + count_like(pile, cards)
     }
@@ -79,7 +79,7 @@ fn Ledger.add_card(edit self, card: [DoubledRank]) {
   claim @has_added(old self, [card])
 
   for dish, rank in card { @totals[dish] += rank }
-  @scatters.add_card(card)
+  @pair_sums.add_card(card)
   pile = card.sorted()
   proof ranks.any_order_is_a_ranking(card, pile)
   proof ranks.one_rising_order(pile, in_order(card))
@@ -106,7 +106,7 @@ pub simd fn Ledger.add_lanes(edit self, rows: [SmallRow], card_count: Size) {
     spec done = cards[..min(batch * small_lanes, card_count)]
 
     invariant every dish, total in @totals { total == (old @totals)[dish] + total_for(dish, done) }
-    invariant @scatters.have_added(old @scatters, done)
+    invariant @pair_sums.have_added(old @pair_sums, done)
     invariant are_counted(counts, done, @totals.size)
 
     first = batch * small_lanes
@@ -116,7 +116,7 @@ pub simd fn Ledger.add_lanes(edit self, rows: [SmallRow], card_count: Size) {
       cards[first + lane] == network.small_column(batch_rows, lane)
     }
 
-    @scatters.add_lanes(batch_rows, used_lanes)
+    @pair_sums.add_lanes(batch_rows, used_lanes)
     rank_sets = add_batch(edit @totals, batch_rows, used_lanes)
     for lane, rank_set in rank_sets[..used_lanes] {
       invariant are_counted(counts, cards[..first + lane], @totals.size)
@@ -180,7 +180,7 @@ fn Ledger.add_piles(edit self, counts: Map<u64, Int>) {
     is_ranked_card(ranks_below(rank_set, 64), @totals.size)
   }
 
-  claim @totals == old @totals and @scatters == old @scatters
+  claim @totals == old @totals and @pair_sums == old @pair_sums
   claim every pile: List<DoubledRank> {
     @pile_size(pile) == (old self).pile_size(pile) + counted_like(pile, counts.entry_list())
   }
@@ -226,7 +226,7 @@ pub fn Ledger.merge(edit self, other: Ledger) {
   claim @is_sum_of(old self, other)
 
   for dish, total in other.totals { @totals[dish] += total }
-  @scatters.merge(other.scatters)
+  @pair_sums.merge(other.pair_sums)
   for pile, count in other.piles { @piles.get_or_insert(pile, 0) += count }
 }
 
@@ -234,6 +234,6 @@ pub spec fn Ledger.is_sum_of(self, a: Ledger, b: Ledger) -> Bool {
   @totals.size == a.totals.size
     and @totals.size == b.totals.size
     and (every dish, total in @totals { total == a.totals[dish] + b.totals[dish] })
-    and @scatters.are_sum_of(a.scatters, b.scatters)
+    and @pair_sums.are_sum_of(a.pair_sums, b.pair_sums)
     and every pile: List<DoubledRank> { @pile_size(pile) == a.pile_size(pile) + b.pile_size(pile) }
 }

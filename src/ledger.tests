@@ -5,7 +5,17 @@ type LaneMenu = Int where 2 <= it <= 31
 test "each dish gets its own ranks" { expect Ledger.of([2, 4, 6, 3, 6, 3], 3).totals == [5, 10, 9] }
 
 test "each pair gets the squares of its own differences" {
-  expect Ledger.of([2, 4, 6, 3, 6, 3], 3).scatters.rows == [[], [4 + 9], [16 + 0, 4 + 9]]
+  rows = Ledger.of([2, 4, 6, 3, 6, 3], 3).pair_sums.rows
+  expect rows.map(row => row.map(sums => sums.scatter))
+    == [[0, 4 + 9, 16 + 0], [4 + 9, 0, 4 + 9], [16 + 0, 4 + 9, 0]]
+}
+
+test "in the steady sums, a win counts as one rank, and ties and losses stay as they are" {
+  rows = Ledger.of([2, 4, 6, 3, 6, 3], 3).pair_sums.rows
+  expect rows.map(row => row.map(sums => sums.steady_lead))
+    == [[0, 2 + 2, 2 + 0], [-2 - 3, 0, 2 - 3], [-4 + 0, -2 + 2, 0]]
+  expect rows.map(row => row.map(sums => sums.steady_scatter))
+    == [[0, 4 + 4, 4 + 0], [4 + 9, 0, 4 + 9], [16 + 0, 4 + 4, 0]]
 }
 
 test "cards in lanes, and ledgers that are merged, add up as the cards do one by one" (

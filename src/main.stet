@@ -92,14 +92,14 @@ fn print_ranks(tasting: Tasting) {
   io.print_error("Cards: {report.card_counts(tasting.counts)}")
 }
 
-// Each dish stands with its own total and scatters.
+// Each dish stands with its own total, and its own sums against the others.
 spec fn stands_on(decided: Verdict, dishes: [Text], ledger: Ledger) -> Bool {
   ledger.totals.size == dishes.size
     and is_permutation(
       decided.standings.map(standing => (standing.dish, Int(standing.column), Int(standing.total))),
       range_list(0, dishes.size).map(at => (dishes[at], at, ledger.totals[at])),
     )
-    and verdict.are_adjusted(decided.leads, decided.standings, ledger.scatters)
+    and verdict.are_adjusted(decided.leads, decided.standings, ledger.pair_sums)
 }
 
 fn judge(dishes: [Text], ledger: Ledger, threshold: Threshold, options: Options) -> Verdict {
@@ -120,7 +120,7 @@ fn judge(dishes: [Text], ledger: Ledger, threshold: Threshold, options: Options)
   })
 
   spreads = Spreads.measure(Deck(ledger), options.shuffles, options.seed)
-  Verdict(standings, ledger.scatters, spreads, threshold)
+  Verdict(standings, ledger.pair_sums, spreads, threshold)
 }
 
 fn print_report(tasting: Tasting, options: Options) {

@@ -75,10 +75,14 @@ test "an ordinary file is read in pieces, with no second look" {
   expect survey.counts == Counts { used: 4, excluded: 1 } and survey.ledger?.totals == [13, 11]
 }
 
-test "a scatter has each used card once, from either reader, and no excluded card" {
+test "a pair's sums have each used card once, from either reader, and no excluded card" {
   text = "who,A,B,C\nAnn,3,2,1\nBo,9,1,\nCy,1.5,2,2\nDi,1.5,,9\n,1,2,3\n"
   tasting = Tasting.read(:memory(copy text.bytes), :report, each(1..60))
-  expect tasting.ledger?.scatters.rows == [[], [4 + 9 + 4], [16 + 9 + 16, 4 + 0 + 4]]
+  rows = tasting.ledger?.pair_sums.rows else panic("a report's tasting has a ledger")
+  expect rows.map(row => row.map(sums => sums.scatter))
+    == [[0, 4 + 9 + 4, 16 + 9 + 16], [4 + 9 + 4, 0, 4 + 0 + 4], [16 + 9 + 16, 4 + 0 + 4, 0]]
+  expect rows[2].map(sums => (sums.steady_lead, sums.steady_scatter))
+    == [(-4 + 2 + 2, 16 + 4 + 4), (-2 + 0 + 2, 4 + 0 + 4), (0, 0)]
 }
 
 test "a listing has no ledger, whether it's read in pieces or in order" {

@@ -2,7 +2,7 @@
 import ./adjusted_gap { MenuScatter, adjusted_gap, stands_for }
 import ./chance { Spreads, Threshold, passes }
 import ./leads { Lead, Leads }
-import ./scatters { Scatters }
+import ./pair_sums { PairSums }
 
 // A dish, its position on the menu, and the total of its doubled ranks. A lower total is better.
 pub data Standing { dish: Text, column: Size, total: Size }
@@ -46,14 +46,14 @@ spec fn are_judged(leads: Leads, spreads: Spreads, threshold: Threshold) -> Bool
 }
 
 // Each lead is adjusted by the scatter of its own two dishes.
-pub spec fn are_adjusted(leads: Leads, standings: [Standing], scatters: Scatters) -> Bool {
+pub spec fn are_adjusted(leads: Leads, standings: [Standing], pair_sums: PairSums) -> Bool {
   leads.rows.size == standings.size and any menu: MenuScatter {
-    menu.is_of(scatters) and every behind in 0..standings.size {
+    menu.is_of(pair_sums) and every behind in 0..standings.size {
       every ahead in 0..behind {
         stands_for(
           leads.rows[behind][ahead].adjusted_gap,
           standings[behind].total - standings[ahead].total,
-          scatters.between(standings[ahead].column, standings[behind].column),
+          pair_sums.between(standings[ahead].column, standings[behind].column).scatter,
           menu,
         )
       }
@@ -63,13 +63,13 @@ pub spec fn are_adjusted(leads: Leads, standings: [Standing], scatters: Scatters
 
 pub fn Verdict.new(
   dishes: [Standing],
-  scatters: Scatters,
+  pair_sums: PairSums,
   take spreads: Spreads,
   threshold: Threshold,
 ) -> Verdict {
   claim is_permutation(result.standings, dishes)
   claim result.spreads == old spreads and result.threshold == threshold
-  claim are_adjusted(result.leads, result.standings, scatters)
+  claim are_adjusted(result.leads, result.standings, pair_sums)
 
   // A group in the top half that's clear of the rest is never missed, and the smallest is chosen.
   claim every count in 1..dishes.size / 2 + 1 {
@@ -78,27 +78,27 @@ pub fn Verdict.new(
 
   // Tied dishes go by name, so that the order of the columns doesn't show.
   standings = dishes.sorted_by(standing => (standing.total, standing.dish[..]))
-  leads = judge_leads(standings, scatters, spreads, threshold)
+  leads = judge_leads(standings, pair_sums, spreads, threshold)
   Verdict { standings, favorite_count: leads.count_favorites(), leads, spreads, threshold }
 }
 
 fn judge_leads(
   standings: [Standing],
-  scatters: Scatters,
+  pair_sums: PairSums,
   spreads: Spreads,
   threshold: Threshold,
 ) -> Leads {
-  claim are_adjusted(result, standings, scatters) and are_judged(result, spreads, threshold)
+  claim are_adjusted(result, standings, pair_sums) and are_judged(result, spreads, threshold)
   claim every behind in 0..standings.size {
     every ahead in 0..behind {
       if result.rows[behind][ahead].is_clear { standings[ahead].total < standings[behind].total }
     }
   }
 
-  menu = MenuScatter(scatters)
+  menu = MenuScatter(pair_sums)
   Leads(List.filled_by(standings.size, behind => {
     List.filled_by(behind, ahead => {
-      scatter = scatters.of_pair(standings[ahead].column, standings[behind].column)
+      scatter = pair_sums.rows[standings[ahead].column][standings[behind].column].scatter
       gap = adjusted_gap(standings[behind].total - standings[ahead].total, scatter, menu)
       Lead { adjusted_gap: gap, is_clear: spreads.is_clear(gap, threshold) }
     })

@@ -5,12 +5,12 @@ import ./chance { Tally }
 fn verdict_on(totals: [Int]) -> Verdict {
   dishes =
     List.filled_by(totals.size, at => Standing { dish: letter(at), column: at, total: totals[at] })
-  var scatters = Scatters(max(totals.size, 2))
-  for at in 0..scatters.rows.size {
-    scatters.add_card(List.filled_by(scatters.rows.size, dish => if dish == at { 2 } else { 4 }))
+  var pair_sums = PairSums(max(totals.size, 2))
+  for at in 0..pair_sums.rows.size {
+    pair_sums.add_card(List.filled_by(pair_sums.rows.size, dish => if dish == at { 2 } else { 4 }))
   }
 
-  Verdict(dishes, scatters, Spreads([Tally { spread: 9, count: 99 }]), 0.05)
+  Verdict(dishes, pair_sums, Spreads([Tally { spread: 9, count: 99 }]), 0.05)
 }
 
 fn letter(at: Int) -> Text { "{Char(u8(65 + at))}" }
