@@ -14,11 +14,12 @@
 7. The same cards and options give the same verdict, however the rows and columns are sorted.
 8. An answer comes from one version of the file, and never from a mix of two.
 9. Two dishes share a "Too close to call" line exactly when their pair's chance doesn't pass.
-10. A pair's scatter comes from every used card, once, and from no excluded card.
+10. Both of a pair's adjusted gaps come from every used card, once, and from no excluded card.
 11. My ranks and my report on all cards are just what I'd get by keeping only the customers and the chosen dishes, emptying the `--blank` cells, and deleting the replaced cards by hand. Only the count of replaced cards is added.
 12. Every card is in exactly one group, and a group's report is just what its remaining cards alone would give at the shared threshold, with a count of the replaced cards that name it.
 13. The shares of the groups that are judged never add up to more than my threshold.
 14. No customer counts twice.
+15. With up to 40 dishes and the default options, a lead that 30 cards show and none opposes is clear, however uneven it is.
 
 ## Other rules
 - The input is UTF-8, separated by commas, and its first row is always the header. Spaces around a cell's text are ignored, and names are otherwise compared exactly. A space outside a cell's quotes, as in `a, "b"`, refuses the file.
@@ -41,8 +42,9 @@
 - A card that ties every dish is complete, and is used.
 - With no complete card at all there's no output, and the error gives the counts that a "Cards:" line would.
 - A pair's scatter is the sum, over the used cards, of the squared difference between its two dishes' ranks. The menu's scatter is the mean of all its pairs' scatters.
-- A pair's adjusted gap is the gap between its rank totals, times the square root of (the menu's scatter / the pair's scatter). Equal totals have an adjusted gap of 0, even with no scatter.
-- A pair's chance is (1 + the reshuffles whose widest gap is at least its adjusted gap) / (1 + all reshuffles). That comparison is exact, however many cards there are. A chance passes if it's at most the threshold, and is printed rounded up.
+- A pair's first adjusted gap is the gap between its rank totals, times the square root of (the menu's scatter / the pair's scatter). Equal totals have an adjusted gap of 0, even with no scatter.
+- A pair whose totals differ has a second adjusted gap. For that, each used card that puts the pair's leader ahead counts as a difference of just one rank, and its ties and losses stay as they are. The steady gap is the sum of those differences, less one rank, and the steady scatter is the sum of their squares. The second adjusted gap is the steady gap times the square root of (the menu's scatter / the steady scatter), or 0 if the steady gap isn't above 0.
+- A pair's chance is (1 + the reshuffles whose widest gap is at least the larger of its adjusted gaps) / (1 + all reshuffles). That comparison is exact, however many cards there are. A chance passes if it's at most the threshold, and is printed rounded up.
 - A new version never changes the reshuffles that a seed gives.
 - The favorites are the smallest leading group, at most half of the menu, in which every dish passes against every dish outside it. So five equal dishes and one bad one give no favorite.
 - The pairs that don't pass are taken in table order, by first dish and then by second. Each that shares no "Too close to call" line yet starts one. Then each other dish, in table order, joins that line if it's too close to all that are on it so far. A line lists its dishes in table order.

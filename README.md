@@ -128,6 +128,8 @@ If some customers filled in the survey again, name the column that says when eac
 - Rank 1 is best, and tied dishes share their average rank.
 - **Lead over next** is the plain gap between two rank totals.
 - A lead's **chance** says how easily luck could explain it. A dish that's a little ahead on nearly every card has a more convincing lead than one that's far ahead on some cards and far behind on others. So the gap is first scaled up if those two dishes stay closer together, card by card, than the menu's pairs do on average, and scaled down if they swing further apart. The chance is how often luck alone opens a gap that wide between any two dishes, when each card's ranks are dealt out at random. So it already allows for comparing many dishes. NOTES.md has the formula.
+- **Winning by more on a few cards doesn't spoil an agreed lead.** Say that twelve people all put the salmon first, and one of them can't stand the runner-up. That card makes the lead uneven, though it only agrees with the others. So each lead gets a second look, in which every card that prefers the leading dish counts as a win by just one rank, and one win is taken off to be careful. The chance goes by whichever look is more convincing. With up to 40 dishes and the default options, a lead that 30 cards show and none opposes is clear.
+- **A few wide losses can still outweigh many narrow wins,** because a card that prefers the other dish counts in full, in both looks. If most people like the salmon a little more than the dal, but a few put it last, the two may be too close to call.
 - A chance has its limits. It's approximate on a very small tasting, and with under about a dozen cards few leads can pass. It's also an estimate: if it's near the threshold, use more reshuffles.
 - The **favorites** are the smallest leading group in which every dish is clearly ahead of every dish outside it, if that's at most half of the menu. Beating the next dish isn't enough: a love-it-or-hate-it dish further down may still be too close.
 - Each **too close to call** line lists dishes with no clear lead between any two. A dish can be on several lines, and a line can skip a dish. Above, Mushroom pie is steadily ahead of Kale salad, while Pad thai's lead over it swings too much to be clear. Sharing a line doesn't mean that dishes are equally good, only that luck could explain the gap between them.
@@ -139,7 +141,7 @@ With `--customer`, `--dish`, `--blank`, `--by` or `--latest`, the CSV reader alw
 
 A sorting network sorts many cards at once, one in each vector lane: 32 from the scanner, or eight of the others. Two sweeps turn the sorted scores into doubled ranks, and the same network sorts those back into menu order.
 
-As the cards are ranked, each pair of dishes gets its *scatter*, the sum of the squared differences between their ranks. That's what scales the pair's gap, in whole numbers of any size, so that no rounding can tip a chance.
+As the cards are ranked, each pair of dishes gets its *scatter*, the sum of the squared differences between their ranks. For the second look, each of its dishes also gets the sum of those differences and of their squares, with its wins cut to one rank. These scale the pair's two gaps, in whole numbers of any size, so that no rounding can tip a chance.
 
 The reshuffles run 32 at a time, on all cores. For 200 or more cards of up to eight dishes, tables follow where each card's best ranks go, which gives the same totals as dealing them out one by one.
 
@@ -190,7 +192,7 @@ The proofs trust Stet that work which is spread over the cores gives the same re
 - Generated exports, and one of a million cards, print the same ranks and reports as cleaning and splitting them by hand. With random scores, a dozen groups together keep to the threshold.
 - With `--latest`, generated files, and one of a million cards, print the same ranks, reports and groups as deleting the replaced cards by hand.
 - Reshuffles match a plain version, and a seed gives the report that was recorded for it. The reshuffles' orders are evenly spread. Chances are near the exact ones on small tastings, and random scores raise false alarms at about the threshold's rate.
-- On menus of up to 40 dishes, a narrow lead that 30 people all agree on is clear, and a love-it-or-hate-it split that a coin often gives isn't.
+- On menus of up to 40 dishes, a lead that 30 cards show and none opposes is clear, however narrow or uneven, and a love-it-or-hate-it split that a coin often gives isn't.
 - The report's chances, favorites and groups match a plain version, and agree with each other. Sorting the rows or columns doesn't change it, and nor does the number of cores.
 
 ## What's checked as it runs

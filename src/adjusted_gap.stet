@@ -1,7 +1,10 @@
 // A pair's adjusted gap is the gap between its totals, times the square root of (the menu's scatter
 // / the pair's scatter). So a steady lead counts for more than one that swings from card to card.
+//
+// But one wide win adds more to the scatter than to the gap. So a pair also has a second adjusted
+// gap, in which each of its leader's wins counts as one rank, and it's judged by the larger.
 import big { Integer }
-import ./pair_sums { PairSums }
+import ./pair_sums { PairSums, Sums, one_rank }
 
 // The menu's scatter is the mean of its pairs', which is `sum / pairs`. Counting each pair both
 // ways round doesn't change that.
@@ -31,14 +34,38 @@ spec fn reaches(spread: Int, gap: Int, scatter: Int, menu: MenuScatter) -> Bool 
 }
 
 // Spreads are whole numbers, so this whole number can stand for the adjusted gap with no error.
-pub spec fn stands_for(whole: Int, gap: Int, scatter: Int, menu: MenuScatter) -> Bool {
+spec fn stands_for(whole: Int, gap: Int, scatter: Int, menu: MenuScatter) -> Bool {
   opaque
   every spread: Size { (spread >= whole) == reaches(spread, gap, scatter, menu) }
 }
 
-// Returns the narrowest spread that's at least a pair's adjusted gap.
-pub fn adjusted_gap(gap: Size, scatter: Int, menu: MenuScatter) -> Size {
-  // Two dishes' totals can only differ if their ranks do on some card.
+// The steady gap is the leader's steady lead, less one rank. Equal totals have no leader.
+spec fn steady_gap(gap: Int, leader: Sums) -> Int {
+  if gap == 0 { 0 } else { max(leader.steady_lead - 2, 0) }
+}
+
+// The rule. A spread counts against a lead only if it's at least both of the pair's adjusted gaps.
+pub spec fn stands_for_larger(whole: Int, gap: Int, leader: Sums, menu: MenuScatter) -> Bool {
+  opaque
+  every spread: Size {
+    (spread >= whole)
+      == (reaches(spread, gap, leader.scatter, menu)
+        and reaches(spread, steady_gap(gap, leader), leader.steady_scatter, menu))
+  }
+}
+
+// `leader` has the sums of the dish that's ahead by `gap`, against the other.
+pub fn larger_adjusted_gap(gap: Size, leader: Sums, menu: MenuScatter) -> Size {
+  claim stands_for_larger(result, gap, leader, menu)
+  claim if gap == 0 { result == 0 }
+
+  steady = if gap > 0 and leader.steady_lead > one_rank { leader.steady_lead - one_rank } else { 0 }
+  max(adjusted_gap(gap, leader.scatter, menu), adjusted_gap(steady, leader.steady_scatter, menu))
+}
+
+// Returns the narrowest spread that's at least `gap`, once that's adjusted by `scatter`.
+fn adjusted_gap(gap: Size, scatter: Int, menu: MenuScatter) -> Size {
+  // There's only a gap if two dishes' ranks differ on some card.
   require scatter > 0 or (scatter == 0 and gap == 0)
   claim stands_for(result, gap, scatter, menu)
   claim if gap == 0 { result == 0 }

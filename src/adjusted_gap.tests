@@ -28,3 +28,26 @@ test "the comparison is exact, however many cards there are" {
     adjusted_gap(gap, scatter, MenuScatter { sum: sum + more, pairs: 4950 })
   }) == [41 * gap, 41 * gap, 41 * gap + 1]
 }
+
+// Eleven cards are one rank ahead and one is seven, so the steady gap is 11 ranks.
+test "a pair goes by the larger of its two adjusted gaps" {
+  menu = MenuScatter { sum: 4 * 12 * 25, pairs: 1 }
+  uneven = Sums { scatter: 4 * (11 + 49), steady_lead: 2 * 12, steady_scatter: 4 * 12 }
+  expect larger_adjusted_gap(2 * 18, uneven, menu) == 2 * 11 * 5
+
+  // With every win the same, the first is larger, since it doesn't lose a rank.
+  expect larger_adjusted_gap(2 * 12, Sums { ..uneven, scatter: 4 * 12 }, menu) == 2 * 12 * 5
+}
+
+test "a steady gap that isn't above 0 counts for nothing" {
+  sums = Sums { scatter: 1000, steady_lead: each(2, 0, -500), steady_scatter: 4 }
+  expect larger_adjusted_gap(10, sums, MenuScatter { sum: 3000, pairs: 3 }) == 10
+}
+
+test "the second gap is exact too, even when it's only just the larger" {
+  gap = 2_000_000_000_000
+  sums = Sums { scatter: 2 * gap, steady_lead: gap + 2, steady_scatter: 2 * gap - 1 }
+  menu = MenuScatter { sum: i128(sums.scatter) * 4950 * 41 * 41, pairs: 4950 }
+  expect larger_adjusted_gap(gap, Sums { ..sums, steady_lead: 0 }, menu) == 41 * gap
+  expect larger_adjusted_gap(gap, sums, menu) == 41 * gap + 11
+}

@@ -596,9 +596,17 @@ fn plain_chance(cards: [List<Int>], a: Int, b: Int, spreads: Spreads) -> Text {
     for earlier in 0..later { scatters.push(plain_scatter(cards, earlier, later)) }
   }
 
-  (gap, scatter) = (cards.sum(card => card[a] - card[b]), plain_scatter(cards, a, b))
+  total = cards.sum(card => card[b] - card[a])
+  leads = cards.map(card => total.sign() * (card[b] - card[a]))
+  steady = leads.map(lead => min(lead, 2))
   var spread = 0
-  while spread.pow(2) * scatter * scatters.size < gap.pow(2) * scatters.sum() { spread += 1 }
+  for (gap, scatter) in [
+    (leads.sum(), plain_scatter(cards, a, b)),
+    (max(steady.sum() - 2, 0), steady.sum(lead => lead.pow(2))),
+  ] {
+    while spread.pow(2) * scatter * scatters.size < gap.pow(2) * scatters.sum() { spread += 1 }
+  }
+
   spreads.chance_text(spread, 0.25)
 }
 
@@ -671,6 +679,21 @@ test "when scores are pure luck, a gap is called clear about as often as the thr
     options = Options { file: none, shuffles: 99, seed, ranks: false }
     decided = judge(tasting.dishes, Ledger.of(ranks.rank_cards(tasting.scores, 3), 3), 0.1, options)
     if decided.leads.too_close_to_call() != [[0, 1, 2]] { false_alarms += 1 }
+  }
+
+  expect 8 <= false_alarms <= 32
+}
+
+// A steady gap differs most from the plain one on a long menu, where wins can be wide.
+test "on a longer menu too, pure luck keeps to about the threshold" {
+  names = List.filled_by(10, dish => "d{dish}")
+  var luck = random.new(1), false_alarms = 0
+  for seed in 0..200 {
+    var scores = List<Int>()
+    for _ in 0..20 * names.size { scores.push(luck.below(10)) }
+    ledger = Ledger.of(ranks.rank_cards(scores, names.size), names.size)
+    decided = judge(names, ledger, 0.1, Options { file: none, shuffles: 99, seed, ranks: false })
+    if decided.leads.rows.any(row => row.any(lead => lead.is_clear)) { false_alarms += 1 }
   }
 
   expect 8 <= false_alarms <= 32

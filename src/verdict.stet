@@ -1,5 +1,5 @@
 // Decides which dishes are favorites, and which are too close to call.
-import ./adjusted_gap { MenuScatter, adjusted_gap, stands_for }
+import ./adjusted_gap { MenuScatter, larger_adjusted_gap, stands_for_larger }
 import ./chance { Spreads, Threshold, passes }
 import ./leads { Lead, Leads }
 import ./pair_sums { PairSums }
@@ -45,15 +45,15 @@ spec fn are_judged(leads: Leads, spreads: Spreads, threshold: Threshold) -> Bool
   }
 }
 
-// Each lead is adjusted by the scatter of its own two dishes.
+// Each lead is adjusted by the sums of its own leader against the other dish.
 pub spec fn are_adjusted(leads: Leads, standings: [Standing], pair_sums: PairSums) -> Bool {
   leads.rows.size == standings.size and any menu: MenuScatter {
     menu.is_of(pair_sums) and every behind in 0..standings.size {
       every ahead in 0..behind {
-        stands_for(
+        stands_for_larger(
           leads.rows[behind][ahead].adjusted_gap,
           standings[behind].total - standings[ahead].total,
-          pair_sums.between(standings[ahead].column, standings[behind].column).scatter,
+          pair_sums.between(standings[ahead].column, standings[behind].column),
           menu,
         )
       }
@@ -98,8 +98,8 @@ fn judge_leads(
   menu = MenuScatter(pair_sums)
   Leads(List.filled_by(standings.size, behind => {
     List.filled_by(behind, ahead => {
-      scatter = pair_sums.rows[standings[ahead].column][standings[behind].column].scatter
-      gap = adjusted_gap(standings[behind].total - standings[ahead].total, scatter, menu)
+      sums = pair_sums.rows[standings[ahead].column][standings[behind].column]
+      gap = larger_adjusted_gap(standings[behind].total - standings[ahead].total, sums, menu)
       Lead { adjusted_gap: gap, is_clear: spreads.is_clear(gap, threshold) }
     })
   }))
