@@ -4,7 +4,7 @@
 // But one wide win adds more to the scatter than to the gap. So a pair also has a second adjusted
 // gap, in which each of its leader's wins counts as one rank, and it's judged by the larger.
 import big { Integer }
-import ./pair_sums { PairSums, Sums, one_rank }
+import ./pair_sums { PairSums, Sums, lead_on, one_rank }
 
 // The menu's scatter is the mean of its pairs', which is `sum / pairs`. Counting each pair both
 // ways round doesn't change that.
@@ -18,13 +18,12 @@ pub spec fn MenuScatter.is_of(self, all: PairSums) -> Bool {
 pub fn MenuScatter.new(all: PairSums) -> MenuScatter {
   claim result.is_of(all)
 
-  var sum: i128 = 0, pairs = 0
+  var sum: i128 = 0
   for row in all.rows {
     for sums in row { sum += sums.scatter }
-    pairs += row.size - 1
   }
 
-  MenuScatter { sum, pairs }
+  MenuScatter { sum, pairs: all.rows.size * (all.rows.size - 1) }
 }
 
 // The rule. A spread is at least the adjusted gap. Both sides are squared and multiplied out, so
@@ -104,4 +103,27 @@ fn is_enough(spread: Int, weight: Integer, goal: Integer) -> Bool {
 pub proof fn a_typical_scatter_changes_nothing(gap: Size, scatter: Int, menu: MenuScatter) {
   require scatter > 0, menu.pairs > 0, menu.sum == scatter * menu.pairs
   claim stands_for(gap, gap, scatter, menu)
+}
+
+// If no card opposes a lead, its second gap goes by how many cards show it, whatever their margins.
+pub proof fn wide_wins_never_hide_an_agreed_lead(
+  cards: [List<Int>],
+  a: Int,
+  b: Int,
+  leader: Sums,
+  gap: Int,
+  whole: Int,
+  menu: MenuScatter,
+) {
+  spec wins = cards.count(card => lead_on(card, a, b) > 0)
+
+  require leader.have_added(Sums {}, a, b, cards), gap > 0, wins > 0
+  require stands_for_larger(whole, gap, leader, menu)
+  require every card in cards { lead_on(card, a, b) >= 0 }
+
+  claim every spread: Size {
+    if spread >= whole { reaches(spread, 2 * (wins - 1), 4 * wins, menu) }
+  }
+
+  prove leader.steady_lead == 2 * wins and leader.steady_scatter == 4 * wins
 }

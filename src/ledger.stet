@@ -116,7 +116,10 @@ pub simd fn Ledger.add_lanes(edit self, rows: [SmallRow], card_count: Size) {
       cards[first + lane] == network.small_column(batch_rows, lane)
     }
 
+    spec (before, added) = (@pair_sums, pair_sums.first_cards(batch_rows, used_lanes))
     @pair_sums.add_lanes(batch_rows, used_lanes)
+    prove cards[..first + used_lanes] == done + added
+    proof pair_sums.additions_join(old @pair_sums, done, before, added, @pair_sums)
     rank_sets = add_batch(edit @totals, batch_rows, used_lanes)
     for lane, rank_set in rank_sets[..used_lanes] {
       invariant are_counted(counts, cards[..first + lane], @totals.size)

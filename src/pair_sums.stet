@@ -129,3 +129,14 @@ inline fn PairSums.add_each(edit self, more: fn(Int, Int) -> Sums) {
     for b, edit sums in row { sums.add(more(a, b)) }
   }
 }
+
+pub proof fn additions_join(
+  start: PairSums,
+  cards: [List<Int>],
+  middle: PairSums,
+  more: [List<Int>],
+  end: PairSums,
+) {
+  require middle.have_added(start, cards), end.have_added(middle, more)
+  claim end.have_added(start, cards + more)
+}
