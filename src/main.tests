@@ -778,7 +778,7 @@ test "an export's ranks leave out the cards with a --blank dish, and no others" 
   command = "--ranks --dish Pie --dish Dal --dish Soup --customer Name --blank n/a"
   with_tool(() => {
     expect run_command(command, input: input) == CommandResult {
-      stdout: "customer,Dal,Pie,Soup\nAnn,2.5,1,2.5\n\"Lee, Ben\",1,3,2\nn/a,3,2,1\n",
+      stdout: "customer,Dal,Pie,Soup\nAnn,2.5,1,2.5\n\"Lee, Ben\",1,3,2\n,3,2,1\n",
       stderr: "Cards: 3 used, 1 excluded as incomplete\n",
     }
   })
@@ -1410,4 +1410,45 @@ test "a group's steady gaps come from its own cards that stand" with scenarios {
 
     """
   expect_report("--latest Time --by Region", input, expected)
+}
+
+test "people who write a --blank text for their name never replace each other" with scenarios {
+  input = """
+    customer,Dal,Pie,Sent
+    n/a,9,1,2027-01-04 10:00
+    Ann,9,1,2027-01-04 10:00
+     n/a ,4,4,2027-01-05 10:00
+    n/a,1,3,2027-01-06 10:00
+    -,2,1,2027-01-06 10:00
+    N/A,2,1,2027-01-04 10:00
+    N/A,1,2,2027-01-05 10:00
+    Ann,1,9,2027-01-05 10:00
+    n/a,n/a,,not sent
+
+    """
+  with_tool(() => {
+    expect run_command("--latest Sent --blank n/a --blank - --ranks", input: input)
+      == CommandResult {
+        stdout: "customer,Dal,Pie\n,1,2\n,1.5,1.5\n,2,1\n,1,2\nN/A,2,1\nAnn,2,1\n",
+        stderr: "Cards: 6 used, 0 excluded as incomplete, 2 excluded as replaced\n",
+      }
+  })
+}
+
+test "a --blank name is never a repeat, though a group may have that name" with scenarios {
+  input = "customer,Region,Dal,Pie\n"
+    + "n/a,n/a,5,3\n".repeat(8)
+    + "Ann,n/a,2,4\nn/a,n/a,n/a,4\nn/a,West,n/a,n/a\n"
+  whole = """
+    Cards: 9 used, 1 excluded as incomplete
+    Chance threshold: 0.05, judged by 9,999 reshuffles with seed 1
+
+    Dish  Mean rank  Rank total  Lead over next  Chance
+    Dal        1.11          10               7  0.0413
+    Pie        1.89          17
+
+    Clear favorite: Dal
+
+    """
+  expect_report("--blank n/a --by Region", input, "{whole}\n== Region: n/a ==\n{whole}")
 }
