@@ -203,11 +203,11 @@ fn bad_column(name: Str, mismatch: Mismatch) -> BadColumn {
   BadColumn { name: unicode.trim(name), mismatch }
 }
 
-// The rule. A row keeps its customer's cell and then each dish's, which is emptied if it says one
-// of the blanks. It also keeps any cells past the header's end, so that it's still too long.
+// The rule. A row keeps its customer's cell and then each dish's, and any of them that says one of
+// the blanks is emptied. It also keeps any cells past the header's end, so that it's still too long.
 pub spec fn cleaned(row: Cells, columns: Columns?) -> Cells {
   chosen = columns else return row
-  [cell_in(row, chosen.customer)]
+  [emptied(cell_in(row, chosen.customer), chosen.blanks)]
     + chosen.dishes.map(column => emptied(cell_in(row, column), chosen.blanks))
     + row[min(chosen.width, row.size)..]
 }

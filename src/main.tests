@@ -994,7 +994,7 @@ fn any_export(row_count: Int, seed: Int) -> Export {
     size = if luck.below(6) == 0 { 1 + luck.below(headings.size) } else { headings.size }
     cells = headings[..size].map(heading => {
       pool: List<Text> = match heading {
-        "who" => ["c{number}", "c{number}", "", "c{luck.below(200)}"]
+        "who" => ["c{number}", "c{number}", "", "c{luck.below(200)}", "n/a", " skip "]
         "Town" => ["Ely", " Ely ", "Rye", "ely", ""]
         "A" | "B" | "C" => dish_cells
         else => ignored_cells
@@ -1005,8 +1005,8 @@ fn any_export(row_count: Int, seed: Int) -> Export {
 
     text.add("{cells.join(",")}\n")
     row = Map.of_pairs(List.filled_by(size, at => (copy headings[at], copy cells[at].trim())))
-    scores = dishes.map(dish => (row.get(dish) else "").replace("n/a", "").replace("skip", ""))
-    line = "{row.get("who") else ""},{scores.join(",")}\n"
+    kept = (["who"] + dishes).map(heading => copy (row.get(heading) else ""))
+    line = "{kept.join(",").replace("n/a", "").replace("skip", "")}\n"
     by_hand.push((if line == ",,,\n" { none } else { row.get("Town") else "" }, line))
   }
 
@@ -1451,4 +1451,23 @@ test "a --blank name is never a repeat, though a group may have that name" with 
 
     """
   expect_report("--blank n/a --by Region", input, "{whole}\n== Region: n/a ==\n{whole}")
+}
+
+test "writing a --blank text in any empty name or score changes no answer" (size: u8, seed: Int)
+    with scenarios {
+  rows = any_sent(size % 12, seed)
+  var luck = random.new(seed), filled = copy rows
+  for edit row in filled {
+    if row.name == "" { row.name = ["n/a", " n/a ", "-", ""][luck.below(4)] }
+    for edit score in row.scores {
+      if score == "" { score = ["n/a", "-", ""][luck.below(3)] }
+    }
+  }
+
+  mode = sim.one_of(["--ranks", "", "--by Town"]) + sim.one_of(["", " --latest Sent"])
+  options = "{mode} --dish A --dish B --dish C --threshold 0.5 --shuffles 39"
+  with_tool(() => {
+    expect run_command("{options} --blank n/a --blank -", input: sent_csv(filled))
+      == run_command(options, input: sent_csv(rows))
+  })
 }
