@@ -15,7 +15,7 @@
 8. An answer comes from one version of the file, and never from a mix of two.
 9. Two dishes share a "Too close to call" line exactly when their pair's chance doesn't pass.
 10. Both of a pair's adjusted gaps come from every used card, once, and from no excluded card.
-11. My ranks and my report on all cards are just what I'd get by keeping only the customers and the chosen dishes, emptying the `--blank` cells, and deleting the replaced cards by hand. Only the count of replaced cards is added.
+11. My ranks and my report on all cards are just what I'd get by keeping only the customers and the chosen dishes, emptying the `--blank` cells, customers' names included, and deleting the replaced cards by hand. Only the count of replaced cards is added.
 12. Every card is in exactly one group, and a group's report is just what its remaining cards alone would give at the shared threshold, with a count of the replaced cards that name it.
 13. The shares of the groups that are judged never add up to more than my threshold.
 14. No customer counts twice.
@@ -28,7 +28,7 @@
 - A column that's named by an option has to match exactly one heading, and can't be taken twice, even as the default for customers. Otherwise the run ends with 2, no output and an error that names it, whatever else is wrong with the menu. A file with no header at all ends it with 1.
 - If `--customer`, `--by` or `--latest` is given twice, the last one counts, as with `--seed`.
 - An ignored column may say anything, but it still has to be UTF-8 and sound CSV.
-- `--blank` applies only to the cards' dishes, so a customer, a group or a heading may be "n/a", and a time may not. A text that's a valid score is a bad option.
+- `--blank` applies only to the cards' customers and dishes, so a group or a heading may be "n/a", and a time may not. A text that's a valid score is a bad option.
 - An error gives the line and the column in the file as it was sent.
 - Without `--latest`, two complete cards under one name refuse the file, even in different groups. "José" and "josé" are two customers, and cards with no name are all counted.
 - With `--latest`, a complete card is replaced if a complete card anywhere in the file has the same name and a later time. Cards that tie are no mistake if a later one replaces them all.
@@ -37,7 +37,7 @@
 - A menu has at least 2 dishes, with different names that aren't blank. A report takes at most 100, and `--ranks` 32,767, which is what a doubled rank's 16 bits can hold. A longer menu ends the run with 1, no output and an error that gives the limit, whatever its cards are. Only the dishes count toward these rules, so a single `--dish` ends the run with 1 too.
 - A score is an exact decimal, which may be negative. It has at most 9 decimal places, and is within about 9.2 billion of 0. Anything else that `--blank` doesn't name, such as "n/a", refuses the whole file with its line number.
 - A short row's missing cells are blank. A row that's longer than the header refuses the file, since its cells may have slipped into the wrong columns. It's let off only if its customer, its dishes and its extra cells are all blank.
-- A row whose customer and dishes are all blank isn't a card. It isn't counted, and makes no group.
+- A row whose customer and dishes are all blank, or are emptied by `--blank`, isn't a card. It isn't counted, and makes no group.
 - A customer's incomplete card is excluded and counted even if they also sent a complete one.
 - A card that ties every dish is complete, and is used.
 - With no complete card at all there's no output, and the error gives the counts that a "Cards:" line would.

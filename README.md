@@ -39,14 +39,14 @@ Names are compared exactly, so "José" and "josé" are two customers, and two co
 | `--ranks` | | Prints each customer's ranks as CSV, in menu order, in place of the report |
 | `--customer COLUMN` | The first | The customers' column |
 | `--dish COLUMN` | All the others | A dish's column. Give it once for each dish, and any other column is ignored |
-| `--blank TEXT` | | Makes a dish's cell that says TEXT count as blank. It may be repeated, and can't be a score |
+| `--blank TEXT` | | Makes a dish's or a customer's cell that says TEXT count as blank. It may be repeated, and can't be a score |
 | `--by COLUMN` | | Sorts the cards into at most 100 groups, and adds a report on each. It can't be used with `--ranks` |
 | `--latest COLUMN` | | The column of times. Only each customer's latest complete card is used |
 
 It exits with 0 whether or not there's a favorite, 1 for cards that can't be used, 2 for a bad option or column, or a file that can't be read or that changes during the run, and 3 if output was lost.
 
 ## Reading a survey's export
-Name the columns that matter, and what people wrote for a dish that they didn't try. The dishes keep the file's order, and errors give the line in the file as it is.
+Name the columns that matter, and what people wrote for a dish that they didn't try. A card whose name is one of those texts has no name, so it's never taken for a repeat. The dishes keep the file's order, and errors give the line in the file as it is.
 
     $ head -n 3 export.csv
     Time,Email,Region,Dal,Salmon,Pie,Notes,Notes,
@@ -119,7 +119,7 @@ If some customers filled in the survey again, name the column that says when eac
 **Write a time as `2027-01-04 10:05` or `2027-01-04 10:05:30`,** on a 24-hour clock, with a space or a `T` in the middle. Missing seconds are 00, and a blank time is earlier than any other. Anything else on a card, or a date or a time that doesn't exist, ends the run with 1 and an error that gives the line. A time has no zone, so export them all in one, best of all one whose clocks are never put back.
 
 - An incomplete card is counted as incomplete, and replaces nothing, even if it's the latest.
-- Cards with no name never replace each other.
+- Cards with no name, or one that `--blank` empties, never replace each other.
 - If two of a customer's complete cards tie for the latest time, the file is refused, and the error gives both lines.
 - `--ranks` lists the used cards in the file's order.
 - With `--by`, cards are replaced first, across the whole file. Each group counts the replaced cards that name it, and one with no card left is treated as one with no complete card.
@@ -164,7 +164,7 @@ These hold for every run that finishes, as long as nothing changes the file whil
 ### The cards
 - **Every card is counted once,** as used, incomplete or replaced. Only the used cards add to the result.
 - **No name counts twice.** No file is accepted in which two cards that would be used have exactly the same name. "Ann" and "ann" are two customers, and so are two cards with no name.
-- **An export gives the cards that cleaning it by hand would.** Only the chosen columns are used, with the dishes in the file's order, the `--blank` cells emptied and the replaced cards deleted.
+- **An export gives the cards that cleaning it by hand would.** Only the chosen columns are used, with the dishes in the file's order, the `--blank` scores and names emptied and the replaced cards deleted.
 - **With `--latest`, a card is replaced exactly when it's complete, has a name, and a complete card with that name has a later time.** So whoever sent a complete card still has one that's used, and neither the rows' order nor an incomplete card changes which. A score or a time that can't be read refuses the file, even on a replaced card. That times are put in the right order is only tested.
 
 ### The ranks

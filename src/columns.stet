@@ -203,8 +203,8 @@ fn bad_column(name: Str, mismatch: Mismatch) -> BadColumn {
   BadColumn { name: unicode.trim(name), mismatch }
 }
 
-// The rule. A row keeps its customer's cell and then each dish's, and any of them that says one of
-// the blanks is emptied. It also keeps any cells past the header's end, so that it's still too long.
+// The rule. A row keeps its customer's cell and then each dish's, each emptied if it says one of
+// the blanks. It also keeps any cells past the header's end, so that it's still too long.
 pub spec fn cleaned(row: Cells, columns: Columns?) -> Cells {
   chosen = columns else return row
   [emptied(cell_in(row, chosen.customer), chosen.blanks)]
@@ -227,14 +227,14 @@ spec fn emptied(cell: [u8], blanks: [Text]) -> [u8] {
 pub fn Columns.clean(self, row: [Text]) -> List<Text> {
   claim result == cleaned(row, self)
 
-  var cells: List<Text> = [cell_at(row, @customer)]
-  for column in @dishes {
-    cell = cell_at(row, column)
-    cells.push(if @blanks.has(unicode.trim(cell)) { "" } else { cell })
-  }
-
+  var cells: List<Text> = [@unless_blank(cell_at(row, @customer))]
+  for column in @dishes { cells.push(@unless_blank(cell_at(row, column))) }
   cells.extend(row[min(@width, row.size)..])
   cells
+}
+
+fn Columns.unless_blank(self, cell: Str) -> Str {
+  if @blanks.has(unicode.trim(cell)) { "" } else { cell }
 }
 
 pub fn Columns.clean_header(self, header: [Text]) -> List<Text> {

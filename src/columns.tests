@@ -46,9 +46,9 @@ test "a cleaned row has the customer, the dishes and any cells past the header" 
   expect columns.clean(["9:00", "Ann", "5", "hot", "7", "", "", "8"]) == ["Ann", "5", "7", "8"]
 }
 
-test "only a dish's cell that says exactly a blank's text is emptied" {
+test "only a customer's or a dish's cell that says exactly a blank's text is emptied" {
   columns = Columns.find(["who", "n/a", "B", "C"], Choices { blanks: ["-", " n/a "] })
-  expect columns.clean(["n/a", "n/a\u{a0}", "N/A", " -", "n/a"]) == ["n/a", "", "N/A", "", "n/a"]
+  expect columns.clean(["n/a", "n/a\u{a0}", "N/A", " -", "n/a"]) == ["", "", "N/A", "", "n/a"]
   expect columns.clean_header(["who", "n/a", "B", "C"]) == ["who", "n/a", "B", "C"]
 }
 

@@ -29,7 +29,7 @@ data Options {
   ranks: Bool,  // print each customer's ranks as CSV, in place of the report
   customer: Text? = none,  // the customers' column, if it isn't the first
   dishes: List<Text> = [],  // a dish's column. Give each, and other columns are ignored
-  blanks: List<Blank> = [],  // what a dish's cell may say in place of being blank, such as n/a
+  blanks: List<Blank> = [],  // what a score or a name may say in place of being blank, such as n/a
   by: Text? = none,  // a column that sorts the cards into groups, which get a report each
   latest: Text? = none,  // a column of times, so that only each customer's latest card counts
 } where not (ranks and by is not none), "--ranks can't be used with --by"
