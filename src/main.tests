@@ -137,7 +137,14 @@ test "input that can't be used is refused" with scenarios {
     expect run_command("", input: "who,A,B\n\"Ann,1,2")
       == refusal(1, "a quote isn't closed, on line 2")
     write_file("latin.csv", [u8(0xe9)])
-    expect run_command("latin.csv") == refusal(1, "the cards aren't UTF-8 text")
+    expect run_command("latin.csv") == refusal(1, "line 1: the cards aren't UTF-8 text")
+  })
+}
+
+test "a name that isn't saved as UTF-8 is refused with its line" with scenarios {
+  input = concat(["who,A,B\nAnn,1,2\nJos", [u8(0xe9)], ",2,1\n"])
+  with_tool(() => {
+    expect run_command("", input: input) == refusal(1, "line 3: the cards aren't UTF-8 text")
   })
 }
 
