@@ -148,6 +148,32 @@ test "a name that isn't saved as UTF-8 is refused with its line" with scenarios 
   })
 }
 
+// A Latin-1 letter, a stray continuation, a cut-off character, an overlong LF and a surrogate.
+const not_utf8: List<List<u8>> = [[0xe9], [0x80], [0xe2, 0x82], [0xc0, 0x8a], [0xed, 0xa0, 0x80]]
+
+// The rows have blank lines, CRLFs and quoted line breaks. A long first name makes the file too
+// large to be read at once.
+test "wherever bytes aren't UTF-8, the error gives the first such line" (rows: u8) with scenarios {
+  long_row = "{"n".repeat(sim.one_of([1, 1, 1, 70_000]))},1,2,3\n"
+  start = sim.one_of(["", "\u{feff}", "\r\n\n"]) + samples.header(3) + long_row
+  var lines = (start + samples.any_rows(3, rows % 20)).bytes.split('\n').map(line => copy line)
+  for _ in 0..=Sim.below(3) {
+    edit line = lines[Sim.below(lines.size)]
+    at = Sim.below(line.size + 1)
+    line = concat([line[..at], sim.one_of(not_utf8), line[at..]])
+  }
+
+  first = lines.find_where(line => line.utf8() is none) else return
+  input = lines.join("\n")
+  command = sim.one_of(["", "--ranks", "--dish d0 --dish d1", "--by d2"])
+  with_tool(() => {
+    expected = refusal(1, "line {first + 1}: the cards aren't UTF-8 text")
+    write_file("cards.csv", input)
+    expect run_command("{command} cards.csv") == expected
+    expect run_command(command, input: input) == expected
+  })
+}
+
 test "the sample's report" with scenarios {
   expected = """
     Cards: 22 used, 2 excluded as incomplete

@@ -132,6 +132,15 @@ echo ' c1 ,1.5,2,3,4,5,6,7,8' >> raised.csv
 "$PROGRAM" raised.csv > listed 2> out && exit 1
 expect_line 'tasting: line 100002: "c1" already has a card, on line 2'
 
+# So is the first line that isn't UTF-8, in a file, a redirection or a pipe.
+{ cat sorted.csv; printf 'Jos\351,1,2\nZo\353,2,1\n'; } > latin.csv
+for command in '"$PROGRAM" latin.csv' '"$PROGRAM" < latin.csv' 'cat latin.csv | "$PROGRAM"'; do
+  eval "$command" > listed 2> out || echo "exit $?" >> out
+  expect_line "tasting: line 100002: the cards aren't UTF-8 text"
+  expect_line 'exit 1'
+  [ ! -s listed ]
+done
+
 # The longest menu for a report.
 make_cards 3 100
 "$PROGRAM" --shuffles 99 cards.csv > out
