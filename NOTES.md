@@ -29,7 +29,7 @@
 - If `--customer`, `--by` or `--latest` is given twice, the last one counts, as with `--seed`.
 - An ignored column may say anything, but it still has to be UTF-8 and sound CSV.
 - `--blank` applies only to the cards' customers and dishes, so a group or a heading may be "n/a", and a time may not. A text that's a valid score is a bad option.
-- An error gives the line and the column in the file as it was sent.
+- An error gives the line and the column in the file as it was sent. Blank lines and line breaks inside quotes count. A file that isn't UTF-8 ends the run with 1 and gives the first line that isn't, whatever else is wrong with it.
 - Without `--latest`, two complete cards under one name refuse the file, even in different groups. "José" and "josé" are two customers, and cards with no name are all counted.
 - With `--latest`, a complete card is replaced if a complete card anywhere in the file has the same name and a later time. Cards that tie are no mistake if a later one replaces them all.
 - A time has a year from 0000 to 9999, and no zone, so times are compared as they're written. 24:00 and a 60th second don't exist.

@@ -111,6 +111,7 @@ pub spec fn trimmed(cell: [u8]) -> [u8] {
 spec fn is_text(bytes: [u8]) -> Bool { bytes.size <= Size.max_items() and is_utf8(bytes) }
 
 pub type Problem =
+  | not_utf8
   | too_few_dishes
   | too_many_dishes(limit: DishCount)
   | unnamed_dish(column: Int)
@@ -126,6 +127,7 @@ pub data InvalidLine { line: Int, problem: Problem }
 
 pub fn InvalidLine.message(self) -> Text {
   reason: Text = match @problem {
+    :not_utf8 => "the cards aren't UTF-8 text"
     :too_few_dishes =>
       "the header needs a column for customers and at least two dishes, separated by commas"
     :too_many_dishes(limit) => "there are more than {limit.with_commas()} dishes"
@@ -145,6 +147,16 @@ pub fn InvalidLine.message(self) -> Text {
   }
 
   "line {@line}: {reason}"
+}
+
+// Lines are counted as the CSV reader counts them, by every LF, even one that's inside quotes.
+pub fn as_text(file: [u8]) -> Str {
+  claim if succeeds { result == file }
+
+  file.utf8() else {
+    at = file.find_invalid_utf8() else panic("these bytes aren't UTF-8")
+    fail InvalidLine { line: 1 + file[..at].count(byte => byte == '\n'), problem: :not_utf8 }
+  }
 }
 
 pub fn Cards.dish_count(self) -> DishCount { @dishes.size }

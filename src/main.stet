@@ -15,7 +15,7 @@ import ./ledger { Ledger }
 import ./ranks_csv
 import ./report
 import ./shuffle { Deck }
-import ./tasting { NotUtf8, Purpose, Tasting }
+import ./tasting { Purpose, Tasting }
 import ./verdict { Standing, Verdict }
 
 type Blank = Text where not cards.is_score(it), "can't be a valid score"
@@ -59,7 +59,6 @@ fn read_tasting(file: cli.FileOrDash?, purpose: Purpose, choices: Choices) -> Ta
   Tasting.read(Input.open(file?.path()), purpose, choices: choices) catch e {
     fail match e {
       io.Error(error) => Failure.read_failed("{error}")
-      NotUtf8(_) => Failure.bad_cards("the cards aren't UTF-8 text")
       BadColumn(bad) => Failure.bad_option(bad.message())
       InvalidLine(invalid) => Failure.bad_cards(invalid.message())
       csv.ParseError(invalid) => Failure.bad_cards("{invalid}")

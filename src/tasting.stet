@@ -8,8 +8,8 @@ part proofs/tasting
 
 import cores
 import ./cards {
-  Card, Cards, are_from_different_customers, cards_on, cleaned_rows, complete, count_incomplete,
-  csv_rows, fit_the_menu, is_csv, is_menu,
+  Card, Cards, are_from_different_customers, as_text, cards_on, cleaned_rows, complete,
+  count_incomplete, csv_rows, fit_the_menu, is_csv, is_menu,
 }
 import ./columns { Choices, Columns }
 import ./fingerprints { Fingerprints, times_in }
@@ -20,8 +20,6 @@ import ./ledger { Ledger }
 import ./piece { Piece, Unreadable, next_line, ranked, times_named }
 import ./ranks { DishCount }
 import ./rows { ends_a_line, reads_as }
-
-pub type NotUtf8 {}
 
 // `excluded` counts the incomplete cards. `replaced` is none unless a column has the times.
 pub data Counts { used: Size = 0, excluded: Size = 0, replaced: Size? = none }
@@ -183,7 +181,7 @@ fn Tasting.read_whole(file: [u8], purpose: Purpose, choices: Choices) -> Tasting
   claim if succeeds and purpose is :report { result.ledger is not none }
   claim if succeeds { result.dishes.size <= purpose.dish_limit }
 
-  text = file.utf8() else fail NotUtf8 {}
+  text = as_text(file)
   chosen = Columns.of_file(text, choices)
   replaced = latest.find_replaced(text, chosen, purpose.dish_limit)
   prove if replaced is some(marks) {

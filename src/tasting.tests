@@ -13,7 +13,10 @@ type PieceSize = Int where 1 <= it <= 400
 // The plain version reads the whole file in order, and ranks every card the general way.
 fn expect_the_plain_tasting(bytes: [u8], piece_size: Size) {
   text = bytes.utf8() else {
-    expect Tasting.read(Input.memory(copy bytes), :report, piece_size) fails NotUtf8 {}
+    sound_lines = bytes.split('\n').list().find_where(line => line.utf8() is none)
+    expect Tasting.read(Input.memory(copy bytes), :report, piece_size) fails InvalidLine(found)
+      and found.problem is :not_utf8
+      and sound_lines == found.line - 1
     return
   }
 
