@@ -219,6 +219,25 @@ test "two dishes can be favorites together" with scenarios {
   })
 }
 
+test "a direction mark in a dish's name is shown the same way throughout" with scenarios {
+  mark = each("\u{200e}", "\u{200f}", "\u{61c}")
+  input = "customer,Dal,Falafel{mark},Pie\u{200e}\n" + ",3,5,1\n".repeat(7) + ",1,5,3\n".repeat(5)
+  expected = """
+    Cards: 12 used, 0 excluded as incomplete
+    Chance threshold: 0.05, judged by 9,999 reshuffles with seed 1
+
+    Dish      Mean rank  Rank total  Lead over next  Chance
+    Falafel\u{fffd}       1.00          12              17  0.0011
+    Dal            2.42          29               2  0.8538
+    Pie\u{fffd}           2.58          31
+
+    Clear favorite: Falafel\u{fffd}
+    Too close to call: Dal, Pie\u{fffd}
+
+    """
+  expect_report("", input, expected)
+}
+
 test "there's no report without a complete card" with scenarios {
   with_tool(() => {
     expect run_command("", input: "who,A,B\nAnn,1,")
