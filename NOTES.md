@@ -54,4 +54,5 @@
 - Dishes with the same total are listed by name.
 - `--ranks` prints nothing until the whole file has been checked.
 - If the file is rewritten while a run still needs it, the run ends with 2. Any rows that `--ranks` has printed by then are right for the file as it was. Rows that are added after the first reading are left out, and don't stop the run.
-- `--ranks` prints the count of cards on standard error, and puts a ' before a name that a spreadsheet would run as a formula. Control characters in names are printed as U+FFFD.
+- `--ranks` prints the count of cards on standard error, and puts a ' before a name that a spreadsheet would run as a formula.
+- Control characters and direction marks in names are printed as U+FFFD, in a report's table and its other lines, and by `--ranks`.

@@ -61,7 +61,10 @@ fn standings_table(decided: Verdict, card_count: Size) -> Text {
   for at, standing in decided.standings {
     mean = MeanRank.from_ratio(standing.total, 2 * card_count, :half_up)
       else panic("a verdict needs a card")
-    var row: List<Text> = [standing.dish, mean.text(), halved_text(standing.total)]
+
+    // Left to itself, `format_table` would drop a direction mark that the other lines show.
+    name = printf.replace_control_chars(standing.dish)
+    var row: List<Text> = [name, mean.text(), halved_text(standing.total)]
     if at + 1 < decided.standings.size {
       row.push(halved_text(decided.gap(at, at + 1)))
       row.push(decided.chance_text(at, at + 1))
