@@ -1,8 +1,7 @@
 # Notes
 
 ## Open questions
-- With `--latest`, should a later card that's incomplete replace an earlier complete one? The ticket says that the latest card stands, but that would let an incomplete card take a customer out of the result, against rule 4. So the latest *complete* card stands, and the later one is counted as incomplete.
-- With `--latest`, which card stands if a customer's two latest complete cards have the same time, or both have none? The ticket doesn't say, and going by the rows' order would break rule 7. So the file is still refused, even if the two cards are alike, and the error gives both lines.
+None.
 
 ## Rules that must always hold
 1. My ranks follow my scores, and each rank ends up beside the dish that earned it.
@@ -23,7 +22,6 @@
 
 ## Other rules
 - The input is UTF-8, separated by commas, and its first row is always the header. Spaces around a cell's text are ignored, and names are otherwise compared exactly. A space outside a cell's quotes, as in `a, "b"`, refuses the file.
-- A cut-off last score, a missing header, or a repeated header of numbers can't be told from a sound file, and is accepted.
 - Headings, `--blank` texts and groups' names are compared exactly, without the spaces around them.
 - A column that's named by an option has to match exactly one heading, and can't be taken twice, even as the default for customers. Otherwise the run ends with 2, no output and an error that names it, whatever else is wrong with the menu. A file with no header at all ends it with 1.
 - If `--customer`, `--by` or `--latest` is given twice, the last one counts, as with `--seed`.
@@ -31,7 +29,7 @@
 - `--blank` applies only to the cards' customers and dishes, so a group or a heading may be "n/a", and a time may not. A text that's a valid score is a bad option.
 - An error gives the line and the column in the file as it was sent. Blank lines and line breaks inside quotes count. A file that isn't UTF-8 ends the run with 1 and gives the first line that isn't, whatever else is wrong with it.
 - Without `--latest`, two complete cards under one name refuse the file, even in different groups. "José" and "josé" are two customers, and cards with no name are all counted.
-- With `--latest`, a complete card is replaced if a complete card anywhere in the file has the same name and a later time. Cards that tie are no mistake if a later one replaces them all.
+- With `--latest`, a complete card is replaced if a complete card anywhere in the file has the same name and a later time. If a customer's two latest complete cards have the same time, or both have none, the file is refused, even if the cards are alike. Cards that tie are no mistake if a later one replaces them all.
 - A time has a year from 0000 to 9999, and no zone, so times are compared as they're written. 24:00 and a 60th second don't exist.
 - Every card's scores and time are checked, even if it's replaced, incomplete or has no name. A row that isn't a card may have any time.
 - A menu has at least 2 dishes, with different names that aren't blank. A report takes at most 100, and `--ranks` 32,767, which is what a doubled rank's 16 bits can hold. A longer menu ends the run with 1, no output and an error that gives the limit, whatever its cards are. Only the dishes count toward these rules, so a single `--dish` ends the run with 1 too.

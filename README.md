@@ -26,10 +26,17 @@ The input is CSV, from a file or standard input. Unless you choose otherwise, it
 
 Names are compared exactly, so "José" and "josé" are two customers, and two complete cards under one name refuse the file, unless `--latest` can tell which is later.
 
-**Check that the file is whole.** Three kinds of damage can't be told from a sound file, and are accepted:
+**Check that the file is whole, and holds only what you mean to count.** These mistakes can't be told from a sound file, so they're accepted with no warning:
 - A file that's cut off in its last score, so that 10 reads as 1.
+- A last row that's cut off before its time. Its time is then blank, so with `--latest` the customer's older card replaces it.
+- A last row that's cut off within its group's name. With `--by`, "Nor" is then a group beside "North", which can lower every group's share of the threshold.
 - A missing header. The first card is then lost, and its scores become the dishes' names.
 - A header that's repeated by joining two files, if the dishes are named by numbers. It counts as a card.
+- A row of averages. It counts as one more customer, who sides with the crowd.
+- A column of other numbers, such as Age. It's ranked as a dish, unless you name the dishes with `--dish`.
+- Two stray quotes in an ignored column, as when one comment is `"great` and a later one is `pizza was 12"`. All that's between them reads as one comment, so the cards there are neither used nor counted as excluded.
+- Ids in the first column, without `--customer`. The ids are then taken for the customers, so someone who sent two cards counts twice, even with `--latest`.
+- The output of `--ranks`, read back as cards. Rank 1 is read as the lowest score, so the table comes out upside down.
 
 | Option | Default | What it does |
 |-|-|-|

@@ -1523,3 +1523,22 @@ test "writing a --blank text in any empty name or score changes no answer" (size
       == run_command(options, input: sent_csv(rows))
   })
 }
+
+// README.md warns of each of these.
+test "a mistake that can't be told from a sound file is accepted" with scenarios {
+  with_tool(() => {
+    for (options, input, listed) in [
+      ("--latest T", "who,A,B,T\nAnn,9,1,2027-01-04 10:00\nAnn,1,9", "A,B\nAnn,1,2\n"),
+      ("", "who,A,B\nAnn,1,2\nAverage,1.0,2.0\n", "A,B\nAnn,2,1\nAverage,2,1\n"),
+      ("", "who,Age,A,B\nAnn,40,1,2\n", "Age,A,B\nAnn,1,3,2\n"),
+      ("--dish A --dish B", "who,A,B,x\nAnn,1,2,\"ok\nBo,2,1,\nCy,2,1,12\"\n", "A,B\nAnn,2,1\n"),
+      ("--dish A --dish B", "id,who,A,B\n7,Ann,1,2\n8,Ann,1,2\n", "A,B\n7,2,1\n8,2,1\n"),
+      ("", "customer,A,B\nAnn,2,1\n", "A,B\nAnn,1,2\n"),
+    ] {
+      expect run_command("--ranks {options}", input: input).stdout == "customer,{listed}"
+    }
+
+    expect run_command("--by Town", input: "who,A,B,Town\nAnn,1,2,North\nBo,1,2,Nor").stdout
+      .contains("== Town: Nor ==")
+  })
+}
