@@ -176,12 +176,13 @@ These hold for every run that finishes, as long as nothing changes the file whil
 
 ### The ranks
 - **Each dish gets the rank that its score earns,** on a menu of any size. So a higher score ranks better, raising all of a card's scores equally changes nothing, and every card's ranks have the same total, whatever its ties.
-- **Totals and scatters are exact.** A dish's total, and a pair's scatter, come from each used card once and from no other card.
+- **Totals and scatters are exact.** A dish's total, and the sums behind both looks at a pair, come from each used card once and from no other card.
 
 ### The chances and the verdict
 - **A reshuffle deals each used card once, and keeps its ranks on that card.** The tables that speed this up are checked for every outcome as the program is built. That every order is equally likely is only tested.
 - **There are as many reshuffles as you asked for.** That they don't just repeat each other is only tested.
-- **Each pair's chance goes by its own gap and its own scatter.** A reshuffle counts against a lead exactly when its widest gap is at least the scaled gap, with no rounding. That this makes a good judge of luck is only tested.
+- **Each pair's chance goes by the larger of its own two scaled gaps.** A reshuffle counts against a lead exactly when its widest gap is at least both of them, with no rounding. That this makes a good judge of luck is only tested.
+- **A lead that no card opposes gets credit for every card that shows it,** less the one that's taken off, however uneven the wins are. That 30 such cards are enough to be clear is only tested.
 - **A chance is written rounded up, and looks as if it passes exactly when it does.**
 - **A favorite's chance against every dish that isn't one passes the threshold.** The favorites are the fewest leading dishes of which that's true, if they're at most half of the menu. A dish is never chosen over one whose rank total is as good or better.
 - **Two dishes are too close to call exactly when their chance doesn't pass.** They then share a line, and no line is a single dish or a part of another. Which of the possible lines are chosen, and in what order, is only tested.
@@ -193,7 +194,7 @@ These hold for every run that finishes, as long as nothing changes the file whil
 The proofs trust Stet that work which is spread over the cores gives the same result as one loop. `stet prove --list-claims` lists the claims.
 
 ## What's only tested
-- That a valid file is accepted, that ordinary cards take the scanner, and what each refusal says.
+- That a valid file is accepted, that ordinary cards take the scanner, and what each refusal says, including the first line that isn't UTF-8.
 - A run whose file is rewritten, at any of its steps, answers for one version of it or stops.
 - The scanner, the pieces and the rows of `--ranks` match plain versions that use only the CSV reader and writer, on generated and damaged files, and on every score of one or two digits.
 - Generated exports, and one of a million cards, print the same ranks and reports as cleaning and splitting them by hand. With random scores, a dozen groups together keep to the threshold.
