@@ -533,7 +533,6 @@ inline fn Lookups.deal_pair(
     }
 
     moved = move_late(set, leaving, corners)
-    prove every i in 0..width { moved[i] == @set(cut, early[i], late[i]) }
     sets[cut][pair] = intersect(moved, kept)
   }
 

@@ -159,6 +159,7 @@ simd fn Deck.deal_every_card(self, start: Dice) -> List<Totals> {
     for dealt in 0..pile.count {
       spec done = cards_of(@piles[..at]) + copies(pile.ranks, dealt)
 
+      // The sums have room for another card, and with the totals they hold every card so far.
       invariant room > 0 and has_room(sums, room)
       invariant have_dealt(totals, sums, done)
 

@@ -266,7 +266,6 @@ fn Survey.new(menu: Cards, purpose: Purpose) -> Survey {
 fn Survey.of(part: Piece, purpose: Purpose) -> Survey {
   claim result.parts == [part.cards]
 
-  prove joined([part.cards]) == part.cards
   Survey {
     dish_count: part.others.dish_count(),
     counts: Counts.of(part),

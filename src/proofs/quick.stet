@@ -99,17 +99,8 @@ proof fn ones_are_counted(bits: u64) {
   claim bits.count_ones() == range_list(0, 64).count(k => has_bit(bits, k))
 }
 
-proof fn an_ending_for_each_bit(text: [u8], base: Int, bits: u64, end: Int) {
-  decreases end
-  claim endings(text, base, bits, end).size == range_list(0, end).count(k => has_bit(bits, k))
-
-  if end > 0 { an_ending_for_each_bit(text, base, bits, end - 1) }
-}
-
 proof fn scores_are_counted(text: [u8], base: Int, bits: u64) {
   claim endings(text, base, bits, 64).size == bits.count_ones()
-
-  an_ending_for_each_bit(text, base, bits, 64)
 }
 
 // The window has simple cells in `comma..end`, whose scores end at these bits, and no quote or CR.

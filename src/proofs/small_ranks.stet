@@ -37,8 +37,6 @@ proof fn sorting_moves_both(before: [Int], high: [Int], low: [Int], now: [Int]) 
   claim every item in now { item >= 0 }
 
   prove keys(before) == high and tags(before) == low
-
-  prove every at in 0..now.size { before.has(now[at]) }
 }
 
 // Neighbors share a last place exactly when they're tied, so those places give the first ones.

@@ -72,7 +72,6 @@ proof fn pieces_join(
     pieces_join(file, first, starts, size, parts, dish_count, last)
     (start, middle, end) =
       (starts[last], next_line(file, starts[last]), next_line(file, starts[last] + size))
-    prove start == first + last * size and start + size == first + count * size
     rows.texts_join(
       file[begin..middle],
       joined(parts[..last]),
