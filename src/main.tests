@@ -10,6 +10,7 @@ const few_cards = "who,Soup,Pie,Salad\nAnn,9,10,8\nBo,2,2,1\nCy,5,,7\n"
 const sample: [u8] = embed "../sample.csv"
 const export: [u8] = embed "../export.csv"
 const resent: [u8] = embed "../resent.csv"
+const many_cards: [u8] = embed "end_to_end/240_cards.csv"
 
 fn with_tool(scene: fn()) {
   scenarios.run(main, autostart: false, files: [("few.csv", few_cards)], scene)
@@ -1540,5 +1541,114 @@ test "a mistake that can't be told from a sound file is accepted" with scenarios
 
     expect run_command("--by Town", input: "who,A,B,Town\nAnn,1,2,North\nBo,1,2,Nor").stdout
       .contains("== Town: Nor ==")
+  })
+}
+
+test "ranks follow the exact scores, on any scale" with scenarios {
+  input = "\u{feff}who,Dal,Pie,Soup,Wrap\r\nAnn,7,7.000,7.000000001,-2\r\n"
+    + "Bo,107,107,107.000000001,98\r\n,,,,\r\nCy,-0.5,-0.25,-0.5,-0.5\r\nDi,1,2\r\n"
+  with_tool(() => {
+    expect run_command("--ranks -", input: input) == CommandResult {
+      stdout: "customer,Dal,Pie,Soup,Wrap\nAnn,2.5,2.5,1,4\nBo,2.5,2.5,1,4\nCy,3,1,3,3\n",
+      stderr: "Cards: 3 used, 1 excluded as incomplete\n",
+    }
+  })
+}
+
+test "a tasting that's large enough to be reshuffled by tables keeps its report" with scenarios {
+  expected = """
+    Cards: 236 used, 4 excluded as incomplete
+    Chance threshold: 0.05, judged by 9,999 reshuffles with seed 3
+
+    Dish     Mean rank  Rank total  Lead over next  Chance
+    Salmon        2.39       563.5              71  0.1287
+    Dal           2.69       634.5            97.5  0.0086
+    Noodles       3.10         732            10.5  0.9970
+    Pie           3.15       742.5             125  0.0012
+    Salad         3.68       867.5
+
+    Clear favorites: Salmon, Dal
+    Too close to call: Salmon, Dal
+    Too close to call: Noodles, Pie
+
+    """
+  with_tool(() => {
+    write_file("cards.csv", many_cards)
+    expect run_command("--seed 3 cards.csv") == CommandResult { stdout: expected }
+  })
+}
+
+test "a group with only incomplete and replaced cards takes no share" with scenarios {
+  input = "customer,Sent,Town,Dal,Pie\nc0,2027-01-04 10:00,Ely,3,5\n"
+    + List.filled_by(11, at => "c{at + 1},2027-01-04 10:00,Ely,8,5\n").join("")
+    + "c1,2027-01-05 10:00,Rye,,9\nc0,2027-01-05 10:00,Ely,9,5\n"
+    + "c2,2027-01-03 10:00,Rye,1,9\nc3,2027-01-03 10:00,Ely,1,\n"
+  expected = """
+    Cards: 12 used, 2 excluded as incomplete, 2 excluded as replaced
+    Chance threshold: 0.05, judged by 9,999 reshuffles with seed 1
+
+    Dish  Mean rank  Rank total  Lead over next  Chance
+    Dal        1.00          12              12  0.0004
+    Pie        2.00          24
+
+    Clear favorite: Dal
+
+    == Town: Ely ==
+    Cards: 12 used, 1 excluded as incomplete, 1 excluded as replaced
+    Chance threshold: 0.05, judged by 9,999 reshuffles with seed 1
+
+    Dish  Mean rank  Rank total  Lead over next  Chance
+    Dal        1.00          12              12  0.0004
+    Pie        2.00          24
+
+    Clear favorite: Dal
+
+    == Town: Rye ==
+    Cards: 0 used, 1 excluded as incomplete, 1 excluded as replaced
+    No complete cards
+
+    """
+  expect_report("--latest Sent --by Town", input, expected)
+}
+
+test "with --latest, a bad score is refused before a tie that's above it" with scenarios {
+  tied = "customer,Sent,Dal,Pie\n"
+    + "Ann,2027-01-04 10:00,1,2\nBo,2027-01-04 10:00,1,2\nAnn,2027-01-04T10:00:00,2,1\n"
+  with_tool(() => {
+    expect run_command("--latest Sent", input: tied) == refusal(
+      1,
+      "line 4: \"Ann\" already has a card, on line 2, and neither is later than the other",
+    )
+
+    ran = run_command("--latest Sent --ranks", input: tied + "Bo,2027-01-03 10:00,1,yum\n")
+    expect ran.exit_code == 1 and ran.stdout == ""
+    expect ran.stderr.starts_with("tasting: line 5: \"yum\" for Pie isn't a score")
+  })
+}
+
+test "a repeated customer is refused before a 101st group that's above it" with scenarios {
+  towns = List.filled_by(101, at => "c{at},t{at},1,2\n")
+  with_tool(() => {
+    expect run_command("--by Town", input: "customer,Town,Dal,Pie\n{towns.join("")}c0,t0,2,1\n")
+      == refusal(1, "line 103: \"c0\" already has a card, on line 2")
+  })
+}
+
+test "without --by, too few reshuffles are refused before the cards are read" with scenarios {
+  with_tool(() => {
+    for options in ["--shuffles 18", "--shuffles 18 --ranks"] {
+      expect run_command(options, input: "customer,Dal,Pie\nAnn,1,yum\n")
+        == refusal(2, "this threshold needs --shuffles 19 or more (see --help)")
+    }
+  })
+}
+
+test "with --by, having no complete card is refused before too few reshuffles" with scenarios {
+  input = "customer,Sent,Town,Dal,Pie\nAnn,2027-01-04 10:00,Ely,1,\nAnn,2027-01-05 10:00,Ely,,2\n"
+  with_tool(() => {
+    expect run_command("--latest Sent --by Town --shuffles 1", input: input) == refusal(
+      1,
+      "there are no complete cards: 0 used, 2 excluded as incomplete, 0 excluded as replaced",
+    )
   })
 }
