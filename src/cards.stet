@@ -4,8 +4,6 @@ part proofs/cards
 
 import csv
 import unicode
-import ./columns { Columns, cleaned, cleaned_header }
-import ./latest { marks_replaced, standing }
 import ./ranks { DishCount, max_dishes, nth_card }
 
 // Scores are exact, so that two of them tie only if they're really equal.
@@ -159,83 +157,10 @@ pub fn as_text(file: [u8]) -> Str {
   }
 }
 
+// A menu, with no cards yet.
+pub fn Cards.new(take dishes: List<Text>) -> Cards { Cards { dishes } }
+
 pub fn Cards.dish_count(self) -> DishCount { @dishes.size }
-
-// The same dishes, with no cards.
-pub fn Cards.menu(self) -> Cards { Cards { dishes: @dishes } }
-
-// A file's rows, with only the chosen columns, and without the cards that are replaced.
-pub spec fn cleaned_rows(text: [u8], columns: Columns?) -> [Cells] {
-  rows = csv_rows(text)
-  header = rows.first() else return []
-  [cleaned_header(header, columns)]
-    + standing(rows[1..], rows[1..], columns).map(row => cleaned(row, columns))
-}
-
-// With no `columns`, the rows are read as they are. `replaced` says of each row after the header
-// whether to pass over it.
-pub fn Cards.parse(
-  text: Str,
-  dish_limit: DishCount = max_dishes,
-  columns: Columns? = none,
-  replaced: [Bool]? = none,
-) -> Cards {
-  spec rows = cleaned_rows(text, columns)
-  proved require csv_rows(text).size == 0 or marks_replaced(replaced, csv_rows(text)[1..], columns)
-  claim if succeeds { result.dishes.size <= dish_limit }
-  claim if succeeds {
-    is_csv(text) and rows.size > 0 and is_menu(result.dishes, rows[0])
-  }
-
-  claim if succeeds {
-    result.kept() == complete(cards_on(rows[1..]), result.dishes.size)
-      and result.excluded == count_incomplete(cards_on(rows[1..]), result.dishes.size)
-  }
-
-  claim if succeeds { fit_the_menu(rows[1..], result.dishes.size) }
-  claim if succeeds { are_from_different_customers(result.kept()) }
-
-  var reader = csv.reader(text, ',')
-  if not reader.next() { fail InvalidLine { line: 1, problem: :too_few_dishes } }
-  var cards = Cards { dishes: parse_menu(reader.row, columns, reader.line, dish_limit) }
-  var card = List<Int>(), first_lines = Map<Text, Int>(), rows_read = 0
-  spec (menu, header, all) = (cards, reader.row, csv_rows(text)[1..])
-  spec var read: List<Cells> = [], done: List<Cells> = []
-  while reader.next() {
-    invariant is_reading(reader, text, [header] + read)
-    invariant rows_read == read.size
-      and done == standing(read, all, columns).map(row => cleaned(row, columns))
-    invariant cards.have_added(menu, cards_on(done)) and fit_the_menu(done, menu.dishes.size)
-    invariant every name in cards.customers { name.size == 0 or first_lines.has(name) }
-    invariant are_from_different_customers(cards.kept())
-
-    prove all[rows_read] == reader.row
-    spec read += [reader.row]
-    rows_read += 1
-    if replaced is some(marks) and marks[rows_read - 1] { continue }
-
-    line = reader.line
-    row: [Text] = if columns is some(chosen) { chosen.clean(reader.row) } else { reader.row }
-    is_complete = cards.add_row(row, line, edit card)
-    proof cards_on_one_more(done, row)
-    spec done += [row]
-    if not is_complete { continue }
-
-    name = unicode.trim(row[0])
-    if not name.is_empty() and first_lines.put(name, line) is some(first_line) {
-      problem: Problem = match replaced {
-        none => :repeated_customer(name, first_line)
-        some(_) => :no_latest_card(name, first_line)
-      }
-
-      fail InvalidLine { line, problem }
-    }
-  }
-
-  prove csv_rows(text) == [header] + read and csv_rows(text)[1..] == read
-  prove rows == [cleaned_header(header, columns)] + done and rows[1..] == done
-  cards
-}
 
 // Adds rows from the middle of a file. It's left to the caller to look for repeated customers.
 pub fn Cards.add_rows(edit self, text: Str) {
@@ -300,30 +225,6 @@ fn Cards.add(edit self, customer: Str, card: [Int]) -> Bool {
 // The dishes are the header's cells, after the first.
 pub spec fn is_menu(dishes: [Text], header: [List<u8>]) -> Bool {
   header.size == dishes.size + 1 and every at, dish in dishes { dish == trimmed(header[at + 1]) }
-}
-
-pub fn parse_menu(row: [Text], columns: Columns?, line: Int, limit: DishCount) -> List<Text> {
-  claim if succeeds {
-    is_menu(result, cleaned_header(row, columns)) and result.size <= limit
-  }
-
-  header: [Text] = if columns is some(chosen) { chosen.clean_header(row) } else { row }
-  if header.size - 1 < 2 { fail InvalidLine { line, problem: :too_few_dishes } }
-  if header.size - 1 > limit { fail InvalidLine { line, problem: :too_many_dishes(limit) } }
-
-  var dishes = List<Text>(), seen = Set<Text>()
-  for at, cell in header[1..] {
-    name = unicode.trim(cell)
-    column = if columns is some(chosen) { chosen.dishes[at] } else { at + 1 }
-    if name.is_empty() {
-      fail InvalidLine { line, problem: :unnamed_dish(column + 1) }
-    }
-
-    if not seen.add(name) { fail InvalidLine { line, problem: :repeated_dish(name) } }
-    dishes.push(name)
-  }
-
-  dishes
 }
 
 // Fills `card` with the scores that were given, so a blank or missing cell leaves it short.

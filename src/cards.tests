@@ -1,29 +1,31 @@
+import ./in_order
+
 const point = 1_000_000_000
 
 fn problem_in(text: Str) -> Text {
-  _ = Cards.parse(text) catch InvalidLine(invalid) { return invalid.message() }
+  _ = in_order.parse(text) catch InvalidLine(invalid) { return invalid.message() }
   "none"
 }
 
 test "cards are read in menu order" {
-  cards = Cards.parse("\u{feff}who, Soup ,\"Mac, cheese\"\r\nAnn, 7.5 ,-2\r\n\r\nBo,0,10")
+  cards = in_order.parse("\u{feff}who, Soup ,\"Mac, cheese\"\r\nAnn, 7.5 ,-2\r\n\r\nBo,0,10")
   expect cards.dishes == ["Soup", "Mac, cheese"] and cards.customers == ["Ann", "Bo"]
   expect cards.scores == [15 * point / 2, -2 * point, 0, 10 * point] and cards.excluded == 0
 }
 
 test "scores are compared exactly" {
-  cards = Cards.parse("who,A,B,C\nAnn,7,7.000,7.000000001")
+  cards = in_order.parse("who,A,B,C\nAnn,7,7.000,7.000000001")
   expect cards.scores == [7 * point, 7 * point, 7 * point + 1]
 }
 
 test "a card with a blank or missing score is excluded and counted" {
-  cards = Cards.parse("who,A,B\nAnn,,2\nBo,1, \nCy,1\nDi\nEd,3,4\n,5,\n")
+  cards = in_order.parse("who,A,B\nAnn,,2\nBo,1, \nCy,1\nDi\nEd,3,4\n,5,\n")
   expect cards.customers == ["Ed"] and cards.scores == [3 * point, 4 * point]
   expect cards.excluded == 5
 }
 
 test "a row with nothing in it isn't a card" {
-  cards = Cards.parse("who,A,B\n,,\n , ,\n")
+  cards = in_order.parse("who,A,B\n,,\n , ,\n")
   expect cards.customers.is_empty() and cards.excluded == 0
 }
 
@@ -32,12 +34,12 @@ test "nobody counts twice" {
     == "line 4: \"Ann\" already has a card, on line 2"
 
   // A card that was sent again to fill a gap is fine, and so are cards with no name.
-  cards = Cards.parse("who,A,B\nAnn,1,\nAnn,1,2\n,1,2\n,2,1")
+  cards = in_order.parse("who,A,B\nAnn,1,\nAnn,1,2\n,1,2\n,2,1")
   expect cards.customers == ["Ann", "", ""] and cards.excluded == 1
 }
 
 test "a bad menu is refused" {
-  expect Cards.parse(each("", "who", "who,A", "who;A;B")) fails InvalidLine {
+  expect in_order.parse(each("", "who", "who,A", "who;A;B")) fails InvalidLine {
     line: 1,
     problem: :too_few_dishes,
   }
@@ -70,7 +72,7 @@ test "each card is either used whole or counted as excluded" (rows: List<[i8?; 3
     }
   }
 
-  cards = Cards.parse(text)
+  cards = in_order.parse(text)
   expect cards.scores == scores and cards.excluded == excluded
   expect cards.customers.size + cards.excluded == rows.size
 }
@@ -78,6 +80,6 @@ test "each card is either used whole or counted as excluded" (rows: List<[i8?; 3
 test "damaged input is read or refused, with no panic" (position: u8, new_byte: u8) {
   var input = copy "who,A,\"B\"\r\nAnn,1.5,-2\nBo,,3\nCy,4,4\n".bytes
   input[Int(position) % input.size] = new_byte
-  cards = Cards.parse(input.utf8_lossy()) catch _ { return }
+  cards = in_order.parse(input.utf8_lossy()) catch _ { return }
   expect cards.scores.size == cards.customers.size * cards.dishes.size
 }

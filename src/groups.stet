@@ -1,13 +1,11 @@
 // Sorts a file's cards into groups, by what they say in one column.
-import csv
 import unicode
-import ./cards {
-  Card, Cards, Cells, InvalidLine, cards_on, csv_rows, is_reading, is_unused_row, trimmed,
-}
+import ./cards { Card, Cards, Cells, InvalidLine, cards_on, is_unused_row, trimmed }
 import ./columns { Columns, cell_at, cell_in, cleaned }
-import ./latest { counts_replaced, is_replaced, marks_replaced, standing_cards }
+import ./latest { Replaced, counts_replaced, is_replaced, reported_count, standing_cards }
 import ./ledger { Ledger }
 import ./piece { Piece }
+import ./sheet { Sheet }
 import ./tasting { Counts, has_ranks_of }
 
 const max_groups = 100
@@ -27,13 +25,13 @@ spec fn naming(rows: [Cells], by: Int, name: [u8]) -> [Cells] {
 }
 
 // The cards on the rows that give this name in column `by`.
-spec fn members(rows: [Cells], columns: Columns, by: Int, name: [u8]) -> [Card] {
+spec fn members(rows: [Cells], columns: Columns?, by: Int, name: [u8]) -> [Card] {
   cards_on(naming(rows, by, name).map(row => cleaned(row, columns)))
 }
 
 // Cards are replaced across all the rows. The group has those that stand and give its name, and
 // counts the replaced ones that give it.
-spec fn Group.is_from(self, rows: [Cells], columns: Columns, by: Int) -> Bool {
+spec fn Group.is_from(self, rows: [Cells], columns: Columns?, by: Int) -> Bool {
   own = naming(rows, by, @name)
   @cards == standing_cards(own, rows, columns)
     and counts_replaced(@counts.replaced, own, rows, columns)
@@ -41,32 +39,31 @@ spec fn Group.is_from(self, rows: [Cells], columns: Columns, by: Int) -> Bool {
 
 // The rule. Each name that a card gives has exactly one group, which has just the cards that give
 // it.
-pub spec fn are_groups_of(all: [Group], rows: [Cells], columns: Columns, by: Int) -> Bool {
+pub spec fn are_groups_of(all: [Group], rows: [Cells], columns: Columns?, by: Int) -> Bool {
   (every group in all { group.is_from(rows, columns, by) }) and every name: Text {
     all.count(group => group.name == name) == min(members(rows, columns, by, name).size, 1)
   }
 }
 
-// Returns the groups in the report's order, or an empty list if no column has them. `all` is what
-// `Cards.parse` made of this text and `replaced`, so its cards have been checked.
-pub fn read(text: Str, columns: Columns?, all: Cards, replaced: [Bool]? = none) -> List<Group> {
-  spec rows = csv_rows(text)
-  proved require rows.size > 0 and marks_replaced(replaced, rows[1..], columns)
+// Returns the groups in the report's order, or an empty list if no column has them.
+pub fn read(sheet: Sheet, replaced: Replaced) -> List<Group> {
+  spec rows = sheet.rows()
+  proved require replaced.are_of(sheet)
   claim if succeeds {
-    every group in result { group.ledger.totals.size == all.dishes.size }
+    every group in result { group.ledger.totals.size == sheet.menu.dishes.size }
   }
 
-  claim if succeeds and columns is some(chosen) and chosen.by is some(by) {
-    are_groups_of(result, rows[1..], chosen, by)
+  claim if succeeds and sheet.columns is some(chosen) and chosen.by is some(by) {
+    are_groups_of(result, rows, chosen, by)
   }
 
-  chosen = columns else return []
+  chosen = sheet.columns else return []
   by = chosen.by else return []
-  by_name = split(text, chosen, by, all.menu(), replaced)
+  by_name = split(sheet, by, replaced)
   var found = List<Group>()
   for name, part in by_name {
     invariant every group in found {
-      group.is_from(rows[1..], chosen, by) and group.ledger.totals.size == all.dishes.size
+      group.is_from(rows, chosen, by) and group.ledger.totals.size == sheet.menu.dishes.size
     }
 
     invariant every other: Text {
@@ -74,9 +71,9 @@ pub fn read(text: Str, columns: Columns?, all: Cards, replaced: [Bool]? = none) 
         == if by_name.has(other) and not _rest.has(other) { 1 } else { 0 }
     }
 
-    spec given = standing_cards(naming(rows[1..], by, name), rows[1..], chosen)
+    spec given = standing_cards(naming(rows, by, name), rows, chosen)
     remaining = Piece.of_cards(part.standing, proof_only(given))
-    found.push(Group.of(name, remaining, replaced.map(_ => part.replaced)))
+    found.push(Group.of(name, remaining, reported_count(sheet, part.replaced)))
   }
 
   found.sort_by(group => (group.name.is_empty(), group.name[..]))
@@ -93,7 +90,7 @@ fn Group.of(name: Str, part: Piece, replaced: Size?) -> Group {
 // The cards that give one name. Those that were replaced are only counted.
 data Part { standing: Cards, replaced: Size = 0 }
 
-spec fn Part.is_from(self, own: [Cells], all: [Cells], columns: Columns, menu: Cards) -> Bool {
+spec fn Part.is_from(self, own: [Cells], all: [Cells], columns: Columns?, menu: Cards) -> Bool {
   @standing.have_added(menu, standing_cards(own, all, columns))
     and @replaced == own.count(row => is_replaced(row, all, columns))
 }
@@ -103,7 +100,7 @@ spec fn are_split(
   by_name: Map<Text, Part>,
   rows: [Cells],
   all: [Cells],
-  columns: Columns,
+  columns: Columns?,
   by: Int,
   menu: Cards,
 ) -> Bool {
@@ -114,49 +111,43 @@ spec fn are_split(
   }
 }
 
-// `menu` has the header and no cards.
-fn split(text: Str, columns: Columns, by: Size, menu: Cards, replaced: [Bool]?) -> Map<Text, Part> {
-  spec rows = csv_rows(text)
-  proved require rows.size > 0 and marks_replaced(replaced, rows[1..], columns)
-  claim if succeeds { are_split(result, rows[1..], rows[1..], columns, by, menu) }
+fn split(sheet: Sheet, by: Size, replaced: Replaced) -> Map<Text, Part> {
+  spec all = sheet.rows()
+  spec chosen = sheet.columns
+  proved require replaced.are_of(sheet)
+  claim if succeeds { are_split(result, all, all, chosen, by, sheet.menu) }
 
-  var reader = csv.reader(text, ','), by_name = Map<Text, Part>(), card = List<Int>(), rows_read = 0
-  _ = reader.next()
-  spec (header, all) = (reader.row, rows[1..])
-  spec var done: List<Cells> = []
-  while reader.next() {
-    invariant is_reading(reader, text, [header] + done)
-    invariant rows_read == done.size and are_split(by_name, done, all, columns, by, menu)
+  var by_name = Map<Text, Part>(), card = List<Int>()
+  spec var done = 0
+  sheet.each_row(row => {
+    invariant 0 <= done <= all.size and are_split(by_name, all[..done], all, chosen, by, sheet.menu)
 
-    (row, line) = (columns.clean(reader.row), reader.line)
-    spec own = naming(done, by, trimmed(cell_in(reader.row, by)))
-    prove all[rows_read] == reader.row
-    proof one_more_row(done, reader.row, columns, by)
-    proof latest.one_more_standing(own, reader.row, all, columns)
-    spec done += [reader.row]
-    rows_read += 1
-    if is_unused_row(row) { continue }
+    spec own = naming(all[..done], by, trimmed(cell_in(row.as_sent, by)))
+    prove all[..done + 1] == all[..done] + [row.as_sent]
+    proof one_more_row(all[..done], row.as_sent, chosen, by)
+    proof latest.one_more_standing(own, row.as_sent, all, chosen)
+    spec done += 1
+    if is_unused_row(row.cells) { return }
 
-    name = unicode.trim(cell_at(reader.row, by))
-    edit part = by_name.get_or_insert_by(name, () => Part { standing: menu })
-    prove part.is_from(own, all, columns, menu)
-    if replaced is some(marks) and marks[rows_read - 1] {
+    name = unicode.trim(cell_at(row.as_sent, by))
+    edit part = by_name.get_or_insert_by(name, () => Part { standing: sheet.menu })
+    prove part.is_from(own, all, chosen, sheet.menu)
+    if replaced.has(row) {
       part.replaced += 1
     } else {
-      _ = part.standing.add_row(row, line, edit card)
+      _ = part.standing.add_row(row.cells, row.line, edit card)
     }
 
-    prove part.is_from(own + [reader.row], all, columns, menu)
+    prove part.is_from(own + [row.as_sent], all, chosen, sheet.menu)
     if by_name.size > max_groups {
-      fail InvalidLine { line, problem: :too_many_groups(max_groups) }
+      fail InvalidLine { line: row.line, problem: :too_many_groups(max_groups) }
     }
-  }
+  })
 
-  prove all == done
   by_name
 }
 
-proof fn one_more_row(rows: [Cells], row: Cells, columns: Columns, by: Int) {
+proof fn one_more_row(rows: [Cells], row: Cells, columns: Columns?, by: Int) {
   claim every name: Text {
     naming(rows + [row], by, name)
       == if trimmed(cell_in(row, by)) == name {

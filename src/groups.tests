@@ -3,8 +3,8 @@ import ./latest { find_replaced }
 
 fn groups_in(text: Str, times: Text? = none) -> List<Group> {
   chosen = Columns.of_file(text, Choices { by: "Town", latest: times, blanks: ["n/a"] })
-  replaced = find_replaced(text, chosen, 100)
-  read(text, chosen, Cards.parse(text, 100, chosen, replaced), replaced)
+  sheet = Sheet.open(text, chosen, 100)
+  read(sheet, find_replaced(sheet))
 }
 
 test "a group has its own cards' counts and ranks" {

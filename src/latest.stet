@@ -2,14 +2,13 @@
 // readers can pass over their rows as if they'd been deleted by hand.
 part proofs/latest
 
-import csv
 import unicode
 import ./cards {
-  Card, Cells, InvalidLine, card_on, cards_on, csv_rows, fit_the_menu, is_card, is_reading,
-  is_unused_row, parse_menu, parse_scores, trimmed,
+  Card, Cells, InvalidLine, card_on, cards_on, fit_the_menu, is_card, is_unused_row, parse_scores,
+  trimmed,
 }
 import ./columns { Columns, cell_at, cell_in, cleaned }
-import ./ranks { DishCount }
+import ./sheet { Row, Sheet }
 import ./times { Time, read_time }
 
 // The rule. A complete card with a name is replaced if a complete card among `all` the rows has the
@@ -43,19 +42,18 @@ pub spec fn standing(rows: [Cells], all: [Cells], columns: Columns?) -> [Cells] 
   rows.filter(row => not is_replaced(row, all, columns))
 }
 
+pub spec fn cleaned_standing(rows: [Cells], all: [Cells], columns: Columns?) -> [Cells] {
+  standing(rows, all, columns).map(row => cleaned(row, columns))
+}
+
 pub spec fn standing_cards(rows: [Cells], all: [Cells], columns: Columns?) -> [Card] {
-  cards_on(standing(rows, all, columns).map(row => cleaned(row, columns)))
+  cards_on(cleaned_standing(rows, all, columns))
 }
 
 // The count is of the replaced cards among `rows`, and it's there just when a column has the times.
 pub spec fn counts_replaced(count: Int?, rows: [Cells], all: [Cells], columns: Columns?) -> Bool {
   number = count else return columns?.latest is none
   columns?.latest is not none and number == rows.count(row => is_replaced(row, all, columns))
-}
-
-pub spec fn marks_replaced(marks: [Bool]?, all: [Cells], columns: Columns?) -> Bool {
-  found = marks else return columns?.latest is none
-  columns?.latest is not none and found == all.map(row => is_replaced(row, all, columns))
 }
 
 // If a column has the times, every card has sound scores and a sound time, even if it's replaced.
@@ -74,66 +72,75 @@ spec fn is_sound(row: Cells, columns: Columns, latest: Int) -> Bool {
 // Who sent a complete card that has a name, and when. No other card replaces or is replaced.
 data Stamp { name: Text, time: Time }
 
-// Says of each row after the header whether its card is replaced, or returns none if no column has
-// the times. It checks every card, since the other readers won't see the replaced ones.
-pub fn find_replaced(text: Str, columns: Columns?, dish_limit: DishCount) -> List<Bool>? {
-  spec rows = csv_rows(text)
-  proved require columns is none or rows.size > 0
-  claim if succeeds and rows.size > 0 {
-    marks_replaced(result, rows[1..], columns) and are_sound(rows[1..], columns)
+// Which of a sheet's rows have a replaced card. A row that's past the last mark doesn't.
+pub type Replaced { marks: List<Bool> }
+
+pub spec fn Replaced.are_of(self, sheet: Sheet) -> Bool {
+  if sheet.has_times() {
+    @marks == sheet.rows().map(row => is_replaced(row, sheet.rows(), sheet.columns))
+  } else {
+    @marks.size == 0
   }
-
-  claim if succeeds and columns is none { result is none }
-
-  chosen = try columns
-  are_outdated(read_stamps(text, chosen, try chosen.latest, dish_limit))
 }
 
-fn read_stamps(text: Str, columns: Columns, latest: Size, dish_limit: DishCount) -> List<Stamp?> {
-  proved require csv_rows(text).size > 0
-  claim if succeeds { are_stamps_of(result, csv_rows(text)[1..], columns, latest) }
+pub fn Replaced.has(self, row: Row) -> Bool { row.at < @marks.size and @marks[row.at] }
 
-  var reader = csv.reader(text, ','), stamps = List<Stamp?>(), card = List<Int>()
-  _ = reader.next()
-  dishes = parse_menu(reader.row, columns, reader.line, dish_limit)
-  spec header = reader.row
-  spec var done: List<Cells> = []
-  while reader.next() {
-    invariant is_reading(reader, text, [header] + done)
-    invariant are_stamps_of(stamps, done, columns, latest)
+pub fn Replaced.count(self) -> Size { @marks.count(mark => mark) }
 
-    spec done += [reader.row]
-    stamps.push(read_stamp(reader.row, reader.line, columns, latest, dishes, edit card))
+// A report only gives a count of replaced cards if a column has the times, and then even if it's 0.
+pub fn reported_count(sheet: Sheet, count: Size) -> Size? {
+  if sheet.has_times() { count } else { none }
+}
+
+// If a column has the times, this checks every card, since no later pass reads the replaced ones.
+pub fn find_replaced(sheet: Sheet) -> Replaced {
+  claim if succeeds {
+    result.are_of(sheet) and are_sound(sheet.rows(), sheet.columns)
   }
+
+  latest = sheet.columns?.latest else return Replaced { marks: [] }
+  Replaced { marks: are_outdated(read_stamps(sheet, latest)) }
+}
+
+fn read_stamps(sheet: Sheet, latest: Size) -> List<Stamp?> {
+  claim if succeeds and sheet.columns is some(chosen) {
+    are_stamps_of(result, sheet.rows(), chosen, latest)
+  }
+
+  var stamps = List<Stamp?>(), card = List<Int>()
+  sheet.each_row(row => {
+    invariant stamps.size <= sheet.rows().size
+    invariant if sheet.columns is some(chosen) {
+      are_stamps_of(stamps, sheet.rows()[..stamps.size], chosen, latest)
+    }
+
+    stamps.push(read_stamp(row, latest, sheet.menu.dishes, edit card))
+  })
 
   stamps
 }
 
 // `card` is scratch space.
-fn read_stamp(
-  row: [Text],
-  line: Int,
-  columns: Columns,
-  latest: Size,
-  dishes: [Text],
-  edit card: List<Int>,
-) -> Stamp? {
-  proved require dishes.size == columns.dishes.size
-  claim if succeeds {
-    is_sound(row, columns, latest) and is_stamp_of(result, row, columns, latest)
+fn read_stamp(row: Row, latest: Size, dishes: [Text], edit card: List<Int>) -> Stamp? {
+  claim every chosen: Columns {
+    if succeeds
+        and row.cells == cleaned(row.as_sent, chosen)
+        and dishes.size == chosen.dishes.size {
+      is_sound(row.as_sent, chosen, latest) and is_stamp_of(result, row.as_sent, chosen, latest)
+    }
   }
 
-  cells = columns.clean(row)
-  if is_unused_row(cells) { return none }
+  if is_unused_row(row.cells) { return none }
 
-  parse_scores(cells[1..], dishes, line, edit card)
-  written = unicode.trim(cell_at(row, latest))
-  time = read_time(written) else fail InvalidLine { line, problem: :bad_time(written) }
-  name = unicode.trim(cells[0])
+  parse_scores(row.cells[1..], dishes, row.line, edit card)
+  written = unicode.trim(cell_at(row.as_sent, latest))
+  time = read_time(written) else fail InvalidLine { line: row.line, problem: :bad_time(written) }
+  name = unicode.trim(row.cells[0])
   if card.size == dishes.size and not name.is_empty() { Stamp { name, time } } else { none }
 }
 
-// Cards that tie for a customer's latest time all stand, and so `Cards.parse` refuses the file.
+// Cards that tie for a customer's latest time all stand, and so `in_order.read_cards` refuses the
+// file.
 fn are_outdated(stamps: [Stamp?]) -> List<Bool> {
   claim result.size == stamps.size
   claim every at, found in stamps {

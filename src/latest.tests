@@ -1,9 +1,12 @@
 import ./columns { Choices }
 
+fn marks_in(text: Str, choices: Choices) -> List<Bool> {
+  find_replaced(Sheet.open(text, Columns.of_file(text, choices), 100)).marks
+}
+
 // The rows have a name, a time and two scores.
-fn replaced_in(rows: Str) -> List<Bool>? {
-  text = "who,Sent,A,B\n{rows}"
-  find_replaced(text, Columns.of_file(text, Choices { latest: "Sent", blanks: ["n/a"] }), 100)
+fn replaced_in(rows: Str) -> List<Bool> {
+  marks_in("who,Sent,A,B\n{rows}", Choices { latest: "Sent", blanks: ["n/a"] })
 }
 
 fn problem_in(rows: Str) -> Text {
@@ -49,5 +52,5 @@ test "a replaced card's mistakes still refuse the file" {
 test "nothing is looked for if no column has the times" {
   text = "who,A,B\nAnn,1,2\nAnn,x"
   choices = each(Choices {}, Choices { customer: "who" })
-  expect find_replaced(text, Columns.of_file(text, choices), 100) is none
+  expect marks_in(text, choices).is_empty()
 }

@@ -2,7 +2,7 @@
 import random
 import sim
 import server/scenarios { CommandResult, run_command, write_file }
-import ./cards { Cards }
+import ./in_order
 import ./ranks
 import ./samples
 
@@ -728,7 +728,7 @@ test "when scores are pure luck, a gap is called clear about as often as the thr
   for seed in 0..200 {
     var rows = List<List<Int>>()
     for _ in 0..30 { rows.push([luck.below(5), luck.below(5), luck.below(5)]) }
-    tasting = Cards.parse(csv_of(["A", "B", "C"], rows))
+    tasting = in_order.parse(csv_of(["A", "B", "C"], rows))
     options = Options { file: none, shuffles: 99, seed, ranks: false }
     decided = judge(tasting.dishes, Ledger.of(ranks.rank_cards(tasting.scores, 3), 3), 0.1, options)
     if decided.leads.too_close_to_call() != [[0, 1, 2]] { false_alarms += 1 }

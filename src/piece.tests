@@ -1,3 +1,4 @@
+import ./in_order
 import ./ranks { DoubledRank }
 import ./samples
 
@@ -19,12 +20,12 @@ fn Piece.ranked(self) -> Ranked {
 }
 
 fn piece_of(rows: [u8], dish_count: Int) -> Piece {
-  Piece.read(concat(["\n", rows]), Cards.parse(samples.header(dish_count)))
+  Piece.read(concat(["\n", rows]), in_order.parse(samples.header(dish_count)))
 }
 
 // The plain version gives every row to the CSV reader.
 fn expect_the_plain_cards(rows: [u8], dish_count: Int) {
-  var plain = Cards.parse(samples.header(dish_count)), is_valid = rows.utf8() is not none
+  var plain = in_order.parse(samples.header(dish_count)), is_valid = rows.utf8() is not none
   plain.add_rows("\n" + rows.utf8_lossy()) catch _ { is_valid = false }
   if is_valid {
     expect piece_of(rows, dish_count).ranked() == Piece.of_cards(plain, proof_only([])).ranked()

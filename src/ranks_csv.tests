@@ -1,9 +1,9 @@
-import ./cards { Cards }
+import ./in_order
 import ./samples
 
 // The plain version reads every row with the CSV reader, and writes every cell with the CSV writer.
 fn expect_the_plain_rows(text: Str, dish_count: Int) {
-  menu = Cards.parse(samples.header(dish_count))
+  menu = in_order.parse(samples.header(dish_count))
   var plain = copy menu, writer = csv.Writer.for_people(',', line_ending: :lf)
   plain.add_rows("\n{text}")
   for at, card in ranks.rank_cards(plain.scores, dish_count).chunks(dish_count) {

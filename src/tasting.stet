@@ -2,24 +2,26 @@
 //
 // Pieces are cut at line endings, on the guess that none of those is inside quotes. If each piece
 // can be read by itself, the guess was right. If one can't, or if two names may be the same, then
-// `Cards.parse` reads the whole file in order, and so it decides every refusal. It also reads any
+// in_order.stet reads the whole file in order, and so it decides every refusal. It also reads any
 // file whose columns were chosen, since the pieces only know the default ones.
 part proofs/tasting
 
 import cores
 import ./cards {
-  Card, Cards, are_from_different_customers, as_text, cards_on, cleaned_rows, complete,
-  count_incomplete, csv_rows, fit_the_menu, is_csv, is_menu,
+  Card, Cards, are_from_different_customers, as_text, cards_on, complete, count_incomplete,
+  csv_rows, fit_the_menu, is_csv, is_menu,
 }
-import ./columns { Choices, Columns }
+import ./columns { Choices, Columns, cleaned_header }
 import ./fingerprints { Fingerprints, times_in }
 import ./groups { Group, are_groups_of }
+import ./in_order
 import ./input { Input, piece_rows }
-import ./latest { are_sound, counts_replaced }
+import ./latest { are_sound, cleaned_standing, counts_replaced, standing_cards }
 import ./ledger { Ledger }
 import ./piece { Piece, Unreadable, next_line, ranked, times_named }
 import ./ranks { DishCount }
 import ./rows { ends_a_line, reads_as }
+import ./sheet { Sheet }
 
 // `excluded` counts the incomplete cards. `replaced` is none unless a column has the times.
 pub data Counts { used: Size = 0, excluded: Size = 0, replaced: Size? = none }
@@ -102,20 +104,17 @@ pub spec fn has_chosen_cards(file: [u8], choices: Choices, tasting: Tasting) -> 
 }
 
 spec fn is_cleaned_file(file: [u8], choices: Choices, columns: Columns, tasting: Tasting) -> Bool {
-  (table, cleaned) = (csv_rows(file), cleaned_rows(file, columns))
+  table = csv_rows(file)
+  header = table.first() else return false
+  rows = table[1..]
   is_csv(file)
-    and table.size > 0
-    and columns.are_chosen(table[0], choices)
-    and is_menu(tasting.dishes, cleaned[0])
-    and fit_the_menu(cleaned[1..], tasting.dishes.size)
-    and tasting.cards == cards_on(cleaned[1..])
-    and are_sound(table[1..], columns)
-    and counts_replaced(tasting.counts.replaced, table[1..], table[1..], columns)
-    and if columns.by is some(by) {
-      are_groups_of(tasting.groups, table[1..], columns, by)
-    } else {
-      true
-    }
+    and columns.are_chosen(header, choices)
+    and is_menu(tasting.dishes, cleaned_header(header, columns))
+    and fit_the_menu(cleaned_standing(rows, rows, columns), tasting.dishes.size)
+    and tasting.cards == standing_cards(rows, rows, columns)
+    and are_sound(rows, columns)
+    and counts_replaced(tasting.counts.replaced, rows, rows, columns)
+    and if columns.by is some(by) { are_groups_of(tasting.groups, rows, columns, by) } else { true }
 }
 
 // What some pieces hold. `parts` has each one's cards.
@@ -182,24 +181,19 @@ fn Tasting.read_whole(file: [u8], purpose: Purpose, choices: Choices) -> Tasting
   claim if succeeds { result.dishes.size <= purpose.dish_limit }
 
   text = as_text(file)
-  chosen = Columns.of_file(text, choices)
-  replaced = latest.find_replaced(text, chosen, purpose.dish_limit)
-  prove if replaced is some(marks) {
-    counts_replaced(marks.count(mark => mark), csv_rows(text)[1..], csv_rows(text)[1..], chosen)
-  } by {
-    if replaced is some(marks) { latest.marks_are_counted(marks, csv_rows(text)[1..], chosen) }
-  }
-
+  sheet = Sheet.open(text, Columns.of_file(text, choices), purpose.dish_limit)
+  replaced = latest.find_replaced(sheet)
+  proof latest.marks_are_counted(replaced, sheet)
   whole = Piece.of_cards(
-    Cards.parse(text, purpose.dish_limit, chosen, replaced),
-    proof_only(cards_on(cleaned_rows(text, chosen)[1..])),
+    in_order.read_cards(sheet, replaced),
+    proof_only(standing_cards(sheet.rows(), sheet.rows(), sheet.columns)),
   )
   Tasting {
     dishes: whole.others.dishes,
-    counts: Counts.of(whole, replaced.map(marks => marks.count(mark => mark))),
+    counts: Counts.of(whole, latest.reported_count(sheet, replaced.count())),
     cards: whole.cards,
     ledger: ledger_for(whole, purpose),
-    groups: groups.read(text, chosen, whole.others, replaced),
+    groups: groups.read(sheet, replaced),
     source: :whole(whole),
   }
 }
@@ -376,7 +370,7 @@ fn read_header(input: Input, dish_limit: DishCount) -> (Cards, Size) {
     end = piece.row_end(head, head.skip(0, line_endings))
     if end < head.size or head.size == input.size() {
       header = head[..end].utf8() else fail Unreadable {}
-      menu = Cards.parse(header, dish_limit) catch _ { fail Unreadable {} }
+      menu = in_order.parse(header, dish_limit) catch _ { fail Unreadable {} }
 
       // Each piece starts from a copy of the menu, so a card in it would count many times.
       if menu.customers.size + menu.excluded > 0 { fail Unreadable {} }

@@ -2,6 +2,7 @@ import csv
 import io
 import sim
 import system { FakeDisk }
+import ./in_order
 import ./cards { InvalidLine }
 import ./pinned_file { PinnedFile }
 import ./ranks
@@ -20,7 +21,7 @@ fn expect_the_plain_tasting(bytes: [u8], piece_size: Size) {
     return
   }
 
-  plain = Cards.parse(text) catch e {
+  plain = in_order.parse(text) catch e {
     match e {
       InvalidLine(expected) => expect Tasting.read(
         Input.memory(copy bytes),

@@ -11,7 +11,7 @@ pub spec fn is_reading(reader: csv.Reader, text: [u8], done: [Cells]) -> Bool {
     and (is_csv(text) or not csv.is_table(reader.remaining(), ',', 1 << 56))
 }
 
-proof fn cards_on_one_more(rows: [Cells], row: Cells) {
+pub proof fn cards_on_one_more(rows: [Cells], row: Cells) {
   claim cards_on(rows + [row]) == cards_on(rows) + cards_on([row])
 }
 

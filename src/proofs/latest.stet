@@ -19,7 +19,7 @@ spec fn has_later(stamps: [Stamp?], stamp: Stamp) -> Bool {
   }
 }
 
-pub proof fn one_more_standing(rows: [Cells], row: Cells, all: [Cells], columns: Columns) {
+pub proof fn one_more_standing(rows: [Cells], row: Cells, all: [Cells], columns: Columns?) {
   spec (is_gone, added) = (is_replaced(row, all, columns), cards_on([cleaned(row, columns)]))
 
   claim if is_gone { added.size > 0 }
@@ -27,9 +27,9 @@ pub proof fn one_more_standing(rows: [Cells], row: Cells, all: [Cells], columns:
     == standing_cards(rows, all, columns) + if is_gone { [] } else { added }
 }
 
-pub proof fn marks_are_counted(marks: [Bool], all: [Cells], columns: Columns?) {
-  require marks_replaced(marks, all, columns)
-  claim counts_replaced(marks.count(mark => mark), all, all, columns)
+pub proof fn marks_are_counted(replaced: Replaced, sheet: Sheet) {
+  require replaced.are_of(sheet)
+  claim replaced.count() == sheet.rows().count(row => is_replaced(row, sheet.rows(), sheet.columns))
 }
 
 // Whoever sent a complete card still has one.
