@@ -2,11 +2,11 @@
 import unicode
 import ./cards { Card, Cards, Cells, InvalidLine, cards_on, is_unused_row, trimmed }
 import ./columns { Columns, cell_at, cell_in, cleaned }
+import ./counts { Counts }
 import ./latest { Replaced, counts_replaced, is_replaced, reported_count, standing_cards }
 import ./ledger { Ledger }
-import ./piece { Piece }
+import ./piece { Piece, has_ranks_of }
 import ./sheet { Sheet }
-import ./tasting { Counts, has_ranks_of }
 
 const max_groups = 100
 

@@ -137,6 +137,11 @@ pub inline fn Piece.name(self, span: Span) -> [u8] { @text[span.start..span.star
 
 pub spec fn ranked(cards: [Card]) -> [List<Int>] { cards.map(card => ranks_of(card.scores)) }
 
+// The ledger has the ranks of each complete card, and nothing of any other.
+pub spec fn has_ranks_of(sums: Ledger, cards: [Card], dish_count: Int) -> Bool {
+  sums.totals.size == dish_count and sums.holds(ranked(complete(cards, dish_count)))
+}
+
 pub fn Piece.ledger(self) -> Ledger {
   claim result.totals.size == @others.dishes.size and result.holds(ranked(@kept()))
 

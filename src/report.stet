@@ -1,9 +1,9 @@
 // Writes the report.
 import printf
 import unicode
+import ./counts { Counts }
 import ./groups { Group }
 import ./ranks { halved_text }
-import ./tasting { Counts }
 import ./verdict { Standing, Verdict }
 
 type MeanRank = Decimal(2)

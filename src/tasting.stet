@@ -12,35 +12,17 @@ import ./cards {
   csv_rows, fit_the_menu, is_csv, is_menu,
 }
 import ./columns { Choices, Columns, cleaned_header }
+import ./counts { Counts }
 import ./fingerprints { Fingerprints, times_in }
 import ./groups { Group, are_groups_of }
 import ./in_order
 import ./input { Input, piece_rows }
 import ./latest { are_sound, cleaned_standing, counts_replaced, standing_cards }
 import ./ledger { Ledger }
-import ./piece { Piece, Unreadable, next_line, ranked, times_named }
+import ./piece { Piece, Unreadable, has_ranks_of, next_line, ranked, times_named }
 import ./ranks { DishCount }
 import ./rows { ends_a_line, reads_as }
 import ./sheet { Sheet }
-
-// `excluded` counts the incomplete cards. `replaced` is none unless a column has the times.
-pub data Counts { used: Size = 0, excluded: Size = 0, replaced: Size? = none }
-
-// Every card is counted once, as used if it has a score for each dish, and otherwise as excluded.
-pub spec fn Counts.are_of(self, cards: [Card], dish_count: Int) -> Bool {
-  @used == complete(cards, dish_count).size and @used + @excluded == cards.size
-}
-
-pub fn Counts.of(part: Piece, replaced: Size? = none) -> Counts {
-  claim result.are_of(part.cards, part.others.dishes.size) and result.replaced == replaced
-
-  Counts { used: part.used(), excluded: part.excluded(), replaced }
-}
-
-fn Counts.add(edit self, more: Counts) {
-  @used += more.used
-  @excluded += more.excluded
-}
 
 // A report needs the ledger. A listing has none, and goes through the cards afterward.
 pub table Purpose | dish_limit: DishCount {
@@ -67,11 +49,6 @@ pub type Tasting {
   claim if @ledger is some(ledger) { has_ranks_of(ledger, @cards, @dishes.size) }
   claim are_from_different_customers(complete(@cards, @dishes.size))
   claim every group in @groups { group.ledger.totals.size == @dishes.size }
-
-// The ledger has the ranks of each complete card, and nothing of any other.
-pub spec fn has_ranks_of(ledger: Ledger, cards: [Card], dish_count: Int) -> Bool {
-  ledger.totals.size == dish_count and ledger.holds(ranked(complete(cards, dish_count)))
-}
 
 // The file has this menu and these cards, whether it's read as one text or in stretches.
 pub spec fn has_cards(file: [u8], dishes: [Text], cards: [Card]) -> Bool {
@@ -125,7 +102,7 @@ type Survey {
   names: List<Fingerprints>,
   parts: ProofOnly<List<List<Card>>>,
 }
-  claim @counts.are_of(joined(@parts), @dish_count)
+  claim @counts.are_of(joined(@parts), @dish_count) and @counts.replaced is none
   claim if @ledger is some(ledger) { has_ranks_of(ledger, joined(@parts), @dish_count) }
   claim every hash: u64 {
     times_in(@names, hash) == times_named(complete(joined(@parts), @dish_count), hash)
