@@ -2,20 +2,71 @@
 import unicode
 import ./cards {
   Cards, Cells, InvalidLine, Problem, are_from_different_customers, as_text, cards_on, complete,
-  count_incomplete, csv_rows, fit_the_menu, is_csv, is_menu,
+  count_incomplete, fit_the_menu, is_csv,
 }
-import ./latest { Replaced, cleaned_standing }
+import ./columns { Choices, Columns }
+import ./counts { Counts }
+import ./file_spec { has_chosen_cards, is_whole_file }
+import ./groups { Group }
+import ./latest { Replaced, cleaned_standing, find_replaced, reported_count, standing_cards }
+import ./piece { Piece }
 import ./ranks { DishCount, max_dishes }
 import ./sheet { Sheet }
 
-// Reads a text that has the default columns.
+// `whole` has all the cards that aren't replaced, as one piece.
+pub data Contents { whole: Piece, counts: Counts, groups: List<Group> }
+
+// Each step stops at the first mistake that it finds, and finishes before the next begins. So if a
+// file has several mistakes, the earliest step's is reported, even if it's further down the file.
+//
+//   1. `as_text` refuses bytes that aren't UTF-8.
+//   2. `Columns.of_file` refuses a column that can't be chosen.
+//   3. `Sheet.open` refuses a missing header or a bad menu.
+//   4. `find_replaced` refuses a long row, a bad score or a bad time, with --latest.
+//   5. `read_cards` refuses a long row, a bad score or a customer's second card.
+//   6. `groups.read` refuses too many groups, with --by.
+//
+// A row that isn't sound CSV is refused by the first step that reaches it.
+pub fn read(file: [u8], choices: Choices, dish_limit: DishCount) -> Contents {
+  claim if succeeds {
+    (dishes, found) = (result.whole.others.dishes, result.whole.cards)
+    if choices.are_defaults() {
+      is_whole_file(file, dishes, found)
+    } else {
+      has_chosen_cards(file, choices, dishes, found, result.counts.replaced, result.groups)
+    }
+  }
+
+  claim if succeeds {
+    dish_count = result.whole.others.dishes.size
+    dish_count <= dish_limit
+      and result.counts.are_of(result.whole.cards, dish_count)
+      and every group in result.groups { group.ledger.totals.size == dish_count }
+  }
+
+  claim if succeeds { are_from_different_customers(result.whole.kept()) }
+
+  text = as_text(file)
+  chosen = Columns.of_file(text, choices)
+  sheet = Sheet.open(text, chosen, dish_limit)
+  replaced = find_replaced(sheet)
+  spec remaining = standing_cards(sheet.rows(), sheet.rows(), sheet.columns)
+  whole = Piece.of_cards(read_cards(sheet, replaced), proof_only(remaining))
+  by_group = groups.read(sheet, replaced)
+
+  proof latest.marks_are_counted(replaced, sheet)
+  counts = Counts.of(whole, reported_count(sheet, replaced.count()))
+  Contents { whole, counts, groups: by_group }
+}
+
+// Reads just the cards, from a text that has the default columns.
 pub fn parse(text: Str, dish_limit: DishCount = max_dishes) -> Cards {
   sheet = Sheet.open(text, none, dish_limit)
-  read_cards(sheet, latest.find_replaced(sheet))
+  read_cards(sheet, find_replaced(sheet))
 }
 
 // Reads every card that isn't replaced.
-pub fn read_cards(sheet: Sheet, replaced: Replaced) -> Cards {
+fn read_cards(sheet: Sheet, replaced: Replaced) -> Cards {
   spec all = sheet.rows()
   spec dish_count = sheet.menu.dishes.size
   spec rows = cleaned_standing(all, all, sheet.columns)

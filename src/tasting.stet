@@ -13,9 +13,10 @@ import ./cards {
 }
 import ./columns { Choices, Columns, cleaned_header }
 import ./counts { Counts }
+import ./file_spec { has_cards, has_chosen_cards, is_cut_file, is_header, is_whole_file }
 import ./fingerprints { Fingerprints, times_in }
 import ./groups { Group, are_groups_of }
-import ./in_order
+import ./in_order { Contents }
 import ./input { Input, piece_rows }
 import ./latest { are_sound, cleaned_standing, counts_replaced, standing_cards }
 import ./ledger { Ledger }
@@ -50,50 +51,6 @@ pub type Tasting {
   claim are_from_different_customers(complete(@cards, @dishes.size))
   claim every group in @groups { group.ledger.totals.size == @dishes.size }
 
-// The file has this menu and these cards, whether it's read as one text or in stretches.
-pub spec fn has_cards(file: [u8], dishes: [Text], cards: [Card]) -> Bool {
-  is_whole_file(file, dishes, cards)
-    or any header_end in 0..file.size + 1 { is_cut_file(file, header_end, dishes, cards) }
-}
-
-spec fn is_whole_file(file: [u8], dishes: [Text], cards: [Card]) -> Bool {
-  table = csv_rows(file)
-  is_csv(file)
-    and table.size > 0
-    and is_menu(dishes, table[0])
-    and fit_the_menu(table[1..], dishes.size)
-    and cards == cards_on(table[1..])
-}
-
-spec fn is_cut_file(file: [u8], header_end: Int, dishes: [Text], cards: [Card]) -> Bool {
-  is_header(file, header_end, dishes) and reads_as(file[header_end..], cards, dishes.size)
-}
-
-spec fn is_header(file: [u8], end: Int, dishes: [Text]) -> Bool {
-  0 <= end <= file.size
-    and (end == file.size or ends_a_line(file[..end]))
-    and is_whole_file(file[..end], dishes, [])
-}
-
-// The tasting has the menu, the cards and the groups that are left by cleaning the file's rows.
-pub spec fn has_chosen_cards(file: [u8], choices: Choices, tasting: Tasting) -> Bool {
-  any columns: Columns { is_cleaned_file(file, choices, columns, tasting) }
-}
-
-spec fn is_cleaned_file(file: [u8], choices: Choices, columns: Columns, tasting: Tasting) -> Bool {
-  table = csv_rows(file)
-  header = table.first() else return false
-  rows = table[1..]
-  is_csv(file)
-    and columns.are_chosen(header, choices)
-    and is_menu(tasting.dishes, cleaned_header(header, columns))
-    and fit_the_menu(cleaned_standing(rows, rows, columns), tasting.dishes.size)
-    and tasting.cards == standing_cards(rows, rows, columns)
-    and are_sound(rows, columns)
-    and counts_replaced(tasting.counts.replaced, rows, rows, columns)
-    and if columns.by is some(by) { are_groups_of(tasting.groups, rows, columns, by) } else { true }
-}
-
 // What some pieces hold. `parts` has each one's cards.
 type Survey {
   dish_count: DishCount,
@@ -125,7 +82,9 @@ pub fn Tasting.read(
       if choices.are_defaults() {
         has_cards(file, result.dishes, result.cards)
       } else {
-        has_chosen_cards(file, choices, result)
+        has_chosen_cards(
+          file, choices, result.dishes, result.cards, result.counts.replaced, result.groups,
+        )
       }
     }
   }
@@ -153,24 +112,22 @@ pub fn Tasting.read(
 
 fn Tasting.read_whole(file: [u8], purpose: Purpose, choices: Choices) -> Tasting {
   claim if succeeds and choices.are_defaults() { is_whole_file(file, result.dishes, result.cards) }
-  claim if succeeds and not choices.are_defaults() { has_chosen_cards(file, choices, result) }
+  claim if succeeds and not choices.are_defaults() {
+    has_chosen_cards(
+      file, choices, result.dishes, result.cards, result.counts.replaced, result.groups,
+    )
+  }
+
   claim if succeeds and purpose is :report { result.ledger is not none }
   claim if succeeds { result.dishes.size <= purpose.dish_limit }
 
-  text = as_text(file)
-  sheet = Sheet.open(text, Columns.of_file(text, choices), purpose.dish_limit)
-  replaced = latest.find_replaced(sheet)
-  proof latest.marks_are_counted(replaced, sheet)
-  whole = Piece.of_cards(
-    in_order.read_cards(sheet, replaced),
-    proof_only(standing_cards(sheet.rows(), sheet.rows(), sheet.columns)),
-  )
+  Contents { whole, counts, groups } = in_order.read(file, choices, purpose.dish_limit)
   Tasting {
     dishes: whole.others.dishes,
-    counts: Counts.of(whole, latest.reported_count(sheet, replaced.count())),
+    counts,
     cards: whole.cards,
     ledger: ledger_for(whole, purpose),
-    groups: groups.read(sheet, replaced),
+    groups,
     source: :whole(whole),
   }
 }
