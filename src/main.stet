@@ -12,10 +12,11 @@ import ./columns { BadColumn, Choices }
 import ./groups { Group }
 import ./input { Input }
 import ./ledger { Ledger }
+import ./purpose { Purpose }
 import ./ranks_csv
 import ./report
 import ./shuffle { Deck }
-import ./tasting { Purpose, Tasting }
+import ./tasting { Tasting }
 import ./verdict { Standing, Verdict }
 
 type Blank = Text where not cards.is_score(it), "can't be a valid score"

@@ -16,20 +16,16 @@ import ./counts { Counts }
 import ./file_spec { has_cards, has_chosen_cards, is_cut_file, is_header, is_whole_file }
 import ./fingerprints { Fingerprints, times_in }
 import ./groups { Group, are_groups_of }
+import ./header { read_header }
 import ./in_order { Contents }
 import ./input { Input, piece_rows }
 import ./latest { are_sound, cleaned_standing, counts_replaced, standing_cards }
 import ./ledger { Ledger }
 import ./piece { Piece, Unreadable, has_ranks_of, next_line, ranked, times_named }
+import ./purpose { Purpose, ledger_for }
 import ./ranks { DishCount }
 import ./rows { ends_a_line, reads_as }
 import ./sheet { Sheet }
-
-// A report needs the ledger. A listing has none, and goes through the cards afterward.
-pub table Purpose | dish_limit: DishCount {
-  report          | 100
-  listing         | ranks.max_dishes
-}
 
 // The file cut into pieces, and its header as a menu with no cards.
 type Pieces { menu: Cards, starts: List<Size>, size: Size }
@@ -165,16 +161,6 @@ fn Pieces.read(self, input: Input, start: Size) -> Piece {
   Piece.read(input.read_piece(start, @size), @menu)
 }
 
-fn ledger_for(part: Piece, purpose: Purpose) -> Ledger? {
-  claim (result is not none) == (purpose is :report)
-  claim if result is some(ledger) { has_ranks_of(ledger, part.cards, part.others.dishes.size) }
-
-  match purpose {
-    :report => part.ledger()
-    :listing => none
-  }
-}
-
 spec fn Survey.is_for(self, purpose: Purpose) -> Bool {
   (@ledger is not none) == (purpose is :report)
 }
@@ -289,32 +275,3 @@ fn Pieces.survey(self, input: Input, purpose: Purpose) -> Survey {
     (edit whole, take part) => whole.merge(part),
   )
 }
-
-// Returns the menu with no cards, and the number of bytes up to the end of the header's line.
-fn read_header(input: Input, dish_limit: DishCount) -> (Cards, Size) {
-  claim if succeeds { result.0.dishes.size <= dish_limit }
-  claim if succeeds { result.0.customers.size == 0 and result.0.excluded == 0 }
-  claim every file: List<u8> {
-    if succeeds and input.holds(file) { is_header(file, result.1, result.0.dishes) }
-  }
-
-  var size = 4096
-  loop {
-    head = input.read(0, size)
-    end = piece.row_end(head, head.skip(0, line_endings))
-    if end < head.size or head.size == input.size() {
-      header = head[..end].utf8() else fail Unreadable {}
-      menu = in_order.parse(header, dish_limit) catch _ { fail Unreadable {} }
-
-      // Each piece starts from a copy of the menu, so a card in it would count many times.
-      if menu.customers.size + menu.excluded > 0 { fail Unreadable {} }
-      prove is_whole_file(head[..end], menu.dishes, [])
-
-      return (menu, end)
-    }
-
-    size *= 2
-  }
-}
-
-const line_endings = ascii_set("\r\n")
