@@ -75,7 +75,7 @@ test "a quoted line that looks like a card isn't one, wherever pieces end" {
 
 test "an ordinary file is read in pieces, with no second look" {
   text = "\r\nwho,A,{"B".repeat(5000)}\r\nAnn,1,2\r\n,1,2\r\n,2.5,1\r\nAnn,,1\r\n\"Bo, Lee\",3,3"
-  (_, survey) = survey_in_pieces(:memory(text.into_bytes()), :report, each(1..60))
+  (_, survey) = in_pieces.read(:memory(text.into_bytes()), :report, each(1..60))
   expect survey.counts == Counts { used: 4, excluded: 1 } and survey.ledger?.totals == [13, 11]
 }
 

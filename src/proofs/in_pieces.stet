@@ -1,7 +1,5 @@
 // Why the pieces have each of a file's rows once, and why their surveys add up.
-part of tasting
-
-spec fn joined(parts: [List<Card>]) -> [Card] { parts.flat_map(part => part) }
+part of in_pieces
 
 proof fn surveys_add_up(first: Survey, second: Survey, merged: Ledger?) {
   spec (size, all) = (first.dish_count, joined(first.parts + second.parts))
