@@ -7,17 +7,14 @@ import csv
 import io
 import system
 import ./cards { InvalidLine }
-import ./chance { ChosenThreshold, ShuffleCount, Spreads, Threshold }
+import ./chance { ChosenThreshold, ShuffleCount }
 import ./columns { BadColumn, Choices }
-import ./groups { Group }
 import ./input { Input }
-import ./ledger { Ledger }
+import ./judging { Criteria, check_shuffles, judge, judge_groups }
 import ./purpose { Purpose }
 import ./ranks_csv
 import ./report
-import ./shuffle { Deck }
 import ./tasting { Tasting }
-import ./verdict { Standing, Verdict }
 
 type Blank = Text where not cards.is_score(it), "can't be a valid score"
 
@@ -46,6 +43,12 @@ Options is cli.Cli {
 
 fn Options.choices(self) -> Choices {
   Choices { customer: @customer, by: @by, latest: @latest, dishes: @dishes, blanks: @blanks }
+}
+
+fn Options.criteria(self) -> Criteria {
+  claim result.threshold == @threshold and result.shuffles == @shuffles and result.seed == @seed
+
+  Criteria { threshold: @threshold, shuffles: @shuffles, seed: @seed }
 }
 
 // The ways that a run can fail. A Text is the message for the user.
@@ -92,38 +95,7 @@ fn print_ranks(tasting: Tasting) {
   io.print_error("Cards: {report.card_counts(tasting.counts)}")
 }
 
-// Each dish stands with its own total, and its own sums against the others.
-spec fn stands_on(decided: Verdict, dishes: [Text], ledger: Ledger) -> Bool {
-  ledger.totals.size == dishes.size
-    and is_permutation(
-      decided.standings.map(standing => (standing.dish, Int(standing.column), Int(standing.total))),
-      range_list(0, dishes.size).map(at => (dishes[at], at, ledger.totals[at])),
-    )
-    and verdict.are_adjusted(decided.leads, decided.standings, ledger.pair_sums)
-}
-
-fn judge(dishes: [Text], ledger: Ledger, threshold: Threshold, options: Options) -> Verdict {
-  proved require ledger.totals.size == dishes.size
-  claim result.threshold == threshold and result.spreads.shuffles == options.shuffles
-  claim stands_on(result, dishes, ledger)
-
-  // It's judged by reshuffles of the same ledger.
-  claim every gap: Int {
-    result.spreads.as_wide(gap)
-      == chance.reshuffles_as_wide(Deck(ledger), options.seed, 0, options.shuffles, gap)
-  }
-
-  standings = List.filled_by(dishes.size, at => Standing {
-    dish: dishes[at],
-    column: at,
-    total: ledger.totals[at],
-  })
-
-  spreads = Spreads.measure(Deck(ledger), options.shuffles, options.seed)
-  Verdict(standings, ledger.pair_sums, spreads, threshold)
-}
-
-fn print_report(tasting: Tasting, options: Options) {
+fn print_report(tasting: Tasting, criteria: Criteria) {
   proved require tasting.ledger is not none
   claim if succeeds {
     io.printed() is some(output)
@@ -136,71 +108,30 @@ fn print_report(tasting: Tasting, options: Options) {
         and dishes == tasting.dishes
         and tasting.ledger is some(kept)
         and identical(ledger, kept)
-        and threshold == chance.in_full(options.threshold)
-        and identical(chosen, options)
+        and threshold == chance.in_full(criteria.threshold)
+        and chosen == criteria
     }
   }
 
   ledger = tasting.ledger else panic("a report's tasting has a ledger")
-  decided = judge(tasting.dishes, ledger, chance.in_full(options.threshold), options)
-  print(report.summary(tasting.counts, decided, options.seed))
-}
-
-// A group is judged by its own ledger and by the share, unless it has no complete card.
-spec fn is_judged(group: Group, decided: Verdict?, dishes: [Text], share: Threshold) -> Bool {
-  found = decided else return group.counts.used == 0
-  group.counts.used > 0 and stands_on(found, dishes, group.ledger) and found.threshold == share
-}
-
-// The sum of the thresholds that were used, in a threshold's units.
-spec fn total_share(verdicts: [Verdict?]) -> Int {
-  verdicts.sum(decided => decided?.threshold.units else 0)
-}
-
-// Some group has to have a complete card.
-fn judge_groups(dishes: [Text], all: [Group], options: Options) -> List<Verdict?> {
-  proved require every group in all { group.ledger.totals.size == dishes.size }
-  claim if succeeds {
-    total_share(result) <= chance.in_full(options.threshold).units
-  }
-
-  claim before judge(_, _, _, chosen) { identical(chosen, options) }
-  claim if succeeds {
-    each_gets = chance.share(options.threshold, all.count(group => group.counts.used > 0))
-    chance.fewest_shuffles(each_gets) <= options.shuffles
-      and result.size == all.size
-      and every at, group in all { is_judged(group, result[at], dishes, each_gets) }
-  }
-
-  share = chance.share(options.threshold, all.count(group => group.counts.used > 0))
-  needed = chance.fewest_shuffles(share)
-  if options.shuffles < needed {
-    fail Failure.bad_option("the groups' share of this threshold needs --shuffles {needed} or more")
-  }
-
-  var verdicts = List<Verdict?>()
-  for done, group in all {
-    invariant verdicts.size == done
-      and every at in 0..done { is_judged(all[at], verdicts[at], dishes, share) }
-    invariant total_share(verdicts)
-      == share.units * all[..done].count(other => other.counts.used > 0)
-
-    has_cards = group.counts.used > 0
-    verdicts.push(if has_cards { judge(dishes, group.ledger, share, options) } else { none })
-  }
-
-  verdicts
+  decided = judge(tasting.dishes, ledger, chance.in_full(criteria.threshold), criteria)
+  print(report.summary(tasting.counts, decided, criteria.seed))
 }
 
 // The groups are judged first, so that nothing is printed if there are too few reshuffles for them.
-fn print_with_groups(tasting: Tasting, column: Str, options: Options) {
+fn print_with_groups(tasting: Tasting, column: Str, criteria: Criteria) {
   proved require tasting.ledger is not none
   claim before io.write_stdout(_) { judge_groups returned _ }
 
-  verdicts = judge_groups(tasting.dishes, tasting.groups, options)
-  print_report(tasting, options)
+  verdicts = judge_groups(tasting.dishes, tasting.groups, criteria) catch e {
+    fail Failure.bad_option(
+      "the groups' share of this threshold needs --shuffles {e.needed} or more"
+    )
+  }
+
+  print_report(tasting, criteria)
   for at, group in tasting.groups {
-    print(report.group_section(column, group, verdicts[at], options.seed))
+    print(report.group_section(column, group, verdicts[at], criteria.seed))
   }
 }
 
@@ -220,7 +151,7 @@ fn run(options: Options) {
   }
 
   claim before judge_groups(dishes, all, chosen) {
-    identical(chosen, options)
+    chosen == options.criteria()
       and any Tasting.read() returned read { dishes == read.dishes and identical(all, read.groups) }
   }
 
@@ -235,9 +166,9 @@ fn run(options: Options) {
   if options.ranks {
     print_ranks(tasting)
   } else if options.by is some(column) {
-    print_with_groups(tasting, column, options)
+    print_with_groups(tasting, column, options.criteria())
   } else {
-    print_report(tasting, options)
+    print_report(tasting, options.criteria())
   }
 }
 
@@ -248,10 +179,13 @@ fn report_error(exit_code: u8, message: Str) -> u8 {
 fn main() -> u8 {
   options = cli.read<Options>("tasting") catch e { return cli.report(e) }
 
-  // Groups need at least this many, and how many more depends on the file.
-  needed = chance.fewest_shuffles(chance.in_full(options.threshold))
-  if options.by is none and options.shuffles < needed {
-    return cli.report(cli.invalid("tasting", "this threshold needs --shuffles {needed} or more"))
+  // With --by, the number that's needed depends on the file, so `judge_groups` makes this check.
+  if options.by is none {
+    check_shuffles(options.shuffles, chance.in_full(options.threshold)) catch e {
+      return cli.report(
+        cli.invalid("tasting", "this threshold needs --shuffles {e.needed} or more")
+      )
+    }
   }
 
   run(options) catch failure {

@@ -2,9 +2,11 @@
 import random
 import sim
 import server/scenarios { CommandResult, run_command, write_file }
-import ./in_order
+import ./chance { Spreads }
+import ./ledger { Ledger }
 import ./ranks
-import ./samples
+import ./samples { csv_of }
+import ./shuffle { Deck }
 
 const few_cards = "who,Soup,Pie,Salad\nAnn,9,10,8\nBo,2,2,1\nCy,5,,7\n"
 const sample: [u8] = embed "../sample.csv"
@@ -279,11 +281,6 @@ test "options that can't give an answer are refused" with scenarios {
       == refusal(2, "this threshold needs --shuffles 19 or more (see --help)")
     expect run_command("few.csv --shuffles 19").exit_code == 0
   })
-}
-
-fn csv_of(dishes: [Text], rows: [List<Int>]) -> Text {
-  lines = rows.map(row => "," + row.map(score => "{score}").join(","))
-  "who,{dishes.join(",")}\n{lines.join("\n")}\n"
 }
 
 fn expect_report(options: Str, input: Str, expected: Str) {
@@ -722,36 +719,6 @@ test "the report has the plain version's chances, favorites and groups" (
   })
 }
 
-// With a threshold of 0.1, about 20 of these 200 tastings should show a gap, give or take 4.
-test "when scores are pure luck, a gap is called clear about as often as the threshold says" {
-  var luck = random.new(1), false_alarms = 0
-  for seed in 0..200 {
-    var rows = List<List<Int>>()
-    for _ in 0..30 { rows.push([luck.below(5), luck.below(5), luck.below(5)]) }
-    tasting = in_order.parse(csv_of(["A", "B", "C"], rows))
-    options = Options { file: none, shuffles: 99, seed, ranks: false }
-    decided = judge(tasting.dishes, Ledger.of(ranks.rank_cards(tasting.scores, 3), 3), 0.1, options)
-    if decided.leads.too_close_to_call() != [[0, 1, 2]] { false_alarms += 1 }
-  }
-
-  expect 8 <= false_alarms <= 32
-}
-
-// A steady gap differs most from the plain one on a long menu, where wins can be wide.
-test "on a longer menu too, pure luck keeps to about the threshold" {
-  names = List.filled_by(10, dish => "d{dish}")
-  var luck = random.new(1), false_alarms = 0
-  for seed in 0..200 {
-    var scores = List<Int>()
-    for _ in 0..20 * names.size { scores.push(luck.below(10)) }
-    ledger = Ledger.of(ranks.rank_cards(scores, names.size), names.size)
-    decided = judge(names, ledger, 0.1, Options { file: none, shuffles: 99, seed, ranks: false })
-    if decided.leads.rows.any(row => row.any(lead => lead.is_clear)) { false_alarms += 1 }
-  }
-
-  expect 8 <= false_alarms <= 32
-}
-
 test "only the chosen columns are read" with scenarios {
   input = "Notes,Pie,Email,Notes,Dal,\n\"late\n1,2\",1,a,x,2,\nnobody's,,,x,,x\n,1,b\n,9,c,,3\n"
   with_tool(() => {
@@ -1115,21 +1082,6 @@ test "a report by group is the whole report, and then what each group's cards gi
 
     expect run_command("--by Town --threshold 0.5 {made.options}", input: made.text) == expected
   })
-}
-
-// With a threshold of 0.1, at most 20 of these 200 tastings should name one, give or take 4.
-test "when scores are pure luck, a dozen groups together keep to the threshold" {
-  var luck = random.new(1), false_alarms = 0
-  for seed in 0..200 {
-    var text = "who,Town,A,B\n"
-    for at in 0..12 * 15 { text.add(",{at % 12},{luck.below(10)},{luck.below(10)}\n") }
-    tasting = Tasting.read(:memory(text.into_bytes()), :report, choices: Choices { by: "Town" })
-    options = Options { file: none, threshold: 0.1, shuffles: 319, seed, ranks: false }
-    verdicts = judge_groups(tasting.dishes, tasting.groups, options)
-    if verdicts.any(decided => decided?.favorite_count == 1) { false_alarms += 1 }
-  }
-
-  expect 1 <= false_alarms <= 32
 }
 
 const resent_columns = "--customer Email --dish Dal --dish Salmon --dish Pie --blank n/a"

@@ -5,6 +5,12 @@ pub fn header(dish_count: Int) -> Text {
   "who" + List.filled_by(dish_count, dish => ",d{dish}").join("") + "\n"
 }
 
+// Returns a file with a card for each row of scores. The cards have no names.
+pub fn csv_of(dishes: [Text], rows: [List<Int>]) -> Text {
+  lines = rows.map(row => "," + row.map(score => "{score}").join(","))
+  "who,{dishes.join(",")}\n{lines.join("\n")}\n"
+}
+
 // Returns rows that are valid, and whose customers are different.
 pub fn any_rows(dish_count: Int, row_count: Int) -> Text {
   var rows = ""
