@@ -1,4 +1,5 @@
-// These tests run the real main on a simulated machine.
+// Helpers that run the real main on a simulated machine. The tests that use them are in
+// end_to_end/, which has a file for each subject.
 import random
 import sim
 import server/scenarios { CommandResult, run_command, write_file }
@@ -8,129 +9,18 @@ import ./ranks
 import ./samples { csv_of }
 import ./shuffle { Deck }
 
-const few_cards = "who,Soup,Pie,Salad\nAnn,9,10,8\nBo,2,2,1\nCy,5,,7\n"
+pub const few_cards = "who,Soup,Pie,Salad\nAnn,9,10,8\nBo,2,2,1\nCy,5,,7\n"
 const sample: [u8] = embed "../sample.csv"
 const export: [u8] = embed "../export.csv"
 const resent: [u8] = embed "../resent.csv"
 const many_cards: [u8] = embed "end_to_end/240_cards.csv"
 
-fn with_tool(scene: fn()) {
+pub fn with_tool(scene: fn()) {
   scenarios.run(main, autostart: false, files: [("few.csv", few_cards)], scene)
 }
 
-fn refusal(exit_code: u8, message: Str) -> CommandResult {
+pub fn refusal(exit_code: u8, message: Str) -> CommandResult {
   CommandResult { exit_code, stderr: "tasting: {message}\n" }
-}
-
-test "ranks are printed in menu order, from a file or standard input" with scenarios {
-  with_tool(() => {
-    expected = CommandResult {
-      stdout: "customer,Soup,Pie,Salad\nAnn,2,1,3\nBo,1.5,1.5,3\n",
-      stderr: "Cards: 2 used, 1 excluded as incomplete\n",
-    }
-
-    expect run_command("--ranks few.csv") == expected
-    expect run_command("--ranks", input: few_cards) == expected
-    expect run_command("--ranks -", input: few_cards) == expected
-  })
-}
-
-test "a file of several pieces is listed in order, or not at all" with scenarios {
-  names = List.filled_by(300, number => "{"n".repeat(1000)}{number}")
-  input = "who,A,B\n" + names.map(name => "{name},1,2\n").join("")
-  with_tool(() => {
-    write_file("long.csv", input)
-    expect run_command("--ranks long.csv") == CommandResult {
-      stdout: "customer,A,B\n" + names.map(name => "{name},2,1\n").join(""),
-      stderr: "Cards: 300 used, 0 excluded as incomplete\n",
-    }
-
-    write_file("long.csv", "{input}Ann,1,2,3\n")
-    expect run_command("--ranks long.csv")
-      == refusal(1, "line 302: this card has more cells than the header")
-  })
-}
-
-// Runs the command, and saves `saved` over cards.csv just before the run's nth file operation.
-// Returns none if it has fewer operations than that.
-fn run_while_saving(command: Str, operation: Int, saved: Str) -> CommandResult? {
-  (ran, save) = sim.pause_at_file_operation(
-    operation,
-    1m,
-    () => run_command(command),
-    _ => write_file("cards.csv", saved),
-  )
-
-  if save is none { none } else { ran }
-}
-
-test "moving a column during a run never makes a favorite of the worse dish" with scenarios {
-  names = List.filled_by(70, number => "{"n".repeat(1000)}{number}")
-  before = "who,Good,Bad\n" + names.map(name => "{name},9,1\n").join("")
-  after = "who,Bad,Good\n" + names.map(name => "{name},1,9\n").join("")
-  with_tool(() => {
-    for operation in 1..100 {
-      write_file("cards.csv", before)
-      ran = run_while_saving("--shuffles 19 cards.csv", operation, after) else return
-      expect ran.stdout.ends_with("Clear favorite: Good\n")
-        or (ran.exit_code == 2 and ran.stdout == "")
-    }
-
-    panic("a run has only a few file operations")
-  })
-}
-
-type Rewrite = append | sort | change_scores | add_first_card | drop_first_card | empty
-
-// The lines are a header and then cards, whose last score is 5.
-fn rewritten(lines: [Text], rewrite: Rewrite) -> Text {
-  var changed = copy lines
-  match rewrite {
-    :append => changed.push("Zoe,9,1\n")
-    :sort => changed[1..].reverse()
-    :change_scores => for edit line in changed { line = line.replace(",5\n", ",0\n") }
-    :add_first_card => changed.insert(1, "{"Zoe".repeat(Sim.below(400))},9,1\n")
-    :drop_first_card => _ = changed.remove(1)
-    :empty => changed.clear()
-  }
-
-  changed.join("")
-}
-
-// The files are small, of one piece and of two. A byte-order mark on a line of its own makes the
-// CSV reader go through the whole file.
-test "whenever a file is rewritten, a run answers for one version of it or stops" (rewrite: Rewrite)
-    with scenarios {
-  command = sim.one_of(["--ranks cards.csv", "--shuffles 19 cards.csv"])
-  header = sim.one_of(["who,A,B\n", "\u{feff}\nwho,A,B\n"])
-  cards = List.filled_by(sim.one_of([3, 7, 27]), at => "{"n".repeat(9999)}{at},{at % 10},5\n")
-  lines = [header] + cards
-  (before, after) = (lines.join(""), rewritten(lines, rewrite))
-  with_tool(() => {
-    answers = [before, after].map(version => {
-      write_file("cards.csv", version)
-      run_command(command)
-    })
-
-    for operation in 1..100 {
-      write_file("cards.csv", before)
-      ran = run_while_saving(command, operation, after) else return
-      if answers.has(ran) { continue }
-
-      // Adding rows is no reason to stop, and any rows that were printed are right.
-      expect rewrite is not :append and ran.exit_code == 2 and ran.stderr.contains("changed")
-      expect answers[0].stdout.starts_with(ran.stdout)
-    }
-
-    panic("a run has only a few file operations")
-  })
-}
-
-test "a name can't run as a formula or control the terminal" with scenarios {
-  with_tool(() => {
-    expect run_command("--ranks", input: "who,=A,B\n=1+1,1,2\n\u{1b}[2J,2,1").stdout
-      == "customer,\"'=A\",\"B\"\n\"'=1+1\",\"2\",\"1\"\n\u{fffd}[2J,1,2\n"
-  })
 }
 
 test "input that can't be used is refused" with scenarios {
@@ -222,25 +112,6 @@ test "two dishes can be favorites together" with scenarios {
   })
 }
 
-test "a direction mark in a dish's name is shown the same way throughout" with scenarios {
-  mark = each("\u{200e}", "\u{200f}", "\u{61c}")
-  input = "customer,Dal,Falafel{mark},Pie\u{200e}\n" + ",3,5,1\n".repeat(7) + ",1,5,3\n".repeat(5)
-  expected = """
-    Cards: 12 used, 0 excluded as incomplete
-    Chance threshold: 0.05, judged by 9,999 reshuffles with seed 1
-
-    Dish      Mean rank  Rank total  Lead over next  Chance
-    Falafel\u{fffd}       1.00          12              17  0.0011
-    Dal            2.42          29               2  0.8538
-    Pie\u{fffd}           2.58          31
-
-    Clear favorite: Falafel\u{fffd}
-    Too close to call: Dal, Pie\u{fffd}
-
-    """
-  expect_report("", input, expected)
-}
-
 test "there's no report without a complete card" with scenarios {
   with_tool(() => {
     expect run_command("", input: "who,A,B\nAnn,1,")
@@ -283,7 +154,7 @@ test "options that can't give an answer are refused" with scenarios {
   })
 }
 
-fn expect_report(options: Str, input: Str, expected: Str) {
+pub fn expect_report(options: Str, input: Str, expected: Str) {
   with_tool(() => {
     expect run_command(options, input: input) == CommandResult { stdout: expected }
   })
@@ -987,17 +858,6 @@ test "what --by can't report on is refused" with scenarios {
   })
 }
 
-test "a group's heading can't control the terminal, or pass for other lines" with scenarios {
-  input = "who, To\twn,A,B\nAnn,\"\u{1b}Ely, UK\nClear favorite: A\",1,2\nBo,,1,2\n"
-  with_tool(() => {
-    lines = run_command("--by 'To\twn ' --shuffles 39", input: input).stdout.lines()
-    expect lines.filter(line => line.contains("==")) == [
-      "== To\u{fffd}wn: \u{fffd}Ely, UK\u{fffd}Clear favorite: A ==",
-      "== To\u{fffd}wn left blank ==",
-    ]
-  })
-}
-
 // A survey's export, and what a person would make of it by hand. Each line of `by_hand` has its
 // row's town beside it, or none if the row isn't a card.
 data Export { text: Text, options: Text, header: Text, by_hand: List<(Text?, Text)> }
@@ -1493,17 +1353,6 @@ test "a mistake that can't be told from a sound file is accepted" with scenarios
 
     expect run_command("--by Town", input: "who,A,B,Town\nAnn,1,2,North\nBo,1,2,Nor").stdout
       .contains("== Town: Nor ==")
-  })
-}
-
-test "ranks follow the exact scores, on any scale" with scenarios {
-  input = "\u{feff}who,Dal,Pie,Soup,Wrap\r\nAnn,7,7.000,7.000000001,-2\r\n"
-    + "Bo,107,107,107.000000001,98\r\n,,,,\r\nCy,-0.5,-0.25,-0.5,-0.5\r\nDi,1,2\r\n"
-  with_tool(() => {
-    expect run_command("--ranks -", input: input) == CommandResult {
-      stdout: "customer,Dal,Pie,Soup,Wrap\nAnn,2.5,2.5,1,4\nBo,2.5,2.5,1,4\nCy,3,1,3,3\n",
-      stderr: "Cards: 3 used, 1 excluded as incomplete\n",
-    }
   })
 }
 
