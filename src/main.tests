@@ -2,7 +2,7 @@
 // end_to_end/, which has a file for each subject.
 import random
 import sim
-import server/scenarios { CommandResult, run_command, write_file }
+import server/scenarios { CommandResult, run_command }
 import ./chance { Spreads }
 import ./ledger { Ledger }
 import ./ranks
@@ -10,10 +10,8 @@ import ./samples { csv_of }
 import ./shuffle { Deck }
 
 pub const few_cards = "who,Soup,Pie,Salad\nAnn,9,10,8\nBo,2,2,1\nCy,5,,7\n"
-const sample: [u8] = embed "../sample.csv"
 const export: [u8] = embed "../export.csv"
 const resent: [u8] = embed "../resent.csv"
-const many_cards: [u8] = embed "end_to_end/240_cards.csv"
 
 pub fn with_tool(scene: fn()) {
   scenarios.run(main, autostart: false, files: [("few.csv", few_cards)], scene)
@@ -23,262 +21,10 @@ pub fn refusal(exit_code: u8, message: Str) -> CommandResult {
   CommandResult { exit_code, stderr: "tasting: {message}\n" }
 }
 
-test "input that can't be used is refused" with scenarios {
-  with_tool(() => {
-    expect run_command("x") == refusal(2, "\"x\": no such file or folder")
-    expect run_command("", input: "who,A,A") == refusal(1, "line 1: \"A\" is on the menu twice")
-    expect run_command("", input: "who,A,B\n\"Ann,1,2")
-      == refusal(1, "a quote isn't closed, on line 2")
-    write_file("latin.csv", [u8(0xe9)])
-    expect run_command("latin.csv") == refusal(1, "line 1: the cards aren't UTF-8 text")
-  })
-}
-
-test "a name that isn't saved as UTF-8 is refused with its line" with scenarios {
-  input = concat(["who,A,B\nAnn,1,2\nJos", [u8(0xe9)], ",2,1\n"])
-  with_tool(() => {
-    expect run_command("", input: input) == refusal(1, "line 3: the cards aren't UTF-8 text")
-  })
-}
-
-// A Latin-1 letter, a stray continuation, a cut-off character, an overlong LF and a surrogate.
-const not_utf8: List<List<u8>> = [[0xe9], [0x80], [0xe2, 0x82], [0xc0, 0x8a], [0xed, 0xa0, 0x80]]
-
-// The rows have blank lines, CRLFs and quoted line breaks. A long first name makes the file too
-// large to be read at once.
-test "wherever bytes aren't UTF-8, the error gives the first such line" (rows: u8) with scenarios {
-  long_row = "{"n".repeat(sim.one_of([1, 1, 1, 70_000]))},1,2,3\n"
-  start = sim.one_of(["", "\u{feff}", "\r\n\n"]) + samples.header(3) + long_row
-  var lines = (start + samples.any_rows(3, rows % 20)).bytes.split('\n').map(line => copy line)
-  for _ in 0..=Sim.below(3) {
-    edit line = lines[Sim.below(lines.size)]
-    at = Sim.below(line.size + 1)
-    line = concat([line[..at], sim.one_of(not_utf8), line[at..]])
-  }
-
-  first = lines.find_where(line => line.utf8() is none) else return
-  input = lines.join("\n")
-  command = sim.one_of(["", "--ranks", "--dish d0 --dish d1", "--by d2"])
-  with_tool(() => {
-    expected = refusal(1, "line {first + 1}: the cards aren't UTF-8 text")
-    write_file("cards.csv", input)
-    expect run_command("{command} cards.csv") == expected
-    expect run_command(command, input: input) == expected
-  })
-}
-
-test "the sample's report" with scenarios {
-  expected = """
-    Cards: 22 used, 2 excluded as incomplete
-    Chance threshold: 0.05, judged by 9,999 reshuffles with seed 1
-
-    Dish          Mean rank  Rank total  Lead over next  Chance
-    Miso salmon        1.07        23.5            44.5  0.0001
-    Pad thai           3.09          68               3  0.9957
-    Mushroom pie       3.23          71             4.5  0.9728
-    Lentil dal         3.43        75.5            16.5  0.2254
-    Kale salad         4.18          92
-
-    Clear favorite: Miso salmon
-    Too close to call: Pad thai, Mushroom pie, Lentil dal
-    Too close to call: Pad thai, Lentil dal, Kale salad
-
-    """
-  with_tool(() => {
-    expect run_command("", input: sample.utf8_lossy()) == CommandResult { stdout: expected }
-  })
-}
-
-// Five people agree by luck once in 16 tastings, which is a chance of 0.0625.
-test "the chosen threshold decides whether a favorite is named" with scenarios {
-  input = "who,A,B\n" + ",1,2\n".repeat(5)
-  with_tool(() => {
-    expect run_command("", input: input).stdout
-      .ends_with("\n\nNo clear favorite\nToo close to call: B, A\n")
-    expect run_command("--threshold 0.1", input: input).stdout.ends_with("\n\nClear favorite: B\n")
-  })
-}
-
-test "two dishes can be favorites together" with scenarios {
-  input = "who,\"Mac, cheese\",Pie\u{1b},Soup,Salad\n" + ",9,9,2,2\n".repeat(20)
-  with_tool(() => {
-    output = run_command("--shuffles 99 --seed 5", input: input).stdout
-    expect output.contains("judged by 99 reshuffles with seed 5") and not output.has('\u{1b}')
-    expect output.lines().last_items(3) == [
-      "Clear favorites: \"Mac, cheese\", Pie\u{fffd}",
-      "Too close to call: \"Mac, cheese\", Pie\u{fffd}",
-      "Too close to call: Salad, Soup",
-    ]
-  })
-}
-
-test "there's no report without a complete card" with scenarios {
-  with_tool(() => {
-    expect run_command("", input: "who,A,B\nAnn,1,")
-      == refusal(1, "there are no complete cards: 0 used, 1 excluded as incomplete")
-  })
-}
-
-test "a report takes at most 100 dishes, and --ranks takes more" with scenarios {
-  too_long = refusal(1, "line 1: there are more than 100 dishes")
-  scores = List.filled_by(101, dish => ",{101 - dish}")
-  ranked = List.filled_by(101, dish => ",{dish + 1}")
-  input = samples.header(101) + "c1{scores.join("")}\n"
-  with_tool(() => {
-    expect run_command("", input: input) == too_long
-    expect run_command("--ranks", input: input).stdout
-      == samples.header(101).replace("who", "customer") + "c1{ranked.join("")}\n"
-
-    longest = samples.header(100) + "c1{scores[1..].join("")}\n"
-    expect run_command("--shuffles 19", input: longest).exit_code == 0
-
-    // The report's limit is the one to give, whatever else is wrong.
-    expect run_command("", input: samples.header(101)) == too_long
-    expect run_command("", input: input + "c2,n/a\n") == too_long
-    expect run_command("", input: samples.header(32_768)) == too_long
-  })
-}
-
-test "options that can't give an answer are refused" with scenarios {
-  with_tool(() => {
-    for threshold in ["0", "1"] {
-      expect run_command("few.csv --threshold {threshold}")
-        == refusal(2, "--threshold: has to be between 0 and 1, such as 0.05 (see --help)")
-    }
-
-    expect run_command("few.csv --shuffles 0")
-      == refusal(2, "--shuffles: has to be at least 1 (see --help)")
-    expect run_command("few.csv --shuffles 18")
-      == refusal(2, "this threshold needs --shuffles 19 or more (see --help)")
-    expect run_command("few.csv --shuffles 19").exit_code == 0
-  })
-}
-
 pub fn expect_report(options: Str, input: Str, expected: Str) {
   with_tool(() => {
     expect run_command(options, input: input) == CommandResult { stdout: expected }
   })
-}
-
-test "if everyone agrees, their first dish is the favorite" with scenarios {
-  input = csv_of(["Salmon", "Dal", "Pie", "Noodles", "Salad"], List.filled(22, [5, 4, 3, 2, 1]))
-  expected = """
-    Cards: 22 used, 0 excluded as incomplete
-    Chance threshold: 0.05, judged by 9,999 reshuffles with seed 1
-
-    Dish     Mean rank  Rank total  Lead over next  Chance
-    Salmon        1.00          22              22  0.0001
-    Dal           2.00          44              22  0.0001
-    Pie           3.00          66              22  0.0001
-    Noodles       4.00          88              22  0.0001
-    Salad         5.00         110
-
-    Clear favorite: Salmon
-
-    """
-  expect_report("", input, expected)
-}
-
-test "a dish that 13 people love and 7 hate isn't a favorite" with scenarios {
-  others = List.filled_by(19, at => "Dish {Char(u8(65 + at))}")
-  rows = List.filled_by(20, at => [if at < 13 { 9 } else { 1 }] + List.filled(19, 5))
-  expected = """
-    Cards: 20 used, 0 excluded as incomplete
-    Chance threshold: 0.05, judged by 9,999 reshuffles with seed 1
-
-    Dish    Mean rank  Rank total  Lead over next  Chance
-    Durian       7.65         153              60  0.9991
-    {others[..18].map(dish => "{dish}      10.65         213               0  1.0000").join("\n")}
-    Dish S      10.65         213
-
-    No clear favorite
-    Too close to call: Durian, {others.join(", ")}
-
-    """
-  expect_report("", csv_of(["Durian"] + others, rows), expected)
-}
-
-test "a favorite can be just ahead of a dish that's far ahead of the rest" with scenarios {
-  rows = List.filled_by(54, at => {
-    best: List<Int> = if at < 42 { [10, 9] } else { [9, 10] }
-    best + List.filled_by(6, dish => 3 + (at + dish) % 6)
-  })
-
-  dishes: List<Text> = ["Salmon", "Dal", "Pie", "Noodles", "Salad", "Soup", "Tacos", "Wrap"]
-  expected = """
-    Cards: 54 used, 1 excluded as incomplete
-    Chance threshold: 0.05, judged by 9,999 reshuffles with seed 1
-
-    Dish     Mean rank  Rank total  Lead over next  Chance
-    Salmon        1.22          66              30  0.0014
-    Dal           1.78          96             201  0.0001
-    Noodles       5.50         297               0  1.0000
-    Pie           5.50         297               0  1.0000
-    Salad         5.50         297               0  1.0000
-    Soup          5.50         297               0  1.0000
-    Tacos         5.50         297               0  1.0000
-    Wrap          5.50         297
-
-    Clear favorite: Salmon
-    Too close to call: Noodles, Pie, Salad, Soup, Tacos, Wrap
-
-    """
-  expect_report("", csv_of(dishes, rows) + "late,1,10,,4,5,6,7,8\n", expected)
-}
-
-test "a dish that beats the next one isn't a favorite while another is too close" with scenarios {
-  rows: List<List<Int>> = List.filled_by(30, at => [8, 7, 6, 5, if at < 17 { 10 } else { 1 }])
-  expected = """
-    Cards: 30 used, 0 excluded as incomplete
-    Chance threshold: 0.05, judged by 9,999 reshuffles with seed 1
-
-    Dish      Mean rank  Rank total  Lead over next  Chance
-    Salmon         1.57          47              30  0.0001
-    Dal            2.57          77               5  0.9970
-    Vindaloo       2.73          82              25  0.4094
-    Pie            3.57         107              30  0.0001
-    Salad          4.57         137
-
-    No clear favorite
-    Too close to call: Salmon, Vindaloo
-    Too close to call: Dal, Vindaloo
-    Too close to call: Vindaloo, Pie
-
-    """
-  expect_report("", csv_of(["Salmon", "Dal", "Pie", "Salad", "Vindaloo"], rows), expected)
-}
-
-test "two dishes are judged by their plain gap" with scenarios {
-  input = "who,Salmon,Dal\n" + ",5,3\n".repeat(11) + ",2,4\n".repeat(3) + ",3,3\n".repeat(2)
-  expected = """
-    Cards: 16 used, 0 excluded as incomplete
-    Chance threshold: 0.1, judged by 9,999 reshuffles with seed 7
-
-    Dish    Mean rank  Rank total  Lead over next  Chance
-    Salmon       1.25          20               8  0.0566
-    Dal          1.75          28
-
-    Clear favorite: Salmon
-
-    """
-  expect_report("--seed 7 --threshold 0.1", input, expected)
-}
-
-test "cards that tie every dish have no scatter, and no clear lead" with scenarios {
-  expected = """
-    Cards: 2 used, 0 excluded as incomplete
-    Chance threshold: 0.05, judged by 9,999 reshuffles with seed 1
-
-    Dish    Mean rank  Rank total  Lead over next  Chance
-    Dal          2.00           4               0  1.0000
-    Pie          2.00           4               0  1.0000
-    Salmon       2.00           4
-
-    No clear favorite
-    Too close to call: Dal, Pie, Salmon
-
-    """
-  expect_report("", "who,Salmon,Dal,Pie\nc1,3,3,3\nc2,9,9,9\n", expected)
 }
 
 // Everyone puts the first dish first. All but one put the second next, and that one puts it last.
@@ -1337,48 +1083,6 @@ test "writing a --blank text in any empty name or score changes no answer" (size
   })
 }
 
-// README.md warns of each of these.
-test "a mistake that can't be told from a sound file is accepted" with scenarios {
-  with_tool(() => {
-    for (options, input, listed) in [
-      ("--latest T", "who,A,B,T\nAnn,9,1,2027-01-04 10:00\nAnn,1,9", "A,B\nAnn,1,2\n"),
-      ("", "who,A,B\nAnn,1,2\nAverage,1.0,2.0\n", "A,B\nAnn,2,1\nAverage,2,1\n"),
-      ("", "who,Age,A,B\nAnn,40,1,2\n", "Age,A,B\nAnn,1,3,2\n"),
-      ("--dish A --dish B", "who,A,B,x\nAnn,1,2,\"ok\nBo,2,1,\nCy,2,1,12\"\n", "A,B\nAnn,2,1\n"),
-      ("--dish A --dish B", "id,who,A,B\n7,Ann,1,2\n8,Ann,1,2\n", "A,B\n7,2,1\n8,2,1\n"),
-      ("", "customer,A,B\nAnn,2,1\n", "A,B\nAnn,1,2\n"),
-    ] {
-      expect run_command("--ranks {options}", input: input).stdout == "customer,{listed}"
-    }
-
-    expect run_command("--by Town", input: "who,A,B,Town\nAnn,1,2,North\nBo,1,2,Nor").stdout
-      .contains("== Town: Nor ==")
-  })
-}
-
-test "a tasting that's large enough to be reshuffled by tables keeps its report" with scenarios {
-  expected = """
-    Cards: 236 used, 4 excluded as incomplete
-    Chance threshold: 0.05, judged by 9,999 reshuffles with seed 3
-
-    Dish     Mean rank  Rank total  Lead over next  Chance
-    Salmon        2.39       563.5              71  0.1287
-    Dal           2.69       634.5            97.5  0.0086
-    Noodles       3.10         732            10.5  0.9970
-    Pie           3.15       742.5             125  0.0012
-    Salad         3.68       867.5
-
-    Clear favorites: Salmon, Dal
-    Too close to call: Salmon, Dal
-    Too close to call: Noodles, Pie
-
-    """
-  with_tool(() => {
-    write_file("cards.csv", many_cards)
-    expect run_command("--seed 3 cards.csv") == CommandResult { stdout: expected }
-  })
-}
-
 test "a group with only incomplete and replaced cards takes no share" with scenarios {
   input = "customer,Sent,Town,Dal,Pie\nc0,2027-01-04 10:00,Ely,3,5\n"
     + List.filled_by(11, at => "c{at + 1},2027-01-04 10:00,Ely,8,5\n").join("")
@@ -1410,46 +1114,4 @@ test "a group with only incomplete and replaced cards takes no share" with scena
 
     """
   expect_report("--latest Sent --by Town", input, expected)
-}
-
-test "with --latest, a bad score is refused before a tie that's above it" with scenarios {
-  tied = "customer,Sent,Dal,Pie\n"
-    + "Ann,2027-01-04 10:00,1,2\nBo,2027-01-04 10:00,1,2\nAnn,2027-01-04T10:00:00,2,1\n"
-  with_tool(() => {
-    expect run_command("--latest Sent", input: tied) == refusal(
-      1,
-      "line 4: \"Ann\" already has a card, on line 2, and neither is later than the other",
-    )
-
-    ran = run_command("--latest Sent --ranks", input: tied + "Bo,2027-01-03 10:00,1,yum\n")
-    expect ran.exit_code == 1 and ran.stdout == ""
-    expect ran.stderr.starts_with("tasting: line 5: \"yum\" for Pie isn't a score")
-  })
-}
-
-test "a repeated customer is refused before a 101st group that's above it" with scenarios {
-  towns = List.filled_by(101, at => "c{at},t{at},1,2\n")
-  with_tool(() => {
-    expect run_command("--by Town", input: "customer,Town,Dal,Pie\n{towns.join("")}c0,t0,2,1\n")
-      == refusal(1, "line 103: \"c0\" already has a card, on line 2")
-  })
-}
-
-test "without --by, too few reshuffles are refused before the cards are read" with scenarios {
-  with_tool(() => {
-    for options in ["--shuffles 18", "--shuffles 18 --ranks"] {
-      expect run_command(options, input: "customer,Dal,Pie\nAnn,1,yum\n")
-        == refusal(2, "this threshold needs --shuffles 19 or more (see --help)")
-    }
-  })
-}
-
-test "with --by, having no complete card is refused before too few reshuffles" with scenarios {
-  input = "customer,Sent,Town,Dal,Pie\nAnn,2027-01-04 10:00,Ely,1,\nAnn,2027-01-05 10:00,Ely,,2\n"
-  with_tool(() => {
-    expect run_command("--latest Sent --by Town --shuffles 1", input: input) == refusal(
-      1,
-      "there are no complete cards: 0 used, 2 excluded as incomplete, 0 excluded as replaced",
-    )
-  })
 }
