@@ -1,12 +1,11 @@
 // Helpers that run the real main on a simulated machine. The tests that use them are in
 // end_to_end/, which has a file for each subject.
 import random
-import sim
 import server/scenarios { CommandResult, run_command }
-import ./samples
+import ./end_to_end/generated_exports { any_export }
+import ./end_to_end/generated_resends { any_sent, run_by_hand, run_latest, sent_towns }
 
 pub const few_cards = "who,Soup,Pie,Salad\nAnn,9,10,8\nBo,2,2,1\nCy,5,,7\n"
-const export: [u8] = embed "../export.csv"
 const resent: [u8] = embed "../resent.csv"
 
 pub fn with_tool(scene: fn()) {
@@ -20,104 +19,6 @@ pub fn refusal(exit_code: u8, message: Str) -> CommandResult {
 pub fn expect_report(options: Str, input: Str, expected: Str) {
   with_tool(() => {
     expect run_command(options, input: input) == CommandResult { stdout: expected }
-  })
-}
-
-test "only the chosen columns are read" with scenarios {
-  input = "Notes,Pie,Email,Notes,Dal,\n\"late\n1,2\",1,a,x,2,\nnobody's,,,x,,x\n,1,b\n,9,c,,3\n"
-  with_tool(() => {
-    expect run_command("--ranks --customer Email --dish Dal --dish Pie", input: input)
-      == CommandResult {
-        stdout: "customer,Pie,Dal\na,2,1\nc,1,2\n",
-        stderr: "Cards: 2 used, 1 excluded as incomplete\n",
-      }
-
-    expect run_command("--ranks --customer Email", input: "Dal,Email,Pie\n1,a,2\n").stdout
-      == "customer,Dal,Pie\na,2,1\n"
-  })
-}
-
-test "a column that can't be chosen is a bad option, whatever else is wrong" with scenarios {
-  with_tool(() => {
-    expect run_command("--dish Dal --dish pie", input: "customer,Dal,Pie,Soup\nAnn,1,2,3\n")
-      == refusal(2, "the column \"pie\" isn't in the header")
-    expect run_command("--dish who", input: "who,A,A\nAnn,x,\"")
-      == refusal(2, "the column \"who\" has the customers, unless --customer names another")
-  })
-}
-
-test "a menu's rules and limits apply to the dishes alone" with scenarios {
-  wide = samples.header(32_768) + "Ann,1,2\n"
-  too_few = "the header needs a column for customers and at least two dishes, separated by commas"
-  with_tool(() => {
-    expect run_command("--dish d0 --dish d1 --shuffles 19", input: wide).exit_code == 0
-    expect run_command("--customer who", input: wide)
-      == refusal(1, "line 1: there are more than 100 dishes")
-    expect run_command("--dish Pie few.csv") == refusal(1, "line 1: {too_few}")
-    expect run_command("--dish A --dish B") == refusal(1, "line 1: {too_few}")
-  })
-}
-
-test "an error gives the line and the column in the file as it was sent" with scenarios {
-  start = "Notes,A,who,B\n\"late\nand cold\",1,Ann,2\nnobody's\n"
-  command = "--customer who --dish A --dish B"
-  with_tool(() => {
-    expect run_command(command, input: "{start},2,Ann,1\n")
-      == refusal(1, "line 5: \"Ann\" already has a card, on line 2")
-    expect run_command(command, input: "{start}good, hot,2,Bo,1\n")
-      == refusal(1, "line 5: this card has more cells than the header")
-    expect run_command(command, input: "{start},2,Bo,x\n").stderr
-      .starts_with("tasting: line 5: \"x\" for B isn't a score")
-    expect run_command("--customer who", input: "A,,who,B\n")
-      == refusal(1, "line 1: column 2 has no dish's name")
-  })
-}
-
-test "an export is read as it comes" with scenarios {
-  expected = """
-    Cards: 16 used, 3 excluded as incomplete
-    Chance threshold: 0.05, judged by 9,999 reshuffles with seed 1
-
-    Dish    Mean rank  Rank total  Lead over next  Chance
-    Salmon       1.00          16              19  0.0006
-    Dal          2.19          35              10  0.0084
-    Pie          2.81          45
-
-    Clear favorite: Salmon
-
-    """
-  columns = "--customer Email --dish Pie --dish Dal --dish Salmon"
-  expect_report("{columns} --blank n/a --blank \"Didn't try\"", export.utf8_lossy(), expected)
-}
-
-test "an export's ranks leave out the cards with a --blank dish, and no others" with scenarios {
-  input = """
-    Dal,Salmon, Name ,Pie,Soup,Notes
-    5,n/a,Ann,9,5,"good, hot"
-    7,too salty,"Lee, Ben",2,3.5
-    n/a,4,Cy,2,1,
-    1,,n/a,2,3,
-
-    """
-  command = "--ranks --dish Pie --dish Dal --dish Soup --customer Name --blank n/a"
-  with_tool(() => {
-    expect run_command(command, input: input) == CommandResult {
-      stdout: "customer,Dal,Pie,Soup\nAnn,2.5,1,2.5\n\"Lee, Ben\",1,3,2\n,3,2,1\n",
-      stderr: "Cards: 3 used, 1 excluded as incomplete\n",
-    }
-  })
-}
-
-test "--blank can't hide a score" with scenarios {
-  with_tool(() => {
-    for score in ["0", "-99", "' 7.50 '", "1e1"] {
-      expect run_command("few.csv --blank n/a --blank {score}")
-        == refusal(2, "--blank: can't be a valid score (see --help)")
-    }
-
-    input = "who,A,B\nAnn,1,2\nBo,-,1\nCy,1,99999999999\n"
-    expect run_command("--ranks --blank - --blank '' --blank 99999999999", input: input).stderr
-      == "Cards: 1 used, 2 excluded as incomplete\n"
   })
 }
 
@@ -288,60 +189,6 @@ test "what --by can't report on is refused" with scenarios {
       == refusal(1, "there are no complete cards: 0 used, 1 excluded as incomplete")
     expect run_command("--by Soup --ranks few.csv")
       == refusal(2, "--ranks can't be used with --by (see --help)")
-  })
-}
-
-// A survey's export, and what a person would make of it by hand. Each line of `by_hand` has its
-// row's town beside it, or none if the row isn't a card.
-data Export { text: Text, options: Text, header: Text, by_hand: List<(Text?, Text)> }
-
-const ignored_cells: List<Text> = ["", "7", "n/a", "A", "\"good, hot\"", "\"late\n1,2,3\""]
-const dish_cells: List<Text> = ["1", "2", "3", "1", "2", "3", "2.5", " 4 ", "", "n/a", " skip "]
-
-fn any_export(row_count: Int, seed: Int) -> Export {
-  var luck = random.new(seed), headings: List<Text> = ["who", "Town", "A", "B", "C", "x", "x", ""]
-  luck.shuffle(edit headings)
-  dishes = headings.filter(heading => heading is "A" | "B" | "C")
-  var text = "{headings.join(",")}\n", by_hand = List<(Text?, Text)>()
-  for number in 0..row_count {
-    size = if luck.below(6) == 0 { 1 + luck.below(headings.size) } else { headings.size }
-    cells = headings[..size].map(heading => {
-      pool: List<Text> = match heading {
-        "who" => ["c{number}", "c{number}", "", "c{luck.below(200)}", "n/a", " skip "]
-        "Town" => ["Ely", " Ely ", "Rye", "ely", ""]
-        "A" | "B" | "C" => dish_cells
-        else => ignored_cells
-      }
-
-      copy pool[luck.below(pool.size)]
-    })
-
-    text.add("{cells.join(",")}\n")
-    row = Map.of_pairs(List.filled_by(size, at => (copy headings[at], copy cells[at].trim())))
-    kept = (["who"] + dishes).map(heading => copy (row.get(heading) else ""))
-    line = "{kept.join(",").replace("n/a", "").replace("skip", "")}\n"
-    by_hand.push((if line == ",,,\n" { none } else { row.get("Town") else "" }, line))
-  }
-
-  options = "--customer who --dish C --dish A --dish B --blank n/a --blank skip --shuffles 39"
-  Export { text, options, header: "who,{dishes.join(",")}\n", by_hand }
-}
-
-// With no line breaks in its comments, an export's errors give the same lines as the cleaned
-// file's.
-fn Export.flat_text(self) -> Text { @text.replace("late\n", "late") }
-
-test "an export gives what cleaning it by hand gives" (size: u8, seed: Int) with scenarios {
-  made = any_export(size % 30, seed)
-  cleaned = made.header + made.by_hand.map(((_, line)) => line).join("")
-  with_tool(() => {
-    for mode in ["--ranks", "--threshold 0.3"] {
-      expected = run_command("{mode} --shuffles 39", input: cleaned)
-      expect run_command("{mode} {made.options}", input: made.flat_text()) == expected
-
-      ran = run_command("{mode} {made.options}", input: made.text)
-      expect ran.exit_code == expected.exit_code and ran.stdout == expected.stdout
-    }
   })
 }
 
@@ -528,61 +375,6 @@ test "cards are replaced across the whole file, and then sorted into groups" wit
   )
 }
 
-// A row of a survey that some people fill in again. `minute` is below 0 if the time is blank.
-data Sent { name: Text, town: Text, minute: Int, scores: List<Text> }
-
-const sent_towns: List<Text> = ["Ely", "Rye", ""]
-
-fn any_sent(row_count: Int, seed: Int) -> List<Sent> {
-  var luck = random.new(seed), rows = List<Sent>()
-  for _ in 0..row_count {
-    rows.push(Sent {
-      name: ["Ann", "ann", "Bo", "Cy", "Di", "Ed", ""][luck.below(7)],
-      town: sent_towns[luck.below(3)],
-      minute: luck.below(23) - 3,
-      scores: List.filled_by(3, _ => copy ["1", "2", "3", "2.5", "1", "2", ""][luck.below(7)]),
-    })
-  }
-
-  rows
-}
-
-// A time can be written in several ways, whose text doesn't sort as the times do.
-fn sent_csv(rows: [Sent]) -> Text {
-  var text = "who,A,Sent,B,C,Town\n"
-  for at, row in rows {
-    time = "2027-01-04{[" ", "T"][at % 2]}10:{row.minute.zero_pad(2)}{["", ":00", " "][at % 3]}"
-    cells: List<Text> = [row.name, row.scores[0], if row.minute < 0 { "" } else { time }]
-    text.add("{(cells + row.scores[1..]).join(",")},{row.town}\n")
-  }
-
-  text
-}
-
-fn Sent.is_complete(self) -> Bool { not @scores.has("") }
-
-fn Sent.is_replaced(self, all: [Sent]) -> Bool {
-  @is_complete() and @name != "" and all.any(other => {
-    other.is_complete() and other.name == @name and other.minute >= 0 and other.minute > @minute
-  })
-}
-
-// Runs without --latest on what's left of these rows, and then writes in how many were deleted.
-fn run_by_hand(options: Str, rows: [Sent], all: [Sent]) -> CommandResult {
-  left = rows.filter(row => not row.is_replaced(all))
-  ran = run_command("{options} --dish A --dish B --dish C", input: sent_csv(left))
-  counts = "incomplete, {rows.size - left.size} excluded as replaced\n"
-  CommandResult {
-    ..ran,
-    stdout: ran.stdout.replace("incomplete\n", counts),
-    stderr: ran.stderr.replace("incomplete\n", counts),
-  }
-}
-
-fn run_latest(options: Str, rows: [Sent]) -> CommandResult {
-  run_command("{options} --dish A --dish B --dish C --latest Sent", input: sent_csv(rows))
-}
-
 test "--latest gives what deleting the replaced cards by hand gives" (size: u8, seed: Int)
     with scenarios {
   rows = any_sent(size % 24, seed)
@@ -634,66 +426,6 @@ test "with --latest, neither the rows' order nor an incomplete card sways the re
     (before, after) = (run_latest("--shuffles 39", rows), run_latest("--shuffles 39", changed))
     expect before.exit_code == after.exit_code
     expect before.stdout.cut('\n').1 == after.stdout.cut('\n').1
-  })
-}
-
-test "people who write a --blank text for their name never replace each other" with scenarios {
-  input = """
-    customer,Dal,Pie,Sent
-    n/a,9,1,2027-01-04 10:00
-    Ann,9,1,2027-01-04 10:00
-     n/a ,4,4,2027-01-05 10:00
-    n/a,1,3,2027-01-06 10:00
-    -,2,1,2027-01-06 10:00
-    N/A,2,1,2027-01-04 10:00
-    N/A,1,2,2027-01-05 10:00
-    Ann,1,9,2027-01-05 10:00
-    n/a,n/a,,not sent
-
-    """
-  with_tool(() => {
-    expect run_command("--latest Sent --blank n/a --blank - --ranks", input: input)
-      == CommandResult {
-        stdout: "customer,Dal,Pie\n,1,2\n,1.5,1.5\n,2,1\n,1,2\nN/A,2,1\nAnn,2,1\n",
-        stderr: "Cards: 6 used, 0 excluded as incomplete, 2 excluded as replaced\n",
-      }
-  })
-}
-
-test "a --blank name is never a repeat, though a group may have that name" with scenarios {
-  input = "customer,Region,Dal,Pie\n"
-    + "n/a,n/a,5,3\n".repeat(8)
-    + "Ann,n/a,2,4\nn/a,n/a,n/a,4\nn/a,West,n/a,n/a\n"
-  whole = """
-    Cards: 9 used, 1 excluded as incomplete
-    Chance threshold: 0.05, judged by 9,999 reshuffles with seed 1
-
-    Dish  Mean rank  Rank total  Lead over next  Chance
-    Dal        1.11          10               7  0.0413
-    Pie        1.89          17
-
-    Clear favorite: Dal
-
-    """
-  expect_report("--blank n/a --by Region", input, "{whole}\n== Region: n/a ==\n{whole}")
-}
-
-test "writing a --blank text in any empty name or score changes no answer" (size: u8, seed: Int)
-    with scenarios {
-  rows = any_sent(size % 12, seed)
-  var luck = random.new(seed), filled = copy rows
-  for edit row in filled {
-    if row.name == "" { row.name = ["n/a", " n/a ", "-", ""][luck.below(4)] }
-    for edit score in row.scores {
-      if score == "" { score = ["n/a", "-", ""][luck.below(3)] }
-    }
-  }
-
-  mode = sim.one_of(["--ranks", "", "--by Town"]) + sim.one_of(["", " --latest Sent"])
-  options = "{mode} --dish A --dish B --dish C --threshold 0.5 --shuffles 39"
-  with_tool(() => {
-    expect run_command("{options} --blank n/a --blank -", input: sent_csv(filled))
-      == run_command(options, input: sent_csv(rows))
   })
 }
 
