@@ -4,7 +4,6 @@ import ../main { expect_report, with_tool }
 import ../samples { csv_of }
 
 const sample: [u8] = embed "../../sample.csv"
-
 const many_cards: [u8] = embed "240_cards.csv"
 
 test "the sample's report" with scenarios {

@@ -6,7 +6,6 @@ import random
 pub data Export { text: Text, options: Text, header: Text, by_hand: List<(Text?, Text)> }
 
 const ignored_cells: List<Text> = ["", "7", "n/a", "A", "\"good, hot\"", "\"late\n1,2,3\""]
-
 const dish_cells: List<Text> = ["1", "2", "3", "1", "2", "3", "2.5", " 4 ", "", "n/a", " skip "]
 
 pub fn any_export(row_count: Int, seed: Int) -> Export {
