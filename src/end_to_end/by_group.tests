@@ -1,7 +1,7 @@
 // The reports that --by adds.
-import server/scenarios { run_command }
+import server/scenarios { CommandResult, run_command }
 import ../main { expect_report, refusal, with_tool }
-import ./generated_exports { any_export }
+import ./generated_exports { any_export, export_towns }
 import ./generated_resends { any_sent, run_by_hand, run_latest, sent_towns }
 
 test "each group follows the report on all cards, and is judged by its share" with scenarios {
@@ -207,56 +207,64 @@ test "what --by can't report on is refused" with scenarios {
   })
 }
 
+// Builds what `--by Town --threshold 0.5` should give, from the report on all cards. `towns` are
+// those that have a card, and `run_alone` reports on one town's cards at the given threshold.
+fn with_sections(
+  take whole: CommandResult,
+  towns: [Text],
+  judged_count: Int,
+  run_alone: fn(Str, Str) -> CommandResult,
+) -> CommandResult {
+  if whole.exit_code != 0 { return whole }
+
+  share = ["0.5", "0.25", "0.16", "0.12"][judged_count - 1]
+  for town in towns {
+    alone = run_alone(town, share)
+    title: Text = if town == "" { "Town left blank" } else { "Town: {town}" }
+    whole.stdout.add("\n== {title} ==\n")
+    whole.stdout.add(match alone.stderr.strip_prefix("tasting: there are no complete cards") {
+      some(counts) => "Cards{counts}No complete cards\n"
+      none => alone.stdout
+    })
+  }
+
+  whole
+}
+
 test "a report by group is the whole report, and then what each group's cards give alone" (
   size: u8,
   seed: Int,
 ) with scenarios {
   made = any_export(size % 30, seed)
-  towns: List<Text> = ["Ely", "Rye", "ely", ""]
-  members =
-    towns.map(name => made.by_hand.filter(((town, _)) => town == name).map(((_, line)) => line))
-  judged =
-    members.count(lines => lines.any(line => not line.contains(",,") and not line.contains(",\n")))
+  towns = export_towns.filter(town => not made.lines_in(town).is_empty())
+  judged_count = towns.count(town => made.lines_in(town).any(line => is_complete(line)))
   with_tool(() => {
-    var expected = run_command("--threshold 0.5 {made.options}", input: made.text)
-    for at, lines in members {
-      if lines.is_empty() or expected.exit_code != 0 { continue }
-      share = ["0.5", "0.25", "0.16", "0.12"][judged - 1]
+    whole = run_command("--threshold 0.5 {made.options}", input: made.text)
+    expected = with_sections(whole, towns, judged_count, (town, share) => {
+      lines = made.lines_in(town)
       alone = run_command("--threshold {share} --shuffles 39", input: made.header + lines.join(""))
-      expected.stdout.add(
-        if at == 3 { "\n== Town left blank ==\n" } else { "\n== Town: {towns[at]} ==\n" }
-      )
-      expected.stdout.add(
-        if alone.exit_code == 0 {
-          alone.stdout
-        } else {
-          "Cards: 0 used, {lines.size} excluded as incomplete\nNo complete cards\n"
-        }
-      )
-    }
+      counts = "0 used, {lines.size} excluded as incomplete"
+      expect alone.exit_code == 0 or alone == refusal(1, "there are no complete cards: {counts}")
+      alone
+    })
 
     expect run_command("--by Town --threshold 0.5 {made.options}", input: made.text) == expected
   })
 }
 
+fn is_complete(line: Str) -> Bool { not line.contains(",,") and not line.contains(",\n") }
+
 test "with --latest, a group's report is what its remaining cards give alone" (size: u8, seed: Int)
     with scenarios {
   rows = any_sent(size % 24, seed).filter(row => row.name != "" or row.scores != ["", "", ""])
-  members = sent_towns.map(town => rows.filter(row => row.town == town))
-  judged = members.count(cards => cards.any(row => row.is_complete() and not row.is_replaced(rows)))
+  used = rows.filter(row => row.is_complete() and not row.is_replaced(rows))
+  towns = sent_towns.filter(town => rows.any(row => row.town == town))
+  judged_count = towns.count(town => used.any(row => row.town == town))
   with_tool(() => {
-    var expected = run_latest("--threshold 0.5 --shuffles 39", rows)
-    for at, cards in members {
-      if cards.is_empty() or expected.exit_code != 0 { continue }
-      share = ["0.5", "0.25", "0.16"][judged - 1]
-      alone = run_by_hand("--threshold {share} --shuffles 39", cards, rows)
-      title: Text = if sent_towns[at] == "" { "Town left blank" } else { "Town: {sent_towns[at]}" }
-      expected.stdout.add("\n== {title} ==\n")
-      expected.stdout.add(match alone.stderr.strip_prefix("tasting: there are no complete cards") {
-        some(counts) => "Cards{counts}No complete cards\n"
-        none => alone.stdout
-      })
-    }
+    whole = run_latest("--threshold 0.5 --shuffles 39", rows)
+    expected = with_sections(whole, towns, judged_count, (town, share) => {
+      run_by_hand("--threshold {share} --shuffles 39", rows.filter(row => row.town == town), rows)
+    })
 
     expect run_latest("--by Town --threshold 0.5 --shuffles 39", rows) == expected
   })

@@ -5,6 +5,9 @@ import random
 // row's town beside it, or none if the row isn't a card.
 pub data Export { text: Text, options: Text, header: Text, by_hand: List<(Text?, Text)> }
 
+// These are in the report's order.
+pub const export_towns: List<Text> = ["Ely", "Rye", "ely", ""]
+
 const ignored_cells: List<Text> = ["", "7", "n/a", "A", "\"good, hot\"", "\"late\n1,2,3\""]
 const dish_cells: List<Text> = ["1", "2", "3", "1", "2", "3", "2.5", " 4 ", "", "n/a", " skip "]
 
@@ -40,3 +43,8 @@ pub fn any_export(row_count: Int, seed: Int) -> Export {
 // With no line breaks in its comments, an export's errors give the same lines as the cleaned
 // file's.
 pub fn Export.flat_text(self) -> Text { @text.replace("late\n", "late") }
+
+// Returns the cleaned lines of one town's cards.
+pub fn Export.lines_in(self, name: Str) -> List<Text> {
+  @by_hand.filter(((town, _)) => town == name).map(((_, line)) => line)
+}
