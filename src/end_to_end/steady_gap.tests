@@ -189,32 +189,16 @@ fn report_on(rows: [List<Int>], seed: Int) -> Text {
   ran.stdout
 }
 
-test "a narrow lead that 30 people all agree on is clear, whatever the other dishes get" (
+// The first dish beats the second on 30 cards, of which `wide_count` may be wide wins, and then
+// `tie_count` more cards tie them. Each other dish gets one of `levels` scores.
+fn agreed_lead(
+  take luck: random.Rng,
   dish_count: Menu,
-  seed: Int,
-) with scenarios {
-  var luck = random.new(seed)
-  rows = List.filled_by(30, _ => {
-    between = 3 * luck.below(10)
-    [between + 2, between + 1] + List.filled_by(dish_count - 2, _ => 3 * luck.below(10))
-  })
-
-  with_tool(() => {
-    expect not report_on(rows, seed)
-      .lines()
-      .any(line => line.contains("d0.") and line.contains("d1."))
-  })
-}
-
-// Every card after the 30th ties the pair. A lead is hardest to see when just a few wins are wide,
-// and the other dishes may all tie or differ freely.
-test "a lead that 30 cards show and none opposes is clear, however uneven it is" (
-  dish_count: Menu,
-  seed: Int,
-) with scenarios {
-  var luck = random.new(seed)
-  (wide_count, levels) = (1 + luck.below(1 + luck.below(30)), 1 + luck.below(4).pow(3))
-  rows = List.filled_by(30 + luck.below(4).pow(2), at => {
+  levels: Int,
+  wide_count: Int = 0,
+  tie_count: Int = 0,
+) -> List<List<Int>> {
+  List.filled_by(30 + tie_count, at => {
     between = 3 * luck.below(levels)
     pair: List<Int> = if at < wide_count {
       [between + 1 + luck.below(3 * levels), between - 1 - luck.below(3 * levels)]
@@ -224,11 +208,25 @@ test "a lead that 30 cards show and none opposes is clear, however uneven it is"
 
     pair + List.filled_by(dish_count - 2, _ => 3 * luck.below(levels))
   })
+}
 
+// A lead is hardest to see when just a few wins are wide, and the other dishes may all tie or
+// differ freely.
+test "a lead that 30 cards show and none opposes is clear, however narrow or uneven it is" (
+  dish_count: Menu,
+  seed: Int,
+) with scenarios {
+  narrow = agreed_lead(random.new(seed), dish_count, levels: 10)
+
+  var luck = random.new(seed)
+  (wide_count, levels) = (1 + luck.below(1 + luck.below(30)), 1 + luck.below(4).pow(3))
+  tie_count = luck.below(4).pow(2)
+  uneven = agreed_lead(luck, dish_count, levels, wide_count, tie_count)
   with_tool(() => {
-    expect not report_on(rows, seed)
-      .lines()
-      .any(line => line.contains("d0.") and line.contains("d1."))
+    for rows in [narrow, uneven] {
+      report = report_on(rows, seed)
+      expect not report.lines().any(line => line.contains("d0.") and line.contains("d1."))
+    }
   })
 }
 
