@@ -5,7 +5,7 @@ pub const width = 64
 pub const block_size = 64
 
 // Vectors are added this many at a time, so a block's unused ones only cost time up to here.
-const group_size = 8
+const round_size = 8
 
 const digit_count = 6
 
@@ -98,7 +98,7 @@ pub inline fn BitCounter.add(edit self, edit block: Block, size: BlockSize) {
 
   // Clearing a fixed number is quicker than a loop whose end can't be predicted.
   if size < block_size {
-    for at in 0..group_size - 1 { block[min(size + at, block_size - 1)] = [0; width] }
+    for at in 0..round_size - 1 { block[min(size + at, block_size - 1)] = [0; width] }
   }
 
   var digits = copy @digits, thirty_twos: [Vector; 2] = [[0; width]; 2]
@@ -139,9 +139,9 @@ pub proof fn same_vectors_count_alike(a: Block, b: Block, size: BlockSize, bit: 
   if size > 0 { same_vectors_count_alike(a, b, size - 1, bit) }
 }
 
-// The last group of vectors is filled up with zeros.
+// The last round of vectors is filled up with zeros.
 spec fn is_padded(block: Block, size: BlockSize) -> Bool {
-  every at in size..min(size + group_size - 1, block_size) { block[at] == [0; width] }
+  every at in size..min(size + round_size - 1, block_size) { block[at] == [0; width] }
 }
 
 // The vectors `first..end` were added to the digits, and each carry stands for `weight` of them.

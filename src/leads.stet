@@ -1,4 +1,4 @@
-// Finds the favorites and the groups that are too close to call, from which pairs' leads are clear.
+// Finds the favorites and the dishes that are too close to call, from which pairs' leads are clear.
 // Dishes are numbered in the table's order. Each pair has its own chance, so a dish can be clear of
 // the next one, and still too close to one further down.
 part proofs/leads
@@ -22,8 +22,8 @@ pub spec fn Leads.are_clear_after(self, count: Int) -> Bool {
   }
 }
 
-// Returns the size of the smallest leading group, of at most half of the menu, that's clear of the
-// rest. It's 0 if there's none.
+// Counts the fewest leading dishes that are clear of the rest. It's 0 if they'd be more than half
+// of the menu.
 pub fn Leads.count_favorites(self) -> Size {
   claim 2 * result <= @rows.size and @are_clear_after(result)
   claim every count in 1..@rows.size / 2 + 1 {
@@ -49,26 +49,26 @@ fn Leads.is_close_pair(self, a: Int, b: Int) -> Bool {
   a != b and not @rows[max(a, b)][min(a, b)].is_clear
 }
 
-spec fn share_a_group(groups: [List<Int>], a: Int, b: Int) -> Bool {
-  any group in groups { group.has(a) and group.has(b) }
+spec fn share_a_cluster(clusters: [List<Int>], a: Int, b: Int) -> Bool {
+  any cluster in clusters { cluster.has(a) and cluster.has(b) }
 }
 
-spec fn is_part_of(group: [Int], other: [Int]) -> Bool {
-  every dish in group { other.has(dish) }
+spec fn is_part_of(cluster: [Int], other: [Int]) -> Bool {
+  every dish in cluster { other.has(dish) }
 }
 
-// Returns groups in which no lead is clear. Groups can overlap, since a dish may be close to two
-// others while they're clearly apart.
+// Returns a cluster for each "Too close to call" line: dishes among which no lead is clear.
+// Clusters can overlap, since a dish may be close to two others while they're clearly apart.
 pub fn Leads.too_close_to_call(self) -> List<List<Int>> {
-  // Two dishes share a group exactly when the lead between them isn't clear.
+  // Two dishes share a cluster exactly when the lead between them isn't clear.
   claim every behind in 0..@rows.size {
     every ahead in 0..behind {
-      share_a_group(result, ahead, behind) == not @rows[behind][ahead].is_clear
+      share_a_cluster(result, ahead, behind) == not @rows[behind][ahead].is_clear
     }
   }
 
-  // No group is a single dish, or a part of another group.
-  claim every group in result { group.size >= 2 and @is_in_table_order(group) }
+  // No cluster is a single dish, or a part of another cluster.
+  claim every cluster in result { cluster.size >= 2 and @is_in_table_order(cluster) }
   claim every later in 0..result.size {
     every earlier in 0..later {
       not is_part_of(result[earlier], result[later])
@@ -76,52 +76,53 @@ pub fn Leads.too_close_to_call(self) -> List<List<Int>> {
     }
   }
 
-  var groups = List<List<Int>>()
+  var clusters = List<List<Int>>()
   for first in 0..@rows.size {
     invariant every ahead in 0..first {
       every behind in ahead + 1..@rows.size {
-        if @are_close(ahead, behind) { share_a_group(groups, ahead, behind) }
+        if @are_close(ahead, behind) { share_a_cluster(clusters, ahead, behind) }
       }
     }
 
     for second in first + 1..@rows.size {
       if @is_close_pair(first, second)
-          and not groups.any(group => group.has(first) and group.has(second)) {
-        group = @group_around(first, second)
-        proof a_new_pair_makes_a_new_group(self, groups, group, first, second)
-        groups.push(group)
+          and not clusters.any(cluster => cluster.has(first) and cluster.has(second)) {
+        cluster = @cluster_around(first, second)
+        proof a_new_pair_makes_a_new_cluster(self, clusters, cluster, first, second)
+        clusters.push(cluster)
       }
     }
   }
 
-  groups
+  clusters
 }
 
-spec fn Leads.is_in_table_order(self, group: [Int]) -> Bool {
-  every later in 0..group.size {
-    0 <= group[later] < @rows.size and every earlier in 0..later { group[earlier] < group[later] }
+spec fn Leads.is_in_table_order(self, cluster: [Int]) -> Bool {
+  every later in 0..cluster.size {
+    0 <= cluster[later] < @rows.size
+      and every earlier in 0..later { cluster[earlier] < cluster[later] }
   }
 }
 
 // Each other dish joins the pair in turn, if it's too close to all that have so far.
-fn Leads.group_around(self, first: Int, second: Int) -> List<Int> {
+fn Leads.cluster_around(self, first: Int, second: Int) -> List<Int> {
   proved require @are_close(first, second)
-  claim @is_full_group(result) and result.has(first) and result.has(second)
+  claim @is_full_cluster(result) and result.has(first) and result.has(second)
 
-  var group: List<Int> = [first, second]
+  var cluster: List<Int> = [first, second]
   for dish in 0..@rows.size {
-    invariant group.size >= 2 and group[0] == first and group[1] == second
-    invariant every later in 0..group.size {
-      every earlier in 0..later { @are_close(group[earlier], group[later]) }
+    invariant cluster.size >= 2 and cluster[0] == first and cluster[1] == second
+    invariant every later in 0..cluster.size {
+      every earlier in 0..later { @are_close(cluster[earlier], cluster[later]) }
     }
 
     invariant every done in 0..dish {
-      any member in group { not @are_close(done, member) }
+      any member in cluster { not @are_close(done, member) }
     }
 
-    if group.all(member => @is_close_pair(dish, member)) { group.push(dish) }
+    if cluster.all(member => @is_close_pair(dish, member)) { cluster.push(dish) }
   }
 
-  group.sort()
-  group
+  cluster.sort()
+  cluster
 }

@@ -9,8 +9,8 @@ fn leads_with(dish_count: Int, close_pairs: Str) -> Leads {
 
 fn letters(dishes: [Int]) -> Text { dishes.map(dish => "{Char(u8(65 + dish))}").join("") }
 
-fn groups(dish_count: Int, close_pairs: Str) -> List<Text> {
-  leads_with(dish_count, close_pairs).too_close_to_call().map(group => letters(group))
+fn clusters(dish_count: Int, close_pairs: Str) -> List<Text> {
+  leads_with(dish_count, close_pairs).too_close_to_call().map(cluster => letters(cluster))
 }
 
 test "beating the next dish isn't enough to be a favorite" {
@@ -20,13 +20,13 @@ test "beating the next dish isn't enough to be a favorite" {
   expect leads_with(6, "AF").count_favorites() == 0
 }
 
-test "groups start from pairs in table order, and may skip a dish" {
-  expect groups(5, "AC BC CD") == ["AC", "BC", "CD"]
-  expect groups(4, "BC AD") == ["AD", "BC"]
+test "clusters start from pairs in table order, and may skip a dish" {
+  expect clusters(5, "AC BC CD") == ["AC", "BC", "CD"]
+  expect clusters(4, "BC AD") == ["AD", "BC"]
 }
 
-test "a dish joins a group only if it's close to all that joined before it" {
-  expect groups(4, "AB AC BC AD BD") == ["ABC", "ABD"]
-  expect groups(5, "AB AC BC AD BD AE BE DE") == ["ABC", "ABDE"]
-  expect groups(5, "AB AC BC AD AE DE BD CE") == ["ABC", "ABD", "ACE", "ADE"]
+test "a dish joins a cluster only if it's close to all that joined before it" {
+  expect clusters(4, "AB AC BC AD BD") == ["ABC", "ABD"]
+  expect clusters(5, "AB AC BC AD BD AE BE DE") == ["ABC", "ABDE"]
+  expect clusters(5, "AB AC BC AD AE DE BD CE") == ["ABC", "ABD", "ACE", "ADE"]
 }

@@ -37,8 +37,8 @@ pub fn summary(counts: Counts, decided: Verdict, seed: Int) -> Text {
   text.add("Chance threshold: {threshold}, judged by {shuffles} with seed {seed}\n\n")
   text.add(standings_table(decided, counts.used))
   text.add("\n{favorites_line(decided)}\n")
-  for group in decided.leads.too_close_to_call() {
-    text.add("Too close to call: {dish_names(group.map(at => decided.standings[at]))}\n")
+  for cluster in decided.leads.too_close_to_call() {
+    text.add("Too close to call: {dish_names(cluster.map(at => decided.standings[at]))}\n")
   }
 
   text

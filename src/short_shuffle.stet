@@ -28,7 +28,7 @@ const late_outcomes = 6 * 7
 // then fit in a vector.
 const early_rows = early_outcomes / 2
 
-// Doubled ranks rise by the sizes of the two groups of ties together.
+// Doubled ranks rise by the sizes of the two runs of ties together.
 const min_rise = 2
 const max_rise = max_dishes
 

@@ -71,7 +71,7 @@ pub fn Verdict.new(
   claim result.spreads == old spreads and result.threshold == threshold
   claim are_adjusted(result.leads, result.standings, pair_sums)
 
-  // A group in the top half that's clear of the rest is never missed, and the smallest is chosen.
+  // Leaders in the top half that are clear of the rest are never missed, and the fewest are chosen.
   claim every count in 1..dishes.size / 2 + 1 {
     if result.leads.are_clear_after(count) { 1 <= result.favorite_count <= count }
   }

@@ -22,9 +22,9 @@ fn favorites(totals: [Int]) -> Text {
   names(verdict.standings[..verdict.favorite_count])
 }
 
-fn close_groups(totals: [Int]) -> List<Text> {
+fn close_clusters(totals: [Int]) -> List<Text> {
   verdict = verdict_on(totals)
-  verdict.leads.too_close_to_call().map(group => names(group.map(at => verdict.standings[at])))
+  verdict.leads.too_close_to_call().map(cluster => names(cluster.map(at => verdict.standings[at])))
 }
 
 test "a favorite has to be clear of even its nearest rival" {
@@ -40,24 +40,24 @@ test "close dishes can be favorites together, if they're at most half of the men
   expect favorites([10, 20, 30, 40]) == "A"
 }
 
-test "groups that are too close to call may overlap" {
-  expect close_groups([0, 6, 12, 30, 30, 39, 60]) == ["AB", "BC", "DEF"]
-  expect close_groups([0, 10, 20]).is_empty()
+test "clusters that are too close to call may overlap" {
+  expect close_clusters([0, 6, 12, 30, 30, 39, 60]) == ["AB", "BC", "DEF"]
+  expect close_clusters([0, 10, 20]).is_empty()
 }
 
-test "two dishes share a group exactly when their gap isn't clear" (drawn: List<u8>) {
+test "two dishes share a cluster exactly when their gap isn't clear" (drawn: List<u8>) {
   verdict = verdict_on(drawn.first_items(12).map(total => Int(total % 50)))
-  groups = verdict.leads.too_close_to_call()
+  clusters = verdict.leads.too_close_to_call()
   for behind, standing in verdict.standings {
     for ahead in 0..behind {
       is_close = standing.total - verdict.standings[ahead].total < 10
-      expect groups.any(group => group.has(ahead) and group.has(behind)) == is_close
+      expect clusters.any(cluster => cluster.has(ahead) and cluster.has(behind)) == is_close
     }
   }
 
-  // No group is a single dish, or a part of another group.
-  for group in groups {
-    expect group.size >= 2
-    expect groups.count(other => group.all(dish => other.has(dish))) == 1
+  // No cluster is a single dish, or a part of another cluster.
+  for cluster in clusters {
+    expect cluster.size >= 2
+    expect clusters.count(other => cluster.all(dish => other.has(dish))) == 1
   }
 }

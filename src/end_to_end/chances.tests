@@ -30,7 +30,7 @@ test "generosity, incomplete cards and sorting don't change the findings" (
 }
 
 // The proofs stop at the verdict, so this checks that the printed report agrees with itself.
-test "the printed chances, favorites and groups tell the same story" (
+test "the printed chances, favorites and clusters tell the same story" (
   drawn: List<[u8; 4]>,
   seed: Int,
 ) with scenarios {
@@ -43,17 +43,18 @@ test "the printed chances, favorites and groups tell the same story" (
     ran = run_command("--shuffles 79 --threshold 0.25 --seed={seed}", input: input)
     lines = ran.stdout.lines()
     table = lines[4..8].map(line => line.words().list())
-    groups = lines.filter_map(line => line.strip_prefix("Too close to call: "))
+    clusters = lines.filter_map(line => line.strip_prefix("Too close to call: "))
     dishes = table.map(row => row[0])
     var favorites = "No clear favorite"
     for at in reverse 0..3 {
       (dish, next) = (dishes[at], dishes[at + 1])
       looks_clear = (table[at][4].to_float() else panic("a chance is a number")) <= 0.25
-      expect groups.any(group => group.contains(dish) and group.contains(next)) != looks_clear
+      expect clusters.any(cluster => cluster.contains(dish) and cluster.contains(next))
+        != looks_clear
 
-      is_clear_of_the_rest = not groups.any(group => {
-        dishes[..at + 1].any(ahead => group.contains(ahead))
-          and dishes[at + 1..].any(behind => group.contains(behind))
+      is_clear_of_the_rest = not clusters.any(cluster => {
+        dishes[..at + 1].any(ahead => cluster.contains(ahead))
+          and dishes[at + 1..].any(behind => cluster.contains(behind))
       })
 
       if is_clear_of_the_rest and at == 1 { favorites = "Clear favorites: {dishes[0]}, {dish}" }
@@ -100,17 +101,19 @@ fn plain_verdict(names: [Text], chances: [List<Text>]) -> Text {
     }
   }
 
-  var groups = List<List<Int>>()
+  var clusters = List<List<Int>>()
   for a in 0..names.size {
     for b in a + 1..names.size {
-      if not close[a][b] or groups.any(group => group.has(a) and group.has(b)) { continue }
-      var group: List<Int> = [a, b]
+      if not close[a][b] or clusters.any(cluster => cluster.has(a) and cluster.has(b)) { continue }
+      var cluster: List<Int> = [a, b]
       for other in 0..names.size {
-        if not group.has(other) and group.all(dish => close[dish][other]) { group.push(other) }
+        if not cluster.has(other) and cluster.all(dish => close[dish][other]) {
+          cluster.push(other)
+        }
       }
 
-      lines.push("Too close to call: {group.sorted().map(dish => names[dish]).join(", ")}")
-      groups.push(group)
+      lines.push("Too close to call: {cluster.sorted().map(dish => names[dish]).join(", ")}")
+      clusters.push(cluster)
     }
   }
 
@@ -119,7 +122,7 @@ fn plain_verdict(names: [Text], chances: [List<Text>]) -> Text {
 
 type SmallMenu = Int where 2 <= it <= 7
 
-test "the report has the plain version's chances, favorites and groups" (
+test "the report has the plain version's chances, favorites and clusters" (
   dish_count: SmallMenu,
   size: u8,
   seed: Int,

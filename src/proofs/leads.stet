@@ -1,50 +1,52 @@
-// Why a group that takes every dish it can is never a part of another.
+// Why a cluster that takes every dish it can is never a part of another.
 part of leads
 
 // Any two of these dishes are close, and no other dish is close to them all.
-spec fn Leads.is_full_group(self, group: [Int]) -> Bool {
-  group.size >= 2
-    and @is_in_table_order(group)
-    and (every a in group {
-      every b in group { a == b or @are_close(a, b) }
+spec fn Leads.is_full_cluster(self, cluster: [Int]) -> Bool {
+  cluster.size >= 2
+    and @is_in_table_order(cluster)
+    and (every a in cluster {
+      every b in cluster { a == b or @are_close(a, b) }
     })
     and every dish in 0..@rows.size {
-      any member in group { not @are_close(dish, member) }
+      any member in cluster { not @are_close(dish, member) }
     }
 }
 
-spec fn Leads.are_full_groups(self, groups: [List<Int>]) -> Bool {
-  every group in groups { @is_full_group(group) }
+spec fn Leads.are_full_clusters(self, clusters: [List<Int>]) -> Bool {
+  every cluster in clusters { @is_full_cluster(cluster) }
 }
 
-spec fn are_distinct(groups: [List<Int>]) -> Bool {
-  every later in 0..groups.size {
+spec fn are_distinct(clusters: [List<Int>]) -> Bool {
+  every later in 0..clusters.size {
     every earlier in 0..later {
-      not is_part_of(groups[earlier], groups[later])
-        and not is_part_of(groups[later], groups[earlier])
+      not is_part_of(clusters[earlier], clusters[later])
+        and not is_part_of(clusters[later], clusters[earlier])
     }
   }
 }
 
-proof fn a_new_pair_makes_a_new_group(
+proof fn a_new_pair_makes_a_new_cluster(
   leads: Leads,
-  groups: [List<Int>],
-  group: [Int],
+  clusters: [List<Int>],
+  cluster: [Int],
   a: Int,
   b: Int,
 ) {
-  require leads.are_full_groups(groups), are_distinct(groups), not share_a_group(groups, a, b)
-  require leads.is_full_group(group), group.has(a), group.has(b)
-  claim are_distinct(groups + [group])
+  require leads.are_full_clusters(clusters),
+    are_distinct(clusters),
+    not share_a_cluster(clusters, a, b)
+  require leads.is_full_cluster(cluster), cluster.has(a), cluster.has(b)
+  claim are_distinct(clusters + [cluster])
 
-  prove every other in groups {
-    not is_part_of(group, other) and not is_part_of(other, group)
+  prove every other in clusters {
+    not is_part_of(cluster, other) and not is_part_of(other, cluster)
   } by {
-    a_full_group_has_no_more(leads, other, group, a)
+    a_full_cluster_has_no_more(leads, other, cluster, a)
   }
 }
 
-proof fn a_full_group_has_no_more(leads: Leads, part: [Int], whole: [Int], dish: Int) {
-  require leads.is_full_group(part), leads.is_full_group(whole), whole.has(dish)
+proof fn a_full_cluster_has_no_more(leads: Leads, part: [Int], whole: [Int], dish: Int) {
+  require leads.is_full_cluster(part), leads.is_full_cluster(whole), whole.has(dish)
   claim if is_part_of(part, whole) { part.has(dish) }
 }
