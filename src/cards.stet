@@ -14,7 +14,7 @@ pub type Cards {
   pub readonly dishes: List<Text>,
   pub readonly customers: List<Text> = [],
   pub readonly scores: List<Int> = [],
-  pub readonly excluded: Size = 0,
+  pub readonly incomplete: Size = 0,
 } where 2 <= dishes.size <= max_dishes
   claim @scores.size == @customers.size * @dishes.size
 
@@ -52,7 +52,7 @@ pub spec fn Cards.kept(self) -> [Card] {
 pub spec fn Cards.have_added(self, before: Cards, cards: [Card]) -> Bool {
   @dishes == before.dishes
     and @kept() == before.kept() + complete(cards, @dishes.size)
-    and @excluded == before.excluded + count_incomplete(cards, @dishes.size)
+    and @incomplete == before.incomplete + count_incomplete(cards, @dishes.size)
 }
 
 // A row of CSV, as its cells.
@@ -208,11 +208,11 @@ fn Cards.add(edit self, customer: Str, card: [Int]) -> Bool {
   claim result == (card.size == @dishes.size)
   claim @scores == if result { old @scores + card } else { old @scores }
   claim @customers == if result { old @customers + [customer] } else { old @customers }
-  claim @customers.size + @excluded == old @customers.size + old @excluded + 1
+  claim @customers.size + @incomplete == old @customers.size + old @incomplete + 1
   claim @have_added(old self, [Card { name: customer, scores: card }])
 
   if card.size != @dishes.size {
-    @excluded += 1
+    @incomplete += 1
     return false
   }
 

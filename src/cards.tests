@@ -10,7 +10,7 @@ fn problem_in(text: Str) -> Text {
 test "cards are read in menu order" {
   cards = in_order.parse("\u{feff}who, Soup ,\"Mac, cheese\"\r\nAnn, 7.5 ,-2\r\n\r\nBo,0,10")
   expect cards.dishes == ["Soup", "Mac, cheese"] and cards.customers == ["Ann", "Bo"]
-  expect cards.scores == [15 * point / 2, -2 * point, 0, 10 * point] and cards.excluded == 0
+  expect cards.scores == [15 * point / 2, -2 * point, 0, 10 * point] and cards.incomplete == 0
 }
 
 test "scores are compared exactly" {
@@ -21,12 +21,12 @@ test "scores are compared exactly" {
 test "a card with a blank or missing score is excluded and counted" {
   cards = in_order.parse("who,A,B\nAnn,,2\nBo,1, \nCy,1\nDi\nEd,3,4\n,5,\n")
   expect cards.customers == ["Ed"] and cards.scores == [3 * point, 4 * point]
-  expect cards.excluded == 5
+  expect cards.incomplete == 5
 }
 
 test "a row with nothing in it isn't a card" {
   cards = in_order.parse("who,A,B\n,,\n , ,\n")
-  expect cards.customers.is_empty() and cards.excluded == 0
+  expect cards.customers.is_empty() and cards.incomplete == 0
 }
 
 test "nobody counts twice" {
@@ -35,7 +35,7 @@ test "nobody counts twice" {
 
   // A card that was sent again to fill a gap is fine, and so are cards with no name.
   cards = in_order.parse("who,A,B\nAnn,1,\nAnn,1,2\n,1,2\n,2,1")
-  expect cards.customers == ["Ann", "", ""] and cards.excluded == 1
+  expect cards.customers == ["Ann", "", ""] and cards.incomplete == 1
 }
 
 test "a bad menu is refused" {
@@ -56,7 +56,7 @@ test "a bad card is refused, even if it's incomplete" {
 }
 
 test "each card is either used whole or counted as excluded" (rows: List<[i8?; 3]>) {
-  var text = "who,A,B,C\n", scores = List<Int>(), excluded = 0
+  var text = "who,A,B,C\n", scores = List<Int>(), incomplete = 0
   for at, row in rows {
     text.add("c{at}")
     for cell in row {
@@ -66,15 +66,15 @@ test "each card is either used whole or counted as excluded" (rows: List<[i8?; 3
     text.add("\n")
 
     if row.any(cell => cell is none) {
-      excluded += 1
+      incomplete += 1
     } else {
       scores.extend(row.filter_map(cell => cell.map(score => Int(score) * point)))
     }
   }
 
   cards = in_order.parse(text)
-  expect cards.scores == scores and cards.excluded == excluded
-  expect cards.customers.size + cards.excluded == rows.size
+  expect cards.scores == scores and cards.incomplete == incomplete
+  expect cards.customers.size + cards.incomplete == rows.size
 }
 
 test "damaged input is read or refused, with no panic" (position: u8, new_byte: u8) {

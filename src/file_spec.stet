@@ -2,7 +2,7 @@
 import ./cards { Card, Cells, cards_on, csv_rows, fit_the_menu, is_csv, is_menu }
 import ./columns { Choices, Columns, cleaned_header }
 import ./groups { Group, are_groups_of }
-import ./latest { are_sound, cleaned_standing, counts_replaced, standing_cards }
+import ./latest { are_sound, cleaned_remaining, counts_replaced, remaining_cards }
 import ./rows { ends_a_line, reads_as }
 
 // The file has this menu and these cards, whether it's read as one text or in stretches.
@@ -51,7 +51,7 @@ pub spec fn has_chosen_cards(
 }
 
 spec fn are_cleaned_to(rows: [Cells], columns: Columns, cards: [Card], dish_count: Int) -> Bool {
-  fit_the_menu(cleaned_standing(rows, rows, columns), dish_count)
-    and cards == standing_cards(rows, rows, columns)
+  fit_the_menu(cleaned_remaining(rows, rows, columns), dish_count)
+    and cards == remaining_cards(rows, rows, columns)
     and are_sound(rows, columns)
 }

@@ -3,7 +3,7 @@ import unicode
 import ./cards { Card, Cards, Cells, InvalidLine, cards_on, is_unused_row, trimmed }
 import ./columns { Columns, cell_at, cell_in, cleaned }
 import ./counts { Counts }
-import ./latest { Replaced, counts_replaced, is_replaced, reported_count, standing_cards }
+import ./latest { Replaced, counts_replaced, is_replaced, reported_count, remaining_cards }
 import ./ledger { Ledger }
 import ./piece { Piece, has_ranks_of }
 import ./sheet { Sheet }
@@ -29,11 +29,11 @@ spec fn members(rows: [Cells], columns: Columns?, by: Int, name: [u8]) -> [Card]
   cards_on(naming(rows, by, name).map(row => cleaned(row, columns)))
 }
 
-// Cards are replaced across all the rows. The group has those that stand and give its name, and
+// Cards are replaced across all the rows. The group has those that remain and give its name, and
 // counts the replaced ones that give it.
 spec fn Group.is_from(self, rows: [Cells], columns: Columns?, by: Int) -> Bool {
   own = naming(rows, by, @name)
-  @cards == standing_cards(own, rows, columns)
+  @cards == remaining_cards(own, rows, columns)
     and counts_replaced(@counts.replaced, own, rows, columns)
 }
 
@@ -71,8 +71,8 @@ pub fn read(sheet: Sheet, replaced: Replaced) -> List<Group> {
         == if by_name.has(other) and not _rest.has(other) { 1 } else { 0 }
     }
 
-    spec given = standing_cards(naming(rows, by, name), rows, chosen)
-    remaining = Piece.of_cards(part.standing, proof_only(given))
+    spec given = remaining_cards(naming(rows, by, name), rows, chosen)
+    remaining = Piece.of_cards(part.remaining, proof_only(given))
     found.push(Group.of(name, remaining, reported_count(sheet, part.replaced)))
   }
 
@@ -88,10 +88,10 @@ fn Group.of(name: Str, part: Piece, replaced: Size?) -> Group {
 }
 
 // The cards that give one name. Those that were replaced are only counted.
-data Part { standing: Cards, replaced: Size = 0 }
+data Part { remaining: Cards, replaced: Size = 0 }
 
 spec fn Part.is_from(self, own: [Cells], all: [Cells], columns: Columns?, menu: Cards) -> Bool {
-  @standing.have_added(menu, standing_cards(own, all, columns))
+  @remaining.have_added(menu, remaining_cards(own, all, columns))
     and @replaced == own.count(row => is_replaced(row, all, columns))
 }
 
@@ -105,7 +105,7 @@ spec fn are_split(
   menu: Cards,
 ) -> Bool {
   every name: Text {
-    part = by_name.get(name) else Part { standing: menu }
+    part = by_name.get(name) else Part { remaining: menu }
     by_name.has(name) == (members(rows, columns, by, name).size > 0)
       and part.is_from(naming(rows, by, name), all, columns, menu)
   }
@@ -125,17 +125,17 @@ fn split(sheet: Sheet, by: Size, replaced: Replaced) -> Map<Text, Part> {
     spec own = naming(all[..done], by, trimmed(cell_in(row.as_sent, by)))
     prove all[..done + 1] == all[..done] + [row.as_sent]
     proof one_more_row(all[..done], row.as_sent, chosen, by)
-    proof latest.one_more_standing(own, row.as_sent, all, chosen)
+    proof latest.one_more_remaining(own, row.as_sent, all, chosen)
     spec done += 1
     if is_unused_row(row.cells) { return }
 
     name = unicode.trim(cell_at(row.as_sent, by))
-    edit part = by_name.get_or_insert_by(name, () => Part { standing: sheet.menu })
+    edit part = by_name.get_or_insert_by(name, () => Part { remaining: sheet.menu })
     prove part.is_from(own, all, chosen, sheet.menu)
     if replaced.has(row) {
       part.replaced += 1
     } else {
-      _ = part.standing.add_row(row.cells, row.line, edit card)
+      _ = part.remaining.add_row(row.cells, row.line, edit card)
     }
 
     prove part.is_from(own + [row.as_sent], all, chosen, sheet.menu)

@@ -10,9 +10,9 @@ fn groups_in(text: Str, times: Text? = none) -> List<Group> {
 test "a group has its own cards' counts and ranks" {
   text = "who,Town,A,B\nAnn,Ely,1,2\nBo,Rye,2,1\nCy, Ely ,1,1\nDi,Ely,n/a,1\nEd,Wye\n"
   expect groups_in(text).map(group => (group.name, group.counts, group.ledger.totals)) == [
-    ("Ely", Counts { used: 2, excluded: 1 }, [4 + 3, 2 + 3]),
-    ("Rye", Counts { used: 1, excluded: 0 }, [2, 4]),
-    ("Wye", Counts { used: 0, excluded: 1 }, [0, 0]),
+    ("Ely", Counts { used: 2, incomplete: 1 }, [4 + 3, 2 + 3]),
+    ("Rye", Counts { used: 1, incomplete: 0 }, [2, 4]),
+    ("Wye", Counts { used: 0, incomplete: 1 }, [0, 0]),
   ]
 }
 
@@ -39,9 +39,9 @@ test "a replaced card is counted in the group that it names, and adds nothing to
   text = "who,Town,A,B,Sent\n,Wye\nAnn,Ely,1,2\nBo,,1,2\nCy,Ely,2,1\nAnn,Rye,1,1,2027-01-04 10:00\n"
     + "Bo,Rye,1,1,2027-01-04 10:00\nCy,Rye,1,,2027-01-04 10:00\n"
   expect groups_in(text, "Sent").map(group => (group.name, group.counts, group.ledger.totals)) == [
-    ("Ely", Counts { used: 1, excluded: 0, replaced: 1 }, [2, 4]),
-    ("Rye", Counts { used: 2, excluded: 1, replaced: 0 }, [6, 6]),
-    ("", Counts { used: 0, excluded: 0, replaced: 1 }, [0, 0]),
+    ("Ely", Counts { used: 1, incomplete: 0, replaced: 1 }, [2, 4]),
+    ("Rye", Counts { used: 2, incomplete: 1, replaced: 0 }, [6, 6]),
+    ("", Counts { used: 0, incomplete: 0, replaced: 1 }, [0, 0]),
   ]
 }
 

@@ -9,7 +9,7 @@ import ./ranks { DishCount }
 // Returns the menu with no cards, and the number of bytes up to the end of the header's line.
 pub fn read_header(input: Input, dish_limit: DishCount) -> (Cards, Size) {
   claim if succeeds { result.0.dishes.size <= dish_limit }
-  claim if succeeds { result.0.customers.size == 0 and result.0.excluded == 0 }
+  claim if succeeds { result.0.customers.size == 0 and result.0.incomplete == 0 }
   claim every file: List<u8> {
     if succeeds and input.holds(file) { is_header(file, result.1, result.0.dishes) }
   }
@@ -23,7 +23,7 @@ pub fn read_header(input: Input, dish_limit: DishCount) -> (Cards, Size) {
       menu = in_order.parse(header, dish_limit) catch _ { fail Unreadable {} }
 
       // Each piece starts from a copy of the menu, so a card in it would count many times.
-      if menu.customers.size + menu.excluded > 0 { fail Unreadable {} }
+      if menu.customers.size + menu.incomplete > 0 { fail Unreadable {} }
       prove is_whole_file(head[..end], menu.dishes, [])
 
       return (menu, end)

@@ -8,7 +8,7 @@ import ./columns { Choices, Columns }
 import ./counts { Counts }
 import ./file_spec { has_chosen_cards, is_whole_file }
 import ./groups { Group }
-import ./latest { Replaced, cleaned_standing, find_replaced, reported_count, standing_cards }
+import ./latest { Replaced, cleaned_remaining, find_replaced, reported_count, remaining_cards }
 import ./piece { Piece }
 import ./ranks { DishCount, max_dishes }
 import ./sheet { Sheet }
@@ -29,11 +29,11 @@ pub data Contents { whole: Piece, counts: Counts, groups: List<Group> }
 // A row that isn't sound CSV is refused by the first step that reaches it.
 pub fn read(file: [u8], choices: Choices, dish_limit: DishCount) -> Contents {
   claim if succeeds {
-    (dishes, found) = (result.whole.others.dishes, result.whole.cards)
+    (dishes, given) = (result.whole.others.dishes, result.whole.cards)
     if choices.are_defaults() {
-      is_whole_file(file, dishes, found)
+      is_whole_file(file, dishes, given)
     } else {
-      has_chosen_cards(file, choices, dishes, found, result.counts.replaced, result.groups)
+      has_chosen_cards(file, choices, dishes, given, result.counts.replaced, result.groups)
     }
   }
 
@@ -50,8 +50,8 @@ pub fn read(file: [u8], choices: Choices, dish_limit: DishCount) -> Contents {
   chosen = Columns.of_file(text, choices)
   sheet = Sheet.open(text, chosen, dish_limit)
   replaced = find_replaced(sheet)
-  spec remaining = standing_cards(sheet.rows(), sheet.rows(), sheet.columns)
-  whole = Piece.of_cards(read_cards(sheet, replaced), proof_only(remaining))
+  spec found = remaining_cards(sheet.rows(), sheet.rows(), sheet.columns)
+  whole = Piece.of_cards(read_cards(sheet, replaced), proof_only(found))
   by_group = groups.read(sheet, replaced)
 
   proof latest.marks_are_counted(replaced, sheet)
@@ -69,13 +69,13 @@ pub fn parse(text: Str, dish_limit: DishCount = max_dishes) -> Cards {
 fn read_cards(sheet: Sheet, replaced: Replaced) -> Cards {
   spec all = sheet.rows()
   spec dish_count = sheet.menu.dishes.size
-  spec rows = cleaned_standing(all, all, sheet.columns)
+  spec rows = cleaned_remaining(all, all, sheet.columns)
   proved require replaced.are_of(sheet)
   claim if succeeds { is_csv(sheet.text) and fit_the_menu(rows, dish_count) }
   claim if succeeds {
     result.dishes == sheet.menu.dishes
       and result.kept() == complete(cards_on(rows), dish_count)
-      and result.excluded == count_incomplete(cards_on(rows), dish_count)
+      and result.incomplete == count_incomplete(cards_on(rows), dish_count)
   }
 
   claim if succeeds { are_from_different_customers(result.kept()) }
@@ -83,7 +83,7 @@ fn read_cards(sheet: Sheet, replaced: Replaced) -> Cards {
   var found = copy sheet.menu, card = List<Int>(), first_lines = Map<Text, Int>()
   spec var seen = 0, done: List<Cells> = []
   sheet.each_row(row => {
-    invariant 0 <= seen <= all.size and done == cleaned_standing(all[..seen], all, sheet.columns)
+    invariant 0 <= seen <= all.size and done == cleaned_remaining(all[..seen], all, sheet.columns)
     invariant found.have_added(sheet.menu, cards_on(done)) and fit_the_menu(done, dish_count)
     invariant every name in found.customers { name.size == 0 or first_lines.has(name) }
     invariant are_from_different_customers(found.kept())

@@ -25,10 +25,10 @@ const piece_size_per_dish = 128
 
 // The file cut into pieces, and its header as a menu with no cards.
 pub type Pieces { pub readonly menu: Cards, starts: List<Size>, size: Size }
-  claim @menu.customers.size == 0 and @menu.excluded == 0
+  claim @menu.customers.size == 0 and @menu.incomplete == 0
 
 // What some pieces hold. `parts` has each one's cards.
-pub type Survey {
+pub type Subtotal {
   pub readonly dish_count: DishCount,
   pub readonly counts: Counts,
   pub readonly ledger: Ledger?,
@@ -43,7 +43,7 @@ pub type Survey {
 
 pub spec fn joined(parts: [List<Card>]) -> [Card] { parts.flat_map(part => part) }
 
-pub fn read(input: Input, purpose: Purpose, piece_size: Size?) -> (Pieces, Survey) {
+pub fn read(input: Input, purpose: Purpose, piece_size: Size?) -> (Pieces, Subtotal) {
   claim if succeeds { result.0.menu.dishes.size <= purpose.dish_limit }
   claim if succeeds {
     result.1.is_for(purpose) and result.1.dish_count == result.0.menu.dishes.size
@@ -62,23 +62,23 @@ pub fn read(input: Input, purpose: Purpose, piece_size: Size?) -> (Pieces, Surve
   (menu, header_size) = read_header(input, purpose.dish_limit)
   size = piece_size else max(default_piece_size, piece_size_per_dish * menu.dish_count())
   pieces = Pieces { menu, starts: plan_starts(header_size - 1, input.size(), size), size }
-  survey = pieces.survey(input, purpose)
-  if fingerprints.has_match(survey.names) { fail Unreadable {} }
+  subtotal = pieces.add_up(input, purpose)
+  if fingerprints.has_match(subtotal.names) { fail Unreadable {} }
 
   proof different_hashes_show_different_names(
-    complete(joined(survey.parts), pieces.menu.dishes.size)
+    complete(joined(subtotal.parts), pieces.menu.dishes.size)
   )
   prove every file: List<u8> {
     if input.holds(file) {
-      is_cut_file(file, header_size, pieces.menu.dishes, joined(survey.parts))
+      is_cut_file(file, header_size, pieces.menu.dishes, joined(subtotal.parts))
     }
   } by {
     pieces_cover_the_rest(
-      file, header_size, pieces.starts, size, survey.parts, pieces.menu.dishes.size,
+      file, header_size, pieces.starts, size, subtotal.parts, pieces.menu.dishes.size,
     )
   }
 
-  (pieces, survey)
+  (pieces, subtotal)
 }
 
 fn plan_starts(first: Size, end: Size, size: Size) -> List<Size> {
@@ -94,8 +94,8 @@ fn plan_starts(first: Size, end: Size, size: Size) -> List<Size> {
   starts
 }
 
-// The surveys are merged in order, since only then can a proof tell that each is merged once.
-fn Pieces.survey(self, input: Input, purpose: Purpose) -> Survey {
+// The subtotals are merged in order, since only then can a proof tell that each is merged once.
+fn Pieces.add_up(self, input: Input, purpose: Purpose) -> Subtotal {
   claim if succeeds {
     result.is_for(purpose) and result.dish_count == @menu.dishes.size
   }
@@ -112,8 +112,8 @@ fn Pieces.survey(self, input: Input, purpose: Purpose) -> Survey {
   cores.fold(
     @starts,
     :in_order,
-    Survey(@menu, purpose),
-    start => Survey.of(@read(input, start), purpose),
+    Subtotal(@menu, purpose),
+    start => Subtotal.of(@read(input, start), purpose),
     (edit whole, take part) => whole.merge(part),
   )
 }
@@ -148,14 +148,14 @@ fn Pieces.read(self, input: Input, start: Size) -> Piece {
   Piece.read(input.read_piece(start, @size), @menu)
 }
 
-spec fn Survey.is_for(self, purpose: Purpose) -> Bool {
+spec fn Subtotal.is_for(self, purpose: Purpose) -> Bool {
   (@ledger is not none) == (purpose is :report)
 }
 
-fn Survey.new(menu: Cards, purpose: Purpose) -> Survey {
+fn Subtotal.new(menu: Cards, purpose: Purpose) -> Subtotal {
   claim result.parts.size == 0 and result.is_for(purpose) and result.dish_count == menu.dishes.size
 
-  Survey {
+  Subtotal {
     dish_count: menu.dish_count(),
     counts: Counts {},
     ledger: if purpose is :report { Ledger(menu.dish_count()) } else { none },
@@ -164,10 +164,10 @@ fn Survey.new(menu: Cards, purpose: Purpose) -> Survey {
   }
 }
 
-fn Survey.of(part: Piece, purpose: Purpose) -> Survey {
+fn Subtotal.of(part: Piece, purpose: Purpose) -> Subtotal {
   claim result.parts == [part.cards]
 
-  Survey {
+  Subtotal {
     dish_count: part.others.dish_count(),
     counts: Counts.of(part),
     ledger: ledger_for(part, purpose),
@@ -176,16 +176,16 @@ fn Survey.of(part: Piece, purpose: Purpose) -> Survey {
   }
 }
 
-fn Survey.merge(edit self, take other: Survey) {
+fn Subtotal.merge(edit self, take other: Subtotal) {
   require other.dish_count == @dish_count, (other.ledger is none) == (@ledger is none)
   claim @parts == old @parts + old other.parts
   claim @dish_count == old @dish_count and (@ledger is none) == (old @ledger is none)
 
   @counts.add(other.counts)
   if edit @ledger is some(ledger) and other.ledger is some(more) { ledger.merge(more) }
-  proof surveys_add_up(old self, other, @ledger)
+  proof subtotals_add_up(old self, other, @ledger)
   @parts = proof_only(@parts + other.parts)
   @names.append(take other.names)
 }
 
-pub fn Survey.into_ledger(take self) -> Ledger? { take @ledger }
+pub fn Subtotal.into_ledger(take self) -> Ledger? { take @ledger }

@@ -18,8 +18,8 @@ pub fn check_shuffles(shuffles: ShuffleCount, threshold: Threshold) {
   if shuffles < needed { fail TooFewShuffles { needed } }
 }
 
-// Each dish stands with its own total, and its own sums against the others.
-spec fn stands_on(decided: Verdict, dishes: [Text], ledger: Ledger) -> Bool {
+// Each dish's standing has its own total, and its own sums against the others.
+spec fn rests_on(decided: Verdict, dishes: [Text], ledger: Ledger) -> Bool {
   ledger.totals.size == dishes.size
     and is_permutation(
       decided.standings.map(standing => (standing.dish, Int(standing.column), Int(standing.total))),
@@ -32,7 +32,7 @@ spec fn stands_on(decided: Verdict, dishes: [Text], ledger: Ledger) -> Bool {
 pub fn judge(dishes: [Text], ledger: Ledger, threshold: Threshold, criteria: Criteria) -> Verdict {
   proved require ledger.totals.size == dishes.size
   claim result.threshold == threshold and result.spreads.shuffles == criteria.shuffles
-  claim stands_on(result, dishes, ledger)
+  claim rests_on(result, dishes, ledger)
 
   // It's judged by reshuffles of the same ledger.
   claim every gap: Int {
@@ -53,7 +53,7 @@ pub fn judge(dishes: [Text], ledger: Ledger, threshold: Threshold, criteria: Cri
 // A group is judged by its own ledger and by the share, unless it has no complete card.
 spec fn is_judged(group: Group, decided: Verdict?, dishes: [Text], share: Threshold) -> Bool {
   found = decided else return group.counts.used == 0
-  group.counts.used > 0 and stands_on(found, dishes, group.ledger) and found.threshold == share
+  group.counts.used > 0 and rests_on(found, dishes, group.ledger) and found.threshold == share
 }
 
 // The sum of the thresholds that were used, in a threshold's units.

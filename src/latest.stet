@@ -38,16 +38,16 @@ spec fn written_time(row: Cells, latest: Int) -> Int? {
 }
 
 // What's left of some of `all` the rows, once the replaced cards are deleted.
-pub spec fn standing(rows: [Cells], all: [Cells], columns: Columns?) -> [Cells] {
+pub spec fn remaining(rows: [Cells], all: [Cells], columns: Columns?) -> [Cells] {
   rows.filter(row => not is_replaced(row, all, columns))
 }
 
-pub spec fn cleaned_standing(rows: [Cells], all: [Cells], columns: Columns?) -> [Cells] {
-  standing(rows, all, columns).map(row => cleaned(row, columns))
+pub spec fn cleaned_remaining(rows: [Cells], all: [Cells], columns: Columns?) -> [Cells] {
+  remaining(rows, all, columns).map(row => cleaned(row, columns))
 }
 
-pub spec fn standing_cards(rows: [Cells], all: [Cells], columns: Columns?) -> [Card] {
-  cards_on(cleaned_standing(rows, all, columns))
+pub spec fn remaining_cards(rows: [Cells], all: [Cells], columns: Columns?) -> [Card] {
+  cards_on(cleaned_remaining(rows, all, columns))
 }
 
 // The count is of the replaced cards among `rows`, and it's there just when a column has the times.
@@ -139,7 +139,7 @@ fn read_stamp(row: Row, latest: Size, dishes: [Text], edit card: List<Int>) -> S
   if card.size == dishes.size and not name.is_empty() { Stamp { name, time } } else { none }
 }
 
-// Cards that tie for a customer's latest time all stand, and so `in_order.read_cards` refuses the
+// Cards that tie for a customer's latest time all remain, and so `in_order.read_cards` refuses the
 // file.
 fn are_outdated(stamps: [Stamp?]) -> List<Bool> {
   claim result.size == stamps.size

@@ -27,7 +27,7 @@ pub type Piece {
 spec fn are_shared_out(cards: [Card], quick: QuickCards, others: Cards) -> Bool {
   dish_count = others.dishes.size
   is_permutation(complete(cards, dish_count), others.kept() + complete(quick.seen, dish_count))
-    and count_incomplete(cards, dish_count) == quick.excluded + others.excluded
+    and count_incomplete(cards, dish_count) == quick.incomplete + others.incomplete
 }
 
 // Where the line after the first LF from `start` on begins, or else the text's end.
@@ -49,7 +49,7 @@ pub spec fn after_first_lf(text: [u8]) -> [u8] { text[next_line(text, 0)..] }
 
 // Reads the rows that follow the first LF in `text`. `menu` has the header and no cards.
 pub fn Piece.read(take text: List<u8>, menu: Cards) -> Piece {
-  proved require menu.customers.size == 0 and menu.excluded == 0
+  proved require menu.customers.size == 0 and menu.incomplete == 0
   claim if succeeds {
     result.others.dishes == menu.dishes
       and reads_as(after_first_lf(old text), result.cards, menu.dishes.size)
@@ -112,7 +112,7 @@ fn skip_run(text: [u8], start: Size, end: Size, edit quick: QuickCards) -> (Size
 // The CSV reader has read all of `cards`.
 pub fn Piece.of_cards(take others: Cards, cards: ProofOnly<List<Card>>) -> Piece {
   proved require others.kept() == complete(cards, others.dishes.size)
-    and others.excluded == count_incomplete(cards, others.dishes.size)
+    and others.incomplete == count_incomplete(cards, others.dishes.size)
   claim result.cards == cards and result.others.dishes == old others.dishes
 
   places = List.filled(others.customers.size, 0)
@@ -127,10 +127,10 @@ pub fn Piece.used(self) -> Size {
   @quick.names.size + @others.customers.size
 }
 
-pub fn Piece.excluded(self) -> Size {
+pub fn Piece.incomplete(self) -> Size {
   claim result == count_incomplete(@cards, @others.dishes.size)
 
-  @quick.excluded + @others.excluded
+  @quick.incomplete + @others.incomplete
 }
 
 pub inline fn Piece.name(self, span: Span) -> [u8] { @text[span.start..span.start + span.size] }

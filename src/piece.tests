@@ -2,7 +2,7 @@ import ./in_order
 import ./ranks { DoubledRank }
 import ./samples
 
-data Ranked { cards: List<(Text, List<DoubledRank>)>, excluded: Int }
+data Ranked { cards: List<(Text, List<DoubledRank>)>, incomplete: Int }
 
 fn Piece.ranked(self) -> Ranked {
   dish_count = @others.dish_count()
@@ -16,7 +16,7 @@ fn Piece.ranked(self) -> Ranked {
     cards.insert(place + at, (@others.customers[at], other_ranks.chunk(at, dish_count).list()))
   }
 
-  Ranked { cards, excluded: @excluded() }
+  Ranked { cards, incomplete: @incomplete() }
 }
 
 fn piece_of(rows: [u8], dish_count: Int) -> Piece {
@@ -77,5 +77,5 @@ test "rows are read wherever they end in a window" {
 
 test "ordinary cards take the quick way" {
   piece = piece_of("Ann,1,10\r\n\"Lee, Bo\",07,7\nZoë,,3\n{"n".repeat(99)},0,99\n,1,2\n", 2)
-  expect piece.quick.names.size == 4 and piece.quick.excluded == 1
+  expect piece.quick.names.size == 4 and piece.quick.incomplete == 1
 }

@@ -28,12 +28,12 @@ pub type QuickCards {
   pub readonly dish_count: DishCount,
   pub readonly names: List<Span> = [],
   digits: List<SmallRow> = [],
-  pub readonly excluded: Size = 0,
+  pub readonly incomplete: Size = 0,
   pub readonly seen: ProofOnly<List<Card>> = proof_only([]),
 }
   // Each card that has been read was kept whole if it's complete, and otherwise only counted.
   claim @cards() == complete(@seen, @dish_count).map(card => card.scores)
-  claim @excluded == count_incomplete(@seen, @dish_count)
+  claim @incomplete == count_incomplete(@seen, @dish_count)
   claim @digits.size == @names.size.ceil_div(small_lanes) * @dish_count
 
 // Makes room for as many cards as a text of this size could have.
@@ -189,7 +189,7 @@ inline fn QuickCards.exclude(edit self, card: ProofOnly<Card>) {
   proved require card.scores.size != @dish_count
   claim @seen == old @seen + [card] and @names == old @names
 
-  @excluded += 1
+  @incomplete += 1
   @seen = proof_only(@seen + [card])
 }
 

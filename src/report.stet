@@ -11,7 +11,7 @@ type MeanRank = Decimal(2)
 pub spec fn counts_text(counts: Counts) -> [u8] {
   decimal_with_commas(counts.used)
     + " used, "
-    + decimal_with_commas(counts.excluded)
+    + decimal_with_commas(counts.incomplete)
     + " excluded as incomplete"
     + if counts.replaced is some(count) {
       ", " + decimal_with_commas(count) + " excluded as replaced"
@@ -23,7 +23,8 @@ pub spec fn counts_text(counts: Counts) -> [u8] {
 pub fn card_counts(counts: Counts) -> Text {
   claim result == counts_text(counts)
 
-  text = "{counts.used.with_commas()} used, {counts.excluded.with_commas()} excluded as incomplete"
+  text =
+    "{counts.used.with_commas()} used, {counts.incomplete.with_commas()} excluded as incomplete"
   replaced = counts.replaced else return text
   "{text}, {replaced.with_commas()} excluded as replaced"
 }

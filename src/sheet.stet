@@ -14,7 +14,7 @@ pub type Sheet {
   past_header: csv.Reader,
 }
   claim is_reading(@past_header, @text, [@past_header.row])
-  claim @menu.customers.size == 0 and @menu.excluded == 0
+  claim @menu.customers.size == 0 and @menu.incomplete == 0
   claim csv_rows(@text).size > 0
     and is_menu(@menu.dishes, cleaned_header(csv_rows(@text)[0], @columns))
 

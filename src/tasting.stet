@@ -55,15 +55,15 @@ pub fn Tasting.read(
     return Tasting.read_whole(input.into_bytes(), purpose, choices)
   }
 
-  (pieces, survey) = in_pieces.read(input, purpose, piece_size) catch Unreadable(_) {
+  (pieces, subtotal) = in_pieces.read(input, purpose, piece_size) catch Unreadable(_) {
     return Tasting.read_whole(input.into_bytes(), purpose, choices)
   }
 
   Tasting {
     dishes: pieces.menu.dishes,
-    counts: survey.counts,
-    cards: proof_only(joined(survey.parts)),
-    ledger: survey.into_ledger(),
+    counts: subtotal.counts,
+    cards: proof_only(joined(subtotal.parts)),
+    ledger: subtotal.into_ledger(),
     source: :in_pieces(input, pieces),
   }
 }

@@ -41,7 +41,7 @@ fn expect_the_plain_tasting(bytes: [u8], piece_size: Size) {
   tasting = Tasting.read(Input.memory(copy bytes), :report, piece_size)
   dish_count = plain.dish_count()
   expect tasting.dishes == plain.dishes
-  expect tasting.counts == Counts { used: plain.customers.size, excluded: plain.excluded }
+  expect tasting.counts == Counts { used: plain.customers.size, incomplete: plain.incomplete }
   expect tasting.ledger == Ledger.of(ranks.rank_cards(plain.scores, dish_count), dish_count)
 }
 
@@ -75,8 +75,9 @@ test "a quoted line that looks like a card isn't one, wherever pieces end" {
 
 test "an ordinary file is read in pieces, with no second look" {
   text = "\r\nwho,A,{"B".repeat(5000)}\r\nAnn,1,2\r\n,1,2\r\n,2.5,1\r\nAnn,,1\r\n\"Bo, Lee\",3,3"
-  (_, survey) = in_pieces.read(:memory(text.into_bytes()), :report, each(1..60))
-  expect survey.counts == Counts { used: 4, excluded: 1 } and survey.ledger?.totals == [13, 11]
+  (_, subtotal) = in_pieces.read(:memory(text.into_bytes()), :report, each(1..60))
+  expect subtotal.counts == Counts { used: 4, incomplete: 1 }
+    and subtotal.ledger?.totals == [13, 11]
 }
 
 test "a pair's sums have each used card once, from either reader, and no excluded card" {

@@ -30,7 +30,7 @@ test "without --latest, a second card still refuses the file" with scenarios {
   })
 }
 
-test "--ranks lists the cards that stand, in the file's order" with scenarios {
+test "--ranks lists the cards that remain, in the file's order" with scenarios {
   input = """
     customer,A,B,C,Sent
     Ann,1,2,3,2027-01-04T09:00
@@ -71,7 +71,7 @@ test "the replaced cards are counted even if there are none" with scenarios {
   expect_report("--latest Sent", "customer,Sent,A,B\n" + cards.join(""), expected)
 }
 
-test "a later card that's incomplete leaves the complete one standing" with scenarios {
+test "a later card that's incomplete doesn't replace the complete one" with scenarios {
   input = "who,Sent,A,B\nAnn,2027-01-04 10:00,1,2\nAnn,2027-01-05 10:00,9,\n"
   with_tool(() => {
     expect run_command("--latest Sent --ranks", input: input) == CommandResult {

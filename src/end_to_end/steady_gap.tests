@@ -106,7 +106,7 @@ test "a steady gap keeps its ties and losses, and leaves out an incomplete card"
   expect_report("--seed 7", input, expected)
 }
 
-test "a group's steady gaps come from its own cards that stand" with scenarios {
+test "a group's steady gaps come from its own remaining cards" with scenarios {
   input = """
     Email,Time,Region,Salmon,Dal,Pie,Noodles,Salad
     n0,2027-01-04 10:00,North,9,8,6,6,4

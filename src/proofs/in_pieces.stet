@@ -1,7 +1,7 @@
-// Why the pieces have each of a file's rows once, and why their surveys add up.
+// Why the pieces have each of a file's rows once, and why their subtotals add up.
 part of in_pieces
 
-proof fn surveys_add_up(first: Survey, second: Survey, merged: Ledger?) {
+proof fn subtotals_add_up(first: Subtotal, second: Subtotal, merged: Ledger?) {
   spec (size, all) = (first.dish_count, joined(first.parts + second.parts))
 
   require second.dish_count == size

@@ -19,12 +19,12 @@ spec fn has_later(stamps: [Stamp?], stamp: Stamp) -> Bool {
   }
 }
 
-pub proof fn one_more_standing(rows: [Cells], row: Cells, all: [Cells], columns: Columns?) {
+pub proof fn one_more_remaining(rows: [Cells], row: Cells, all: [Cells], columns: Columns?) {
   spec (is_gone, added) = (is_replaced(row, all, columns), cards_on([cleaned(row, columns)]))
 
   claim if is_gone { added.size > 0 }
-  claim standing_cards(rows + [row], all, columns)
-    == standing_cards(rows, all, columns) + if is_gone { [] } else { added }
+  claim remaining_cards(rows + [row], all, columns)
+    == remaining_cards(rows, all, columns) + if is_gone { [] } else { added }
 }
 
 pub proof fn marks_are_counted(replaced: Replaced, sheet: Sheet) {
@@ -35,7 +35,7 @@ pub proof fn marks_are_counted(replaced: Replaced, sheet: Sheet) {
 // Whoever sent a complete card still has one.
 pub proof fn no_customer_is_lost(all: [Cells], columns: Columns, row: Cells) {
   require all.has(row), is_complete(row, columns)
-  claim any kept in standing(all, all, columns) {
+  claim any kept in remaining(all, all, columns) {
     is_complete(kept, columns) and name_on(kept, columns) == name_on(row, columns)
   }
 
@@ -73,8 +73,8 @@ pub proof fn only_complete_cards_matter(
   claim is_replaced(row, some_rows, columns) == is_replaced(row, others, columns)
 }
 
-// Each card either stands or is counted as replaced.
+// Each card either remains or is counted as replaced.
 pub proof fn every_card_is_counted(rows: [Cells], all: [Cells], columns: Columns) {
-  claim standing_cards(rows, all, columns).size + rows.count(row => is_replaced(row, all, columns))
+  claim remaining_cards(rows, all, columns).size + rows.count(row => is_replaced(row, all, columns))
     == cards_on(rows.map(row => cleaned(row, columns))).size
 }
