@@ -1,8 +1,9 @@
-// A pair's adjusted gap is the gap between its totals, times the square root of (the menu's scatter
-// / the pair's scatter). So a steady lead counts for more than one that swings from card to card.
+// A pair has two gaps. Each is adjusted by the square root of (the menu's scatter / the gap's own
+// scatter), and the pair is judged by the larger of the two adjusted gaps.
 //
-// But one wide win adds more to the scatter than to the gap. So a pair also has a second adjusted
-// gap, in which each of its leader's wins counts as one rank, and it's judged by the larger.
+// The plain gap is between the pair's totals. Adjusting it makes an even lead count for more than
+// one that swings from card to card. But one wide win adds more to the scatter than to that gap. So
+// in the steady gap, and its steady scatter, each of the leader's wins counts as just one rank.
 import big { Integer }
 import ./pair_sums { PairSums, Sums, lead_on, one_rank }
 
@@ -105,7 +106,7 @@ pub proof fn a_typical_scatter_changes_nothing(gap: Size, scatter: Int, menu: Me
   claim stands_for(gap, gap, scatter, menu)
 }
 
-// If no card opposes a lead, its second gap goes by how many cards show it, whatever their margins.
+// If no card opposes a lead, its steady gap goes by how many cards show it, whatever their margins.
 pub proof fn wide_wins_never_hide_an_agreed_lead(
   cards: [List<Int>],
   a: Int,

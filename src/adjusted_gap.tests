@@ -5,7 +5,7 @@ test "the menu's scatter is the mean of every pair's" {
     == MenuScatter { sum: 2 * (13 + 16 + 13), pairs: 2 * 3 }
 }
 
-test "a steady pair's gap grows, and a scattered pair's shrinks" {
+test "an even pair's gap grows, and a scattered pair's shrinks" {
   menu = MenuScatter { sum: 300, pairs: 3 }
   expect [25, 100, 400].map(scatter => adjusted_gap(10, scatter, menu)) == [20, 10, 5]
 }
@@ -35,7 +35,7 @@ test "a pair goes by the larger of its two adjusted gaps" {
   uneven = Sums { scatter: 4 * (11 + 49), steady_lead: 2 * 12, steady_scatter: 4 * 12 }
   expect larger_adjusted_gap(2 * 18, uneven, menu) == 2 * 11 * 5
 
-  // With every win the same, the first is larger, since it doesn't lose a rank.
+  // With every win the same, the plain one is larger, since it doesn't lose a rank.
   expect larger_adjusted_gap(2 * 12, Sums { ..uneven, scatter: 4 * 12 }, menu) == 2 * 12 * 5
 }
 
@@ -44,7 +44,7 @@ test "a steady gap that isn't above 0 counts for nothing" {
   expect larger_adjusted_gap(10, sums, MenuScatter { sum: 3000, pairs: 3 }) == 10
 }
 
-test "the second gap is exact too, even when it's only just the larger" {
+test "the steady gap is exact too, even when it's only just the larger" {
   gap = 2_000_000_000_000
   sums = Sums { scatter: 2 * gap, steady_lead: gap + 2, steady_scatter: 2 * gap - 1 }
   menu = MenuScatter { sum: i128(sums.scatter) * 4950 * 41 * 41, pairs: 4950 }

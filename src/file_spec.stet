@@ -3,7 +3,7 @@ import ./cards { Card, Cells, cards_on, csv_rows, fit_the_menu, is_csv, is_menu 
 import ./columns { Choices, Columns, cleaned_header }
 import ./groups { Group, are_groups_of }
 import ./latest { are_sound, cleaned_remaining, counts_replaced, remaining_cards }
-import ./rows { ends_a_line, reads_as }
+import ./row_spec { ends_a_line, reads_as }
 
 // The file has this menu and these cards, whether it's read as one text or in stretches.
 pub spec fn has_cards(file: [u8], dishes: [Text], cards: [Card]) -> Bool {

@@ -16,7 +16,7 @@ import ./ledger { Ledger }
 import ./piece { Piece, Unreadable, has_ranks_of, next_line, ranked, times_named }
 import ./purpose { Purpose, ledger_for }
 import ./ranks { DishCount }
-import ./rows { ends_a_line, reads_as }
+import ./row_spec { ends_a_line, reads_as }
 
 // A piece and what's made of it should fit in a core's cache. With a long menu it has to be larger,
 // to hold enough cards to fill the lanes.

@@ -6,7 +6,7 @@ import ./fingerprints { Fingerprints, block_size, hash_name, name_hash }
 import ./ledger { Ledger }
 import ./quick { QuickCards, Span, padding }
 import ./ranks { cards_in, ranks_of }
-import ./rows as meaning { reads_as }
+import ./row_spec { reads_as }
 
 // The rows can't be read by themselves. They may have a mistake, or begin or end inside a quote.
 pub data Unreadable {}

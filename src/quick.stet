@@ -8,7 +8,7 @@ import unicode
 import ./cards { Card, complete, count_incomplete, trimmed }
 import ./network { SmallRow, small_lanes }
 import ./ranks { DishCount, ranks_of }
-import ./rows as meaning { are_simple_cells, is_name_cell, numbers_before, numbers_in, reads_as }
+import ./row_spec { are_simple_cells, is_name_cell, numbers_before, numbers_in, reads_as }
 import ./small_ranks { card_in_lanes }
 
 const window_size = 64
@@ -17,7 +17,7 @@ const window_size = 64
 pub const padding = window_size + 2
 
 // A complete card's scores and line ending have to fit in a window.
-const max_dishes = (window_size - 1) / 2
+const max_quick_dishes = (window_size - 1) / 2
 
 // Where a customer's name is in the text.
 pub data Span { start: Size, size: Size }
@@ -41,7 +41,7 @@ pub fn QuickCards.new(dish_count: DishCount, text_size: Size = 0) -> QuickCards 
   claim result.dish_count == dish_count and result.seen.size == 0 and result.names.size == 0
 
   var cards = QuickCards { dish_count }
-  if dish_count <= max_dishes {
+  if dish_count <= max_quick_dishes {
     most = text_size / (2 * dish_count + 1)
     cards.names.reserve(most)
     cards.digits.reserve(most.ceil_div(small_lanes) * dish_count)
@@ -83,7 +83,7 @@ pub simd fn QuickCards.read_rows(edit self, text: [u8], start: Size) -> Size {
 
   dish_count = @dish_count
   proof nothing_is_read(self, text, start)
-  if dish_count > max_dishes { return start }
+  if dish_count > max_quick_dishes { return start }
 
   var at = start
   loop {

@@ -16,9 +16,9 @@ import ./ledger { is_ranked_card }
 import ./ranks { DoubledRank }
 import ./shuffle { Pile, Totals, cards_of, copies, is_reshuffle, totals_in }
 
-pub const max_dishes = 8
+pub const max_table_dishes = 8
 
-pub type DishCount = Int where 2 <= it <= max_dishes
+pub type TableDishCount = Int where 2 <= it <= max_table_dishes
 
 // A card's first roll decides the swaps at positions 1 to 4, and then those at 5 and 6.
 const early_outcomes = 2 * 3 * 4 * 5
@@ -30,7 +30,7 @@ const early_rows = early_outcomes / 2
 
 // Doubled ranks rise by the sizes of the two runs of ties together.
 const min_rise = 2
-const max_rise = max_dishes
+const max_rise = max_table_dishes
 
 // A bit for each cut that isn't between tied ranks. Bit 0, like index 0 of a table, is for cut 1.
 type Cuts = u8
@@ -47,7 +47,7 @@ type Lookups {
   corners: Vector,
 }
 
-pub type Tables { pub readonly dish_count: DishCount, choice: Choice, lookups: Lookups }
+pub type Tables { pub readonly dish_count: TableDishCount, choice: Choice, lookups: Lookups }
   // Whatever the outcome, the sets are those of some order of a card's ranks.
   claim are_right(@lookups, min(@dish_count, 7))
 
@@ -80,9 +80,10 @@ fn list_moves() -> Vector {
 }
 
 // Each menu's tables are made and checked as the program is built, which fails if one is wrong.
-const tables_by_size: List<Tables> = List.filled_by(max_dishes - 1, at => checked_tables(at + 2))
+const tables_by_size: List<Tables> =
+  List.filled_by(max_table_dishes - 1, at => checked_tables(at + 2))
 
-pub fn Tables.new(dish_count: DishCount, choice: Choice) -> Tables {
+pub fn Tables.new(dish_count: TableDishCount, choice: Choice) -> Tables {
   claim result.dish_count == dish_count
 
   checked = tables_by_size.first_where(tables => tables.dish_count == dish_count)
@@ -90,7 +91,7 @@ pub fn Tables.new(dish_count: DishCount, choice: Choice) -> Tables {
   Tables { ..checked, choice }
 }
 
-fn checked_tables(dish_count: DishCount) -> Tables {
+fn checked_tables(dish_count: TableDishCount) -> Tables {
   lookups = Lookups(dish_count)
   for early in 0..early_outcomes {
     for late in 0..late_outcomes {
@@ -145,7 +146,7 @@ fn Lookups.set(self, cut: Cut, early: Early, late: Late) -> u8 {
   set ^ moves[((set & @leaving[late]) ^ @corners[late]) & 63]
 }
 
-fn Lookups.new(dish_count: DishCount) -> Lookups {
+fn Lookups.new(dish_count: TableDishCount) -> Lookups {
   var tables = Lookups {
     early_sets: [[0; width]; 4],
     first_cut_if_unswapped: [0; width],
@@ -176,7 +177,7 @@ fn Lookups.new(dish_count: DishCount) -> Lookups {
 
 // Returns where each position's rank came from, after the swaps at `first..=last`. The outcome's
 // digits pick their places. A position that isn't on the menu has a digit, but no swap.
-fn after_swaps(first: Int, last: Int, outcome: Int, dish_count: DishCount) -> [Int; 7] {
+fn after_swaps(first: Int, last: Int, outcome: Int, dish_count: TableDishCount) -> [Int; 7] {
   var hand = [0, 1, 2, 3, 4, 5, 6], weight = 1
   for at in first..=last { weight *= at + 1 }
   for at in first..=min(last, dish_count - 1) {
@@ -197,7 +198,7 @@ fn above(cut: Int, hand: [Int; 7]) -> u8 {
 type Counters = [BitCounter; max_rise - min_rise + 1]
 
 // For each cut, a block of sets.
-type Sets = [Block; max_dishes - 1]
+type Sets = [Block; max_table_dishes - 1]
 
 // Returns each dish's total of doubled ranks, after a different reshuffle in each lane.
 pub simd fn Tables.reshuffle(self, piles: [Pile], start: Dice) -> List<Totals> {
@@ -206,7 +207,7 @@ pub simd fn Tables.reshuffle(self, piles: [Pile], start: Dice) -> List<Totals> {
   claim every lane in 0..lanes { is_reshuffle(totals_in(result, lane), cards_of(piles)) }
 
   var source = copy start, totals: List<Totals> = List.filled(@dish_count, [0; lanes])
-  var sets: Sets = [[[0; width]; block_size]; max_dishes - 1]
+  var sets: Sets = [[[0; width]; block_size]; max_table_dishes - 1]
   var counters: Counters = [BitCounter(); max_rise - min_rise + 1], worst_total = 0, card_count = 0
   proof nothing_is_followed(totals, counters)
   for at, pile in piles {
@@ -245,7 +246,7 @@ pub simd fn Tables.reshuffle(self, piles: [Pile], start: Dice) -> List<Totals> {
   totals
 }
 
-inline fn find_cuts(sorted: [DoubledRank], dish_count: DishCount) -> Cuts {
+inline fn find_cuts(sorted: [DoubledRank], dish_count: TableDishCount) -> Cuts {
   proved require sorted.size == dish_count
   claim are_cuts(result, sorted)
 
@@ -265,7 +266,7 @@ inline fn count_cuts(
   edit totals: [Totals],
 ) {
   proved require 1 <= cards <= 2 * block_size
-    and 2 <= sorted.size <= max_dishes
+    and 2 <= sorted.size <= max_table_dishes
     and totals.size == sorted.size
     and are_cuts(cuts, sorted)
   claim every dish in 0..totals.size {
@@ -286,7 +287,7 @@ inline fn count_cuts(
       has_bit(uncounted, cut) == (cut >= from and has_bit(cuts, cut))
     }
 
-    invariant every left in from..max_dishes - 1 { sets[left] == (old sets)[left] }
+    invariant every left in from..max_table_dishes - 1 { sets[left] == (old sets)[left] }
     invariant every dish in 0..totals.size {
       every lane in 0..lanes {
         balance(totals, counters, dish, lane)
@@ -317,7 +318,7 @@ inline fn count_cut(
 ) {
   proved require 1 <= cards <= 2 * block_size
     and pairs == (cards + 1) / 2
-    and totals.size <= max_dishes
+    and totals.size <= max_table_dishes
   proved require is_last_pair(last_pair, cards)
   claim every dish in 0..totals.size {
     every lane in 0..lanes {
@@ -345,7 +346,7 @@ inline fn count_cut(
 }
 
 inline fn empty_counter(rise: Int, edit counters: Counters, edit totals: [Totals]) {
-  proved require min_rise <= rise <= max_rise and totals.size <= max_dishes
+  proved require min_rise <= rise <= max_rise and totals.size <= max_table_dishes
   claim counters[rise - min_rise].has_none()
   claim every at in 0..counters.size { at == rise - min_rise or counters[at] == (old counters)[at] }
   claim every dish in 0..totals.size {
@@ -371,7 +372,7 @@ inline fn finish(
   card_count: Int,
   edit totals: [Totals],
 ) {
-  proved require totals.size <= max_dishes
+  proved require totals.size <= max_table_dishes
   claim every lane in 0..lanes {
     totals_in(totals, lane)
       == with_eighth(followed(old totals, old counters, worst_total, lane), card_count)
@@ -593,7 +594,7 @@ inline fn move_late(set: Vector, leaving: Vector, corners: Vector) -> Vector {
 
 // Takes `rise` off a dish's total for each time that it was above a cut, and empties the counter.
 simd fn subtract_rises(edit counter: BitCounter, rise: Int, edit totals: [Totals]) {
-  require min_rise <= rise <= max_rise, totals.size <= max_dishes
+  require min_rise <= rise <= max_rise, totals.size <= max_table_dishes
   claim counter.has_none()
   claim every dish in 0..totals.size {
     every lane in 0..lanes {

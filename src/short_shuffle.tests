@@ -1,5 +1,5 @@
 // The plain version swaps seven positions by an outcome's digits, the last digit first.
-fn plain_hand(outcome: Int, dish_count: DishCount) -> List<Int> {
+fn plain_hand(outcome: Int, dish_count: TableDishCount) -> List<Int> {
   var places = List.filled(7, 0), rest = outcome, hand = List.filled_by(7, at => at)
   for at in reverse 1..7 { (places[at], rest) = (rest % (at + 1), rest / (at + 1)) }
   for at in 1..min(dish_count, 7) { hand.swap(at, places[at]) }

@@ -94,8 +94,8 @@ pub fn Deck.new(ledger: Ledger) -> Deck {
   }
 
   draws = plan_draws(dish_count)
-  suits_tables =
-    dish_count <= short_shuffle.max_dishes and piles.sum(pile => pile.count) >= min_cards_for_tables
+  suits_tables = dish_count <= short_shuffle.max_table_dishes
+    and piles.sum(pile => pile.count) >= min_cards_for_tables
   tables: Tables? = if suits_tables { Tables(dish_count, draws[0].choice) } else { none }
   Deck { dish_count, piles, draws, tables }
 }

@@ -64,7 +64,7 @@ test "it gives the plain version's totals" (scores: List<u8>, dish_count: SmallM
   deck = Deck(Ledger.of(ranks.rank_cards(whole_cards, dish_count), dish_count))
   expected = plain_reshuffle(deck, Dice(seed, 0))
   expect deck.reshuffle(Dice(seed, 0)) == expected
-  if dish_count <= short_shuffle.max_dishes {
+  if dish_count <= short_shuffle.max_table_dishes {
     expect deck.reshuffle_by_tables(Dice(seed, 0)) == expected
   }
 }
@@ -76,7 +76,7 @@ fn card_with_ties(dish_count: DishCount, ties: Int) -> List<DoubledRank> {
 }
 
 test "a short menu gets the plain version's totals, with every pattern of ties" {
-  dish_count = each(2..=short_shuffle.max_dishes)
+  dish_count = each(2..=short_shuffle.max_table_dishes)
   var cards = List<DoubledRank>()
   for ties in 0..1 << (dish_count - 1) {
     cards.append(card_with_ties(dish_count, ties).repeat(1 + ties % 3))

@@ -7,7 +7,7 @@ import ./network { Network, SmallRow, is_rising, small_column, small_lanes }
 import ./ranks { DishCount, first_place, last_place, move_together, ranks_of }
 
 // This is the most dishes whose doubled ranks fit in a byte.
-pub const max_dishes = 127
+pub const max_small_dishes = 127
 
 // One of the cards in rows that have each dish of the first 32 cards, then of the next 32, and so
 // on.
@@ -45,7 +45,7 @@ pub inline fn rank_batches(edit rows: [SmallRow], dish_count: DishCount) {
 
 // `rows` has a row for each dish, and a card in each lane. Replaces the scores with doubled ranks.
 simd fn rank_lanes(network: Network, edit rows: [SmallRow]) {
-  require rows.size == network.size, 1 <= rows.size <= max_dishes
+  require rows.size == network.size, 1 <= rows.size <= max_small_dishes
   proved require every row in rows {
     every score in row { score <= 255 }
   }
@@ -80,7 +80,7 @@ simd fn rank_lanes(network: Network, edit rows: [SmallRow]) {
 }
 
 inline fn tag_with_dishes(edit rows: [SmallRow]) {
-  proved require rows.size <= max_dishes and every row in rows {
+  proved require rows.size <= max_small_dishes and every row in rows {
     every score in row { score <= 255 }
   }
 
@@ -97,7 +97,7 @@ inline fn tag_with_dishes(edit rows: [SmallRow]) {
 
 // This sweep swaps each score for the last place of its ties, and makes the dish the key.
 inline fn find_last_places(edit rows: [SmallRow]) {
-  proved require 1 <= rows.size <= max_dishes
+  proved require 1 <= rows.size <= max_small_dishes
   claim every lane in 0..small_lanes {
     every at in 0..rows.size {
       rows[at][lane] == with_last_place(small_column(old rows, lane), at)
@@ -149,7 +149,7 @@ inline fn place_row(
 
 // Ties now share a last place, and their first place follows the last place of the better ones.
 inline fn add_first_places(edit rows: [SmallRow]) {
-  proved require 1 <= rows.size <= max_dishes
+  proved require 1 <= rows.size <= max_small_dishes
   claim every lane in 0..small_lanes {
     every at in 0..rows.size {
       rows[at][lane] == with_first_place(small_column(old rows, lane), at)

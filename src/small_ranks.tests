@@ -21,7 +21,7 @@ test "any cards get the general version's ranks" (dish_count: SmallMenu, top: u8
 }
 
 test "the longest menu is ranked, with the highest and lowest scores" {
-  var scores: List<SmallRow> = List.filled(max_dishes, [0; small_lanes])
+  var scores: List<SmallRow> = List.filled(max_small_dishes, [0; small_lanes])
   for dish, edit row in scores {
     for lane, edit score in row { score = u16(255 - dish * lane % 256) }
   }

@@ -73,7 +73,7 @@ test "a quoted line that looks like a card isn't one, wherever pieces end" {
   expect_the_plain_tasting("who,A,B\n\"Ann\nBo,1,2\nCy\",2,1\n\"\nDi,1,2\n\",2,1\n", each(1..40))
 }
 
-test "an ordinary file is read in pieces, with no second look" {
+test "an ordinary file is read in pieces, and not again in order" {
   text = "\r\nwho,A,{"B".repeat(5000)}\r\nAnn,1,2\r\n,1,2\r\n,2.5,1\r\nAnn,,1\r\n\"Bo, Lee\",3,3"
   (_, subtotal) = in_pieces.read(:memory(text.into_bytes()), :report, each(1..60))
   expect subtotal.counts == Counts { used: 4, incomplete: 1 }

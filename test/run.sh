@@ -47,7 +47,7 @@ for dishes in 2 7 8 31 40; do
   cmp expected out
 done
 
-# Real vectors give the very same chances as src/main.tests gets.
+# Real vectors give the very same chances as src/end_to_end/favorites.tests gets.
 "$PROGRAM" "$(dirname "$0")/../sample.csv" > out
 expect_line 'Mushroom pie       3.23          71             4.5  0.9728'
 expect_line 'Lentil dal         3.43        75.5            16.5  0.2254'

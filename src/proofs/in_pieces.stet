@@ -70,7 +70,7 @@ proof fn pieces_join(
     pieces_join(file, first, starts, size, parts, dish_count, last)
     (start, middle, end) =
       (starts[last], next_line(file, starts[last]), next_line(file, starts[last] + size))
-    rows.texts_join(
+    row_spec.texts_join(
       file[begin..middle],
       joined(parts[..last]),
       file[middle..end],

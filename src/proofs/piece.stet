@@ -51,8 +51,8 @@ proof fn run_is_read(
   )
 
   (run, in_run) = (text[start..run_end], cards_in_run(text, start, run_end))
-  meaning.one_stretch(run, in_run, dish_count)
-  meaning.texts_join(text[first..start], earlier, run, in_run, dish_count)
+  row_spec.one_stretch(run, in_run, dish_count)
+  row_spec.texts_join(text[first..start], earlier, run, in_run, dish_count)
 }
 
 proof fn more_are_shared_out(

@@ -31,7 +31,7 @@ proof fn nothing_is_read(quick: QuickCards, text: [u8], start: Size) {
   require start <= text.size, quick.are_named_in(text)
   claim quick.has_read(quick, text, start, start)
 
-  meaning.no_text_has_no_cards(quick.dish_count)
+  row_spec.no_text_has_no_cards(quick.dish_count)
 }
 
 proof fn one_more_is_read(
@@ -50,12 +50,12 @@ proof fn one_more_is_read(
   require now.names
     == if card.scores.size == now.dish_count { before.names + [name] } else { before.names }
   require name.start + name.size <= text.size, card.name == text[name.start..name.start + name.size]
-  require meaning.is_simple_row(text[at..end], card, now.dish_count)
+  require row_spec.is_simple_row(text[at..end], card, now.dish_count)
   claim now.has_read(first, text, start, end)
 
   earlier = before.seen[first.seen.size..]
-  meaning.one_stretch(text[at..end], [card], now.dish_count)
-  meaning.texts_join(text[start..at], earlier, text[at..end], [card], now.dish_count)
+  row_spec.one_stretch(text[at..end], [card], now.dish_count)
+  row_spec.texts_join(text[start..at], earlier, text[at..end], [card], now.dish_count)
 }
 
 spec fn is_name_before(text: [u8], at: Int, name: Span, comma: Int) -> Bool {
@@ -263,7 +263,7 @@ proof fn row_is_simple(
 
   claim at <= lf < text.size
     and text[lf] == '\n'
-    and meaning.is_simple_row(text[at..lf + 1], card, dish_count)
+    and row_spec.is_simple_row(text[at..lf + 1], card, dish_count)
 
   first_bit(window.commas)
   first_bit(window.lfs)

@@ -37,7 +37,7 @@ spec fn are_cuts(cuts: Cuts, sorted: [Int]) -> Bool {
 }
 
 spec fn are_others_alone(sets: Sets, before: Sets, pair: Int) -> Bool {
-  every cut in 0..max_dishes - 1 {
+  every cut in 0..max_table_dishes - 1 {
     every other in 0..block_size { other == pair or sets[cut][other] == before[cut][other] }
   }
 }
@@ -180,7 +180,9 @@ spec fn times_above(block: Block, cards: Int, dish: Int, lane: Int) -> Int {
 
 // The rises at the cuts below `end`, for each time that this dish was above one.
 spec fn rises(sets: Sets, sorted: [Int], end: Int, cards: Int, dish: Int, lane: Int) -> Int {
-  require 0 <= end < sorted.size <= max_dishes, 0 <= cards <= 2 * block_size, 0 <= lane < lanes
+  require 0 <= end < sorted.size <= max_table_dishes,
+    0 <= cards <= 2 * block_size,
+    0 <= lane < lanes
   decreases end
 
   if end == 0 { return 0 }
@@ -189,7 +191,7 @@ spec fn rises(sets: Sets, sorted: [Int], end: Int, cards: Int, dish: Int, lane: 
 }
 
 proof fn ties_have_no_rise(sets: Sets, sorted: [Int], from: Int, end: Int, cards: Int) {
-  require 0 <= from <= end < sorted.size <= max_dishes, 0 <= cards <= 2 * block_size
+  require 0 <= from <= end < sorted.size <= max_table_dishes, 0 <= cards <= 2 * block_size
   require every cut in from..end { sorted[cut] == sorted[cut + 1] }
   decreases end
   claim every dish in 0..8 {
@@ -347,7 +349,7 @@ proof fn card_adds_its_rises(
   lane: Int,
   origins: [Int],
 ) {
-  require 0 <= end < sorted.size <= max_dishes,
+  require 0 <= end < sorted.size <= max_table_dishes,
     0 <= card < 2 * block_size,
     0 <= lane < lanes,
     are_cuts(cuts, sorted)
@@ -370,7 +372,7 @@ proof fn card_adds_its_rises(
 spec fn after_cards(totals: [Int], sets: Sets, sorted: [Int], cards: Int, lane: Int) -> [Int] {
   spec last = sorted.size - 1
 
-  require 1 <= sorted.size <= max_dishes, 0 <= cards <= 2 * block_size, 0 <= lane < lanes
+  require 1 <= sorted.size <= max_table_dishes, 0 <= cards <= 2 * block_size, 0 <= lane < lanes
 
   claim result.size == totals.size
   claim every dish in 0..totals.size {
@@ -430,7 +432,7 @@ proof fn sums_add(a: [Int], b: [Int], both: [Int], end: Int) {
 }
 
 proof fn no_cards_have_no_rises(sets: Sets, sorted: [Int], end: Int, lane: Int) {
-  require 0 <= end < sorted.size <= max_dishes, 0 <= lane < lanes
+  require 0 <= end < sorted.size <= max_table_dishes, 0 <= lane < lanes
   decreases end
   claim every dish in 0..8 { rises(sets, sorted, end, 0, dish, lane) == 0 }
 
@@ -438,7 +440,7 @@ proof fn no_cards_have_no_rises(sets: Sets, sorted: [Int], end: Int, lane: Int) 
 }
 
 spec fn is_dealt_block(sets: Sets, sorted: [Int], cuts: Cuts, cards: Int) -> Bool {
-  2 <= sorted.size <= max_dishes
+  2 <= sorted.size <= max_table_dishes
     and 0 <= cards <= 2 * block_size
     and are_cuts(cuts, sorted)
     and every pair in 0..(cards + 1) / 2 {

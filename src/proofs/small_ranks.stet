@@ -57,7 +57,7 @@ proof fn stages_give_ranks(
   ranked: [Int],
   in_menu_order: [Int],
 ) {
-  require card.size <= max_dishes, is_packed(tagged, card, range_list(0, card.size))
+  require card.size <= max_small_dishes, is_packed(tagged, card, range_list(0, card.size))
   require is_permutation(sorted, tagged), is_rising(sorted)
   require sorted.size == card.size, placed.size == card.size, ranked.size == card.size
   require every at in 0..card.size { placed[at] == with_last_place(sorted, at) }
