@@ -132,7 +132,7 @@ fn split(sheet: Sheet, by: Size, replaced: Replaced) -> Map<Text, Part> {
     name = unicode.trim(cell_at(row.as_sent, by))
     edit part = by_name.get_or_insert_by(name, () => Part { remaining: sheet.menu })
     prove part.is_from(own, all, chosen, sheet.menu)
-    if replaced.has(row) {
+    if replaced.has(row.at) {
       part.replaced += 1
     } else {
       _ = part.remaining.add_row(row.cells, row.line, edit card)

@@ -54,6 +54,8 @@ pub fn read(file: [u8], choices: Choices, dish_limit: DishCount) -> Contents {
   whole = Piece.of_cards(read_cards(sheet, replaced), proof_only(found))
   by_group = groups.read(sheet, replaced)
 
+  // Without this step, the search for the proof is long.
+  prove cleaned_remaining(sheet.rows(), sheet.rows(), none) == sheet.rows()
   proof latest.marks_are_counted(replaced, sheet)
   counts = Counts.of(whole, reported_count(sheet, replaced.count()))
   Contents { whole, counts, groups: by_group }
@@ -82,32 +84,35 @@ fn read_cards(sheet: Sheet, replaced: Replaced) -> Cards {
 
   var found = copy sheet.menu, card = List<Int>(), first_lines = Map<Text, Int>()
   spec var seen = 0, done: List<Cells> = []
-  sheet.each_row(row => {
-    invariant 0 <= seen <= all.size and done == cleaned_remaining(all[..seen], all, sheet.columns)
-    invariant found.have_added(sheet.menu, cards_on(done)) and fit_the_menu(done, dish_count)
-    invariant every name in found.customers { name.size == 0 or first_lines.has(name) }
-    invariant are_from_different_customers(found.kept())
+  sheet.each_row_except(
+    at => {
+      invariant 0 <= seen <= all.size and done == cleaned_remaining(all[..seen], all, sheet.columns)
+      invariant found.have_added(sheet.menu, cards_on(done)) and fit_the_menu(done, dish_count)
+      invariant every name in found.customers { name.size == 0 or first_lines.has(name) }
+      invariant are_from_different_customers(found.kept())
 
-    prove all[..seen + 1] == all[..seen] + [row.as_sent]
-    spec seen += 1
-    if replaced.has(row) { return }
+      prove all[..seen + 1] == all[..seen] + [all[at]]
+      spec seen += 1
+      replaced.has(at)
+    },
+    row => {
+      is_complete = found.add_row(row.cells, row.line, edit card)
+      proof cards.cards_on_one_more(done, row.cells)
+      spec done += [row.cells]
+      if not is_complete { return }
 
-    is_complete = found.add_row(row.cells, row.line, edit card)
-    proof cards.cards_on_one_more(done, row.cells)
-    spec done += [row.cells]
-    if not is_complete { return }
+      name = unicode.trim(row.cells[0])
+      if not name.is_empty() and first_lines.put(name, row.line) is some(first_line) {
+        problem: Problem = if sheet.has_times() {
+          :no_latest_card(name, first_line)
+        } else {
+          :repeated_customer(name, first_line)
+        }
 
-    name = unicode.trim(row.cells[0])
-    if not name.is_empty() and first_lines.put(name, row.line) is some(first_line) {
-      problem: Problem = if sheet.has_times() {
-        :no_latest_card(name, first_line)
-      } else {
-        :repeated_customer(name, first_line)
+        fail InvalidLine { line: row.line, problem }
       }
-
-      fail InvalidLine { line: row.line, problem }
-    }
-  })
+    },
+  )
 
   found
 }

@@ -83,7 +83,7 @@ pub spec fn Replaced.are_of(self, sheet: Sheet) -> Bool {
   }
 }
 
-pub fn Replaced.has(self, row: Row) -> Bool { row.at < @marks.size and @marks[row.at] }
+pub fn Replaced.has(self, at: Size) -> Bool { at < @marks.size and @marks[at] }
 
 pub fn Replaced.count(self) -> Size { @marks.count(mark => mark) }
 

@@ -63,14 +63,22 @@ pub fn Sheet.has_times(self) -> Bool { @columns?.latest is not none }
 pub data Row { at: Size, line: Size, as_sent: [Text], cells: [Text] }
 
 pub inline fn Sheet.each_row<E>(self, visit: fn(Row) fails E) {
+  @each_row_except(_ => false, visit)
+}
+
+// `is_skipped` is given each row's `at`. No time is spent on cleaning a row that it skips.
+pub inline fn Sheet.each_row_except<E>(self, is_skipped: fn(Size) -> Bool, visit: fn(Row) fails E) {
   var reader = copy @past_header, at = 0
   while reader.next() {
     invariant 0 <= at < csv_rows(@text).size
       and is_reading(reader, @text, csv_rows(@text)[..at + 1])
 
     prove @rows()[at] == reader.row
-    cells: [Text] = if @columns is some(chosen) { chosen.clean(reader.row) } else { reader.row }
-    visit(Row { at, line: reader.line, as_sent: reader.row, cells })
+    if not is_skipped(at) {
+      cells: [Text] = if @columns is some(chosen) { chosen.clean(reader.row) } else { reader.row }
+      visit(Row { at, line: reader.line, as_sent: reader.row, cells })
+    }
+
     at += 1
   }
 
