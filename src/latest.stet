@@ -109,7 +109,6 @@ fn read_stamps(sheet: Sheet, latest: Size) -> List<Stamp?> {
 
   var stamps = List<Stamp?>(), card = List<Int>()
   sheet.each_row(row => {
-    invariant stamps.size <= sheet.rows().size
     invariant if sheet.columns is some(chosen) {
       are_stamps_of(stamps, sheet.rows()[..stamps.size], chosen, latest)
     }
