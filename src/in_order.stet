@@ -2,7 +2,7 @@
 import unicode
 import ./cards {
   Cards, Cells, InvalidLine, Problem, are_from_different_customers, as_text, cards_on, complete,
-  count_incomplete, fit_the_menu, is_csv,
+  count_incomplete, csv_rows, fit_the_menu, is_csv,
 }
 import ./columns { Choices, Columns }
 import ./counts { Counts }
@@ -28,13 +28,13 @@ pub data Contents { whole: Piece, counts: Counts, groups: List<Group> }
 //
 // A row that isn't sound CSV is refused by the first step that reaches it.
 pub fn read(file: [u8], choices: Choices, dish_limit: DishCount) -> Contents {
-  claim if succeeds {
+  claim if succeeds and choices.are_defaults() {
+    is_whole_file(file, result.whole.others.dishes, result.whole.cards)
+  }
+
+  claim if succeeds and not choices.are_defaults() {
     (dishes, given) = (result.whole.others.dishes, result.whole.cards)
-    if choices.are_defaults() {
-      is_whole_file(file, dishes, given)
-    } else {
-      has_chosen_cards(file, choices, dishes, given, result.counts.replaced, result.groups)
-    }
+    has_chosen_cards(file, choices, dishes, given, result.counts.replaced, result.groups)
   }
 
   claim if succeeds {
@@ -54,7 +54,8 @@ pub fn read(file: [u8], choices: Choices, dish_limit: DishCount) -> Contents {
   whole = Piece.of_cards(read_cards(sheet, replaced), proof_only(found))
   by_group = groups.read(sheet, replaced)
 
-  // Without this step, the search for the proof is long.
+  // Without these two steps, the search for the proof is long.
+  prove csv_rows(file)[1..] == sheet.rows() and is_csv(file)
   prove cleaned_remaining(sheet.rows(), sheet.rows(), none) == sheet.rows()
   proof latest.marks_are_counted(replaced, sheet)
   counts = Counts.of(whole, reported_count(sheet, replaced.count()))
