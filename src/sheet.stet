@@ -40,7 +40,7 @@ fn parse_menu(row: [Text], columns: Columns?, line: Int, limit: DishCount) -> Li
   if header.size - 1 < 2 { fail InvalidLine { line, problem: :too_few_dishes } }
   if header.size - 1 > limit { fail InvalidLine { line, problem: :too_many_dishes(limit) } }
 
-  var dishes = List<Text>(), seen = Set<Text>()
+  var dishes = List<Text>(), seen = Set<Str>()
   for at, cell in header[1..] {
     name = unicode.trim(cell)
     column = if columns is some(chosen) { chosen.dishes[at] } else { at + 1 }
